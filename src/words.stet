@@ -1,0 +1,63 @@
+// Splits the name of a file or a folder into words, so that the ways in which different people
+// type the same name come out alike.
+import unicode
+
+type Kind = capital | letter | digit | silent | separator
+
+// The glottal stop is typed as any of these, or left out.
+const apostrophes = ['\'', '`', '\u{2bb}', '\u{2bc}', '\u{2018}', '\u{2019}']
+const ordinal_endings: [Str] = ["st", "nd", "rd", "th"]
+
+fn kind_of(char: Char) -> Kind {
+  label = unicode.category(char).label
+  if apostrophes.has(char) or label == "Mn" { return :silent }
+  if char.is_digit() { return :digit }
+  if unicode.is_upper(char) { return :capital }
+
+  // Private-use characters stand for the bytes of a name that isn't UTF-8.
+  if unicode.is_letter(char) or label == "Co" { :letter } else { :separator }
+}
+
+table continues_word(previous: Kind, next: Kind) -> Bool {
+  :digit              | :digit   => true
+  :capital            | :capital => true
+  :capital or :letter | :letter  => true
+  _                   | _        => false
+}
+
+// Returns the words and numbers of a name, in lower case, with no macrons or glottal stops.
+pub fn split(name: Str) -> List<Text> {
+  var words = List<Text>(), previous = Kind.separator, may_be_ordinal = List<Bool>()
+  for char in unicode.nfkd(name).chars {
+    kind = kind_of(char)
+    if kind == :silent { continue }
+    if kind != :separator {
+      if not continues_word(previous, kind) {
+        words.push("")
+        may_be_ordinal.push(previous == :digit)
+      }
+
+      words[words.size - 1].push_char(unicode.lower_char(char))
+    }
+
+    previous = kind
+  }
+
+  var joined = List<Text>()
+  for at, word in words {
+    if may_be_ordinal[at] and ordinal_endings.has(word) {
+      joined[joined.size - 1].add(word)
+    } else {
+      joined.push(word)
+    }
+  }
+
+  joined
+}
+
+// Returns the value of a word such as "7", "07" or "7th".
+pub fn small_number(word: Str) -> Int? {
+  digits = if ordinal_endings.has(word.last_bytes(2)) { word[..word.size - 2] } else { word }
+  if digits.size > 2 { return none }
+  digits.to_int()
+}
