@@ -36,3 +36,65 @@ test "the order of day and month is learned from the other folders" {
 }
 
 test "no name is too odd to read" (names: List<Text>) { expect dated(names).size == names.size }
+
+const issue = Date { year: 2027, month: 1, day: 10 }
+
+fn stripped(name: Str) -> Text { strip(name, issue).join(" ") }
+
+test "dates are stripped from a file's name" {
+  date = each(
+    "2027-01-10",
+    "20270110",
+    "10.1.27",
+    "01-10-2027",
+    "10Jan",
+    "Jan 10th",
+    "10 Ianuari 2027",
+    "10-01",
+    "0110",
+    "January",
+    "Jan 2027",
+    "2027-01",
+    "3-1",
+    "27 Dec",
+    "2024-06-02",
+  )
+  expect stripped(each("notices {date}", "{date}_notices")) == "notices"
+}
+
+test "numbers that aren't dates stay" {
+  name = each("reading 1", "hymn 245", "john 3 16", "pages 1 2", "img 4410", "psalm 23")
+  expect stripped(name) == name
+}
+
+test "a month's name wins over two numbers that make the same date" {
+  expect strip("reading 1 1 January", Date { year: 2027, month: 1, day: 1 }) == ["reading", "1"]
+}
+
+test "a piece's number is told from the date beside it, on every day of a year" {
+  for date in Date { year: 2027, month: 1, day: 1 }.through(Date {
+    year: 2027,
+    month: 12,
+    day: 31,
+  }) {
+    (day, month) = (date.day, time.month_names[date.month - 1])
+    spellings: List<Text> = [
+      "{date}",
+      "{day}-{date.month}-2027",
+      "{date.month}-{day}-27",
+      "{day} {month}",
+      "{month} {day}",
+      "{month} {day} 2027",
+    ]
+    for written in spellings {
+      for number in 1..=3 {
+        name = "reading {number} {written}"
+        expect (name, strip(name, date).join(" ")) == (name, "reading {number}")
+      }
+    }
+  }
+}
+
+test "stripping only removes words" (name: Text, date: Date) {
+  expect strip(name, date).all(word => words.split(name).has(word))
+}
