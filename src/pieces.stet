@@ -1,0 +1,95 @@
+// Works out which piece of the newsletter a file is, from its name.
+import time { Date }
+import ./dates
+
+pub table Language | label: Str   | markers: Str {
+  unmarked         | ""           | ""
+  english          | " (English)" | "english eng en peretania faaperetania igilisi palagi"
+  samoan           | " (Samoan)"  | "samoan samoa faasamoa sam smo sm"
+}
+
+// Files are the same piece if their names differ only in dates, spelling of the language,
+// revision marks, punctuation, case and extension.
+pub data Piece { topic: Text, language: Language = :unmarked }
+
+pub fn Piece.title(self) -> Text { "{@topic}{@language.label}" }
+
+const clutter_names: [Str] = ["thumbs.db", "desktop.ini", "__macosx"]
+const clutter_endings: [Str] = ["~", ".tmp", ".bak", ".part", ".crdownload"]
+
+// Tests for what computers leave behind: hidden files, locks, backups and unfinished downloads.
+pub fn is_clutter(name: Str) -> Bool {
+  lower = name.lower_ascii()
+  lower.starts_with(".")
+    or lower.starts_with("~$")
+    or clutter_names.has(lower)
+    or clutter_endings.any(ending => lower.ends_with(ending))
+}
+
+// Returns the stem and the extension, which is "" if what follows the last dot doesn't look like
+// one, as in "notices 10.01".
+fn cut_extension(path: Str) -> (Str, Str) {
+  (stem, some(extension)) = path.cut_last('.') else return (path, "")
+  is_extension = 1 <= extension.size <= 5
+    and extension[0].is_letter()
+    and extension.bytes.all(byte => byte.is_letter() or byte.is_digit())
+  if is_extension { (stem, extension) } else { (path, "") }
+}
+
+// Removes the "(2)" that a second download gets.
+fn without_copy_number(name: Str) -> Text {
+  var rest: Text = name
+  for number in 1..=9 { rest = rest.replace("({number})", " ") }
+  rest
+}
+
+// Removes the words that mark a version of a piece, as in "Copy of sermon v2 final".
+fn without_revision_words(words: [Text]) -> List<Text> {
+  var kept = List<Text>(), rest = words
+  while not rest.is_empty() {
+    match rest {
+      ["copy", "of", ..] => rest = rest[2..]
+      ["v", number, ..] if number.to_int() is not none => rest = rest[2..]
+      ["copy" | "draft" | "final" | "revised" | "updated", ..] => rest = rest[1..]
+      else => {
+        kept.push(rest[0])
+        rest = rest[1..]
+      }
+    }
+  }
+
+  kept
+}
+
+fn marked_language(word: Str) -> Language? {
+  Language.all.first_where(language => language.markers.words().has(word))
+}
+
+// Removes the last word that names a language, so "Samoan class EN" is in English.
+fn take_language(edit words: List<Text>) -> Language {
+  for at in reverse 0..words.size {
+    language = marked_language(words[at]) else continue
+
+    // As in "gagana Sāmoa" and "fa'aSāmoa".
+    start = if at > 0 and words[at - 1] is "gagana" | "faa" { at - 1 } else { at }
+    words.remove_range(start, at + 1)
+    return language
+  }
+
+  :unmarked
+}
+
+// `path` is the file's place in the issue's folder, such as "Samoan/notices 10 Jan.docx".
+pub fn of_file(path: Str, issue: Date) -> Piece {
+  (stem, extension) = cut_extension(path)
+  var words = List<Text>()
+  for name in stem.split('/') {
+    words.append(without_revision_words(dates.strip(without_copy_number(name), issue)))
+  }
+
+  language = take_language(edit words)
+
+  // Files that are named only by their date are told apart by their extensions.
+  if words.is_empty() { words = ["unnamed {extension.lower_ascii()}".trim(), "file"] }
+  Piece { topic: words.join(" "), language }
+}

@@ -1,0 +1,52 @@
+fn title_of(path: Str) -> Text {
+  of_file(path, Date { year: 2027, month: 1, day: 10 }).title()
+}
+
+test "dates, revision marks and extensions don't make a new piece" {
+  path = each(
+    "sermon",
+    "Sermon 2027-01-10.docx",
+    "10 Jan SERMON.pdf",
+    "sermon 10.01",
+    "sermon (2).odt",
+    "Copy of sermon v2 FINAL.docx",
+    "sermon v2 10-01-27.txt",
+    "final/sermon.txt",
+  )
+  expect title_of(path) == "sermon"
+}
+
+test "a language is marked anywhere in the name, or by a subfolder" {
+  samoan = each(
+    "notices_sm.txt",
+    "Samoan notices.txt",
+    "notices 10 Ianuari (gagana Sāmoa).docx",
+    "Samoan/notices.txt",
+    "notices fa'aSāmoa.txt",
+    "NoticesSM.txt",
+    "notices.sm.txt",
+  )
+  expect title_of(samoan) == "notices (Samoan)"
+  expect title_of(each("notices-EN.txt", "notices Peretānia.txt")) == "notices (English)"
+}
+
+test "only the last language in a name is its marker" {
+  expect title_of("Samoan class EN.txt") == "samoan class (English)"
+}
+
+test "a subfolder is part of a piece's name" {
+  expect title_of("Youth/news.txt") == "youth news"
+  expect title_of("St. Paul/news") == "st paul news"
+}
+
+test "a file that's named only by its date goes by its extension" {
+  expect title_of("2027-01-10.PDF") == "unnamed pdf file"
+  expect title_of("2027-01-10 samoan") == "unnamed file (Samoan)"
+}
+
+test "clutter" {
+  expect is_clutter(each(".DS_Store", "~$sermon.docx", "Thumbs.db", "a.txt~", "a.pdf.part"))
+  expect not is_clutter(each("sermon.docx", "part.txt"))
+}
+
+test "every file is some piece" (path: Text) { expect not title_of(path).is_blank() }
