@@ -1,0 +1,87 @@
+// What one piece's past says about it. A history has a sighting for each past issue that counts,
+// oldest first.
+import time { Date }
+
+// How far back each rhythm looks, in issues. A piece that has stopped coming is soon forgotten.
+const weekly_span = 12
+const monthly_span = 26
+
+pub const fewest_for_pattern = 3
+
+// Two files in a survey have equal fingerprints if they have the same bytes. A file needs no
+// digest if its size tells it apart.
+pub data Fingerprint { size: Int, digest: [u8; 32]? = none }
+
+// What an issue's folder holds of one piece, which may be several files.
+pub type Holding = absent | empty | unreadable | filled(List<Fingerprint>)
+
+pub fn Holding.has_turned_up(self) -> Bool { self is :filled(_) | :unreadable }
+
+pub data Sighting { date: Date, holding: Holding }
+
+// How many times something happened, out of the times that it could have.
+pub data Tally { hits: Size, chances: Size }
+
+// At least three times, and at least three times in four.
+pub fn Tally.is_pattern(self) -> Bool { @hits >= fewest_for_pattern and 4 * @hits >= 3 * @chances }
+
+pub fn attendance(history: [Sighting]) -> Tally {
+  Tally { hits: history.count(past => past.holding.has_turned_up()), chances: history.size }
+}
+
+// `last` comes before `fourth` so that it wins until a month with five issues tells them apart.
+pub type Week = first | second | third | last | fourth
+
+pub fn Week.has(self, date: Date) -> Bool {
+  match self {
+    :first => date.day <= 7
+    :second => 8 <= date.day <= 14
+    :third => 15 <= date.day <= 21
+    :fourth => 22 <= date.day <= 28
+    :last => date.day + 7 > time.days_in_month(date.year, date.month)
+  }
+}
+
+pub data Monthly { week: Week, in_week: Tally, in_other_weeks: Tally }
+
+// It usually comes in its week, and usually doesn't in the others.
+fn Monthly.is_pattern(self) -> Bool {
+  @in_week.is_pattern() and 4 * @in_other_weeks.hits <= @in_other_weeks.chances
+}
+
+fn Monthly.exceptions(self) -> Int { @in_week.chances - @in_week.hits + @in_other_weeks.hits }
+
+fn monthly_in(week: Week, history: [Sighting]) -> Monthly {
+  Monthly {
+    week,
+    in_week: attendance(history.filter(past => week.has(past.date))),
+    in_other_weeks: attendance(history.filter(past => not week.has(past.date))),
+  }
+}
+
+pub type Rhythm = weekly(Tally) | monthly(Monthly) | occasional
+
+// The issues from before a piece began don't count against it.
+pub fn since_first(history: [Sighting]) -> [Sighting] {
+  start = history.find_where(past => past.holding.has_turned_up()) else history.size
+  history[start..]
+}
+
+pub fn rhythm(history: [Sighting]) -> Rhythm {
+  lifetime = since_first(history)
+  recent = attendance(lifetime.last_items(weekly_span))
+  if recent.is_pattern() { return :weekly(recent) }
+
+  fits = Week.all.map(week => monthly_in(week, lifetime.last_items(monthly_span)))
+  best =
+    fits.filter(fit => fit.is_pattern()).min_by(fit => fit.exceptions()) else return :occasional
+  :monthly(best)
+}
+
+pub fn Rhythm.is_due(self, date: Date) -> Bool {
+  match self {
+    :weekly(_) => true
+    :monthly(monthly) => monthly.week.has(date)
+    :occasional => false
+  }
+}
