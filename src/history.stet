@@ -6,6 +6,9 @@ import time { Date }
 const weekly_span = 12
 const monthly_span = 26
 
+// How many of a piece's latest appearances say whether it normally changes.
+const change_span = 12
+
 pub const fewest_for_pattern = 3
 
 // Two files in a survey have equal fingerprints if they have the same bytes. A file needs no
@@ -85,3 +88,33 @@ pub fn Rhythm.is_due(self, date: Date) -> Bool {
     :occasional => false
   }
 }
+
+// A piece as it was in one issue.
+pub data Version { date: Date, files: List<Fingerprint> }
+
+// A piece that's saved in two formats has changed if either file has.
+pub fn Version.has_all(self, files: [Fingerprint]) -> Bool { files.all(file => @files.has(file)) }
+
+fn Sighting.version(self) -> Version? {
+  if @holding is :filled(files) { Version { date: @date, files } } else { none }
+}
+
+// Returns the piece as it was the last time that it had something in it that can be read.
+pub fn last_version(history: [Sighting]) -> Version? {
+  history.filter_map(past => past.version()).last()
+}
+
+// Counts the times that the piece differed from the time before.
+pub fn changes(history: [Sighting]) -> Tally {
+  all = history.filter_map(past => past.version())
+  versions = all.last_items(change_span + 1)
+  var tally = Tally { hits: 0, chances: 0 }
+  for at in 1..versions.size {
+    tally.chances += 1
+    if not versions[at - 1].has_all(versions[at].files) { tally.hits += 1 }
+  }
+
+  tally
+}
+
+pub fn Tally.is_majority(self) -> Bool { 2 * @hits > @chances }

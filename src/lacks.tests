@@ -1,0 +1,46 @@
+import ./history { Fingerprint }
+import ./samples { history_of, holding_of, sunday }
+
+// Judges the Sunday that follows the history.
+fn verdict(marks: Str, now: u8) -> Lack? {
+  past = history_of(marks)
+  judge(past, holding_of(now), sunday(past.size))
+}
+
+test "a weekly piece is absent, and an occasional one isn't" {
+  expect verdict("abcd", '.') == :absent
+  expect verdict("aaaa", '.') == :absent
+  expect verdict("a..b", '.') is none
+}
+
+test "a monthly piece is expected only in its week" {
+  expect verdict("a... b... c....", '.') == :absent
+  expect verdict("a... b... c....", '0') == :empty
+  later = each("d", "d.", "d..", ".", "..", "...")
+  expect verdict("a... b... c.... {later}", each('.', '0')) is none
+}
+
+test "an empty or unreadable file is flagged even with no history" {
+  expect verdict("", '0') == :empty
+  expect verdict("", '?') == :unreadable
+}
+
+test "a piece that normally changes is flagged if it's the same as last time" {
+  expect verdict("abcd", 'd') == :carried_over(sunday(3))
+  expect verdict("abcd", each('c', 'e')) is none
+  expect verdict(each("abc.", "abc0", "abc?"), 'c') == :carried_over(sunday(2))
+}
+
+test "a monthly piece is compared with last month's" {
+  expect verdict("a... b... c....", 'c') == :carried_over(sunday(8))
+}
+
+test "a standing notice is left alone, even if it's been revised" {
+  expect verdict(each("bbbb", "aaab", "aab", "b"), 'b') is none
+}
+
+test "a piece in two files is carried over only if both are" {
+  (old_file, new_file) = (Fingerprint { size: Int('c') }, Fingerprint { size: 1 })
+  expect judge(history_of("abc"), :filled([old_file, new_file]), sunday(3)) is none
+  expect judge(history_of("abc"), :filled([old_file, old_file]), sunday(3)) is :carried_over(_)
+}
