@@ -1,0 +1,29 @@
+// An issue as it was found on the disk, and whether it counts as history.
+import time { Date }
+import ./history { Fingerprint, Holding }
+import ./pieces { Piece }
+
+pub type Contents = blank | unreadable(reason: Text) | bytes(Fingerprint)
+
+// `path` is the file's place in the archive, such as "2027-01-10/sermon.docx".
+pub data File { path: Text, piece: Piece, contents: Contents }
+
+pub data Issue { date: Date, files: List<File> }
+
+// An issue is unlisted if any of its folders or subfolders couldn't be listed.
+pub type Past = listed(Issue) | unlisted(Date, reason: Text)
+
+// Returns the issue if it counts for and against patterns. A folder with no files is a week with
+// no newsletter.
+pub fn Past.evidence(self) -> read Issue? {
+  :listed(issue) = self else return none
+  if issue.files.all(file => file.contents is :unreadable(_)) { none } else { issue }
+}
+
+// Sums up the files of one piece. A blank one beside a filled one is just a leftover.
+pub fn holding(files: [File]) -> Holding {
+  if files.is_empty() { return :absent }
+  if files.any(file => file.contents is :unreadable(_)) { return :unreadable }
+  if files.all(file => file.contents is :blank) { return :empty }
+  :filled(files.filter_map(file => if file.contents is :bytes(print) { print } else { none }))
+}

@@ -1,0 +1,70 @@
+import ./history { Fingerprint }
+import ./issues { Contents }
+import ./samples { sunday }
+
+fn contents_of(mark: Str) -> Contents {
+  match mark {
+    "" => :blank
+    "?" => :unreadable("permission denied")
+    else => :bytes(Fingerprint { size: Int(mark[0]) })
+  }
+}
+
+// `files` looks like "sermon=a notices_sm=b", where a letter stands for a file's bytes.
+fn issue_of(number: Int, files: Str) -> Issue {
+  date = sunday(number)
+  Issue {
+    date,
+    files: files.words().map(word => {
+      (path, some(mark)) = word.cut('=') else panic("a file needs its contents")
+      File { path, piece: pieces.of_file(path, date), contents: contents_of(mark) }
+    }),
+  }
+}
+
+// The last week is the coming one, and "!" is a folder that can't be listed.
+fn lacks_of(weeks: [Str]) -> List<(Text, Lack)> {
+  var past = List<Past>()
+  for number, files in weeks[..weeks.size - 1] {
+    past.push(
+      if files == "!" {
+        :unlisted(sunday(number), "denied")
+      } else {
+        :listed(issue_of(number, files))
+      }
+    )
+  }
+
+  found = run(past, issue_of(past.size, weeks[past.size]))
+  found.entries.filter_map(entry => entry.lack.map(lack => (entry.piece.title(), lack)))
+}
+
+test "each piece is judged by its own history" {
+  weeks: [Str] = [
+    "sermon=a notices=a hymns=a hall=a",
+    "sermon=b notices=b hymns=b hall=a funeral=a",
+    "sermon=c notices=c hymns=c hall=a",
+    "notices=c hymns= hall=a wedding=a",
+  ]
+  expect lacks_of(weeks)
+    == [("hymns", :empty), ("notices", :carried_over(sunday(2))), ("sermon", :absent)]
+}
+
+test "a new date in the name doesn't hide that a piece was carried over" {
+  expect lacks_of(["news_4Jan=a", "news_11Jan=b", "news_18Jan=b"])
+    == [("news", :carried_over(sunday(1)))]
+}
+
+test "a blank file beside a filled one isn't an empty piece" {
+  expect lacks_of(["sermon.txt= sermon.pdf=a"]).is_empty()
+}
+
+test "a folder that's unreadable or bare doesn't count against a pattern" {
+  gap = each("!", "", "other=?")
+  expect lacks_of(["news=a", gap, gap, "news=b", gap, "news=c", gap, ""]) == [("news", :absent)]
+}
+
+test "a folder that's unreadable doesn't count for a pattern" {
+  gap = each("!", "news=?")
+  expect lacks_of(["news=a", gap, gap, "news=b", gap, ""]).is_empty()
+}
