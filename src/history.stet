@@ -11,7 +11,7 @@ const change_span = 12
 
 pub const fewest_for_pattern = 3
 
-// Two files in a survey have equal fingerprints if they have the same bytes. A file needs no
+// Two files of one piece have equal fingerprints if they have the same bytes. A file needs no
 // digest if its size tells it apart.
 pub data Fingerprint { size: Int, digest: [u8; 32]? = none }
 

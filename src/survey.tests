@@ -5,7 +5,7 @@ import ./samples { sunday }
 fn contents_of(mark: Str) -> Contents {
   match mark {
     "" => :blank
-    "?" => :unreadable("permission denied")
+    "?" => :unreadable("access is denied")
     else => :bytes(Fingerprint { size: Int(mark[0]) })
   }
 }

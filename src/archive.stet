@@ -1,0 +1,152 @@
+// Reads the folder that holds the issues. Every read goes through one open handle on that folder,
+// which can't change anything or lead outside it.
+import io
+import sha256 { Sha256 }
+import time { Date }
+import ./dates
+import ./history { Fingerprint }
+import ./issues { Contents, File, Issue, Past }
+import ./pieces { Piece }
+
+// How many past issues are learned from. Those that don't count aren't among them.
+const survey_span = 52
+
+pub type Archive { top: io.Folder }
+
+pub fn Archive.open(path: Path) -> Archive { Archive { top: io.Folder.open_to_read(path) } }
+
+// Folders that have the same date make up one issue.
+pub data Dated { date: Date, folders: List<Text> }
+
+// `dated` is oldest first.
+pub data Index { dated: List<Dated>, undated: List<Text> }
+
+pub fn Archive.index(self) -> Index {
+  names = @top.list_names().filter(name => not pieces.is_clutter(name) and @may_be_folder(name))
+  var by_date = Map<Date, List<Text>>(), undated = List<Text>()
+  for at, date in dates.of_folders(names) {
+    if date is some(known) {
+      by_date.get_or_insert(known, []).push(names[at])
+    } else {
+      undated.push(names[at])
+    }
+  }
+
+  dated = by_date.map((date, folders) => Dated { date, folders })
+  Index { dated: dated.sorted_by(issue => issue.date), undated }
+}
+
+// A name that can't be looked up may be an issue, and is reported when it can't be listed.
+fn Archive.may_be_folder(self, name: Str) -> Bool {
+  stat = @top.stat(name) catch _ { return true }
+  stat?.kind is :folder
+}
+
+// Returns the path of everything below a folder but its subfolders and clutter, which isn't even
+// looked up.
+fn Archive.files_below(self, folder: Str) -> List<Text> {
+  var paths = List<Text>(), waiting: List<Text> = [folder]
+  while waiting.pop() is some(parent) {
+    for name in @top.list_names(parent) {
+      if pieces.is_clutter(name) { continue }
+      path = "{parent}/{name}"
+      if @top.stat(path)?.kind is :folder { waiting.push(path) } else { paths.push(path) }
+    }
+  }
+
+  paths.sorted()
+}
+
+// Fails if any part of the issue can't be listed, since any piece could be in that part.
+fn Archive.list_issue(self, dated: Dated) -> Issue {
+  var files = List<File>()
+  for folder in dated.folders {
+    for path in @files_below(folder) {
+      piece = pieces.of_file(path[folder.size + 1..], dated.date)
+      contents = @glance_at(path) catch e { Contents.unreadable("{e.reason}") }
+      files.push(File { path, piece, contents })
+    }
+  }
+
+  Issue { date: dated.date, files }
+}
+
+// Reads only as far as the first byte that isn't blank.
+fn Archive.glance_at(self, path: Str) -> Contents {
+  file = @top.open(path)
+  var at: Size = 0, is_start = true
+  while file.next_at(edit at) is some(chunk) {
+    text = if is_start { without_byte_order_mark(chunk) } else { chunk[..] }
+    if not text.all(byte => is_blank(byte)) { return :bytes(Fingerprint { size: file.size() }) }
+    is_start = false
+  }
+
+  :blank
+}
+
+// Zeros are half of each space in UTF-16, and all that's left of some failed copies.
+fn is_blank(byte: u8) -> Bool { byte is 0 | ' ' | '\t' | '\r' | '\n' }
+
+fn without_byte_order_mark(text: [u8]) -> [u8] {
+  match text {
+    [0xef, 0xbb, 0xbf, ..] => text[3..]
+    [0xff, 0xfe, ..] | [0xfe, 0xff, ..] => text[2..]
+    else => text
+  }
+}
+
+fn Archive.read_in_full(self, path: Str) -> Contents {
+  file = @top.open(path)
+  var hash = Sha256.new()
+  file.fail_if_changed(() => file.read_with(chunk => hash.add(chunk)))
+  :bytes(Fingerprint { size: hash.size(), digest: hash.digest() })
+}
+
+// How many files there are of each piece and size.
+type Sizes { counts: Map<(Piece, Int), Int> = Map() }
+
+fn Sizes.add(edit self, issue: Issue) {
+  for file in issue.files {
+    if file.contents is :bytes(print) { @counts.increment((file.piece, print.size)) }
+  }
+}
+
+fn Sizes.is_shared(self, file: File) -> Bool {
+  file.contents is :bytes(print) and @counts.get((file.piece, print.size)) != 1
+}
+
+// Only files that their sizes don't tell apart are read in full, so that a year of recorded
+// sermons takes no time.
+fn Archive.add_digests(self, edit issue: Issue, sizes: Sizes) {
+  for edit file in issue.files {
+    if not sizes.is_shared(file) { continue }
+    file.contents = @read_in_full(file.path) catch e { Contents.unreadable("{e.reason}") }
+  }
+}
+
+// `past` is oldest first.
+pub data Reading { past: List<Past>, coming: Issue }
+
+// `earlier` is oldest first. This fails only if the coming issue can't be listed.
+pub fn Archive.read(self, earlier: [Dated], dated: Dated) -> Reading {
+  var coming = @list_issue(dated), past = List<Past>(), counted = 0, sizes = Sizes {}
+  sizes.add(coming)
+  for _, older in reverse earlier {
+    if counted == survey_span { break }
+    found = Past.listed(@list_issue(older)) catch e { Past.unlisted(older.date, e.unquoted()) }
+    if found.evidence() is some(issue) {
+      counted += 1
+      sizes.add(issue)
+    }
+
+    past.push(found)
+  }
+
+  past.reverse()
+  @add_digests(edit coming, sizes)
+  for edit found in past {
+    if edit found is :listed(issue) { @add_digests(edit issue, sizes) }
+  }
+
+  Reading { past, coming }
+}

@@ -1,0 +1,78 @@
+import system { FakeDisk }
+import ./samples { sunday }
+
+with Fs, Disk, FileInfo, FileControl = FakeDisk.new()
+
+fn put(path: Str, contents: [u8]) { Fs.write_file("news/{path}", contents) }
+
+// Reads the archive with its latest issue as the coming one.
+fn read_latest() -> Reading {
+  archive = Archive.open("news")
+  dated = archive.index().dated
+  archive.read(dated[..dated.size - 1], dated[dated.size - 1])
+}
+
+test "the index has the dated folders, oldest first" {
+  for path in [
+    "10 Jan 2027/a", "3 Jan 2027/a", "2027-01-10 more/a", "old/a", ".git/a", "2027-01-17.pdf",
+  ] {
+    put(path, "x")
+  }
+
+  index = Archive.open("news").index()
+  expect index.dated.map(issue => issue.folders.join("+"))
+    == ["3 Jan 2027", "10 Jan 2027+2027-01-10 more"]
+  expect index.undated == ["old"]
+}
+
+test "an issue has its subfolders' files, and no clutter" {
+  for path in ["a.txt", "Youth/b.txt", "Youth/Thumbs.db", "~$a.docx", ".sync/c.txt"] {
+    put("2027-01-10/{path}", "x")
+  }
+
+  Fs.denied = ["news/2027-01-10/.sync"]
+  files = read_latest().coming.files
+  expect files.map(file => (file.path, file.piece.topic))
+    == [("2027-01-10/Youth/b.txt", "youth b"), ("2027-01-10/a.txt", "a")]
+}
+
+test "a file with only spaces is blank, however it's encoded" {
+  utf16: List<u8> = [0xff, 0xfe, ' ', 0]
+  put("2027-01-10/a", each(concat([""]), concat([" \r\n\t"]), concat(["\u{feff}\n"]), utf16))
+  expect read_latest().coming.files[0].contents == :blank
+}
+
+test "a file that only begins with spaces isn't blank" {
+  put("2027-01-10/a", " ".repeat(300_000) + "x")
+  expect read_latest().coming.files[0].contents is :bytes(_)
+}
+
+test "files of one size are compared to their last byte" {
+  body = "x".repeat(300_000)
+  ending = each("a", "b", "aa")
+  put("2027-01-03/sermon 3 Jan.txt", body + "a")
+  put("2027-01-10/sermon 10 Jan.txt", body + ending)
+  reading = read_latest()
+  last = reading.past[0].evidence() else panic("it can be read")
+  expect (last.files[0].contents == reading.coming.files[0].contents) == (ending == "a")
+}
+
+test "a past issue is unlisted if any part of it is" {
+  for path in ["2027-01-03/a", "2027-01-03/youth/b", "2027-01-10/a"] { put(path, "x") }
+  denied = each("news/2027-01-03", "news/2027-01-03/youth")
+  Fs.denied = [denied]
+  expect read_latest().past is [:unlisted(_, reason)] and reason == "{denied}: access is denied"
+}
+
+test "the coming issue has to be listed in full" {
+  put("2027-01-10/youth/b", "x")
+  Fs.denied = ["news/2027-01-10/youth"]
+  expect read_latest() fails io.Error { reason: :denied, .. }
+}
+
+test "an unreadable issue doesn't use up one of the 52" {
+  for number in 0..60 { put("{sunday(number)}/a", "x") }
+  Fs.denied = ["news/{sunday(30)}", "news/{sunday(58)}"]
+  counted = read_latest().past.filter_map(found => found.evidence()?.date)
+  expect counted.size == 52 and counted[0] == sunday(5)
+}
