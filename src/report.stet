@@ -1,0 +1,153 @@
+// Words the survey for the editor.
+import printf
+import time { Date }
+import ./history { Rhythm, Sighting }
+import ./issues { File, Past }
+import ./lacks { Lack }
+import ./survey { Entry, Survey }
+
+table Section  | heading: Str {
+  absent       | "ABSENT"
+  empty        | "EMPTY"
+  carried_over | "CARRIED OVER"
+  unreadable   | "CAN'T BE READ"
+}
+
+table section_of(lack: Lack) -> Section {
+  :absent          => :absent
+  :empty           => :empty
+  :carried_over(_) => :carried_over
+  :unreadable      => :unreadable
+}
+
+fn day(date: Date) -> Text {
+  "{date.day} {time.month_names[date.month - 1][..3]} {date.year}"
+}
+
+fn count_issues(count: Int) -> Text { count.with_noun("issue", "issues") }
+
+// Names the issues that it missed, among the last `chances` in which it was due.
+fn misses(past: [Sighting], rhythm: Rhythm, chances: Size) -> Text {
+  due = past.filter(issue => rhythm.is_due(issue.date))
+  missed = due.last_items(chances).filter(issue => not issue.holding.has_turned_up())
+  if missed.is_empty() { "" } else { " Missed {missed.map(issue => day(issue.date)).join(", ")}." }
+}
+
+fn rhythm_line(past: [Sighting]) -> Text {
+  rhythm = history.rhythm(past)
+  match rhythm {
+    :weekly(tally) => {
+      counts = "in {tally.hits} of the last {tally.chances} issues"
+      "Weekly: {counts}.{misses(past, rhythm, tally.chances)}"
+    }
+    :monthly(monthly) => {
+      (usual, other) = (monthly.in_week, monthly.in_other_weeks)
+      counts =
+        "in {usual.hits} of {usual.chances} such issues, and {other.hits} of {other.chances} others"
+      "Monthly, in the {monthly.week.name} week: {counts}.{misses(past, rhythm, usual.chances)}"
+    }
+    :occasional => {
+      tally = history.attendance(past)
+      if tally.hits == 0 { return "New: not in any past issue." }
+      "Occasional: in {tally.hits} of the last {count_issues(tally.chances)}."
+    }
+  }
+}
+
+fn change_line(past: [Sighting]) -> Text {
+  tally = history.changes(past)
+  "Normally changes: it did {tally.hits} of the last {tally.chances.with_noun("time", "times")}."
+}
+
+fn file_line(file: File, lack: Lack) -> Text {
+  match file.contents {
+    :blank => "{file.path} has nothing in it."
+    :unreadable(reason) => "{file.path}: {reason}."
+    :bytes(_) if lack is :carried_over(from) =>
+      "{file.path} is byte for byte the same as on {day(from)}."
+    :bytes(_) => "{file.path} is here too."
+  }
+}
+
+// Says what's wrong, and then the history behind the expectation.
+fn explain(entry: Entry, lack: Lack) -> List<Text> {
+  var lines = entry.files.map(file => file_line(file, lack))
+  if lack is :carried_over(_) { lines.push(change_line(entry.past)) }
+  lines.push(rhythm_line(entry.past))
+  if lack is :absent | :empty and entry.last_seen_as is some(path) {
+    lines.push("Last seen as {path}.")
+  }
+
+  lines
+}
+
+// A file's name may hold anything, so every line is made safe for a terminal here.
+type Page { text: Text = "" }
+
+fn Page.line(edit self, line: Str) { @text.add("{printf.replace_control_chars(line)}\n") }
+
+fn Page.heading(edit self, heading: Str) {
+  @line("")
+  @line(heading)
+}
+
+fn Page.entry(edit self, entry: Entry, details: [Text]) {
+  @line("  {entry.piece.title()}")
+  for detail in details { @line("    {detail}") }
+}
+
+fn Page.summary(edit self, found: Survey) {
+  count = found.entries.count(entry => entry.lack is not none)
+  verdict = if count > 0 {
+    count.with_noun("piece needs attention", "pieces need attention")
+  } else if found.has_enough_history() {
+    "nothing is lacking"
+  } else {
+    "can't tell yet what's lacking"
+  }
+
+  @line("Issue of {day(found.date)}: {verdict}.")
+
+  past = found.learned_from
+  if found.has_enough_history() {
+    @line("Learned from {past.size} past issues, {day(past[0])} to {day(past[past.size - 1])}.")
+  } else {
+    @line(
+      "A pattern takes {history.fewest_for_pattern} past issues, and only {past.size} could be used."
+    )
+  }
+}
+
+// Returns a line for each past issue or file that the survey had to do without.
+pub fn gaps(past: [Past]) -> List<Text> {
+  past.flat_map(found => match found {
+    :unlisted(date, reason) => ["{day(date)} counts neither way: {reason}."]
+    :listed(issue) if issue.files.is_empty() => [
+      "{day(issue.date)} counts neither way: it has no files.",
+    ]
+    :listed(issue) if found.evidence() is none => [
+      "{day(issue.date)} counts neither way: none of its files can be read.",
+    ]
+    :listed(issue) => issue.files.filter_map(file => {
+      :unreadable(reason) = file.contents else return none
+      "{file.path} turned up, but can't be compared: {reason}."
+    })
+  })
+}
+
+pub fn write(found: Survey, notes: [Text]) -> Text {
+  var page = Page {}
+  page.summary(found)
+  for section in Section.all {
+    flagged =
+      found.entries.filter(entry => entry.lack is some(lack) and section_of(lack) == section)
+    if not flagged.is_empty() { page.heading(section.heading) }
+    for entry in flagged {
+      page.entry(entry, explain(entry, entry.lack else panic("it was flagged")))
+    }
+  }
+
+  if not notes.is_empty() { page.heading("NOTES") }
+  for note in notes { page.line("  {note}") }
+  page.text
+}
