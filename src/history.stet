@@ -6,8 +6,8 @@ import time { Date }
 const weekly_span = 12
 const monthly_span = 26
 
-// How many of a piece's latest appearances say whether it normally changes.
-const change_span = 12
+// How many of a piece's latest appearances say whether it normally changes, or has a partner.
+const appearance_span = 12
 
 pub const fewest_for_pattern = 3
 
@@ -107,7 +107,7 @@ pub fn last_version(history: [Sighting]) -> Version? {
 // Counts the times that the piece differed from the time before.
 pub fn changes(history: [Sighting]) -> Tally {
   all = history.filter_map(past => past.version())
-  versions = all.last_items(change_span + 1)
+  versions = all.last_items(appearance_span + 1)
   var tally = Tally { hits: 0, chances: 0 }
   for at in 1..versions.size {
     tally.chances += 1
@@ -118,3 +118,18 @@ pub fn changes(history: [Sighting]) -> Tally {
 }
 
 pub fn Tally.is_majority(self) -> Bool { 2 * @hits > @chances }
+
+// Counts the issues that had both pieces, among the latest that had either.
+pub fn togetherness(one: [Sighting], other: [Sighting]) -> Tally {
+  require one.size == other.size
+
+  var tally = Tally { hits: 0, chances: 0 }
+  for at in reverse 0..one.size {
+    (has_one, has_other) = (one[at].holding.has_turned_up(), other[at].holding.has_turned_up())
+    if has_one or has_other { tally.chances += 1 }
+    if has_one and has_other { tally.hits += 1 }
+    if tally.chances == appearance_span { break }
+  }
+
+  tally
+}

@@ -66,3 +66,9 @@ test "changes are counted between the times that a piece could be read" {
 test "only the latest changes count" {
   expect changes(history_of("abcdefgh zzzzzzzzzzzzz")) == Tally { hits: 0, chances: 12 }
 }
+
+test "togetherness is counted over the latest issues that had either piece" {
+  expect togetherness(history_of("a..b.c0"), history_of("a..b..c")) == Tally { hits: 2, chances: 4 }
+  expect togetherness(history_of("aaa a.aaaaaaaaaaa"), history_of("... a.aaaaaaaaaaa"))
+    == Tally { hits: 12, chances: 12 }
+}

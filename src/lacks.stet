@@ -9,10 +9,15 @@ fn is_off_week(past: [Sighting], date: Date) -> Bool {
   history.rhythm(past) is :monthly(monthly) and not monthly.week.has(date)
 }
 
-// `now` is what the issue of `date` holds of the piece.
-pub fn judge(past: [Sighting], now: Holding, date: Date) -> Lack? {
+fn is_expected(past: [Sighting], date: Date, is_partner_here: Bool) -> Bool {
+  history.rhythm(past).is_due(date) or (is_partner_here and not is_off_week(past, date))
+}
+
+// `now` is what the issue of `date` holds of the piece. `is_partner_here` says that the piece is
+// half of a pair, and that the other half has turned up.
+pub fn judge(past: [Sighting], now: Holding, date: Date, is_partner_here: Bool) -> Lack? {
   match now {
-    :absent => if history.rhythm(past).is_due(date) { :absent } else { none }
+    :absent => if is_expected(past, date, is_partner_here) { :absent } else { none }
     :empty => if is_off_week(past, date) { none } else { :empty }
     :unreadable => :unreadable
     :filled(files) => {

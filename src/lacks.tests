@@ -2,9 +2,9 @@ import ./history { Fingerprint }
 import ./samples { history_of, holding_of, sunday }
 
 // Judges the Sunday that follows the history.
-fn verdict(marks: Str, now: u8) -> Lack? {
+fn verdict(marks: Str, now: u8, is_partner_here: Bool = false) -> Lack? {
   past = history_of(marks)
-  judge(past, holding_of(now), sunday(past.size))
+  judge(past, holding_of(now), sunday(past.size), is_partner_here)
 }
 
 test "a weekly piece is absent, and an occasional one isn't" {
@@ -41,6 +41,12 @@ test "a standing notice is left alone, even if it's been revised" {
 
 test "a piece in two files is carried over only if both are" {
   (old_file, new_file) = (Fingerprint { size: Int('c') }, Fingerprint { size: 1 })
-  expect judge(history_of("abc"), :filled([old_file, new_file]), sunday(3)) is none
-  expect judge(history_of("abc"), :filled([old_file, old_file]), sunday(3)) is :carried_over(_)
+  expect judge(history_of("abc"), :filled([old_file, new_file]), sunday(3), false) is none
+  expect judge(history_of("abc"), :filled([old_file, old_file]), sunday(3), false)
+    is :carried_over(_)
+}
+
+test "a piece is absent if its partner is here, unless it's monthly and this isn't its week" {
+  expect verdict("a..b...c.", '.', is_partner_here: true) == :absent
+  expect verdict("a... b... c.... .", '.', is_partner_here: true) is none
 }

@@ -59,6 +59,26 @@ test "the editor is told what's absent, empty and carried over, and why" with sc
   })
 }
 
+test "half of a pair is explained by the other half" with scenarios {
+  with_tool(() => {
+    put_quarter()
+    for number in [1, 3, 7, 12] { put(sunday(number), "Funeral (English).txt", "{number}") }
+    for number in [1, 3, 7] { put(sunday(number), "Funeral (Sāmoa).txt", "{number}") }
+    stdout = """
+      Issue of 29 Mar 2026: 1 piece needs attention.
+      Learned from 12 past issues, 4 Jan 2026 to 22 Mar 2026.
+
+      ABSENT
+        funeral (Samoan)
+          Occasional: in 3 of the last 12 issues.
+          Pairs with funeral (English), which is here: together in 3 of the last 3 issues with either.
+          Last seen as 2026-02-22/Funeral (Sāmoa).txt.
+
+      """
+    expect run_command("news --issue 2026-03-29") == CommandResult { exit_code: 1, stdout }
+  })
+}
+
 test "a complete issue passes, and what was left out is noted" with scenarios {
   with_tool(() => {
     put_quarter()

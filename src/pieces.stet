@@ -14,6 +14,40 @@ pub data Piece { topic: Text, language: Language = :unmarked }
 
 pub fn Piece.title(self) -> Text { "{@topic}{@language.label}" }
 
+// Pieces that may go by an English name and a Samoan one, with no marker on either.
+const translations: [(Str, Str)] = [
+  ("announcements", "faasilasilaga"),
+  ("baptism", "papatisoga"),
+  ("birthdays", "aso fanau"),
+  ("funeral", "maliu"),
+  ("hymns", "pese"),
+  ("news", "tala fou"),
+  ("news", "talafou"),
+  ("notices", "faasilasilaga"),
+  ("prayer", "tatalo"),
+  ("reading", "faitauga"),
+  ("sermon", "lauga"),
+  ("wedding", "faaipoipoga"),
+]
+
+// Returns the pieces whose names could make them this one's other half. An unmarked piece may be
+// in either language. Only their history says whether the two are a pair.
+pub fn Piece.possible_partners(self) -> List<Piece> {
+  others = Language.all.filter(language => language != @language)
+  var partners = others.map(language => Piece { topic: @topic, language })
+  for (english, samoan) in translations {
+    if @topic == english and @language != :samoan {
+      partners.append([Piece { topic: samoan }, Piece { topic: samoan, language: :samoan }])
+    }
+
+    if @topic == samoan and @language != :english {
+      partners.append([Piece { topic: english }, Piece { topic: english, language: :english }])
+    }
+  }
+
+  partners
+}
+
 const clutter_names: [Str] = ["thumbs.db", "desktop.ini", "__macosx"]
 const clutter_endings: [Str] = ["~", ".tmp", ".bak", ".part", ".crdownload"]
 

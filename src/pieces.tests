@@ -50,3 +50,11 @@ test "clutter" {
 }
 
 test "every file is some piece" (path: Text) { expect not title_of(path).is_blank() }
+
+test "if a piece could be another's partner, the other could be its" {
+  (english, samoan) = each(translations)
+  piece = Piece { topic: each(english, samoan, "roster"), language: each(Language.all) }
+  for partner in piece.possible_partners() {
+    expect partner != piece and partner.possible_partners().has(piece)
+  }
+}

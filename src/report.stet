@@ -4,7 +4,7 @@ import time { Date }
 import ./history { Rhythm, Sighting }
 import ./issues { File, Past }
 import ./lacks { Lack }
-import ./survey { Entry, Survey }
+import ./survey { Entry, Partner, Survey }
 
 table Section  | heading: Str {
   absent       | "ABSENT"
@@ -54,6 +54,13 @@ fn rhythm_line(past: [Sighting]) -> Text {
   }
 }
 
+fn partner_line(partner: Partner) -> Text {
+  title = partner.piece.title()
+  whereabouts = if partner.is_here { "is here" } else { "hasn't come" }
+  counts = "together in {partner.together.hits} of the last {partner.together.chances} issues"
+  "Pairs with {title}, which {whereabouts}: {counts} with either."
+}
+
 fn change_line(past: [Sighting]) -> Text {
   tally = history.changes(past)
   "Normally changes: it did {tally.hits} of the last {tally.chances.with_noun("time", "times")}."
@@ -74,6 +81,7 @@ fn explain(entry: Entry, lack: Lack) -> List<Text> {
   var lines = entry.files.map(file => file_line(file, lack))
   if lack is :carried_over(_) { lines.push(change_line(entry.past)) }
   lines.push(rhythm_line(entry.past))
+  if entry.partner is some(partner) { lines.push(partner_line(partner)) }
   if lack is :absent | :empty and entry.last_seen_as is some(path) {
     lines.push("Last seen as {path}.")
   }

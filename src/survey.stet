@@ -1,15 +1,19 @@
 // Sets the coming issue beside the past ones, a piece at a time.
 import time { Date }
-import ./history { Holding, Sighting }
+import ./history { Holding, Sighting, Tally }
 import ./issues { File, Issue, Past }
 import ./lacks { Lack }
 import ./pieces { Piece }
+
+// The other half of a pair. `is_here` says whether it's in the coming issue.
+pub data Partner { piece: Piece, together: Tally, is_here: Bool }
 
 // All that's known of one piece. `files` are those in the coming issue.
 pub data Entry {
   piece: Piece,
   past: List<Sighting>,
   last_seen_as: Text?,
+  partner: Partner?,
   files: List<File>,
   lack: Lack?,
 }
@@ -31,15 +35,31 @@ fn history_of(piece: Piece, past: [SortedIssue]) -> List<Sighting> {
   past.map(issue => Sighting { date: issue.date, holding: issue.holding(piece) })
 }
 
+// If there are several, this prefers one that's here.
+fn partner_of(piece: Piece, past: [SortedIssue], coming: SortedIssue) -> Partner? {
+  sightings = history_of(piece, past)
+  candidates = piece.possible_partners().map(other => Partner {
+    piece: other,
+    together: history.togetherness(sightings, history_of(other, past)),
+    is_here: coming.holding(other).has_turned_up(),
+  })
+
+  partners = candidates.filter(other => other.together.is_pattern())
+  partners.first_where(other => other.is_here) else partners.first()
+}
+
 fn examine(piece: Piece, past: [SortedIssue], coming: SortedIssue) -> Entry {
   sightings = history_of(piece, past)
   last_issue = past.last_where(issue => issue.holding(piece).has_turned_up())
+  partner = partner_of(piece, past, coming)
+  is_partner_here = partner is some(other) and other.is_here
   Entry {
     piece,
     past: sightings,
     last_seen_as: last_issue.map(issue => issue.files_of(piece)[0].path),
+    partner,
     files: coming.files_of(piece),
-    lack: lacks.judge(sightings, coming.holding(piece), coming.date),
+    lack: lacks.judge(sightings, coming.holding(piece), coming.date, is_partner_here),
   }
 }
 

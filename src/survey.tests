@@ -68,3 +68,25 @@ test "a folder that's unreadable doesn't count for a pattern" {
   gap = each("!", "news=?")
   expect lacks_of(["news=a", gap, gap, "news=b", gap, ""]).is_empty()
 }
+
+// Three issues have both files, too seldom for a rhythm.
+fn lacks_after_pairs(one: Str, other: Str, coming: Str) -> List<(Text, Lack)> {
+  both = ["a", "b", "c"].map(mark => "{one}={mark} {other}={mark}")
+  lacks_of([both[0], "x=a", both[1], "y=a", "z=a", both[2], coming])
+}
+
+test "half of a pair calls for the other half" {
+  expect lacks_after_pairs("maliu_en", "maliu_sm", "maliu_sm=d") == [("maliu (English)", :absent)]
+  expect lacks_after_pairs("maliu_en", "maliu_sm", "maliu_en=d") == [("maliu (Samoan)", :absent)]
+  expect lacks_after_pairs("funeral", "funeral_sm", "funeral_sm=d") == [("funeral", :absent)]
+  expect lacks_after_pairs("funeral", "maliu", "funeral=d") == [("maliu", :absent)]
+}
+
+test "a pair that's occasional may be left out whole" {
+  expect lacks_after_pairs("maliu_en", "maliu_sm", each("", "maliu_en=d maliu_sm=d")).is_empty()
+}
+
+test "a pair takes both matching names and a history" {
+  expect lacks_after_pairs("funeral_en", "wedding_sm", "funeral_en=d").is_empty()
+  expect lacks_of(["a_sm=a", "a_en=a", "a_sm=b", "a_en=b", "a_en=c a_sm=c", "a_en=d"]).is_empty()
+}
