@@ -6,14 +6,20 @@ import time { Date }
 import ./dates
 import ./history { Fingerprint }
 import ./issues { Contents, File, Issue, Past }
+import ./links { BadLink }
 import ./pieces { Piece }
 
 // How many past issues are learned from. Those that don't count aren't among them.
 const survey_span = 52
 
-pub type Archive { top: io.Folder }
+// `location` is the folder's absolute path.
+pub type Archive { top: io.Folder, location: Text }
 
-pub fn Archive.open(path: Path) -> Archive { Archive { top: io.Folder.open_to_read(path) } }
+pub fn Archive.open(path: Path) -> Archive {
+  Archive { top: io.Folder.open_to_read(path), location: io.real_path(path) }
+}
+
+fn Archive.follow(self, path: Str) -> Text { links.follow(@top, @location, path) }
 
 // Folders that have the same date make up one issue.
 pub data Dated { date: Date, folders: List<Text> }
@@ -38,12 +44,12 @@ pub fn Archive.index(self) -> Index {
 
 // A name that can't be looked up may be an issue, and is reported when it can't be listed.
 fn Archive.may_be_folder(self, name: Str) -> Bool {
-  stat = @top.stat(name) catch _ { return true }
+  stat = @top.stat(@follow(name)) catch _ { return true }
   stat?.kind is :folder
 }
 
 // Returns the path of everything below a folder but its subfolders and clutter, which isn't even
-// looked up.
+// looked up. A link to a subfolder isn't entered, so a loop of them can't hold this up.
 fn Archive.files_below(self, folder: Str) -> List<Text> {
   var paths = List<Text>(), waiting: List<Text> = [folder]
   while waiting.pop() is some(parent) {
@@ -61,19 +67,27 @@ fn Archive.files_below(self, folder: Str) -> List<Text> {
 fn Archive.list_issue(self, dated: Dated) -> Issue {
   var files = List<File>()
   for folder in dated.folders {
-    for path in @files_below(folder) {
-      piece = pieces.of_file(path[folder.size + 1..], dated.date)
-      contents = @glance_at(path) catch e { Contents.unreadable("{e.reason}") }
-      files.push(File { path, piece, contents })
+    place = @follow(folder)
+    for path in @files_below(place) {
+      piece = pieces.of_file(path[place.size + 1..], dated.date)
+      files.push(File { path, piece, contents: @examine(path, file => glance_at(file)) })
     }
   }
 
   Issue { date: dated.date, files }
 }
 
+fn Archive.examine(self, path: Str, inspect: fn(io.File) -> Contents fails io.Error) -> Contents {
+  inspect(@top.open(@follow(path))) catch e {
+    match e {
+      io.Error(failure) => Contents.unreadable("{failure.reason}")
+      BadLink(link) => Contents.unreadable(link.problem.message)
+    }
+  }
+}
+
 // Reads only as far as the first byte that isn't blank.
-fn Archive.glance_at(self, path: Str) -> Contents {
-  file = @top.open(path)
+fn glance_at(file: io.File) -> Contents {
   var at: Size = 0, is_start = true
   while file.next_at(edit at) is some(chunk) {
     text = if is_start { without_byte_order_mark(chunk) } else { chunk[..] }
@@ -95,8 +109,7 @@ fn without_byte_order_mark(text: [u8]) -> [u8] {
   }
 }
 
-fn Archive.read_in_full(self, path: Str) -> Contents {
-  file = @top.open(path)
+fn read_in_full(file: io.File) -> Contents {
   var hash = Sha256.new()
   file.fail_if_changed(() => file.read_with(chunk => hash.add(chunk)))
   :bytes(Fingerprint { size: hash.size(), digest: hash.digest() })
@@ -120,8 +133,18 @@ fn Sizes.is_shared(self, file: File) -> Bool {
 fn Archive.add_digests(self, edit issue: Issue, sizes: Sizes) {
   for edit file in issue.files {
     if not sizes.is_shared(file) { continue }
-    file.contents = @read_in_full(file.path) catch e { Contents.unreadable("{e.reason}") }
+    file.contents = @examine(file.path, opened => read_in_full(opened))
   }
+}
+
+// Asks Linux which of an issue's files some program has open for writing. It only says for the
+// user's own files on a local disk, and any other file is left out.
+pub fn Archive.being_written(self, issue: Issue) -> List<Text> {
+  readable = issue.files.filter(file => file.contents is not :unreadable(_))
+  readable.map(file => file.path).filter(path => {
+    answer = @top.is_open_for_writing(@follow(path)) catch _ { none }
+    answer == true
+  })
 }
 
 // `past` is oldest first.
@@ -133,7 +156,13 @@ pub fn Archive.read(self, earlier: [Dated], dated: Dated) -> Reading {
   sizes.add(coming)
   for _, older in reverse earlier {
     if counted == survey_span { break }
-    found = Past.listed(@list_issue(older)) catch e { Past.unlisted(older.date, e.unquoted()) }
+    found = Past.listed(@list_issue(older)) catch e {
+      match e {
+        io.Error(failure) => Past.unlisted(older.date, failure.unquoted())
+        BadLink(link) => Past.unlisted(older.date, link.message())
+      }
+    }
+
     if found.evidence() is some(issue) {
       counted += 1
       sizes.add(issue)

@@ -7,6 +7,7 @@ import system
 import time { Date }
 import zone
 import ./archive { Archive, Dated }
+import ./links { BadLink }
 import ./report
 import ./survey
 
@@ -55,6 +56,10 @@ fn check(path: Path, asked_for: Date?) -> Outcome {
 
   var notes = List<Text>()
   if choice.note is some(note) { notes.push(note) }
+  for file in folder.being_written(reading.coming) {
+    notes.push("{file} is still open for writing, so check again when it's saved.")
+  }
+
   notes.append(report.gaps(reading.past))
   if not index.undated.is_empty() {
     notes.push("Folders with no date in their names were skipped: {index.undated.join(", ")}.")
@@ -75,6 +80,7 @@ fn main() -> u8 {
   outcome = check(options.archive.path(), options.issue) catch e {
     message: Text = match e {
       io.Error(failure) => failure.unquoted()
+      BadLink(link) => link.message()
       zone.UnknownZone(failure) => "can't tell today's date, so give --issue: {failure}"
       NoIssue(:none_dated) => "found no dated folders. Name the folder that holds all the issues"
       NoIssue(:none_on(date)) => "no folder is dated {date}"
