@@ -1,4 +1,4 @@
-// lacks ARCHIVE [--issue DATE]
+// lacks ARCHIVE [--issue DATE] [--checklist]
 //
 // Learns from past newsletter folders what usually turns up, and lists what the coming issue lacks.
 import cli
@@ -15,7 +15,8 @@ import ./survey
 // Exits with 0 if nothing is lacking, 1 if something is, and 2 if it can't tell.
 data Options {
   archive: cli.File,
-  issue: Date?,  // check the issue of this date, such as 2027-01-10, and not the next one
+  issue: Date?,     // check the issue of this date, such as 2027-01-10, and not the next one
+  checklist: Bool,  // also list every pattern that was learned
 }
 
 Options is cli.Cli { archive as "ARCHIVE", issue as "--issue DATE" }
@@ -47,7 +48,7 @@ fn choose_issue(dated: [Dated], asked_for: Date?) -> Choice {
   }
 }
 
-fn check(path: Path, asked_for: Date?) -> Outcome {
+fn check(path: Path, asked_for: Date?, with_checklist: Bool) -> Outcome {
   folder = Archive.open(path)
   index = folder.index()
   choice = choose_issue(index.dated, asked_for)
@@ -65,7 +66,7 @@ fn check(path: Path, asked_for: Date?) -> Outcome {
     notes.push("Folders with no date in their names were skipped: {index.undated.join(", ")}.")
   }
 
-  io.with_stdout(print => print(report.write(found, notes)))
+  io.with_stdout(print => print(report.write(found, notes, with_checklist)))
   if found.has_lacks() {
     :lacking
   } else if found.has_enough_history() {
@@ -77,7 +78,7 @@ fn check(path: Path, asked_for: Date?) -> Outcome {
 
 fn main() -> u8 {
   options = cli.read<Options>("lacks") catch e { return cli.report(e) }
-  outcome = check(options.archive.path(), options.issue) catch e {
+  outcome = check(options.archive.path(), options.issue, options.checklist) catch e {
     message: Text = match e {
       io.Error(failure) => failure.unquoted()
       BadLink(link) => link.message()

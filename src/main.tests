@@ -51,7 +51,7 @@ test "the editor is told what's absent, empty and carried over, and why" with sc
       CARRIED OVER
         sermon
           2026-04-05/Sermon 2026-04-05.docx is byte for byte the same as on 29 Mar 2026.
-          Normally changes: it did 12 of the last 12 times.
+          Normally changes: it changed 12 of the last 12 times.
           Weekly: in 12 of the last 12 issues.
 
       """
@@ -76,6 +76,36 @@ test "half of a pair is explained by the other half" with scenarios {
 
       """
     expect run_command("news --issue 2026-03-29") == CommandResult { exit_code: 1, stdout }
+  })
+}
+
+test "the checklist has every pattern, and no one-off piece" with scenarios {
+  with_tool(() => {
+    put_quarter()
+    put(sunday(5), "picnic.txt", "x")
+    stdout = """
+      Issue of 29 Mar 2026: nothing is lacking.
+      Learned from 12 past issues, 4 Jan 2026 to 22 Mar 2026.
+
+      CHECKLIST
+        birthdays: not due
+          Monthly, in the first week: in 3 of 3 such issues, and 0 of 9 others.
+          Normally changes: it changed 2 of the last 2 times.
+        hall hire: here
+          Weekly: in 12 of the last 12 issues.
+          Standing: it changed 0 of the last 11 times.
+        hymns: here
+          Weekly: in 12 of the last 12 issues.
+          Normally changes: it changed 11 of the last 11 times.
+        sermon: here
+          Weekly: in 12 of the last 12 issues.
+          Normally changes: it changed 11 of the last 11 times.
+        youth news: here
+          Weekly: in 11 of the last 12 issues. Missed 22 Feb 2026.
+          Normally changes: it changed 10 of the last 10 times.
+
+      """
+    expect run_command("news --issue 2026-03-29 --checklist") == CommandResult { stdout }
   })
 }
 

@@ -24,8 +24,6 @@ fn day(date: Date) -> Text {
   "{date.day} {time.month_names[date.month - 1][..3]} {date.year}"
 }
 
-fn count_issues(count: Int) -> Text { count.with_noun("issue", "issues") }
-
 // Names the issues that it missed, among the last `chances` in which it was due.
 fn misses(past: [Sighting], rhythm: Rhythm, chances: Size) -> Text {
   due = past.filter(issue => rhythm.is_due(issue.date))
@@ -49,7 +47,7 @@ fn rhythm_line(past: [Sighting]) -> Text {
     :occasional => {
       tally = history.attendance(past)
       if tally.hits == 0 { return "New: not in any past issue." }
-      "Occasional: in {tally.hits} of the last {count_issues(tally.chances)}."
+      "Occasional: in {tally.hits} of the last {tally.chances.with_noun("issue", "issues")}."
     }
   }
 }
@@ -63,7 +61,12 @@ fn partner_line(partner: Partner) -> Text {
 
 fn change_line(past: [Sighting]) -> Text {
   tally = history.changes(past)
-  "Normally changes: it did {tally.hits} of the last {tally.chances.with_noun("time", "times")}."
+  if tally.chances == 0 {
+    return "Too few copies can be read to tell whether it changes."
+  }
+
+  kind = if tally.is_majority() { "Normally changes" } else { "Standing" }
+  "{kind}: it changed {tally.hits} of the last {tally.chances.with_noun("time", "times")}."
 }
 
 fn file_line(file: File, lack: Lack) -> Text {
@@ -76,12 +79,17 @@ fn file_line(file: File, lack: Lack) -> Text {
   }
 }
 
+fn pattern_lines(entry: Entry) -> List<Text> {
+  var lines: List<Text> = [rhythm_line(entry.past)]
+  if entry.partner is some(partner) { lines.push(partner_line(partner)) }
+  lines
+}
+
 // Says what's wrong, and then the history behind the expectation.
 fn explain(entry: Entry, lack: Lack) -> List<Text> {
   var lines = entry.files.map(file => file_line(file, lack))
   if lack is :carried_over(_) { lines.push(change_line(entry.past)) }
-  lines.push(rhythm_line(entry.past))
-  if entry.partner is some(partner) { lines.push(partner_line(partner)) }
+  lines.append(pattern_lines(entry))
   if lack is :absent | :empty and entry.last_seen_as is some(path) {
     lines.push("Last seen as {path}.")
   }
@@ -99,8 +107,8 @@ fn Page.heading(edit self, heading: Str) {
   @line(heading)
 }
 
-fn Page.entry(edit self, entry: Entry, details: [Text]) {
-  @line("  {entry.piece.title()}")
+fn Page.item(edit self, title: Str, details: [Text]) {
+  @line("  {title}")
   for detail in details { @line("    {detail}") }
 }
 
@@ -126,6 +134,21 @@ fn Page.summary(edit self, found: Survey) {
   }
 }
 
+fn status(entry: Entry) -> Text {
+  if entry.lack is some(lack) { return section_of(lack).heading }
+  if issues.holding(entry.files).has_turned_up() { "here" } else { "not due" }
+}
+
+// Lists every piece that has a pattern, and so makes the checklist that nobody wrote.
+fn Page.checklist(edit self, found: Survey) {
+  @heading("CHECKLIST")
+  for entry in found.entries {
+    if history.rhythm(entry.past) is :occasional and entry.partner is none { continue }
+    details = pattern_lines(entry) + [change_line(entry.past)]
+    @item("{entry.piece.title()}: {status(entry)}", details)
+  }
+}
+
 // Returns a line for each past issue or file that the survey had to do without.
 pub fn gaps(past: [Past]) -> List<Text> {
   past.flat_map(found => match found {
@@ -143,7 +166,7 @@ pub fn gaps(past: [Past]) -> List<Text> {
   })
 }
 
-pub fn write(found: Survey, notes: [Text]) -> Text {
+pub fn write(found: Survey, notes: [Text], with_checklist: Bool) -> Text {
   var page = Page {}
   page.summary(found)
   for section in Section.all {
@@ -151,10 +174,11 @@ pub fn write(found: Survey, notes: [Text]) -> Text {
       found.entries.filter(entry => entry.lack is some(lack) and section_of(lack) == section)
     if not flagged.is_empty() { page.heading(section.heading) }
     for entry in flagged {
-      page.entry(entry, explain(entry, entry.lack else panic("it was flagged")))
+      page.item(entry.piece.title(), explain(entry, entry.lack else panic("it was flagged")))
     }
   }
 
+  if with_checklist { page.checklist(found) }
   if not notes.is_empty() { page.heading("NOTES") }
   for note in notes { page.line("  {note}") }
   page.text
