@@ -29,6 +29,8 @@ pub data Tally { hits: Size, chances: Size }
 pub fn Tally.is_pattern(self) -> Bool { @hits >= fewest_for_pattern and 4 * @hits >= 3 * @chances }
 
 pub fn attendance(history: [Sighting]) -> Tally {
+  claim if history.all(past => past.holding.has_turned_up()) { result.hits == history.size }
+
   Tally { hits: history.count(past => past.holding.has_turned_up()), chances: history.size }
 }
 
@@ -36,6 +38,16 @@ pub fn attendance(history: [Sighting]) -> Tally {
 pub type Week = first | second | third | last | fourth
 
 pub fn Week.has(self, date: Date) -> Bool {
+  // The first week has the month's first Sunday, and so on.
+  spec earlier_in_month = (date.day - 1) / 7
+  claim result == match self {
+    :first => earlier_in_month == 0
+    :second => earlier_in_month == 1
+    :third => earlier_in_month == 2
+    :fourth => earlier_in_month == 3
+    :last => Date.of(date.year, date.month, date.day + 7) is none
+  }
+
   match self {
     :first => date.day <= 7
     :second => 8 <= date.day <= 14
@@ -65,12 +77,16 @@ fn monthly_in(week: Week, history: [Sighting]) -> Monthly {
 pub type Rhythm = weekly(Tally) | monthly(Monthly) | occasional
 
 // The issues from before a piece began don't count against it.
-pub fn since_first(history: [Sighting]) -> [Sighting] {
+fn since_first(history: [Sighting]) -> [Sighting] {
   start = history.find_where(past => past.holding.has_turned_up()) else history.size
   history[start..]
 }
 
 pub fn rhythm(history: [Sighting]) -> Rhythm {
+  claim if history.size >= 3 and history.all(past => past.holding.has_turned_up()) {
+    result is :weekly(_)
+  }
+
   lifetime = since_first(history)
   recent = attendance(lifetime.last_items(weekly_span))
   if recent.is_pattern() { return :weekly(recent) }
@@ -95,23 +111,53 @@ pub data Version { date: Date, files: List<Fingerprint> }
 // A piece that's saved in two formats has changed if either file has.
 pub fn Version.has_all(self, files: [Fingerprint]) -> Bool { files.all(file => @files.has(file)) }
 
-fn Sighting.version(self) -> Version? {
-  if @holding is :filled(files) { Version { date: @date, files } } else { none }
+spec fn Sighting.shows(self, version: Version) -> Bool {
+  @date == version.date and @holding is :filled(files) and files == version.files
 }
 
-// Returns the piece as it was the last time that it had something in it that can be read.
-pub fn last_version(history: [Sighting]) -> Version? {
-  history.filter_map(past => past.version()).last()
+// Returns the piece as it was each time that it had something in it that can be read.
+pub fn versions(history: [Sighting]) -> List<Version> {
+  claim every version in result {
+    any past in history { past.shows(version) }
+  }
+
+  claim if history.all(past => past.holding is :filled(_)) {
+    result.size == history.size and every at in 0..history.size { history[at].shows(result[at]) }
+  }
+
+  var found = List<Version>()
+  for done, past in history {
+    invariant every version in found {
+      any earlier in history { earlier.shows(version) }
+    }
+
+    invariant if history.all(each => each.holding is :filled(_)) {
+      found.size == done and every at in 0..done { history[at].shows(found[at]) }
+    }
+
+    if past.holding is :filled(files) { found.push(Version { date: past.date, files }) }
+  }
+
+  found
 }
+
+spec fn is_change(all: [Version], at: Int) -> Bool { not all[at - 1].has_all(all[at].files) }
 
 // Counts the times that the piece differed from the time before.
-pub fn changes(history: [Sighting]) -> Tally {
-  all = history.filter_map(past => past.version())
-  versions = all.last_items(appearance_span + 1)
+pub fn changes(all: [Version]) -> Tally {
+  claim (result.chances > 0) == (all.size > 1)
+  claim if every at in 1..all.size { is_change(all, at) } { result.hits == result.chances }
+  claim if every at in 1..all.size { not is_change(all, at) } { result.hits == 0 }
+
+  first = max(all.size - appearance_span, 1)
   var tally = Tally { hits: 0, chances: 0 }
-  for at in 1..versions.size {
+  for at in first..all.size {
+    invariant tally.chances == at - first
+    invariant if every i in 1..all.size { is_change(all, i) } { tally.hits == tally.chances }
+    invariant if every i in 1..all.size { not is_change(all, i) } { tally.hits == 0 }
+
     tally.chances += 1
-    if not versions[at - 1].has_all(versions[at].files) { tally.hits += 1 }
+    if not all[at - 1].has_all(all[at].files) { tally.hits += 1 }
   }
 
   tally

@@ -57,14 +57,16 @@ test "every date is in one week of its month, or in both the fourth and the last
   expect weeks.size == 1 or weeks == [Week.last, Week.fourth]
 }
 
+fn changes_in(marks: Str) -> Tally { changes(versions(history_of(marks))) }
+
 test "changes are counted between the times that a piece could be read" {
-  expect changes(history_of("abbc")) == Tally { hits: 2, chances: 3 }
-  expect changes(history_of("a.a0a?b")) == Tally { hits: 1, chances: 3 }
-  expect changes(history_of(each("", "a", ".a."))) == Tally { hits: 0, chances: 0 }
+  expect changes_in("abbc") == Tally { hits: 2, chances: 3 }
+  expect changes_in("a.a0a?b") == Tally { hits: 1, chances: 3 }
+  expect changes_in(each("", "a", ".a.")) == Tally { hits: 0, chances: 0 }
 }
 
 test "only the latest changes count" {
-  expect changes(history_of("abcdefgh zzzzzzzzzzzzz")) == Tally { hits: 0, chances: 12 }
+  expect changes_in("abcdefgh zzzzzzzzzzzzz") == Tally { hits: 0, chances: 12 }
 }
 
 test "togetherness is counted over the latest issues that had either piece" {

@@ -4,6 +4,25 @@ import ./history { Holding, Sighting }
 
 pub type Lack = absent | empty | carried_over(from: Date) | unreadable
 
+spec fn is_there(holding: Holding) -> Bool { holding is not :absent | :empty }
+
+spec fn has_all_of(holding: Holding, other: Holding) -> Bool {
+  holding is :filled(files) and other is :filled(wanted) and wanted.all(file => files.has(file))
+}
+
+spec fn is_always_new(past: [Sighting]) -> Bool {
+  past.all(issue => issue.holding is :filled(_))
+    and every at in 1..past.size { not has_all_of(past[at - 1].holding, past[at].holding) }
+}
+
+spec fn has_never_changed(past: [Sighting]) -> Bool {
+  every one in past {
+    every other in past {
+      if one.holding is :filled(_) and other.holding is :filled(_) { one.holding == other.holding }
+    }
+  }
+}
+
 // Tests whether the piece is monthly, and this isn't its week.
 fn is_off_week(past: [Sighting], date: Date) -> Bool {
   history.rhythm(past) is :monthly(monthly) and not monthly.week.has(date)
@@ -16,13 +35,45 @@ fn is_expected(past: [Sighting], date: Date, is_partner_here: Bool) -> Bool {
 // `now` is what the issue of `date` holds of the piece. `is_partner_here` says that the piece is
 // half of a pair, and that the other half has turned up.
 pub fn judge(past: [Sighting], now: Holding, date: Date, is_partner_here: Bool) -> Lack? {
+  // A piece that has been in every past issue, and in at least three, is missed.
+  claim if now is :absent and past.size >= 3 and past.all(issue => is_there(issue.holding)) {
+    result == :absent
+  }
+
+  // A weekly piece is missed in every week, and a monthly one in its own week and no other.
+  claim if now is :absent {
+    match history.rhythm(past) {
+      :weekly(_) => result == :absent
+      :monthly(monthly) => result == if monthly.week.has(date) { :absent } else { none }
+      :occasional => result == if is_partner_here { :absent } else { none }
+    }
+  }
+
+  // Nobody is sent to look for a piece that's in the folder.
+  claim if result == :absent { now is :absent }
+  claim if result == :empty { now is :empty }
+
+  // A piece that has been new in every issue is flagged if it's the same as in the last.
+  claim if past.size >= 2 and is_always_new(past) and now == past[past.size - 1].holding {
+    result == :carried_over(past[past.size - 1].date)
+  }
+
+  // A piece that has never changed is left alone.
+  claim if has_never_changed(past) { result is not some(:carried_over(_)) }
+
+  // New work is never called old: all of it really was in the issue that's named.
+  claim if result is some(:carried_over(from)) {
+    now is :filled(_) and past.any(issue => issue.date == from and has_all_of(issue.holding, now))
+  }
+
   match now {
     :absent => if is_expected(past, date, is_partner_here) { :absent } else { none }
     :empty => if is_off_week(past, date) { none } else { :empty }
     :unreadable => :unreadable
     :filled(files) => {
-      last = try history.last_version(past)
-      is_stale = last.has_all(files) and history.changes(past).is_majority()
+      versions = history.versions(past)
+      last = try versions.last()
+      is_stale = last.has_all(files) and history.changes(versions).is_majority()
       if is_stale { :carried_over(last.date) } else { none }
     }
   }

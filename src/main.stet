@@ -11,6 +11,9 @@ import ./links { BadLink }
 import ./report
 import ./survey
 
+// The volunteers' files are never changed.
+claim never uses files except [files.read]
+
 // Lists what the coming issue of a newsletter lacks. ARCHIVE has a dated folder for each issue.
 // Exits with 0 if nothing is lacking, 1 if something is, and 2 if it can't tell.
 data Options {

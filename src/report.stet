@@ -60,7 +60,7 @@ fn partner_line(partner: Partner) -> Text {
 }
 
 fn change_line(past: [Sighting]) -> Text {
-  tally = history.changes(past)
+  tally = history.changes(history.versions(past))
   if tally.chances == 0 {
     return "Too few copies can be read to tell whether it changes."
   }

@@ -78,6 +78,14 @@ pub fn run(past: [Past], coming: Issue) -> Survey {
   compare(past.filter_map(each => each.evidence()), coming)
 }
 
+// A past issue that can't be listed changes nothing in the survey, wherever it comes.
+pub proof fn unlisted_counts_neither_way(before: [Past], gap: Past, after: [Past], coming: Issue) {
+  require gap is :unlisted(_, _)
+  require before.size + 1 + after.size <= Size.max_items()
+
+  claim run(before + [gap] + after, coming) == run(before + after, coming)
+}
+
 // With less history than this, nothing can be found absent.
 pub fn Survey.has_enough_history(self) -> Bool { @learned_from.size >= history.fewest_for_pattern }
 
