@@ -1,5 +1,7 @@
 import system { FakeDisk }
+import ./report
 import ./samples { sunday }
+import ./survey
 
 with Fs, Disk, FileInfo, FileControl = FakeDisk.new()
 
@@ -75,4 +77,13 @@ test "an unreadable issue doesn't use up one of the 52" {
   Fs.denied = ["news/{sunday(30)}", "news/{sunday(58)}"]
   counted = read_latest().past.filter_map(found => found.evidence()?.date)
   expect counted.size == 52 and counted[0] == sunday(5)
+}
+
+test "whichever call to the disk fails, a carried-over piece doesn't pass unremarked" {
+  for number in 0..5 { put("{sunday(number)}/sermon.txt", "{min(number, 3)}") }
+  Fs.failing_calls = [each(0..400)]
+  reading = read_latest() catch _ { return }
+  found = survey.run(reading.past, reading.coming)
+  expect found.date == sunday(4)
+  expect found.has_lacks() or not report.gaps(reading.past).is_empty()
 }

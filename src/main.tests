@@ -1,5 +1,7 @@
 // These tests run the real main on a simulated machine.
+import random
 import server/scenarios { CommandResult, main_host, run_command, start_command, write_file }
+import ./model { Week }
 import ./samples { sunday }
 
 fn with_tool(scene: fn()) { scenarios.run(main, autostart: false, scene) }
@@ -181,5 +183,64 @@ test "a reader that goes away ends the tool with 141" with scenarios {
     process = start_command("news")
     process.close_output()
     expect process.wait_for_exit(1m) == 141
+  })
+}
+
+type Habit = weekly | monthly | month_end | now_and_then
+
+fn is_habitual(habit: Habit, date: Date, edit rng: random.Rng) -> Bool {
+  match habit {
+    :weekly => true
+    :monthly => 22 <= date.day <= 28
+    :month_end => date.plus_days(7)?.month != date.month
+    :now_and_then => rng.below(3) == 0
+  }
+}
+
+// Volunteers keep to the habit, but slip about once in `slips_in` times.
+fn next_mark(is_due: Bool, slips_in: Int, versions: Int, edit rng: random.Rng) -> Text {
+  if rng.below(slips_in) == 0 { return ["", ".", "0"][rng.below(3)] }
+  if is_due { "{rng.below(versions)}" } else { "." }
+}
+
+// Returns the heading that a piece is listed under, in lower case, or "" if it isn't listed.
+fn heading_over(title: Str, output: Str) -> Text {
+  var heading = ""
+  for line in output.lines() {
+    if line == "  {title}" { return heading }
+    if not line.starts_with(" ") { heading = line.lower_ascii() }
+  }
+
+  ""
+}
+
+test "the report agrees with a plain model" (seed: u32, habit: Habit) with scenarios {
+  with_tool(() => {
+    var rng = random.new(seed), past = List<Week>()
+    (weeks, slips_in, versions) = (1 + rng.below(65), 3 + rng.below(20), 1 + rng.below(4))
+    for number in 0..=weeks {
+      date = sunday(number)
+      is_due = is_habitual(habit, date, edit rng)
+      slips = if number == weeks { 2 } else { slips_in }
+      english = next_mark(is_due, slips, versions, edit rng)
+      samoan = next_mark(is_due, slips, versions, edit rng)
+      put(date, "cover.txt", "cover")
+      if english != "." { put(date, "Notices {date} EN.txt", english) }
+      if samoan != "." {
+        put(date, "Samoan/notices {date.day}.{date.month}.txt", samoan)
+      }
+
+      week = Week { date, marks: [english, samoan] }
+      if number == weeks {
+        output = run_command("news --issue {date}").stdout
+        for half, title in ["notices (English)", "notices (Samoan)"] {
+          expect heading_over(title, output) == model.verdict(past.last_items(52), week, half)
+        }
+      } else if rng.below(8) == 0 {
+        deny("{date}")
+      } else {
+        past.push(week)
+      }
+    }
   })
 }

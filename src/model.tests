@@ -1,0 +1,58 @@
+// A slow, plain version of the rules in README.md, which calls none of the program's code.
+// A mark is "." if the piece is absent, "" if it's empty, and otherwise its bytes.
+import time { Date }
+
+pub data Week { date: Date, marks: [Text; 2] }
+
+fn came(mark: Str) -> Bool { mark != "." and mark != "" }
+
+fn usually(hits: Int, chances: Int) -> Bool { hits >= 3 and F64(hits) / F64(chances) >= 0.75 }
+
+// Slots 0 to 3 are the first to the fourth week, and -1 is the last.
+fn is_in(slot: Int, date: Date) -> Bool {
+  if slot == -1 { date.plus_days(7)?.month != date.month } else { (date.day - 1) / 7 == slot }
+}
+
+fn usual_slot(weeks: [Week], half: Int) -> Int? {
+  var best: Int? = none, fewest = Int.max_value()
+  for slot in [0, 1, 2, -1, 3] {
+    due = weeks.count(week => is_in(slot, week.date))
+    on_time = weeks.count(week => is_in(slot, week.date) and came(week.marks[half]))
+    strays = weeks.count(week => came(week.marks[half])) - on_time
+    is_monthly = usually(on_time, due) and F64(strays) <= F64(weeks.size - due) / 4.0
+    if is_monthly and due - on_time + strays < fewest {
+      best = slot
+      fewest = due - on_time + strays
+    }
+  }
+
+  best
+}
+
+// Returns the name of what one half of a pair lacks, or "" if nothing.
+pub fn verdict(past: [Week], now: Week, half: Int) -> Text {
+  var lifetime = past
+  while lifetime.size > 0 and not came(lifetime[0].marks[half]) { lifetime = lifetime[1..] }
+  recent = lifetime.last_items(12)
+  is_weekly = usually(recent.count(week => came(week.marks[half])), recent.size)
+  slot = if is_weekly { none } else { usual_slot(lifetime.last_items(26), half) }
+  is_off_week = slot is some(usual) and not is_in(usual, now.date)
+
+  mark = now.marks[half]
+  if not came(mark) and is_off_week { return "" }
+  if mark == "" { return "empty" }
+  if mark == "." {
+    either = copy past.filter(week => came(week.marks[0]) or came(week.marks[1])).last_items(12)
+    both = either.count(week => came(week.marks[0]) and came(week.marks[1]))
+    is_called_for = usually(both, either.size) and came(now.marks[1 - half])
+    return if is_weekly or slot is not none or is_called_for { "absent" } else { "" }
+  }
+
+  copies = copy past.map(week => week.marks[half]).filter(each => came(each)).last_items(13)
+  var lead = 0
+  for at in 1..copies.size {
+    lead += if copies[at] == copies[at - 1] { -1 } else { 1 }
+  }
+
+  if lead > 0 and copies.last() == mark { "carried over" } else { "" }
+}
