@@ -79,7 +79,9 @@ fn without_copy_number(name: Str) -> Text {
 
 // Removes the words that mark a version of a piece, as in "Copy of sermon v2 final".
 fn without_revision_words(words: [Text]) -> List<Text> {
-  var kept = List<Text>(), rest = words
+  // At the start, "final" is likelier to be part of the name, as in "Final prayer".
+  start = if words is ["final", _, ..] { 1 } else { 0 }
+  var kept: List<Text> = words[..start], rest = words[start..]
   while not rest.is_empty() {
     match rest {
       ["copy", "of", ..] => rest = rest[2..]

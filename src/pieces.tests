@@ -16,6 +16,10 @@ test "dates, revision marks and extensions don't make a new piece" {
   expect title_of(path) == "sermon"
 }
 
+test "the final prayer isn't a version of the prayer" {
+  expect title_of("Final prayer final.txt") == "final prayer"
+}
+
 test "a language is marked anywhere in the name, or by a subfolder" {
   samoan = each(
     "notices_sm.txt",
