@@ -3,11 +3,17 @@
 ## Open questions
 SPEC.md is a short brief. These were decided without the owner, and are the likeliest to be wrong.
 
-1. **How often is "usually"?** Three times in four, and at least three times.
+1. **How often is "usually"?** Three times in four, and at least three times. So a piece that comes
+   twice a month or once a quarter is never expected on its own.
 2. **Half of a monthly pair comes outside its usual week. Is the other half absent?** No. SPEC.md
    says "only in its usual week", and that wins over the pair.
 3. **Which folder is the coming issue?** The first that's dated today or later, and otherwise the
-   latest.
+   latest, with a note that says so.
+4. **How does this church name its two languages?** By a word in the file's name or its subfolder's,
+   such as "Samoan", "SM", "English" or "Peretania", or by a dozen translated names such as "lauga"
+   and "sermon". Both lists are in src/pieces.stet, and a Samoan speaker should look them over.
+5. **Is a document with a blank page empty?** No. Empty means no bytes, or only spaces, line breaks,
+   zeros and a byte-order mark.
 
 ## Rules that must always hold
 1. If a piece comes every week and isn't in this issue, I'm told.
@@ -17,3 +23,34 @@ SPEC.md is a short brief. These were decided without the owner, and are the like
 5. If one half of a Samoan and English pair is in, I'm told when the other isn't.
 6. A past folder that can't be read counts neither for nor against a pattern.
 7. The volunteers' files are never changed.
+
+## Other rules
+Folders
+- An issue's folder is directly in the archive, and has a day, a month and a year in its name.
+  Months may be named in English or Samoan. Other folders are skipped and noted.
+- 03-01-2027 is read in whichever order puts the most folders a week apart, and day first on a tie.
+- Folders with the same date are one issue. Issues after the coming one are ignored.
+- A past issue counts neither way, and is noted, if any part of it can't be listed, if it has no
+  files, or if none of them can be read. If the coming issue can't be listed, there's no report.
+- With fewer than three past issues that count, it never says that nothing is lacking.
+
+Names
+- A subfolder's name is part of its files' names.
+- Numbers that aren't dates stay, so "reading 1" and "reading 2" are two pieces. Two bare numbers,
+  as in "10-01", are a date only in the week up to the issue.
+- "Copy", "draft", "revised", "updated", "v2" and "(2)" are dropped, and so is "final" unless it
+  begins the name.
+- A piece with no language in its name can pair with one that has, as "notices" with "notices SM".
+- Hidden files, Office's lock files, backups, unfinished downloads and thumbnails are ignored.
+
+Contents
+- An empty file is flagged whether or not it was expected, unless it's a monthly piece outside its
+  week. In a past issue, it counts as not having come.
+- A file that can't be read is flagged in the coming issue. In a past one it counts as having come,
+  and says nothing about whether the piece changes.
+- "Last time" is the last issue in which the piece had something that can be read. So a monthly
+  piece is compared with last month's, and is flagged if it's left over in another week too.
+- A piece that has come only once isn't known to change, and isn't called carried over.
+- A piece in several files is empty, or carried over, only if none of them has anything new.
+- Symbolic links are followed inside the archive, but not out of it or into an issue's subfolder.
+- A file in the coming issue that another program has open for writing is noted, where Linux says.
