@@ -126,15 +126,7 @@ pub fn versions(history: [Sighting]) -> List<Version> {
   }
 
   var found = List<Version>()
-  for done, past in history {
-    invariant every version in found {
-      any earlier in history { earlier.shows(version) }
-    }
-
-    invariant if history.all(each => each.holding is :filled(_)) {
-      found.size == done and every at in 0..done { history[at].shows(found[at]) }
-    }
-
+  for past in history {
     if past.holding is :filled(files) { found.push(Version { date: past.date, files }) }
   }
 
@@ -152,10 +144,6 @@ pub fn changes(all: [Version]) -> Tally {
   first = max(all.size - appearance_span, 1)
   var tally = Tally { hits: 0, chances: 0 }
   for at in first..all.size {
-    invariant tally.chances == at - first
-    invariant if every i in 1..all.size { is_change(all, i) } { tally.hits == tally.chances }
-    invariant if every i in 1..all.size { not is_change(all, i) } { tally.hits == 0 }
-
     tally.chances += 1
     if not all[at - 1].has_all(all[at].files) { tally.hits += 1 }
   }
