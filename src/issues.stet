@@ -13,9 +13,17 @@ pub data Issue { date: Date, files: List<File> }
 // An issue is unlisted if any of its folders or subfolders couldn't be listed.
 pub type Past = listed(Issue) | unlisted(Date, reason: Text)
 
+// The whole folder could be listed, and it has a file that can be read.
+pub spec fn Past.is_readable(self) -> Bool {
+  self is :listed(issue) and any file in issue.files { file.contents is :blank | :bytes(_) }
+}
+
 // Returns the issue if it counts for and against patterns. A folder with no files is a week with
 // no newsletter.
 pub fn Past.evidence(self) -> read Issue? {
+  claim (result is not none) == @is_readable()
+  claim if result is some(issue) { self == :listed(issue) }
+
   :listed(issue) = self else return none
   if issue.files.all(file => file.contents is :unreadable(_)) { none } else { issue }
 }

@@ -78,9 +78,10 @@ pub fn run(past: [Past], coming: Issue) -> Survey {
   compare(past.filter_map(each => each.evidence()), coming)
 }
 
-// A past issue that can't be listed changes nothing in the survey, wherever it comes.
-pub proof fn unlisted_counts_neither_way(before: [Past], gap: Past, after: [Past], coming: Issue) {
-  require gap is :unlisted(_, _)
+// A past issue that can't be listed, has no files or has none that can be read changes nothing in
+// the survey, wherever it comes.
+pub proof fn gap_counts_neither_way(before: [Past], gap: Past, after: [Past], coming: Issue) {
+  require not gap.is_readable()
   require before.size + 1 + after.size <= Size.max_items()
 
   claim run(before + [gap] + after, coming) == run(before + after, coming)
