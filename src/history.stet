@@ -1,6 +1,7 @@
 // What one piece's past says about it. A history has a sighting for each past issue that counts,
 // oldest first.
 import time { Date }
+import ./rules
 
 // How far back each rhythm looks, in issues. A piece that has stopped coming is soon forgotten.
 const weekly_span = 12
@@ -30,6 +31,7 @@ pub fn Tally.is_pattern(self) -> Bool { @hits >= fewest_for_pattern and 4 * @hit
 
 pub fn attendance(history: [Sighting]) -> Tally {
   claim if history.all(past => past.holding.has_turned_up()) { result.hits == history.size }
+  claim result.hits == rules.times_there(history) and result.chances == history.size
 
   Tally { hits: history.count(past => past.holding.has_turned_up()), chances: history.size }
 }
@@ -67,11 +69,36 @@ fn Monthly.is_pattern(self) -> Bool {
 fn Monthly.exceptions(self) -> Int { @in_week.chances - @in_week.hits + @in_other_weeks.hits }
 
 fn monthly_in(week: Week, history: [Sighting]) -> Monthly {
+  claim result.week == week
+  claim result.is_pattern() == rules.mostly_keeps_to(week, history)
+  claim result.exceptions() >= 0
+  claim (result.is_pattern() and result.exceptions() == 0) == rules.always_keeps_to(week, history)
+
+  proof rules.always_is_without_exception(week, history)
   Monthly {
     week,
     in_week: attendance(history.filter(past => week.has(past.date))),
     in_other_weeks: attendance(history.filter(past => not week.has(past.date))),
   }
+}
+
+// Of the weeks that make a pattern, returns the one with the fewest exceptions.
+fn best_week(history: [Sighting]) -> Monthly? {
+  claim if result is some(best) { rules.mostly_keeps_to(best.week, history) }
+  claim every week: Week {
+    if rules.mostly_keeps_to(week, history) { result is not none }
+  }
+
+  claim every week: Week {
+    if rules.always_keeps_to(week, history) {
+      result is some(best) and rules.always_keeps_to(best.week, history)
+    }
+  }
+
+  claim if rules.always_keeps_to(:last, history) { result?.week == :last }
+
+  fits = Week.all.map(week => monthly_in(week, history))
+  fits.filter(fit => fit.is_pattern()).min_by(fit => fit.exceptions())
 }
 
 pub type Rhythm = weekly(Tally) | monthly(Monthly) | occasional
@@ -87,13 +114,25 @@ pub fn rhythm(history: [Sighting]) -> Rhythm {
     result is :weekly(_)
   }
 
+  claim (result is :weekly(_)) == rules.is_weekly(history)
+
+  spec half_year = rules.lately(history, 26)
+  claim if result is :monthly(monthly) { rules.mostly_keeps_to(monthly.week, half_year) }
+  claim if result is :occasional {
+    every week: Week { not rules.mostly_keeps_to(week, half_year) }
+  }
+
+  claim every week: Week {
+    if rules.is_clearly_monthly(history, week) {
+      result is :monthly(monthly) and monthly.week == week
+    }
+  }
+
   lifetime = since_first(history)
   recent = attendance(lifetime.last_items(weekly_span))
   if recent.is_pattern() { return :weekly(recent) }
 
-  fits = Week.all.map(week => monthly_in(week, lifetime.last_items(monthly_span)))
-  best =
-    fits.filter(fit => fit.is_pattern()).min_by(fit => fit.exceptions()) else return :occasional
+  best = best_week(lifetime.last_items(monthly_span)) else return :occasional
   :monthly(best)
 }
 

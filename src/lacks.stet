@@ -1,10 +1,9 @@
 // Decides what, if anything, the editor is told about one piece.
 import time { Date }
-import ./history { Holding, Sighting }
+import ./history { Holding, Sighting, Week }
+import ./rules { is_there }
 
 pub type Lack = absent | empty | carried_over(from: Date) | unreadable
-
-spec fn is_there(holding: Holding) -> Bool { holding is not :absent | :empty }
 
 spec fn has_all_of(holding: Holding, other: Holding) -> Bool {
   holding is :filled(files) and other is :filled(wanted) and wanted.all(file => files.has(file))
@@ -49,6 +48,17 @@ pub fn judge(past: [Sighting], now: Holding, date: Date, is_partner_here: Bool) 
     }
   }
 
+  // The same, from the history itself.
+  claim if now is :absent and rules.is_weekly(past) { result == :absent }
+  claim every week: Week {
+    if now is :absent and rules.is_clearly_monthly(past, week) {
+      result == if week.has(date) { :absent } else { none }
+    }
+  }
+
+  // Nobody is asked for a one-off.
+  claim if result == :absent and not is_partner_here { rules.times_there(past) >= 3 }
+
   // Nobody is sent to look for a piece that's in the folder.
   claim if result == :absent { now is :absent }
   claim if result == :empty { now is :empty }
@@ -66,6 +76,7 @@ pub fn judge(past: [Sighting], now: Holding, date: Date, is_partner_here: Bool) 
     now is :filled(_) and past.any(issue => issue.date == from and has_all_of(issue.holding, now))
   }
 
+  proof rules.a_rhythm_takes_three(past)
   match now {
     :absent => if is_expected(past, date, is_partner_here) { :absent } else { none }
     :empty => if is_off_week(past, date) { none } else { :empty }

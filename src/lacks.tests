@@ -20,6 +20,28 @@ test "a monthly piece is expected only in its week" {
   expect verdict("a... b... c.... {later}", each('.', '0')) is none
 }
 
+// `place` counts a month's Sundays from 0, and -1 is its last.
+fn is_sunday_number(place: Int, number: Int) -> Bool {
+  month = sunday(number).month
+  if place == -1 { return sunday(number + 1).month != month }
+  sunday(number - place).month == month and sunday(number - place - 1).month != month
+}
+
+// The calendar repeats after 28 years.
+test "after half a year, a monthly piece is asked for on its own Sunday alone, in any year" {
+  place = each(-1..4)
+  var past = List<Sighting>()
+  for number in 0..29 * 53 {
+    (date, is_due) = (sunday(number), is_sunday_number(place, number))
+    if number >= 26 {
+      lack = judge(past.last_items(52), :absent, date, is_partner_here: false)
+      expect (date, lack == :absent) == (date, is_due)
+    }
+
+    past.push(Sighting { date, holding: holding_of(if is_due { 'a' } else { '.' }) })
+  }
+}
+
 test "an empty or unreadable file is flagged even with no history" {
   expect verdict("", '0') == :empty
   expect verdict("", '?') == :unreadable
