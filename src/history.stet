@@ -154,6 +154,10 @@ spec fn Sighting.shows(self, version: Version) -> Bool {
   @date == version.date and @holding is :filled(files) and files == version.files
 }
 
+spec fn are_shown(all: [Version], copies: [Sighting]) -> Bool {
+  all.size == copies.size and every at in 0..all.size { copies[at].shows(all[at]) }
+}
+
 // Returns the piece as it was each time that it had something in it that can be read.
 pub fn versions(history: [Sighting]) -> List<Version> {
   claim every version in result {
@@ -164,8 +168,12 @@ pub fn versions(history: [Sighting]) -> List<Version> {
     result.size == history.size and every at in 0..history.size { history[at].shows(result[at]) }
   }
 
+  claim are_shown(result, rules.copies(history))
+
   var found = List<Version>()
-  for past in history {
+  for at, past in history {
+    invariant are_shown(found, rules.copies(history[..at]))
+
     if past.holding is :filled(files) { found.push(Version { date: past.date, files }) }
   }
 
@@ -179,10 +187,24 @@ pub fn changes(all: [Version]) -> Tally {
   claim (result.chances > 0) == (all.size > 1)
   claim if every at in 1..all.size { is_change(all, at) } { result.hits == result.chances }
   claim if every at in 1..all.size { not is_change(all, at) } { result.hits == 0 }
+  claim result.chances == (all.size - 1).clamp(0, 12)
+  claim every history: List<Sighting> {
+    if are_shown(all, rules.copies(history)) {
+      result.hits == rules.times_changed(rules.copies(history), all.size - 12)
+    }
+  }
 
   first = max(all.size - appearance_span, 1)
   var tally = Tally { hits: 0, chances: 0 }
   for at in first..all.size {
+    invariant tally.chances == at - first
+    invariant every history: List<Sighting> {
+      if are_shown(all, rules.copies(history)) {
+        tally.hits
+          == range_list(first, at).count(each => rules.is_new_at(rules.copies(history), each))
+      }
+    }
+
     tally.chances += 1
     if not all[at - 1].has_all(all[at].files) { tally.hits += 1 }
   }

@@ -1,13 +1,9 @@
 // Decides what, if anything, the editor is told about one piece.
 import time { Date }
 import ./history { Holding, Sighting, Week }
-import ./rules { is_there }
+import ./rules { has_all_of, is_there }
 
 pub type Lack = absent | empty | carried_over(from: Date) | unreadable
-
-spec fn has_all_of(holding: Holding, other: Holding) -> Bool {
-  holding is :filled(files) and other is :filled(wanted) and wanted.all(file => files.has(file))
-}
 
 spec fn is_always_new(past: [Sighting]) -> Bool {
   past.all(issue => issue.holding is :filled(_))
@@ -71,12 +67,27 @@ pub fn judge(past: [Sighting], now: Holding, date: Date, is_partner_here: Bool) 
   // A piece that has never changed is left alone.
   claim if has_never_changed(past) { result is not some(:carried_over(_)) }
 
+  // Whatever its gaps, a piece is flagged just if it normally changes, and hasn't since last time.
+  spec copies = rules.copies(past)
+  spec is_as_last_time = copies.last() is some(last) and has_all_of(last.holding, now)
+  claim (result is some(:carried_over(_))) == (is_as_last_time and rules.normally_changes(copies))
+  claim if result is some(:carried_over(from)) { copies.last()?.date == from }
+
+  // One repeat doesn't make a sermon a standing notice, nor one correction a notice a sermon.
+  spec changed = rules.times_changed(copies, first: 1)
+  claim if copies.size >= 4 and changed >= copies.size - 2 and is_as_last_time {
+    result is some(:carried_over(_))
+  }
+
+  claim if copies.size >= 3 and changed <= 1 { result is not some(:carried_over(_)) }
+
   // New work is never called old: all of it really was in the issue that's named.
   claim if result is some(:carried_over(from)) {
     now is :filled(_) and past.any(issue => issue.date == from and has_all_of(issue.holding, now))
   }
 
   proof rules.a_rhythm_takes_three(past)
+  proof rules.latest_changes_are_among_all(copies)
   match now {
     :absent => if is_expected(past, date, is_partner_here) { :absent } else { none }
     :empty => if is_off_week(past, date) { none } else { :empty }

@@ -61,6 +61,15 @@ test "a standing notice is left alone, even if it's been revised" {
   expect verdict(each("bbbb", "aaab", "aab", "b"), 'b') is none
 }
 
+test "a sermon that was repeated once is still flagged, from its fourth copy on" {
+  expect verdict(each("aabc", "abbc", "abcc"), 'c') == :carried_over(sunday(3))
+  expect verdict(each("aac", "acc"), 'c') is none
+}
+
+test "a piece that changed on its only chance is taken to change" {
+  expect verdict("ab", 'b') == :carried_over(sunday(1))
+}
+
 test "a piece in two files is carried over only if both are" {
   (old_file, new_file) = (Fingerprint { size: Int('c') }, Fingerprint { size: 1 })
   expect judge(history_of("abc"), :filled([old_file, new_file]), sunday(3), false) is none

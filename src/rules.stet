@@ -66,3 +66,31 @@ pub proof fn a_rhythm_takes_three(past: [Sighting]) {
       <= times_there(lately(past, 26))
   }
 }
+
+pub spec fn has_all_of(holding: Holding, other: Holding) -> Bool {
+  holding is :filled(files) and other is :filled(wanted) and wanted.all(file => files.has(file))
+}
+
+// The issues in which the piece had something that can be compared.
+pub spec fn copies(past: [Sighting]) -> [Sighting] {
+  past.filter(issue => issue.holding is :filled(_))
+}
+
+// Counts the copies from `first` on that differ from the one before.
+pub spec fn times_changed(all: [Sighting], first: Int) -> Int {
+  range_list(max(first, 1), all.size).count(at => is_new_at(all, at))
+}
+
+pub spec fn is_new_at(all: [Sighting], at: Int) -> Bool {
+  1 <= at < all.size and not has_all_of(all[at - 1].holding, all[at].holding)
+}
+
+pub spec fn normally_changes(all: [Sighting]) -> Bool {
+  all.size >= 2 and 2 * times_changed(all, all.size - 12) > min(all.size - 1, 12)
+}
+
+// The latest twelve have no more changes, and no more repeats, than the whole history.
+pub proof fn latest_changes_are_among_all(all: [Sighting]) {
+  claim times_changed(all, all.size - 12) <= times_changed(all, 1)
+  claim times_changed(all, 1) <= times_changed(all, all.size - 12) + max(all.size - 13, 0)
+}
