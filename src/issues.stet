@@ -30,6 +30,18 @@ pub fn Past.evidence(self) -> read Issue? {
 
 // Sums up the files of one piece. A blank one beside a filled one is just a leftover.
 pub fn holding(files: [File]) -> Holding {
+  claim (result is :absent) == files.is_empty()
+  claim (result is :unreadable) == any file in files { file.contents is :unreadable(_) }
+  claim (result is :absent | :empty) == every file in files { file.contents is :blank }
+  claim if result is :filled(prints) {
+    (every file in files {
+      if file.contents is :bytes(print) { prints.has(print) }
+    })
+      and every print in prints {
+        any file in files { file.contents == :bytes(print) }
+      }
+  }
+
   if files.is_empty() { return :absent }
   if files.any(file => file.contents is :unreadable(_)) { return :unreadable }
   if files.all(file => file.contents is :blank) { return :empty }

@@ -59,6 +59,18 @@ pub fn judge(past: [Sighting], now: Holding, date: Date, is_partner_here: Bool) 
   claim if result == :absent { now is :absent }
   claim if result == :empty { now is :empty }
 
+  // A file that can't be read is always flagged. So is an empty one, but for a monthly piece's.
+  claim (result == :unreadable) == (now is :unreadable)
+  claim if now is :empty and result != :empty {
+    result is none and rules.may_be_off_week(past, date)
+  }
+
+  claim every week: Week {
+    if now is :empty and rules.is_clearly_monthly(past, week) {
+      result == if week.has(date) { :empty } else { none }
+    }
+  }
+
   // A piece that has been new in every issue is flagged if it's the same as in the last.
   claim if past.size >= 2 and is_always_new(past) and now == past[past.size - 1].holding {
     result == :carried_over(past[past.size - 1].date)

@@ -1,4 +1,5 @@
 // These tests run the real main on a simulated machine.
+import file_details
 import random
 import server/scenarios { CommandResult, main_host, run_command, start_command, write_file }
 import ./model { Week }
@@ -10,6 +11,15 @@ fn put(date: Date, name: Str, contents: Str) { write_file("news/{date}/{name}", 
 
 fn deny(path: Str) {
   main_host().edit_disk(disk => disk.denied.push("news/{path}"))
+}
+
+// Unlike `deny`, this leaves a file that can still be listed.
+fn lock(date: Date, name: Str) {
+  main_host().edit_disk(disk => {
+    with Fs, Disk, FileInfo, FileControl = edit disk {
+      file_details.chmod("news/{date}/{name}", 0) catch e { panic("can't lock it: {e}") }
+    }
+  })
 }
 
 // Writes the 13 issues of January to March 2026. The coming one is on 5 April.
@@ -129,6 +139,31 @@ test "a complete issue passes, and what was left out is noted" with scenarios {
 
       """
     expect run_command("news") == CommandResult { stdout }
+  })
+}
+
+test "a locked file is flagged in the coming issue, and noted in a past one" with scenarios {
+  with_tool(() => {
+    put_quarter()
+    put(sunday(12), "hymns.pdf", "hymns")
+    put(sunday(-1), "hymns.txt", "hymns")
+    for number in [-1, 11, 12] { lock(sunday(number), "hymns.txt") }
+    stdout = """
+      Issue of 29 Mar 2026: 1 piece needs attention.
+      Learned from 12 past issues, 4 Jan 2026 to 22 Mar 2026.
+
+      CAN'T BE READ
+        hymns
+          2026-03-29/hymns.pdf is here too.
+          2026-03-29/hymns.txt: access is denied.
+          Weekly: in 12 of the last 12 issues.
+
+      NOTES
+        28 Dec 2025 counts neither way: none of its files can be read.
+        2026-03-22/hymns.txt turned up, but can't be compared: access is denied.
+
+      """
+    expect run_command("news --issue 2026-03-29") == CommandResult { exit_code: 1, stdout }
   })
 }
 

@@ -1,5 +1,6 @@
 // The terms that the claims about a piece's history are written in. They repeat README.md's table,
 // numbers and all, so that a slip in the code can't change them too.
+import time { Date }
 import ./history { Holding, Sighting, Week }
 
 pub spec fn is_there(holding: Holding) -> Bool { holding is not :absent | :empty }
@@ -24,6 +25,12 @@ pub spec fn mostly_keeps_to(week: Week, issues: [Sighting]) -> Bool {
   due = issues.filter(issue => week.has(issue.date))
   others = issues.filter(issue => not week.has(issue.date))
   is_usual(times_there(due), due.size) and 4 * times_there(others) <= others.size
+}
+
+pub spec fn may_be_off_week(past: [Sighting], date: Date) -> Bool {
+  not is_weekly(past) and any week: Week {
+    mostly_keeps_to(week, lately(past, 26)) and not week.has(date)
+  }
 }
 
 // The piece came in this week of each month, at least three times, and in no other.
