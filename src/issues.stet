@@ -10,6 +10,10 @@ pub data File { path: Text, piece: Piece, contents: Contents }
 
 pub data Issue { date: Date, files: List<File> }
 
+pub spec fn Issue.files_of(self, piece: Piece) -> [File] {
+  @files.filter(file => file.piece == piece)
+}
+
 // An issue is unlisted if any of its folders or subfolders couldn't be listed.
 pub type Past = listed(Issue) | unlisted(Date, reason: Text)
 

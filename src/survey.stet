@@ -18,12 +18,48 @@ pub data Entry {
   lack: Lack?,
 }
 
+// There's a sighting for each issue, which sums up this piece's files and no others.
+spec fn is_history_of(piece: Piece, sightings: [Sighting], evidence: [Issue]) -> Bool {
+  sightings.size == evidence.size and every at, issue in evidence {
+    sightings[at].date == issue.date
+      and sightings[at].holding == issues.holding(issue.files_of(piece))
+  }
+}
+
+spec fn Entry.is_partner_here(self) -> Bool { @partner is some(partner) and partner.is_here }
+
+spec fn Entry.is_drawn_from(self, evidence: [Issue], coming: Issue) -> Bool {
+  is_history_of(@piece, @past, evidence) and @files == coming.files_of(@piece)
+}
+
+spec fn Entry.is_judged_on(self, date: Date) -> Bool {
+  @lack == lacks.judge(@past, issues.holding(@files), date, @is_partner_here())
+}
+
 // `learned_from` has the date of each past issue that counted.
 pub data Survey { date: Date, learned_from: List<Date>, entries: List<Entry> }
 
+spec fn Survey.covers(self, issue: Issue) -> Bool {
+  every file in issue.files {
+    any entry in @entries { entry.piece == file.piece }
+  }
+}
+
 data SortedIssue { date: Date, files: Map<Piece, List<File>> }
 
+spec fn SortedIssue.is_sorting_of(self, issue: Issue) -> Bool {
+  @date == issue.date
+    and (every file in issue.files { @files.has(file.piece) })
+    and every piece: Piece { @files_of(piece) == issue.files_of(piece) }
+}
+
+spec fn are_sortings_of(sorted: [SortedIssue], evidence: [Issue]) -> Bool {
+  sorted.size == evidence.size and every at, issue in evidence { sorted[at].is_sorting_of(issue) }
+}
+
 fn sort_into_pieces(issue: Issue) -> SortedIssue {
+  claim result.is_sorting_of(issue)
+
   SortedIssue { date: issue.date, files: issue.files.group_by(file => file.piece) }
 }
 
@@ -32,6 +68,10 @@ fn SortedIssue.files_of(self, piece: Piece) -> [File] { @files.get(piece) else [
 fn SortedIssue.holding(self, piece: Piece) -> Holding { issues.holding(@files_of(piece)) }
 
 fn history_of(piece: Piece, past: [SortedIssue]) -> List<Sighting> {
+  claim every evidence: List<Issue> {
+    if are_sortings_of(past, evidence) { is_history_of(piece, result, evidence) }
+  }
+
   past.map(issue => Sighting { date: issue.date, holding: issue.holding(piece) })
 }
 
@@ -49,6 +89,10 @@ fn partner_of(piece: Piece, past: [SortedIssue], coming: SortedIssue) -> Partner
 }
 
 fn examine(piece: Piece, past: [SortedIssue], coming: SortedIssue) -> Entry {
+  claim result.piece == piece and result.past == history_of(piece, past)
+  claim result.files == coming.files_of(piece)
+  claim result.is_judged_on(coming.date)
+
   sightings = history_of(piece, past)
   last_issue = past.last_where(issue => issue.holding(piece).has_turned_up())
   partner = partner_of(piece, past, coming)
@@ -63,18 +107,52 @@ fn examine(piece: Piece, past: [SortedIssue], coming: SortedIssue) -> Entry {
   }
 }
 
+// Returns every piece of any of these issues, in the report's order.
+fn all_pieces(past: [SortedIssue], coming: SortedIssue) -> List<Piece> {
+  claim every piece: Piece {
+    if coming.files.has(piece) or past.any(issue => issue.files.has(piece)) { result.has(piece) }
+  }
+
+  var known = Set.of(coming.files.keys())
+  for at, issue in past {
+    invariant every piece: Piece {
+      if coming.files.has(piece) or past[..at].any(done => done.files.has(piece)) {
+        known.has(piece)
+      }
+    }
+
+    known.extend(issue.files.keys())
+  }
+
+  known.keys().sorted_by(piece => piece.title())
+}
+
 fn compare(evidence: [Issue], coming: Issue) -> Survey {
+  claim result.covers(coming) and every issue in evidence { result.covers(issue) }
+  claim every entry in result.entries { entry.is_drawn_from(evidence, coming) }
+  claim every entry in result.entries { entry.is_judged_on(coming.date) }
+
   past = evidence.map(issue => sort_into_pieces(issue))
   now = sort_into_pieces(coming)
-  var known = Set.of(now.files.keys())
-  for issue in past { known.extend(issue.files.keys()) }
-
-  entries = known.keys().sorted_by(piece => piece.title()).map(piece => examine(piece, past, now))
+  entries = all_pieces(past, now).map(piece => examine(piece, past, now))
   Survey { date: coming.date, learned_from: past.map(issue => issue.date), entries }
 }
 
 // `past` is oldest first.
 pub fn run(past: [Past], coming: Issue) -> Survey {
+  spec evidence = past.filter_map(each => each.evidence())
+  claim result.date == coming.date and result.learned_from == evidence.map(issue => issue.date)
+
+  // No piece is overlooked, and each is judged by its own files and its own history.
+  claim result.covers(coming)
+  claim every found in past {
+    if found is :listed(issue) and found.is_readable() { result.covers(issue) }
+  }
+
+  claim every entry in result.entries {
+    entry.is_drawn_from(evidence, coming) and entry.is_judged_on(coming.date)
+  }
+
   compare(past.filter_map(each => each.evidence()), coming)
 }
 
