@@ -218,8 +218,15 @@ pub fn Tally.is_majority(self) -> Bool { 2 * @hits > @chances }
 pub fn togetherness(one: [Sighting], other: [Sighting]) -> Tally {
   require one.size == other.size
 
+  claim result.is_pattern() == rules.come_together(one, other)
+
   var tally = Tally { hits: 0, chances: 0 }
   for at in reverse 0..one.size {
+    invariant tally.chances == rules.meetings(one, other, at).size and tally.chances < 12
+    invariant tally.hits == rules.meetings(one, other, at).count(had_both => had_both)
+
+    proof rules.meetings_from(one, other, at)
+
     (has_one, has_other) = (one[at].holding.has_turned_up(), other[at].holding.has_turned_up())
     if has_one or has_other { tally.chances += 1 }
     if has_one and has_other { tally.hits += 1 }

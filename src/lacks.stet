@@ -52,6 +52,11 @@ pub fn judge(past: [Sighting], now: Holding, date: Date, is_partner_here: Bool) 
     }
   }
 
+  // Half of a pair is missed when the other half is here, unless it's monthly.
+  claim if now is :absent and is_partner_here {
+    result == :absent or rules.may_be_off_week(past, date)
+  }
+
   // Nobody is asked for a one-off.
   claim if result == :absent and not is_partner_here { rules.times_there(past) >= 3 }
 

@@ -33,6 +33,10 @@ const translations: [(Str, Str)] = [
 // Returns the pieces whose names could make them this one's other half. An unmarked piece may be
 // in either language. Only their history says whether the two are a pair.
 pub fn Piece.possible_partners(self) -> List<Piece> {
+  claim every other: Piece {
+    if other.topic == @topic and other.language != @language { result.has(other) }
+  }
+
   others = Language.all.filter(language => language != @language)
   var partners = others.map(language => Piece { topic: @topic, language })
   for (english, samoan) in translations {

@@ -101,3 +101,31 @@ pub proof fn latest_changes_are_among_all(all: [Sighting]) {
   claim times_changed(all, all.size - 12) <= times_changed(all, 1)
   claim times_changed(all, 1) <= times_changed(all, all.size - 12) + max(all.size - 13, 0)
 }
+
+spec fn is_there_at(past: [Sighting], at: Int) -> Bool {
+  0 <= at < past.size and is_there(past[at].holding)
+}
+
+// For each issue from `first` on that had either piece, says whether it had both.
+pub spec fn meetings(one: [Sighting], other: [Sighting], first: Int) -> [Bool] {
+  range_list(first, one.size)
+    .filter(at => is_there_at(one, at) or is_there_at(other, at))
+    .map(at => is_there_at(one, at) and is_there_at(other, at))
+}
+
+pub spec fn come_together(one: [Sighting], other: [Sighting]) -> Bool {
+  recent = latest(meetings(one, other, 0), 12)
+  is_usual(recent.count(had_both => had_both), recent.size)
+}
+
+pub proof fn meetings_from(one: [Sighting], other: [Sighting], at: Int) {
+  require 0 <= at < one.size
+
+  spec (has_one, has_other) = (is_there_at(one, at), is_there_at(other, at))
+  spec (these, later) = (meetings(one, other, at), meetings(one, other, at + 1))
+  claim these == if has_one or has_other { [has_one and has_other] + later } else { later }
+  claim if these.size == 12 { latest(meetings(one, other, 0), 12) == these }
+
+  prove range_list(at, one.size) == [at] + range_list(at + 1, one.size)
+  range_list_join(0, at, one.size)
+}

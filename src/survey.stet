@@ -4,6 +4,7 @@ import ./history { Holding, Sighting, Tally }
 import ./issues { File, Issue, Past }
 import ./lacks { Lack }
 import ./pieces { Piece }
+import ./rules
 
 // The other half of a pair. `is_here` says whether it's in the coming issue.
 pub data Partner { piece: Piece, together: Tally, is_here: Bool }
@@ -45,6 +46,18 @@ spec fn Survey.covers(self, issue: Issue) -> Bool {
   }
 }
 
+spec fn Entry.calls_for(self, half: Entry) -> Bool {
+  half.piece.possible_partners().has(@piece)
+    and rules.come_together(half.past, @past)
+    and rules.is_there(issues.holding(@files))
+}
+
+spec fn Survey.has_right_partners(self) -> Bool {
+  every half in @entries {
+    half.is_partner_here() == any other in @entries { other.calls_for(half) }
+  }
+}
+
 data SortedIssue { date: Date, files: Map<Piece, List<File>> }
 
 spec fn SortedIssue.is_sorting_of(self, issue: Issue) -> Bool {
@@ -75,8 +88,17 @@ fn history_of(piece: Piece, past: [SortedIssue]) -> List<Sighting> {
   past.map(issue => Sighting { date: issue.date, holding: issue.holding(piece) })
 }
 
+spec fn is_called_for(piece: Piece, past: [SortedIssue], coming: SortedIssue) -> Bool {
+  any other in piece.possible_partners() {
+    rules.come_together(history_of(piece, past), history_of(other, past))
+      and rules.is_there(coming.holding(other))
+  }
+}
+
 // If there are several, this prefers one that's here.
 fn partner_of(piece: Piece, past: [SortedIssue], coming: SortedIssue) -> Partner? {
+  claim (result is some(partner) and partner.is_here) == is_called_for(piece, past, coming)
+
   sightings = history_of(piece, past)
   candidates = piece.possible_partners().map(other => Partner {
     piece: other,
@@ -92,6 +114,7 @@ fn examine(piece: Piece, past: [SortedIssue], coming: SortedIssue) -> Entry {
   claim result.piece == piece and result.past == history_of(piece, past)
   claim result.files == coming.files_of(piece)
   claim result.is_judged_on(coming.date)
+  claim result.is_partner_here() == is_called_for(piece, past, coming)
 
   sightings = history_of(piece, past)
   last_issue = past.last_where(issue => issue.holding(piece).has_turned_up())
@@ -131,10 +154,27 @@ fn compare(evidence: [Issue], coming: Issue) -> Survey {
   claim result.covers(coming) and every issue in evidence { result.covers(issue) }
   claim every entry in result.entries { entry.is_drawn_from(evidence, coming) }
   claim every entry in result.entries { entry.is_judged_on(coming.date) }
+  claim result.has_right_partners()
 
   past = evidence.map(issue => sort_into_pieces(issue))
   now = sort_into_pieces(coming)
   entries = all_pieces(past, now).map(piece => examine(piece, past, now))
+  prove every piece: Piece {
+    if rules.is_there(now.holding(piece)) { now.files.has(piece) }
+  }
+
+  prove every piece: Piece {
+    if now.files.has(piece) {
+      any entry in entries { entry.piece == piece }
+    }
+  }
+
+  prove every entry in entries {
+    entry.past == history_of(entry.piece, past)
+      and issues.holding(entry.files) == now.holding(entry.piece)
+      and entry.is_partner_here() == is_called_for(entry.piece, past, now)
+  }
+
   Survey { date: coming.date, learned_from: past.map(issue => issue.date), entries }
 }
 
@@ -152,6 +192,9 @@ pub fn run(past: [Past], coming: Issue) -> Survey {
   claim every entry in result.entries {
     entry.is_drawn_from(evidence, coming) and entry.is_judged_on(coming.date)
   }
+
+  // A piece's partner is here just if their names and both of their histories make them a pair.
+  claim result.has_right_partners()
 
   compare(past.filter_map(each => each.evidence()), coming)
 }
