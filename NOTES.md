@@ -48,6 +48,7 @@ Contents
   week. In a past issue, it counts as not having come.
 - A file that can't be read is flagged in the coming issue. In a past one it counts as having come,
   and says nothing about whether the piece changes.
+- A file that's seen to change during the survey counts as one that can't be read.
 - "Last time" is the last issue in which the piece had something that can be read. So a monthly
   piece is compared with last month's, and is flagged if it's left over in another week too.
 - A piece that has come only once isn't known to change, and isn't called carried over.

@@ -77,8 +77,12 @@ fn Archive.list_issue(self, dated: Dated) -> Issue {
   Issue { date: dated.date, files }
 }
 
+fn while_unchanged(file: io.File, inspect: fn(io.File) -> Contents fails io.Error) -> Contents {
+  file.fail_if_changed(() => inspect(file))
+}
+
 fn Archive.examine(self, path: Str, inspect: fn(io.File) -> Contents fails io.Error) -> Contents {
-  inspect(@top.open(@follow(path))) catch e {
+  while_unchanged(@top.open(@follow(path)), inspect) catch e {
     match e {
       io.Error(failure) => Contents.unreadable("{failure.reason}")
       BadLink(link) => Contents.unreadable(link.problem.message)
@@ -109,10 +113,12 @@ fn without_byte_order_mark(text: [u8]) -> [u8] {
   }
 }
 
-fn read_in_full(file: io.File) -> Contents {
+// `seen` is from an earlier glance. A file that's been emptied since would pass for new work.
+fn read_in_full(file: io.File, seen: Fingerprint) -> Contents {
+  if glance_at(file) != :bytes(seen) { fail file.error(:changed) }
   var hash = Sha256.new()
-  file.fail_if_changed(() => file.read_with(chunk => hash.add(chunk)))
-  :bytes(Fingerprint { size: hash.size(), digest: hash.digest() })
+  file.read_with(chunk => hash.add(chunk))
+  :bytes(Fingerprint { size: seen.size, digest: hash.digest() })
 }
 
 // How many files there are of each piece and size.
@@ -132,8 +138,9 @@ fn Sizes.is_shared(self, file: File) -> Bool {
 // sermons takes no time.
 fn Archive.add_digests(self, edit issue: Issue, sizes: Sizes) {
   for edit file in issue.files {
-    if not sizes.is_shared(file) { continue }
-    file.contents = @examine(file.path, opened => read_in_full(opened))
+    if file.contents is :bytes(seen) and sizes.is_shared(file) {
+      file.contents = @examine(file.path, opened => read_in_full(opened, seen))
+    }
   }
 }
 

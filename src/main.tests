@@ -1,6 +1,7 @@
 // These tests run the real main on a simulated machine.
 import file_details
 import random
+import sim
 import server/scenarios { CommandResult, main_host, run_command, start_command, write_file }
 import ./model { Week }
 import ./samples { sunday }
@@ -193,6 +194,24 @@ test "a file's name can't control the terminal" with scenarios {
   with_tool(() => {
     put(sunday(0), "a\u{1b}[2J\nb.txt", "")
     expect run_command("news").stdout.contains("/a\u{fffd}[2J\u{fffd}b.txt has nothing in it")
+  })
+}
+
+// It's carried over before that moment, and empty after it.
+test "a sermon that a volunteer empties during the survey is still flagged" with scenarios {
+  with_tool(() => {
+    for number in 0..4 { put(sunday(number), "sermon.txt", "{min(number, 2)}") }
+    (operation, blank) = (each(1..=180), each("", "\n"))
+    (result, emptied) = sim.pause_at_file_operation(
+      operation,
+      1m,
+      () => run_command("news --issue {sunday(3)}"),
+      _ => put(sunday(3), "sermon.txt", blank),
+    )
+
+    if operation == 180 { expect emptied is none }  // So no moment was left out.
+    expect result.stdout.starts_with("Issue of 25 Jan 2026: 1 piece needs attention.")
+    expect result.exit_code == 1
   })
 }
 
