@@ -121,24 +121,92 @@ fn read_in_full(file: io.File, seen: Fingerprint) -> Contents {
   :bytes(Fingerprint { size: seen.size, digest: hash.digest() })
 }
 
+// Files that have the same key can only be told apart by their digests.
+spec fn size_key(file: File) -> (Piece, Int)? {
+  if file.contents is :bytes(print) { (file.piece, print.size) } else { none }
+}
+
+spec fn has_key(files: [File], key: (Piece, Int)) -> Bool {
+  any file in files { size_key(file) == key }
+}
+
+spec fn has_digests(files: [File], key: (Piece, Int)) -> Bool {
+  every file in files {
+    if size_key(file) == key { file.contents is :bytes(print) and print.digest is not none }
+  }
+}
+
+spec fn is_in_two_issues(key: (Piece, Int), past: [Past], coming: Issue) -> Bool {
+  any at in 0..past.size {
+    has_key(past[at].files(), key)
+      and (has_key(coming.files, key) or any before in 0..at { has_key(past[before].files(), key) })
+  }
+}
+
 // How many files there are of each piece and size.
 type Sizes { counts: Map<(Piece, Int), Int> = Map() }
+  claim every _, count in @counts { count >= 1 }
+
+fn Sizes.count(self, key: (Piece, Int)) -> Int { @counts.get(key) else 0 }
 
 fn Sizes.add(edit self, issue: Issue) {
-  for file in issue.files {
+  claim every key: (Piece, Int) {
+    @count(key) >= min((old self).count(key) + Int(has_key(issue.files, key)), 2)
+  }
+
+  for at, file in issue.files {
+    invariant every key: (Piece, Int) {
+      @count(key) >= min((old self).count(key) + Int(has_key(issue.files[..at], key)), 2)
+    }
+
     if file.contents is :bytes(print) { @counts.increment((file.piece, print.size)) }
   }
 }
 
-fn Sizes.is_shared(self, file: File) -> Bool {
-  file.contents is :bytes(print) and @counts.get((file.piece, print.size)) != 1
+fn sizes_in(past: [Past], coming: Issue) -> Sizes {
+  claim every key: (Piece, Int) {
+    if is_in_two_issues(key, past, coming) { result.count(key) > 1 }
+  }
+
+  var sizes = Sizes {}
+  sizes.add(coming)
+  for at, found in past {
+    invariant every key: (Piece, Int) {
+      if has_key(coming.files, key) or any before in 0..at { has_key(past[before].files(), key) } {
+        sizes.count(key) > 0
+      }
+    }
+
+    invariant every key: (Piece, Int) {
+      if is_in_two_issues(key, past[..at], coming) { sizes.count(key) > 1 }
+    }
+
+    if found is :listed(issue) { sizes.add(issue) }
+  }
+
+  sizes
+}
+
+// It's the same file, unless it can't be read after all, and it has a digest if it needs one.
+spec fn Sizes.is_settled(self, file: File, was: File) -> Bool {
+  file.piece == was.piece
+    and if size_key(file) is some(key) {
+      size_key(was) == key
+        and (@count(key) <= 1 or (file.contents is :bytes(print) and print.digest is not none))
+    }
+}
+
+spec fn Sizes.are_settled(self, files: [File], were: [File]) -> Bool {
+  files.size == were.size and every at, file in files { @is_settled(file, were[at]) }
 }
 
 // Only files that their sizes don't tell apart are read in full, so that a year of recorded
 // sermons takes no time.
 fn Archive.add_digests(self, edit issue: Issue, sizes: Sizes) {
+  claim sizes.are_settled(issue.files, old issue.files)
+
   for edit file in issue.files {
-    if file.contents is :bytes(seen) and sizes.is_shared(file) {
+    if file.contents is :bytes(seen) and sizes.count((file.piece, seen.size)) > 1 {
       file.contents = @examine(file.path, opened => read_in_full(opened, seen))
     }
   }
@@ -157,10 +225,9 @@ pub fn Archive.being_written(self, issue: Issue) -> List<Text> {
 // `past` is oldest first.
 pub data Reading { past: List<Past>, coming: Issue }
 
-// `earlier` is oldest first. This fails only if the coming issue can't be listed.
-pub fn Archive.read(self, earlier: [Dated], dated: Dated) -> Reading {
-  var coming = @list_issue(dated), past = List<Past>(), counted = 0, sizes = Sizes {}
-  sizes.add(coming)
+// Lists the latest of the `earlier` issues, until enough of them count.
+fn Archive.list_past(self, earlier: [Dated]) -> List<Past> {
+  var past = List<Past>(), counted = 0
   for _, older in reverse earlier {
     if counted == survey_span { break }
     found = Past.listed(@list_issue(older)) catch e {
@@ -170,18 +237,40 @@ pub fn Archive.read(self, earlier: [Dated], dated: Dated) -> Reading {
       }
     }
 
-    if found.evidence() is some(issue) {
-      counted += 1
-      sizes.add(issue)
-    }
-
+    if found.evidence() is not none { counted += 1 }
     past.push(found)
   }
 
   past.reverse()
+  past
+}
+
+// `earlier` is oldest first. This fails only if the coming issue can't be listed.
+pub fn Archive.read(self, earlier: [Dated], dated: Dated) -> Reading {
+  // No two issues' files of one piece are ever called the same, or different, for want of a digest.
+  claim if succeeds {
+    every key: (Piece, Int) {
+      if is_in_two_issues(key, result.past, result.coming) {
+        has_digests(result.coming.files, key)
+          and every found in result.past { has_digests(found.files(), key) }
+      }
+    }
+  }
+
+  var coming = @list_issue(dated), past = @list_past(earlier)
+  sizes = sizes_in(past, coming)
+  spec (glanced, glanced_coming) = (past, coming)
   @add_digests(edit coming, sizes)
-  for edit found in past {
+  for at, edit found in past {
+    invariant past.size == glanced.size
+    invariant every done in 0..at { sizes.are_settled(past[done].files(), glanced[done].files()) }
+    invariant every left in at..past.size { past[left] == glanced[left] }
+
     if edit found is :listed(issue) { @add_digests(edit issue, sizes) }
+  }
+
+  prove every key: (Piece, Int) {
+    if is_in_two_issues(key, past, coming) { is_in_two_issues(key, glanced, glanced_coming) }
   }
 
   Reading { past, coming }

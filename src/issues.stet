@@ -17,6 +17,10 @@ pub spec fn Issue.files_of(self, piece: Piece) -> [File] {
 // An issue is unlisted if any of its folders or subfolders couldn't be listed.
 pub type Past = listed(Issue) | unlisted(Date, reason: Text)
 
+pub spec fn Past.files(self) -> [File] {
+  if self is :listed(issue) { issue.files } else { [] }
+}
+
 // The whole folder could be listed, and it has a file that can be read.
 pub spec fn Past.is_readable(self) -> Bool {
   self is :listed(issue) and any file in issue.files { file.contents is :blank | :bytes(_) }
