@@ -143,6 +143,15 @@ spec fn is_in_two_issues(key: (Piece, Int), past: [Past], coming: Issue) -> Bool
   }
 }
 
+// No two issues' files of one piece are called the same, or different, for want of a digest.
+spec fn can_be_compared(past: [Past], coming: Issue) -> Bool {
+  every key: (Piece, Int) {
+    if is_in_two_issues(key, past, coming) {
+      has_digests(coming.files, key) and every found in past { has_digests(found.files(), key) }
+    }
+  }
+}
+
 // How many files there are of each piece and size.
 type Sizes { counts: Map<(Piece, Int), Int> = Map() }
   claim every _, count in @counts { count >= 1 }
@@ -190,6 +199,7 @@ fn sizes_in(past: [Past], coming: Issue) -> Sizes {
 // It's the same file, unless it can't be read after all, and it has a digest if it needs one.
 spec fn Sizes.is_settled(self, file: File, was: File) -> Bool {
   file.piece == was.piece
+    and (file.contents is :blank) == (was.contents is :blank)
     and if size_key(file) is some(key) {
       size_key(was) == key
         and (@count(key) <= 1 or (file.contents is :bytes(print) and print.digest is not none))
@@ -203,12 +213,42 @@ spec fn Sizes.are_settled(self, files: [File], were: [File]) -> Bool {
 // Only files that their sizes don't tell apart are read in full, so that a year of recorded
 // sermons takes no time.
 fn Archive.add_digests(self, edit issue: Issue, sizes: Sizes) {
-  claim sizes.are_settled(issue.files, old issue.files)
+  claim sizes.are_settled(issue.files, old issue.files) and issue.date == old issue.date
 
   for edit file in issue.files {
-    if file.contents is :bytes(seen) and sizes.count((file.piece, seen.size)) > 1 {
+    :bytes(seen) = file.contents else continue
+    if seen.digest is none and sizes.count((file.piece, seen.size)) > 1 {
       file.contents = @examine(file.path, opened => read_in_full(opened, seen))
     }
+  }
+}
+
+fn Archive.add_all_digests(self, edit past: List<Past>, edit coming: Issue) {
+  claim can_be_compared(past, coming)
+  claim coming.date == old coming.date and past.size == old past.size
+  claim every at, found in past { found.date() == (old past)[at].date() }
+  claim readable_in(past) <= readable_in(old past)
+
+  sizes = sizes_in(past, coming)
+  @add_digests(edit coming, sizes)
+  for at, edit found in past {
+    invariant past.size == old past.size
+    invariant every done in 0..at {
+      sizes.are_settled(past[done].files(), (old past)[done].files())
+    }
+
+    invariant every done in 0..at { past[done].date() == (old past)[done].date() }
+    invariant every left in at..past.size { past[left] == (old past)[left] }
+
+    if edit found is :listed(issue) { @add_digests(edit issue, sizes) }
+  }
+
+  prove every key: (Piece, Int) {
+    if is_in_two_issues(key, past, coming) { is_in_two_issues(key, old past, old coming) }
+  }
+
+  prove every at, found in past {
+    if found.is_readable() { (old past)[at].is_readable() }
   }
 }
 
@@ -225,11 +265,25 @@ pub fn Archive.being_written(self, issue: Issue) -> List<Text> {
 // `past` is oldest first.
 pub data Reading { past: List<Past>, coming: Issue }
 
+spec fn are_latest_of(past: [Past], earlier: [Dated]) -> Bool {
+  past.size <= earlier.size
+    and every at, found in past { found.date() == earlier[earlier.size - past.size + at].date }
+}
+
+spec fn readable_in(past: [Past]) -> Int { past.count(found => found.is_readable()) }
+
 // Lists the latest of the `earlier` issues, until enough of them count.
-fn Archive.list_past(self, earlier: [Dated]) -> List<Past> {
+fn Archive.list_past(self, earlier: [Dated], wanted: Size) -> List<Past> {
+  claim are_latest_of(result, earlier)
+  claim readable_in(result) <= wanted
+
   var past = List<Past>(), counted = 0
-  for _, older in reverse earlier {
-    if counted == survey_span { break }
+  for at, older in reverse earlier {
+    invariant counted == readable_in(past) and counted <= wanted
+    invariant past.size == earlier.size - at
+    invariant every back, each in past { each.date() == earlier[earlier.size - 1 - back].date }
+
+    if counted == wanted { break }
     found = Past.listed(@list_issue(older)) catch e {
       match e {
         io.Error(failure) => Past.unlisted(older.date, failure.unquoted())
@@ -247,30 +301,29 @@ fn Archive.list_past(self, earlier: [Dated]) -> List<Past> {
 
 // `earlier` is oldest first. This fails only if the coming issue can't be listed.
 pub fn Archive.read(self, earlier: [Dated], dated: Dated) -> Reading {
-  // No two issues' files of one piece are ever called the same, or different, for want of a digest.
+  claim if succeeds { can_be_compared(result.past, result.coming) }
+
+  // It goes back, skipping none, until it has 52 issues that can be read or there are no more.
   claim if succeeds {
-    every key: (Piece, Int) {
-      if is_in_two_issues(key, result.past, result.coming) {
-        has_digests(result.coming.files, key)
-          and every found in result.past { has_digests(found.files(), key) }
-      }
-    }
+    result.coming.date == dated.date and are_latest_of(result.past, earlier)
   }
 
-  var coming = @list_issue(dated), past = @list_past(earlier)
-  sizes = sizes_in(past, coming)
-  spec (glanced, glanced_coming) = (past, coming)
-  @add_digests(edit coming, sizes)
-  for at, edit found in past {
-    invariant past.size == glanced.size
-    invariant every done in 0..at { sizes.are_settled(past[done].files(), glanced[done].files()) }
-    invariant every left in at..past.size { past[left] == glanced[left] }
-
-    if edit found is :listed(issue) { @add_digests(edit issue, sizes) }
+  claim if succeeds { readable_in(result.past) <= 52 }
+  claim if succeeds {
+    readable_in(result.past) == 52 or result.past.size == earlier.size
   }
 
-  prove every key: (Piece, Int) {
-    if is_in_two_issues(key, past, coming) { is_in_two_issues(key, glanced, glanced_coming) }
+  var coming = @list_issue(dated), past = List<Past>()
+
+  // This goes around again only if an issue turns out to be unreadable when it's read in full.
+  while past.size < earlier.size {
+    invariant can_be_compared(past, coming) and coming.date == dated.date
+    invariant are_latest_of(past, earlier) and readable_in(past) <= 52
+
+    wanted = survey_span - past.count(found => found.evidence() is not none)
+    if wanted == 0 { break }
+    past = @list_past(earlier[..earlier.size - past.size], wanted) + past
+    @add_all_digests(edit past, edit coming)
   }
 
   Reading { past, coming }

@@ -79,6 +79,12 @@ test "an unreadable issue doesn't use up one of the 52" {
   expect counted.size == 52 and counted[0] == sunday(5)
 }
 
+test "nor does one whose only file fails when it's read in full" {
+  for number in 0..54 { put("{sunday(number)}/a", "x") }
+  Fs.failing_calls = [101 * each(3..25)]  // These come after the coming issue has been listed.
+  expect read_latest().past.count(found => found.evidence() is not none) == 52
+}
+
 test "whichever call to the disk fails, a carried-over piece doesn't pass unremarked" {
   for number in 0..5 { put("{sunday(number)}/sermon.txt", "{min(number, 3)}") }
   Fs.failing_calls = [each(0..400)]

@@ -17,6 +17,13 @@ pub spec fn Issue.files_of(self, piece: Piece) -> [File] {
 // An issue is unlisted if any of its folders or subfolders couldn't be listed.
 pub type Past = listed(Issue) | unlisted(Date, reason: Text)
 
+pub spec fn Past.date(self) -> Date {
+  match self {
+    :listed(issue) => issue.date
+    :unlisted(date, _) => date
+  }
+}
+
 pub spec fn Past.files(self) -> [File] {
   if self is :listed(issue) { issue.files } else { [] }
 }
