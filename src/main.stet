@@ -52,6 +52,19 @@ fn choose_issue(dated: [Dated], asked_for: Date?) -> Choice {
 }
 
 fn check(path: Path, asked_for: Date?, with_checklist: Bool) -> Outcome {
+  // An issue passes just if nothing is flagged, and there's enough history to tell.
+  claim if succeeds {
+    any survey.run(_, _) returned found {
+      (result == :lacking) == found.entries.any(entry => entry.lack is not none)
+        and (result == :lacking or (result == :complete) == (found.learned_from.size >= 3))
+    }
+  }
+
+  // The survey gets all that was read.
+  claim before survey.run(past, coming) {
+    any Archive.read(_, _, _) returned reading { reading.past == past and reading.coming == coming }
+  }
+
   folder = Archive.open(path)
   index = folder.index()
   choice = choose_issue(index.dated, asked_for)

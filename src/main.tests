@@ -178,6 +178,17 @@ test "the coming issue is the first that's dated today or later" with scenarios 
   })
 }
 
+// The simulated clock starts at 09:00 UTC on Monday, when it's still Sunday in Pago Pago.
+test "today is the editor's today" with scenarios {
+  with_tool(() => {
+    for date in ["2027-02-28", "2027-03-07"] { write_file("news/{date}/a.txt", "x") }
+    expect run_command("TZ=SST11 news").stdout.starts_with("Issue of 28 Feb 2027")
+    expect run_command("TZ=WST-13 news").stdout.starts_with("Issue of 7 Mar 2027")
+    unknown = run_command("TZ=Pacific/Nowhere news")
+    expect unknown.exit_code == 2 and unknown.stderr.contains("so give --issue")
+  })
+}
+
 test "too little history isn't a pass" with scenarios {
   with_tool(() => {
     for number in 0..3 { put(sunday(number), "a.txt", "{number}") }
