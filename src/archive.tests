@@ -87,8 +87,10 @@ test "nor does one whose only file fails when it's read in full" {
 
 test "whichever call to the disk fails, a carried-over piece doesn't pass unremarked" {
   for number in 0..5 { put("{sunday(number)}/sermon.txt", "{min(number, 3)}") }
-  Fs.failing_calls = [each(0..400)]
+  calls_before = each(0..400)
+  Fs.failing_calls = [calls_before]
   reading = read_latest() catch _ { return }
+  if calls_before == 399 { expect not Fs.failing_calls.is_empty() }  // So no call was left out.
   found = survey.run(reading.past, reading.coming)
   expect found.date == sunday(4)
   expect found.has_lacks() or not report.gaps(reading.past).is_empty()

@@ -16,9 +16,11 @@ fn deny(path: Str) {
 
 // Unlike `deny`, this leaves a file that can still be listed.
 fn lock(date: Date, name: Str) {
+  folder: Path = "news/{date}"
+  path = folder.inside(name) else panic("it's in the issue")
   main_host().edit_disk(disk => {
     with Fs, Disk, FileInfo, FileControl = edit disk {
-      file_details.chmod("news/{date}/{name}", 0) catch e { panic("can't lock it: {e}") }
+      file_details.chmod(path, 0) catch e { panic("can't lock it: {e}") }
     }
   })
 }
@@ -264,8 +266,15 @@ fn is_habitual(habit: Habit, date: Date, edit rng: random.Rng) -> Bool {
 
 // Volunteers keep to the habit, but slip about once in `slips_in` times.
 fn next_mark(is_due: Bool, slips_in: Int, versions: Int, edit rng: random.Rng) -> Text {
-  if rng.below(slips_in) == 0 { return ["", ".", "0"][rng.below(3)] }
-  if is_due { "{rng.below(versions)}" } else { "." }
+  if rng.below(slips_in) == 0 { return ["", ".", "0", "?"][rng.below(4)] }
+
+  // Some versions differ in size, and some only in their bytes.
+  if is_due { ["0", "1", "22", "333"][rng.below(versions)] } else { "." }
+}
+
+fn put_mark(date: Date, name: Str, mark: Str) {
+  if mark != "." { put(date, name, mark) }
+  if mark == "?" { lock(date, name) }
 }
 
 // Returns the heading that a piece is listed under, in lower case, or "" if it isn't listed.
@@ -289,11 +298,15 @@ test "the report agrees with a plain model" (seed: u32, habit: Habit) with scena
       slips = if number == weeks { 2 } else { slips_in }
       english = next_mark(is_due, slips, versions, edit rng)
       samoan = next_mark(is_due, slips, versions, edit rng)
-      put(date, "cover.txt", "cover")
-      if english != "." { put(date, "Notices {date} EN.txt", english) }
-      if samoan != "." {
-        put(date, "Samoan/notices {date.day}.{date.month}.txt", samoan)
+      if number < weeks and rng.below(12) == 0 {
+        // This folder has no files, or none that can be read.
+        put_mark(date, [".DS_Store", "Notices EN.txt"][rng.below(2)], "?")
+        continue
       }
+
+      put(date, "cover.txt", "cover")
+      put_mark(date, "Notices {date} EN.txt", english)
+      put_mark(date, "Samoan/notices {date.day}.{date.month}.txt", samoan)
 
       week = Week { date, marks: [english, samoan] }
       if number == weeks {

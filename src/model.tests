@@ -1,5 +1,5 @@
 // A slow, plain version of the rules in README.md, which calls none of the program's code.
-// A mark is "." if the piece is absent, "" if it's empty, and otherwise its bytes.
+// A mark is "." if the piece is absent, "" if it's empty, "?" if it's locked, or else its bytes.
 import time { Date }
 
 pub data Week { date: Date, marks: [Text; 2] }
@@ -39,6 +39,7 @@ pub fn verdict(past: [Week], now: Week, half: Int) -> Text {
   is_off_week = slot is some(usual) and not is_in(usual, now.date)
 
   mark = now.marks[half]
+  if mark == "?" { return "can't be read" }
   if not came(mark) and is_off_week { return "" }
   if mark == "" { return "empty" }
   if mark == "." {
@@ -48,7 +49,8 @@ pub fn verdict(past: [Week], now: Week, half: Int) -> Text {
     return if is_weekly or slot is not none or is_called_for { "absent" } else { "" }
   }
 
-  copies = copy past.map(week => week.marks[half]).filter(each => came(each)).last_items(13)
+  readable = past.map(week => week.marks[half]).filter(each => came(each) and each != "?")
+  copies = readable.last_items(13)
   var lead = 0
   for at in 1..copies.size {
     lead += if copies[at] == copies[at - 1] { -1 } else { 1 }
