@@ -1,3 +1,4 @@
+import file_details
 import system { FakeDisk }
 import ./report
 import ./samples { sunday }
@@ -38,9 +39,16 @@ test "an issue has its subfolders' files, and no clutter" {
     == [("2027-01-10/Youth/b.txt", "youth b"), ("2027-01-10/a.txt", "a")]
 }
 
+test "folders with the same date are one issue" {
+  for path in ["10 Jan 2027/a", "2027-01-10 more/b"] { put(path, "x") }
+  expect read_latest().coming.files.map(file => file.piece.topic) == ["a", "b"]
+}
+
 test "a file with only spaces is blank, however it's encoded" {
   utf16: List<u8> = [0xff, 0xfe, ' ', 0]
-  put("2027-01-10/a", each(concat([""]), concat([" \r\n\t"]), concat(["\u{feff}\n"]), utf16))
+  big_endian: List<u8> = [0xfe, 0xff, 0, ' ']
+  blank = each(concat([""]), concat([" \r\n\t"]), concat(["\u{feff}\n"]), utf16, big_endian)
+  put("2027-01-10/a", blank)
   expect read_latest().coming.files[0].contents == :blank
 }
 
@@ -57,6 +65,22 @@ test "files of one size are compared to their last byte" {
   reading = read_latest()
   last = reading.past[0].evidence() else panic("it can be read")
   expect (last.files[0].contents == reading.coming.files[0].contents) == (ending == "a")
+}
+
+test "a chain of up to forty links is followed, whether they're relative or absolute" {
+  (folder, length) = (each("", "/here/news/2027-01-10/"), each(40, 41))
+  put("2027-01-10/.0", "x")
+  for number in 1..=length {
+    name: Text = if number == length { "sermon" } else { ".{number}" }
+    file_details.make_symlink(system.any_path("{folder}.{number - 1}"), "news/2027-01-10/{name}")
+  }
+
+  expect read_latest().coming.files[0].contents
+    == if length == 40 {
+      :bytes(Fingerprint { size: 1 })
+    } else {
+      :unreadable("it's a link that goes in a circle")
+    }
 }
 
 test "a past issue is unlisted if any part of it is" {

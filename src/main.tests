@@ -191,6 +191,16 @@ test "today is the editor's today" with scenarios {
   })
 }
 
+test "issues after the coming one change nothing" with scenarios {
+  with_tool(() => {
+    put_quarter()
+    before = run_command("news --issue 2026-03-29 --checklist")
+    for number in 13..18 { put(sunday(number), "Easter.txt", "{number}") }
+    expect before.exit_code == 0
+    expect run_command("news --issue 2026-03-29 --checklist") == before
+  })
+}
+
 test "too little history isn't a pass" with scenarios {
   with_tool(() => {
     for number in 0..3 { put(sunday(number), "a.txt", "{number}") }
