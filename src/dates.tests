@@ -1,3 +1,5 @@
+import ./samples { sunday }
+
 fn dated(names: [Text]) -> List<Text> {
   of_folders(names).map(date => if date is some(known) { "{known}" } else { "none" })
 }
@@ -35,6 +37,26 @@ test "the order of day and month is learned from the other folders" {
   expect dated(["2027-01-03", "01-10-2027"]) == sundays
 }
 
+test "any four Sundays in a row are read right, however their folders are written" {
+  style = each(0..5)
+  for first in 0..6 * 53 {
+    sundays = List.filled_by(4, number => sunday(first + number))
+    names = sundays.map(date => {
+      (day, month, year) = (date.day.zero_pad(2), date.month.zero_pad(2), date.year % 100)
+      spellings: List<Text> = [
+        "{day}-{month}-20{year}",
+        "{month}-{day}-20{year}",
+        "{day}.{month}.{year}",
+        "{month}{day}{year}",
+        "{year}{month}{day}",
+      ]
+      spellings[style]
+    })
+
+    expect dated(names) == sundays.map(date => "{date}")
+  }
+}
+
 test "no name is too odd to read" (names: List<Text>) { expect dated(names).size == names.size }
 
 const issue = Date { year: 2027, month: 1, day: 10 }
@@ -60,6 +82,23 @@ test "dates are stripped from a file's name" {
     "2024-06-02",
   )
   expect stripped(each("notices {date}", "{date}_notices")) == "notices"
+}
+
+test "every month is known in Samoan, in English and shortened" {
+  samoan: [Str] = [
+    "Ianuari", "Fepuari", "Mati", "Aperila", "Mē", "Iuni", "Iulai", "Aokuso", "Setema", "Oketopa",
+    "Novema", "Tesema",
+  ]
+  at = each(0..12)
+  month = each(samoan[at], time.month_names[at], time.month_names[at][..3])
+  expect dated(["14 {month} 2027"]) == ["2027-{(at + 1).zero_pad(2)}-14"]
+  expect stripped("birthdays {month}") == "birthdays"
+}
+
+test "two bare numbers are a date only in the week up to the issue" {
+  expect stripped(each("notices 03-01", "notices 10-01")) == "notices"
+  name = each("notices 02 01", "notices 11 01")
+  expect stripped(name) == name
 }
 
 test "numbers that aren't dates stay" {

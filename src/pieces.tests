@@ -12,6 +12,7 @@ test "dates, revision marks and extensions don't make a new piece" {
     "Copy of sermon v2 FINAL.docx",
     "sermon v2 10-01-27.txt",
     "final/sermon.txt",
+    "Draft sermon revised (updated).txt",
   )
   expect title_of(path) == "sermon"
 }
@@ -50,6 +51,7 @@ test "a file that's named only by its date goes by its extension" {
 
 test "clutter" {
   expect is_clutter(each(".DS_Store", "~$sermon.docx", "Thumbs.db", "a.txt~", "a.pdf.part"))
+  expect is_clutter(each("desktop.ini", "__MACOSX", "a.TMP", "a.bak", "a.pdf.crdownload"))
   expect not is_clutter(each("sermon.docx", "part.txt"))
 }
 

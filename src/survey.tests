@@ -80,6 +80,7 @@ test "half of a pair calls for the other half" {
   expect lacks_after_pairs("maliu_en", "maliu_sm", "maliu_en=d") == [("maliu (Samoan)", :absent)]
   expect lacks_after_pairs("funeral", "funeral_sm", "funeral_sm=d") == [("funeral", :absent)]
   expect lacks_after_pairs("funeral", "maliu", "funeral=d") == [("maliu", :absent)]
+  expect lacks_after_pairs("sermon", "Lāuga", "Lāuga=d") == [("sermon", :absent)]
 }
 
 test "a pair that's occasional may be left out whole" {
