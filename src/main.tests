@@ -124,6 +124,48 @@ test "the checklist has every pattern, and no one-off piece" with scenarios {
   })
 }
 
+test "the checklist says what's flagged, and has a pair that's only occasional" with scenarios {
+  with_tool(() => {
+    for number in 0..7 {
+      put(sunday(number), "hymns.txt", if number < 5 { "x" } else { "" })
+      if number < 5 { lock(sunday(number), "hymns.txt") }
+      put(sunday(number), "photo {100 + number}.jpg", "x")
+      if number < 3 {
+        for name in ["funeral.txt", "maliu.txt"] { put(sunday(number), name, "{number}") }
+      }
+    }
+
+    checklist = """
+          Last seen as 2026-02-01/hymns.txt.
+
+      CHECKLIST
+        funeral: not due
+          Occasional: in 3 of the last 6 issues.
+          Pairs with maliu, which hasn't come: together in 3 of the last 3 issues with either.
+          Normally changes: it changed 2 of the last 2 times.
+        hymns: EMPTY
+          Weekly: in 5 of the last 6 issues. Missed 8 Feb 2026.
+          Too few copies can be read to tell whether it changes.
+        maliu: not due
+      """
+    expect run_command("news --checklist").stdout.contains(checklist)
+  })
+}
+
+test "every absent piece is listed once, however many there are" with scenarios {
+  with_tool(() => {
+    titles = List.filled_by(30, number => "hymn {100 + number}")
+    for number in 0..3 {
+      for title in titles { put(sunday(number), title, "x") }
+    }
+
+    put(sunday(3), ".DS_Store", "x")
+    lines = run_command("news --issue {sunday(3)}").stdout.lines().map(line => "{line.trim()}")
+    expect lines[0] == "Issue of 25 Jan 2026: 30 pieces need attention."
+    expect lines.filter(line => line.starts_with("hymn")) == titles
+  })
+}
+
 test "a complete issue passes, and what was left out is noted" with scenarios {
   with_tool(() => {
     put_quarter()
