@@ -163,11 +163,7 @@ fn Sizes.add(edit self, issue: Issue) {
     @count(key) >= min((old self).count(key) + Int(has_key(issue.files, key)), 2)
   }
 
-  for at, file in issue.files {
-    invariant every key: (Piece, Int) {
-      @count(key) >= min((old self).count(key) + Int(has_key(issue.files[..at], key)), 2)
-    }
-
+  for file in issue.files {
     if file.contents is :bytes(print) { @counts.increment((file.piece, print.size)) }
   }
 }
@@ -232,12 +228,10 @@ fn Archive.add_all_digests(self, edit past: List<Past>, edit coming: Issue) {
   sizes = sizes_in(past, coming)
   @add_digests(edit coming, sizes)
   for at, edit found in past {
-    invariant past.size == old past.size
     invariant every done in 0..at {
       sizes.are_settled(past[done].files(), (old past)[done].files())
     }
 
-    invariant every done in 0..at { past[done].date() == (old past)[done].date() }
     invariant every left in at..past.size { past[left] == (old past)[left] }
 
     if edit found is :listed(issue) { @add_digests(edit issue, sizes) }
@@ -281,7 +275,6 @@ fn Archive.list_past(self, earlier: [Dated], wanted: Size) -> List<Past> {
   for at, older in reverse earlier {
     invariant counted == readable_in(past) and counted <= wanted
     invariant past.size == earlier.size - at
-    invariant every back, each in past { each.date() == earlier[earlier.size - 1 - back].date }
 
     if counted == wanted { break }
     found = Past.listed(@list_issue(older)) catch e {
@@ -317,9 +310,6 @@ pub fn Archive.read(self, earlier: [Dated], dated: Dated) -> Reading {
 
   // This goes around again only if an issue turns out to be unreadable when it's read in full.
   while past.size < earlier.size {
-    invariant can_be_compared(past, coming) and coming.date == dated.date
-    invariant are_latest_of(past, earlier) and readable_in(past) <= 52
-
     wanted = survey_span - past.count(found => found.evidence() is not none)
     if wanted == 0 { break }
     past = @list_past(earlier[..earlier.size - past.size], wanted) + past

@@ -171,9 +171,7 @@ pub fn versions(history: [Sighting]) -> List<Version> {
   claim are_shown(result, rules.copies(history))
 
   var found = List<Version>()
-  for at, past in history {
-    invariant are_shown(found, rules.copies(history[..at]))
-
+  for past in history {
     if past.holding is :filled(files) { found.push(Version { date: past.date, files }) }
   }
 
@@ -197,7 +195,6 @@ pub fn changes(all: [Version]) -> Tally {
   first = max(all.size - appearance_span, 1)
   var tally = Tally { hits: 0, chances: 0 }
   for at in first..all.size {
-    invariant tally.chances == at - first
     invariant every history: List<Sighting> {
       if are_shown(all, rules.copies(history)) {
         tally.hits

@@ -104,7 +104,6 @@ pub fn judge(past: [Sighting], now: Holding, date: Date, is_partner_here: Bool) 
   }
 
   proof rules.a_rhythm_takes_three(past)
-  proof rules.latest_changes_are_among_all(copies)
   match now {
     :absent => if is_expected(past, date, is_partner_here) { :absent } else { none }
     :empty => if is_off_week(past, date) { none } else { :empty }

@@ -45,7 +45,6 @@ pub proof fn always_is_without_exception(week: Week, issues: [Sighting]) {
   claim always_keeps_to(week, issues)
     == (times_there(due) == due.size and due.size >= 3 and times_there(others) == 0)
 
-  prove times_there(issues) == times_there(due) + times_there(others)
   filter_is(issues, issue => week.has(issue.date))
   filter_is(issues, issue => not week.has(issue.date))
   prove (times_there(due) == due.size) == every issue in due { is_there(issue.holding) }
@@ -66,7 +65,6 @@ pub proof fn a_rhythm_takes_three(past: [Sighting]) {
     if mostly_keeps_to(week, lately(past, 26)) { times_there(past) >= 3 }
   }
 
-  prove times_there(lately(past, 12)) <= times_there(past)
   prove times_there(lately(past, 26)) <= times_there(past)
   prove every week: Week {
     times_there(lately(past, 26).filter(issue => week.has(issue.date)))
@@ -94,12 +92,6 @@ pub spec fn is_new_at(all: [Sighting], at: Int) -> Bool {
 
 pub spec fn normally_changes(all: [Sighting]) -> Bool {
   all.size >= 2 and 2 * times_changed(all, all.size - 12) > min(all.size - 1, 12)
-}
-
-// The latest twelve have no more changes, and no more repeats, than the whole history.
-pub proof fn latest_changes_are_among_all(all: [Sighting]) {
-  claim times_changed(all, all.size - 12) <= times_changed(all, 1)
-  claim times_changed(all, 1) <= times_changed(all, all.size - 12) + max(all.size - 13, 0)
 }
 
 spec fn is_there_at(past: [Sighting], at: Int) -> Bool {
