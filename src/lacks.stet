@@ -64,8 +64,12 @@ pub fn judge(past: [Sighting], now: Holding, date: Date, is_partner_here: Bool) 
   claim if result == :absent { now is :absent }
   claim if result == :empty { now is :empty }
 
-  // A file that can't be read is always flagged. So is an empty one, but for a monthly piece's.
+  // An unreadable piece is always flagged. So is an empty one, unless it's monthly and isn't due.
   claim (result == :unreadable) == (now is :unreadable)
+  claim if now is :empty and history.rhythm(past) is :monthly(monthly) {
+    (result == :empty) == monthly.week.has(date)
+  }
+
   claim if now is :empty and result != :empty {
     result is none and rules.may_be_off_week(past, date)
   }
