@@ -14,6 +14,13 @@ SPEC.md is a short brief. These were decided without the owner, and are the like
    and "sermon". Both lists are in src/pieces.stet, and a Samoan speaker should look them over.
 5. **Is a document with a blank page empty?** No. Empty means no bytes, or only spaces, line breaks,
    zeros and a byte-order mark.
+6. **Is it a sermon or a notice, when it has only come two or three times?** Rules 2 and 3 can't
+   both be kept there. Two copies that differ are taken for a piece that changes, though they may be
+   a corrected notice. Three with one repeat are taken for a standing notice.
+7. **What's the usual week, when the history fits two answers?** A piece that has only come in
+   fourth weeks that were also the last is expected in the last. One that was in three quarters of
+   the issues that count is weekly, even if those all fell in one week of the month. Either can
+   break rule 4 until there's more history.
 
 ## Rules that must always hold
 1. If a piece comes every week and isn't in this issue, I'm told.

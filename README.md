@@ -64,22 +64,52 @@ The first three also take at least three appearances. Issues from before a piece
 against it. NOTES.md has the finer rules.
 
 ## What's proved, and what's tested
-Proved, of the verdict on one piece, given its history:
-- A piece that was in every past issue, and in at least three, is listed when it's absent.
-- One that's been found to be weekly is listed whenever it's absent. One that's been found to be
-  monthly is listed as absent in its usual week, and in no other. Any other is listed as absent just
-  when its partner is here.
-- A piece that was new in every past issue, and in at least two, is flagged when it's the same as in
-  the last.
-- A piece that has never changed isn't called carried over. One that is called so really matches the
-  issue that's named.
+The proofs begin once the files have been listed, named as pieces and looked at. They end at each
+piece's verdict, and at whether the issue passes. They're about runs that finish.
 
-Also proved: a past folder that couldn't be listed changes nothing in the survey of the others. And
-the compiler checks that the program only reads files.
+**Which issues count**
+- It goes back through the folders that it's given, skipping none, until it has 52 issues that can
+  be read or there are no more.
+- A past folder that can't be listed, has no files or has none that can be read changes nothing in
+  the survey of the others. Every other one counts.
+- Every piece in those issues or the coming one is judged, by its own files and its own history.
 
-Only tested: reading dates and names, sorting files into pieces, finding partners, the thresholds in
-the table, choosing the 52 issues, comparing files (by size, and then SHA-256), and the report's
-words. The tests compare the report with a plain model on generated archives, and run the built
-program on real links, pipes and locked folders, and on forty years of issues.
+**Absent**
+- A piece that's weekly, by the table above, is flagged whenever it's absent.
+- Any other is found monthly just if a week fits the table, and is then asked for in one such week
+  and in no other.
+- If it came in one week of each month and never in another, that's the week. But the fourth is
+  taken for the last until a month with five tells them apart. Choosing between two weeks that both
+  have exceptions is only tested.
+- Half of a pair is flagged as absent when the other half is in, unless it's monthly and isn't due.
+  A piece that's neither weekly nor monthly is asked for only then. Two pieces are a pair just if
+  their histories meet the table and their names can pair, as names that differ only in language do.
+  Which other names can, such as "lauga" and "sermon", is only tested.
+- A piece that has a file in the folder is never called absent.
+
+**Empty or unreadable**
+- A piece with a file that can't be read is always flagged.
+- So is one whose files are all empty, unless it's monthly and isn't due.
+
+**Carried over**
+- A piece is flagged just if it normally changes, by the table, and each of its files matches one
+  from the last issue in which it had something that can be read. That's the issue that's named.
+- So a sermon that was repeated once is still flagged, given four past copies. A notice that was
+  corrected once is left alone, given three, and one that never changed always is.
+- Whenever two issues have files of the same piece and size, both files have digests, so they never
+  match by size alone. That the digest is the SHA-256 of the whole file is only tested.
+
+An issue passes just if nothing is flagged and at least three past issues count. And the compiler
+checks that the program only reads files.
+
+**Only tested:** reading dates and names, choosing the coming issue and the folders before it,
+listing folders and following links, telling that a file is empty or has changed while it was read,
+the report's words and counts, and the exit codes. The tests compare the report with a plain model
+on generated archives, fail each call to the disk in turn, and empty a file at each moment of a run.
+They also run the built program on real links, pipes and locked folders, and on forty years of
+issues.
+
+**Checked at run time:** any index or sum that the compiler can't show to be safe, which stops the
+program if it's wrong.
 
 It doesn't look inside documents, so a Word file or a PDF with a blank page isn't seen as empty.
