@@ -55,6 +55,11 @@ test "a new date in the name doesn't hide that a piece was carried over" {
     == [("news", :carried_over(sunday(1)))]
 }
 
+test "a locked file beside last week's doesn't hide that it was carried over" {
+  expect lacks_of(["sermon=a", "sermon=b", "sermon.docx=c sermon.pdf=?", "sermon.docx=c"])
+    == [("sermon", :carried_over(sunday(2)))]
+}
+
 test "a blank file beside a filled one isn't an empty piece" {
   expect lacks_of(["sermon.txt= sermon.pdf=a"]).is_empty()
 }
