@@ -16,10 +16,15 @@ pub const fewest_for_pattern = 3
 // digest if its size tells it apart.
 pub data Fingerprint { size: Int, digest: [u8; 32]? = none }
 
-// What an issue's folder holds of one piece, which may be several files.
-pub type Holding = absent | empty | unreadable | filled(List<Fingerprint>)
+// What an issue's folder holds of one piece, which may be several files. If any of them can't be
+// read, `others` has those that can.
+pub type Holding =
+  | absent
+  | empty
+  | unreadable(others: List<Fingerprint>)
+  | filled(List<Fingerprint>)
 
-pub fn Holding.has_turned_up(self) -> Bool { self is :filled(_) | :unreadable }
+pub fn Holding.has_turned_up(self) -> Bool { self is :filled(_) | :unreadable(_) }
 
 pub data Sighting { date: Date, holding: Holding }
 

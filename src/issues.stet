@@ -46,9 +46,9 @@ pub fn Past.evidence(self) -> read Issue? {
 // Sums up the files of one piece. A blank one beside a filled one is just a leftover.
 pub fn holding(files: [File]) -> Holding {
   claim (result is :absent) == files.is_empty()
-  claim (result is :unreadable) == any file in files { file.contents is :unreadable(_) }
+  claim (result is :unreadable(_)) == any file in files { file.contents is :unreadable(_) }
   claim (result is :absent | :empty) == every file in files { file.contents is :blank }
-  claim if result is :filled(prints) {
+  claim if result is :filled(prints) | :unreadable(prints) {
     (every file in files {
       if file.contents is :bytes(print) { prints.has(print) }
     })
@@ -58,7 +58,8 @@ pub fn holding(files: [File]) -> Holding {
   }
 
   if files.is_empty() { return :absent }
-  if files.any(file => file.contents is :unreadable(_)) { return :unreadable }
   if files.all(file => file.contents is :blank) { return :empty }
-  :filled(files.filter_map(file => if file.contents is :bytes(print) { print } else { none }))
+  readable = files.filter_map(file => if file.contents is :bytes(print) { print } else { none })
+  if files.any(file => file.contents is :unreadable(_)) { return :unreadable(readable) }
+  :filled(readable)
 }

@@ -65,7 +65,7 @@ pub fn judge(past: [Sighting], now: Holding, date: Date, is_partner_here: Bool) 
   claim if result == :empty { now is :empty }
 
   // An unreadable piece is always flagged. So is an empty one, unless it's monthly and isn't due.
-  claim (result == :unreadable) == (now is :unreadable)
+  claim (result == :unreadable) == (now is :unreadable(_))
   claim if now is :empty and history.rhythm(past) is :monthly(monthly) {
     (result == :empty) == monthly.week.has(date)
   }
@@ -83,6 +83,13 @@ pub fn judge(past: [Sighting], now: Holding, date: Date, is_partner_here: Bool) 
   // A piece that has been new in every issue is flagged if it's the same as in the last.
   claim if past.size >= 2 and is_always_new(past) and now == past[past.size - 1].holding {
     result == :carried_over(past[past.size - 1].date)
+  }
+
+  // Last week's work never passes for new, whatever else of last week's can't be read.
+  claim if past.last() is some(last)
+      and has_all_of(last.holding, now)
+      and rules.normally_changes(rules.copies(past)) {
+    result == :carried_over(last.date)
   }
 
   // A piece that has never changed is left alone.
@@ -111,7 +118,7 @@ pub fn judge(past: [Sighting], now: Holding, date: Date, is_partner_here: Bool) 
   match now {
     :absent => if is_expected(past, date, is_partner_here) { :absent } else { none }
     :empty => if is_off_week(past, date) { none } else { :empty }
-    :unreadable => :unreadable
+    :unreadable(_) => :unreadable
     :filled(files) => {
       versions = history.versions(past)
       last = try versions.last()

@@ -73,10 +73,12 @@ pub proof fn a_rhythm_takes_three(past: [Sighting]) {
 }
 
 pub spec fn has_all_of(holding: Holding, other: Holding) -> Bool {
-  holding is :filled(files) and other is :filled(wanted) and wanted.all(file => files.has(file))
+  holding is :filled(files) | :unreadable(files)
+    and other is :filled(wanted)
+    and wanted.all(file => files.has(file))
 }
 
-// The issues in which the piece had something that can be compared.
+// The issues in which the piece had something in it, and all of its files can be read.
 pub spec fn copies(past: [Sighting]) -> [Sighting] {
   past.filter(issue => issue.holding is :filled(_))
 }

@@ -12,7 +12,7 @@ pub fn holding_of(mark: u8) -> Holding {
   match mark {
     '.' => :absent
     '0' => :empty
-    '?' => :unreadable
+    '?' => :unreadable([])
     else => :filled([Fingerprint { size: Int(mark) }])
   }
 }
