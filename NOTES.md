@@ -56,8 +56,9 @@ Contents
 - A file that can't be read is flagged in the coming issue. In a past one it counts as having come,
   and says nothing about whether the piece changes.
 - A file that's seen to change during the survey counts as one that can't be read.
-- "Last time" is the last issue in which the piece had something that can be read. So a monthly
-  piece is compared with last month's, and is flagged if it's left over in another week too.
+- "Last time" is the last issue in which the piece had something in it, and all of its files can be
+  read. So a monthly piece is compared with last month's, and is flagged if it's left over in another
+  week too. It's also compared with what can be read of any copy since.
 - A piece that has come only once isn't known to change, and isn't called carried over.
 - A piece in several files is empty, or carried over, only if none of them has anything new.
 - Symbolic links are followed inside the archive, but not out of it or into an issue's subfolder.

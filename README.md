@@ -92,8 +92,9 @@ piece's verdict, and at whether the issue passes. They're about runs that finish
 - So is one whose files are all empty, unless it's monthly and isn't due.
 
 **Carried over**
-- A piece is flagged just if it normally changes, by the table, and each of its files matches one
-  from the last issue in which it had something that can be read. That's the issue that's named.
+- A piece is flagged just if it normally changes, by the table, and all of its files were in its
+  last copy that can be read in full, or in a later one that can be read in part. The issue that's
+  named is such a copy.
 - So a sermon that was repeated once is still flagged, given four past copies. A notice that was
   corrected once is left alone, given three, and one that never changed always is.
 - Whenever two issues have files of the same piece and size, both files have digests, so they never

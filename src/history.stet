@@ -26,6 +26,11 @@ pub type Holding =
 
 pub fn Holding.has_turned_up(self) -> Bool { self is :filled(_) | :unreadable(_) }
 
+// A piece that's saved in two formats has changed if either file has.
+pub fn Holding.has_all(self, files: [Fingerprint]) -> Bool {
+  self is :filled(held) | :unreadable(held) and files.all(file => held.has(file))
+}
+
 pub data Sighting { date: Date, holding: Holding }
 
 // How many times something happened, out of the times that it could have.
@@ -150,20 +155,19 @@ pub fn Rhythm.is_due(self, date: Date) -> Bool {
 }
 
 // A piece as it was in one issue.
-pub data Version { date: Date, files: List<Fingerprint> }
+pub data Version { files: List<Fingerprint> }
 
-// A piece that's saved in two formats has changed if either file has.
-pub fn Version.has_all(self, files: [Fingerprint]) -> Bool { files.all(file => @files.has(file)) }
+fn Version.has_all(self, files: [Fingerprint]) -> Bool { files.all(file => @files.has(file)) }
 
 spec fn Sighting.shows(self, version: Version) -> Bool {
-  @date == version.date and @holding is :filled(files) and files == version.files
+  @holding is :filled(files) and files == version.files
 }
 
 spec fn are_shown(all: [Version], copies: [Sighting]) -> Bool {
   all.size == copies.size and every at in 0..all.size { copies[at].shows(all[at]) }
 }
 
-// Returns the piece as it was each time that it had something in it that can be read.
+// Returns the piece as it was each time that it had something in it, and all of it can be read.
 pub fn versions(history: [Sighting]) -> List<Version> {
   claim every version in result {
     any past in history { past.shows(version) }
@@ -177,7 +181,7 @@ pub fn versions(history: [Sighting]) -> List<Version> {
 
   var found = List<Version>()
   for past in history {
-    if past.holding is :filled(files) { found.push(Version { date: past.date, files }) }
+    if past.holding is :filled(files) { found.push(Version { files }) }
   }
 
   found

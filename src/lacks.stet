@@ -97,9 +97,11 @@ pub fn judge(past: [Sighting], now: Holding, date: Date, is_partner_here: Bool) 
 
   // Whatever its gaps, a piece is flagged just if it normally changes, and hasn't since last time.
   spec copies = rules.copies(past)
-  spec is_as_last_time = copies.last() is some(last) and has_all_of(last.holding, now)
+  spec is_as_last_time = any at in 0..past.size { rules.repeats(past, at, now) }
   claim (result is some(:carried_over(_))) == (is_as_last_time and rules.normally_changes(copies))
-  claim if result is some(:carried_over(from)) { copies.last()?.date == from }
+  claim if result is some(:carried_over(from)) {
+    any at in 0..past.size { rules.repeats(past, at, now) and past[at].date == from }
+  }
 
   // One repeat doesn't make a sermon a standing notice, nor one correction a notice a sermon.
   spec changed = rules.times_changed(copies, first: 1)
@@ -120,9 +122,10 @@ pub fn judge(past: [Sighting], now: Holding, date: Date, is_partner_here: Bool) 
     :empty => if is_off_week(past, date) { none } else { :empty }
     :unreadable(_) => :unreadable
     :filled(files) => {
-      versions = history.versions(past)
-      last = try versions.last()
-      is_stale = last.has_all(files) and history.changes(versions).is_majority()
+      // A copy that can only be read in part can show that the piece is old, but not that it's new.
+      last = try past.last_where(then => then.holding is :filled(_) or then.holding.has_all(files))
+      is_stale =
+        last.holding.has_all(files) and history.changes(history.versions(past)).is_majority()
       if is_stale { :carried_over(last.date) } else { none }
     }
   }

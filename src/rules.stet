@@ -83,6 +83,13 @@ pub spec fn copies(past: [Sighting]) -> [Sighting] {
   past.filter(issue => issue.holding is :filled(_))
 }
 
+// All that's in `now` was in the issue at `at`, and no issue since has a copy that's all readable.
+pub spec fn repeats(past: [Sighting], at: Int, now: Holding) -> Bool {
+  0 <= at < past.size
+    and has_all_of(past[at].holding, now)
+    and every later in at + 1..past.size { past[later].holding is not :filled(_) }
+}
+
 // Counts the copies from `first` on that differ from the one before.
 pub spec fn times_changed(all: [Sighting], first: Int) -> Int {
   range_list(max(first, 1), all.size).count(at => is_new_at(all, at))

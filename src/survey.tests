@@ -60,6 +60,16 @@ test "a locked file beside last week's doesn't hide that it was carried over" {
     == [("sermon", :carried_over(sunday(2)))]
 }
 
+test "a copy that's partly locked doesn't hide the one before it" {
+  expect lacks_of(["sermon=a", "sermon=b", "sermon.docx=c sermon.pdf=?", "sermon=b"])
+    == [("sermon", :carried_over(sunday(1)))]
+}
+
+test "a standing notice hasn't changed when one of its files is unlocked" {
+  (locked, whole) = ("hall.docx=a hall.pdf=?", "hall.docx=a hall.pdf=b")
+  expect lacks_of([locked, whole, locked, whole, whole]).is_empty()
+}
+
 test "a blank file beside a filled one isn't an empty piece" {
   expect lacks_of(["sermon.txt= sermon.pdf=a"]).is_empty()
 }
