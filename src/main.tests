@@ -94,6 +94,15 @@ test "half of a pair is explained by the other half" with scenarios {
   })
 }
 
+test "a piece was last seen as a file that had something in it" with scenarios {
+  with_tool(() => {
+    put_quarter()
+    put(sunday(12), "hymns.docx", "")
+    put(sunday(13), "Hall hire.pdf", "ask the deacon")
+    expect run_command("news").stdout.contains("Last seen as 2026-03-29/hymns.txt.")
+  })
+}
+
 test "the checklist has every pattern, and no one-off piece" with scenarios {
   with_tool(() => {
     put_quarter()
