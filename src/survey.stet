@@ -116,6 +116,13 @@ fn examine(piece: Piece, past: [SortedIssue], coming: SortedIssue) -> Entry {
   claim result.is_judged_on(coming.date)
   claim result.is_partner_here() == is_called_for(piece, past, coming)
 
+  // The editor is never sent to look at a blank file, or at another piece's.
+  claim if result.last_seen_as is some(path) {
+    any issue in past {
+      any file in issue.files_of(piece) { file.path == path and file.contents is not :blank }
+    }
+  }
+
   sightings = history_of(piece, past)
   last_issue = past.last_where(issue => issue.holding(piece).has_turned_up())
   partner = partner_of(piece, past, coming)
