@@ -110,27 +110,31 @@ fn partner_of(piece: Piece, past: [SortedIssue], coming: SortedIssue) -> Partner
   partners.first_where(other => other.is_here) else partners.first()
 }
 
+fn last_seen_as(piece: Piece, past: [SortedIssue]) -> Text? {
+  // The editor is never sent to look at a blank file, or at another piece's.
+  claim if result is some(path) {
+    any issue in past {
+      any file in issue.files_of(piece) { file.path == path and file.contents is not :blank }
+    }
+  }
+
+  last = try past.last_where(issue => issue.holding(piece).has_turned_up())
+  last.files_of(piece).first_where(file => file.contents is not :blank)?.path
+}
+
 fn examine(piece: Piece, past: [SortedIssue], coming: SortedIssue) -> Entry {
   claim result.piece == piece and result.past == history_of(piece, past)
   claim result.files == coming.files_of(piece)
   claim result.is_judged_on(coming.date)
   claim result.is_partner_here() == is_called_for(piece, past, coming)
 
-  // The editor is never sent to look at a blank file, or at another piece's.
-  claim if result.last_seen_as is some(path) {
-    any issue in past {
-      any file in issue.files_of(piece) { file.path == path and file.contents is not :blank }
-    }
-  }
-
   sightings = history_of(piece, past)
-  last_issue = past.last_where(issue => issue.holding(piece).has_turned_up())
   partner = partner_of(piece, past, coming)
   is_partner_here = partner is some(other) and other.is_here
   Entry {
     piece,
     past: sightings,
-    last_seen_as: last_issue.map(issue => issue.files_of(piece)[0].path),
+    last_seen_as: last_seen_as(piece, past),
     partner,
     files: coming.files_of(piece),
     lack: lacks.judge(sightings, coming.holding(piece), coming.date, is_partner_here),
