@@ -83,6 +83,19 @@ test "a chain of up to forty links is followed, whether they're relative or abso
     }
 }
 
+test "a week whose subfolder is a link doesn't count against the pieces in it" {
+  for number in 0..5 { put("{sunday(number)}/cover.txt", "x") }
+  for number in [0, 1] { put("{sunday(number)}/Youth/news.txt", "{number}") }
+  for number in [2, 3] {
+    put("youth/{number}/news.txt", "{number}")
+    file_details.make_symlink(system.any_path("../youth/{number}"), "news/{sunday(number)}/Youth")
+  }
+
+  reading = read_latest()
+  flagged = survey.run(reading.past, reading.coming).entries.filter(entry => entry.lack is not none)
+  expect flagged.map(entry => entry.last_seen_as) == ["2026-01-25/Youth/news.txt"]
+}
+
 test "a past issue is unlisted if any part of it is" {
   for path in ["2027-01-03/a", "2027-01-03/youth/b", "2027-01-10/a"] { put(path, "x") }
   denied = each("news/2027-01-03", "news/2027-01-03/youth")
