@@ -96,6 +96,20 @@ test "a week whose subfolder is a link doesn't count against the pieces in it" {
   expect flagged.map(entry => entry.last_seen_as) == ["2026-01-25/Youth/news.txt"]
 }
 
+test "an issue is the same when any of its parts are kept elsewhere and linked to" {
+  for path in ["a.txt", "Youth/b.txt", "Youth/Samoan/c.txt"] { put("2027-01-10/{path}", path) }
+  before = read_latest().coming.files.map(file => (file.piece, file.contents))
+  io.make_folders("news/store")
+  for at, part in ["/Youth/Samoan/c.txt", "/Youth/Samoan", "/Youth", "/a.txt", ""] {
+    if each(true, false) { continue }
+    place = system.any_path("news/2027-01-10{part}")
+    io.rename(place, "news/store/{at}")
+    file_details.make_symlink(system.any_path("/here/news/store/{at}"), place)
+  }
+
+  expect read_latest().coming.files.map(file => (file.piece, file.contents)) == before
+}
+
 test "a past issue is unlisted if any part of it is" {
   for path in ["2027-01-03/a", "2027-01-03/youth/b", "2027-01-10/a"] { put(path, "x") }
   denied = each("news/2027-01-03", "news/2027-01-03/youth")
