@@ -61,5 +61,6 @@ Contents
   week too. It's also compared with what can be read of any copy since.
 - A piece that has come only once isn't known to change, and isn't called carried over.
 - A piece in several files is empty, or carried over, only if none of them has anything new.
-- Symbolic links are followed inside the archive, but not out of it or into an issue's subfolder.
+- Symbolic links to files and subfolders are followed inside the archive. One that leads out of it,
+  to nothing or to a folder that it's in counts as a file that can't be read.
 - A file in the coming issue that another program has open for writing is noted, where Linux says.

@@ -48,15 +48,29 @@ fn Archive.may_be_folder(self, name: Str) -> Bool {
   stat?.kind is :folder
 }
 
+// A link that can't be followed is taken for a file, and is reported when it can't be read.
+fn Archive.is_link_to_subfolder(self, link: Str) -> Bool {
+  target = @follow(link) catch _ { return false }
+  @top.stat(target)?.kind is :folder and not link.starts_with("{target}/")
+}
+
 // Returns the path of everything below a folder but its subfolders and clutter, which isn't even
-// looked up. A link to a subfolder isn't entered, so a loop of them can't hold this up.
+// looked up. A link to a subfolder is entered only once, so a loop of them can't hold this up.
 fn Archive.files_below(self, folder: Str) -> List<Text> {
-  var paths = List<Text>(), waiting: List<Text> = [folder]
+  var paths = List<Text>(), entered = Set<Text>(), waiting: List<Text> = [folder]
   while waiting.pop() is some(parent) {
-    for name in @top.list_names(parent) {
+    place = @follow(parent)
+    for name in @top.list_names(place) {
       if pieces.is_clutter(name) { continue }
+      entry = "{place}/{name}"
+      is_subfolder = match @top.stat(entry)?.kind {
+        some(:folder) => true
+        some(:link) => @is_link_to_subfolder(entry) and entered.add(entry)
+        else => false
+      }
+
       path = "{parent}/{name}"
-      if @top.stat(path)?.kind is :folder { waiting.push(path) } else { paths.push(path) }
+      if is_subfolder { waiting.push(path) } else { paths.push(path) }
     }
   }
 

@@ -110,6 +110,27 @@ test "an issue is the same when any of its parts are kept elsewhere and linked t
   expect read_latest().coming.files.map(file => (file.piece, file.contents)) == before
 }
 
+test "links that lead back to a folder that's being listed can't be read" {
+  for path in ["2027-01-10/a", "shared/b"] { put(path, "x") }
+  links: [(Str, Str)] = [
+    ("2027-01-10/here", "."),
+    ("2027-01-10/out", "../shared"),
+    ("2027-01-10/up", ".."),
+    ("shared/back", "../2027-01-10"),
+    ("2027-01-03", "."),
+  ]
+  for (link, target) in links {
+    file_details.make_symlink(system.any_path(target), system.any_path("news/{link}"))
+  }
+
+  reading = read_latest()
+  unreadable = reading.coming.files.filter(file => file.contents is :unreadable(_))
+  expect unreadable.map(file => file.piece.topic)
+    == ["here", "out back here", "out back out", "out back up", "up"]
+  expect report.gaps(reading.past)
+    == ["3 Jan 2027 counts neither way: 2027-01-03: it's a link to the whole archive."]
+}
+
 test "a past issue is unlisted if any part of it is" {
   for path in ["2027-01-03/a", "2027-01-03/youth/b", "2027-01-10/a"] { put(path, "x") }
   denied = each("news/2027-01-03", "news/2027-01-03/youth")

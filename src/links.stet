@@ -11,6 +11,7 @@ pub table Problem | message: Str {
   broken          | "it's a link to nothing"
   circle          | "it's a link that goes in a circle"
   outside         | "it's a link that leads out of the archive"
+  top             | "it's a link to the whole archive"
 }
 
 pub data BadLink { path: Text, problem: Problem }
@@ -55,5 +56,6 @@ pub fn follow(top: io.Folder, location: Str, path: Str) -> Text {
     ahead.append(names.reversed())
   }
 
+  if reached.is_empty() { fail BadLink { path, problem: :top } }
   reached.join("/")
 }

@@ -40,6 +40,14 @@ echo 'Links inside the archive are followed, and nothing is changed.'
 mv news/2026-01-04 news/standing/first
 ln -s standing/first news/2026-01-04
 ln -sf "$(pwd -P)/news/standing/hall.txt" news/standing/first/hall.txt
+mkdir news/standing/youth
+echo 'Youth meets on Friday' > news/standing/youth/times.txt
+for date in 2026-01-11 2026-01-18 2026-01-25 2026-02-01; do
+  ln -s ../standing/youth news/$date/youth
+done
+check 1
+expect_text 'Last seen as 2026-02-01/youth/times.txt'
+ln -s ../standing/youth $coming/youth
 ln -s standing/hall.txt 'news/hall 2026-01-05.txt'
 before=$(snapshot)
 check 0
@@ -81,7 +89,7 @@ chmod 000 $coming/sermon.txt
 mkfifo $coming/pipe
 ln -s nowhere $coming/broken
 ln -s circle $coming/circle
-ln -s ../standing $coming/parent
+ln -s . $coming/parent
 ln -s ../../outside $coming/escape
 ln -s "$(pwd -P)/outside" $coming/absolute
 check 1
