@@ -98,6 +98,16 @@ test "half of a pair calls for the other half" {
   expect lacks_after_pairs("sermon", "Lāuga", "Lāuga=d") == [("sermon", :absent)]
 }
 
+test "halves that are marked in both their subfolder and their name are a pair" {
+  expect lacks_after_pairs("English/maliu_en", "Samoan/maliu_sm", "English/maliu_en=d")
+    == [("maliu (Samoan)", :absent)]
+}
+
+test "the Samoan prayer doesn't stand in for the Samoan final prayer" {
+  both = "Samoan_prayer=a Samoan_final_prayer=b"
+  expect lacks_of([both, both, both, "Samoan_prayer=a"]) == [("final prayer (Samoan)", :absent)]
+}
+
 test "a pair that's occasional may be left out whole" {
   expect lacks_after_pairs("maliu_en", "maliu_sm", each("", "maliu_en=d maliu_sm=d")).is_empty()
 }
