@@ -35,6 +35,22 @@ test "a language is marked anywhere in the name, or by a subfolder" {
   expect title_of(each("notices-EN.txt", "notices Peretānia.txt")) == "notices (English)"
 }
 
+test "a language's mark changes only the language, wherever it is, and a copy changes nothing" {
+  (folder, name) = each(("", "notices"), ("", "Final prayer"), ("Youth/", "reading 2"))
+  language = each(Language.english, Language.samoan)
+  long = if language == :english { "English" } else { "gagana Sāmoa" }
+  short = each(language.markers.words().list())
+  copied = each("", "Copy of ")
+  path = each(
+    "{folder}{copied}{name} {short}",
+    "{folder}{copied}{short} {name}",
+    "{long}/{folder}{copied}{name}",
+    "{long}/{folder}{copied}{name} {short}",
+    "{folder}{short}/{copied}{long} {name}",
+  )
+  expect (path, title_of("{path}.txt")) == (path, title_of("{folder}{name}.txt") + language.label)
+}
+
 test "only the last language in a name is its marker" {
   expect title_of("Samoan class EN.txt") == "samoan class (English)"
 }
