@@ -46,7 +46,9 @@ Names
 - Numbers that aren't dates stay, so "reading 1" and "reading 2" are two pieces. Two bare numbers,
   as in "10-01", are a date only in the week up to the issue.
 - "Copy", "draft", "revised", "updated", "v2" and "(2)" are dropped, and so is "final" unless it
-  begins the name.
+  begins the name, once the language and "Copy of" are set aside.
+- The last word that names a language is the piece's mark. A subfolder that's named for that
+  language alone adds nothing, so "Samoan/notices SM" is "notices SM".
 - A piece with no language in its name can pair with one that has, as "notices" with "notices SM".
 - Hidden files, Office's lock files, backups, unfinished downloads and thumbnails are ignored.
 

@@ -83,6 +83,8 @@ fn without_copy_number(name: Str) -> Text {
 
 // Removes the words that mark a version of a piece, as in "Copy of sermon v2 final".
 fn without_revision_words(words: [Text]) -> List<Text> {
+  if words is ["copy", "of", ..] { return without_revision_words(words[2..]) }
+
   // At the start, "final" is likelier to be part of the name, as in "Final prayer".
   start = if words is ["final", _, ..] { 1 } else { 0 }
   var kept: List<Text> = words[..start], rest = words[start..]
@@ -119,15 +121,25 @@ fn take_language(edit words: List<Text>) -> Language {
   :unmarked
 }
 
+fn is_only_mark(words: [Text], language: Language) -> Bool {
+  var rest: List<Text> = words
+  take_language(edit rest) == language and rest.is_empty()
+}
+
 // `path` is the file's place in the issue's folder, such as "Samoan/notices 10 Jan.docx".
 pub fn of_file(path: Str, issue: Date) -> Piece {
   (stem, extension) = cut_extension(path)
-  var words = List<Text>()
-  for name in stem.split('/') {
-    words.append(without_revision_words(dates.strip(without_copy_number(name), issue)))
-  }
+  var words = List<Text>(), language = Language.unmarked
+  for name in reverse stem.split('/').list() {
+    var part = dates.strip(without_copy_number(name), issue)
+    if language == :unmarked {
+      language = take_language(edit part)
+    } else if is_only_mark(without_revision_words(part), language) {
+      continue  // This subfolder repeats the mark, as in "Samoan/notices SM".
+    }
 
-  language = take_language(edit words)
+    words = without_revision_words(part) + words
+  }
 
   // Files that are named only by their date are told apart by their extensions.
   if words.is_empty() { words = ["unnamed {extension.lower_ascii()}".trim(), "file"] }

@@ -53,6 +53,8 @@ test "a language's mark changes only the language, wherever it is, and a copy ch
 
 test "only the last language in a name is its marker" {
   expect title_of("Samoan class EN.txt") == "samoan class (English)"
+  expect title_of("Samoan class/notes SM.txt") == "samoan class notes (Samoan)"
+  expect title_of("Samoa SM.txt") == "samoa (Samoan)"
 }
 
 test "a subfolder is part of a piece's name" {
