@@ -70,6 +70,15 @@ test "a standing notice hasn't changed when one of its files is unlocked" {
   expect lacks_of([locked, whole, locked, whole, whole]).is_empty()
 }
 
+test "a piece isn't absent because its name was typed or exported another way" {
+  (usual, now) = each(
+    ("YouthNews", "youthnews"),
+    ("Fa'asilasilaga", "Fa_asilasilaga"),
+    ("sermon.docx", "sermon.docx.pdf"),
+  )
+  expect lacks_of(["{usual}=a", "{usual}=b", "{usual}=c", "{now}=d"]).is_empty()
+}
+
 test "a blank file beside a filled one isn't an empty piece" {
   expect lacks_of(["sermon.txt= sermon.pdf=a"]).is_empty()
 }
