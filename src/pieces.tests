@@ -17,6 +17,27 @@ test "dates, revision marks and extensions don't make a new piece" {
   expect title_of(path) == "sermon"
 }
 
+fn piece_of(path: Str) -> Piece { of_file(path, Date { year: 2027, month: 1, day: 10 }) }
+
+type Gap = nothing | space | dash | underscore | apostrophe
+
+// No run of these letters is a month, a language or a revision mark.
+test "case, punctuation and extensions never make a new piece" (typing: [(Bool, Gap); 9]) {
+  var name = ""
+  for at, (is_capital, gap) in typing {
+    letter = "lotutalai"[at..at + 1]
+    name.add(if is_capital { letter.upper_ascii() } else { letter })
+    name.add(["", " ", "-", "_", "'"][Int(gap)])
+  }
+
+  extension = each("", ".txt", ".numbers", ".docx.pdf", ".DOC.doc.PDF")
+  expect piece_of(name + extension) == piece_of("lotutalai")
+}
+
+test "numbers side by side aren't run together" {
+  expect piece_of("hymns 3 45") != piece_of("hymns 34 5")
+}
+
 test "the final prayer isn't a version of the prayer" {
   expect title_of("Final prayer final.txt") == "final prayer"
 }
