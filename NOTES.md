@@ -42,7 +42,9 @@ Folders
 - With fewer than three past issues that count, it never says that nothing is lacking.
 
 Names
-- A subfolder's name is part of its files' names.
+- A subfolder's name is part of its files' names. The report uses a piece's latest spelling.
+- A month, a language or a revision mark has to be a word of its own, as in "notices SM" or
+  "NoticesSM", but not "noticessm".
 - Numbers that aren't dates stay, so "reading 1" and "reading 2" are two pieces. Two bare numbers,
   as in "10-01", are a date only in the week up to the issue.
 - "Copy", "draft", "revised", "updated", "v2" and "(2)" are dropped, and so is "final" unless it

@@ -7,7 +7,7 @@ import ./dates
 import ./history { Fingerprint }
 import ./issues { Contents, File, Issue, Past }
 import ./links { BadLink }
-import ./pieces { Piece }
+import ./pieces { Name, Piece }
 
 // How many past issues are learned from. Those that don't count aren't among them.
 const survey_span = 52
@@ -83,8 +83,8 @@ fn Archive.list_issue(self, dated: Dated) -> Issue {
   for folder in dated.folders {
     place = @follow(folder)
     for path in @files_below(place) {
-      piece = pieces.of_file(path[place.size + 1..], dated.date)
-      files.push(File { path, piece, contents: @examine(path, file => glance_at(file)) })
+      Name { piece, title } = pieces.of_file(path[place.size + 1..], dated.date)
+      files.push(File { path, piece, title, contents: @examine(path, file => glance_at(file)) })
     }
   }
 

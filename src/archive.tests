@@ -35,13 +35,13 @@ test "an issue has its subfolders' files, and no clutter" {
 
   Fs.denied = ["news/2027-01-10/.sync"]
   files = read_latest().coming.files
-  expect files.map(file => (file.path, file.piece.topic))
+  expect files.map(file => (file.path, file.title))
     == [("2027-01-10/Youth/b.txt", "youth b"), ("2027-01-10/a.txt", "a")]
 }
 
 test "folders with the same date are one issue" {
   for path in ["10 Jan 2027/a", "2027-01-10 more/b"] { put(path, "x") }
-  expect read_latest().coming.files.map(file => file.piece.topic) == ["a", "b"]
+  expect read_latest().coming.files.map(file => file.title) == ["a", "b"]
 }
 
 test "a file with only spaces is blank, however it's encoded" {
@@ -125,7 +125,7 @@ test "links that lead back to a folder that's being listed can't be read" {
 
   reading = read_latest()
   unreadable = reading.coming.files.filter(file => file.contents is :unreadable(_))
-  expect unreadable.map(file => file.piece.topic)
+  expect unreadable.map(file => file.title)
     == ["here", "out back here", "out back out", "out back up", "up"]
   expect report.gaps(reading.past)
     == ["3 Jan 2027 counts neither way: 2027-01-03: it's a link to the whole archive."]

@@ -6,7 +6,7 @@ import ./pieces { Piece }
 pub type Contents = blank | unreadable(reason: Text) | bytes(Fingerprint)
 
 // `path` is the file's place in the archive, such as "2027-01-10/sermon.docx".
-pub data File { path: Text, piece: Piece, contents: Contents }
+pub data File { path: Text, piece: Piece, title: Text, contents: Contents }
 
 pub data Issue { date: Date, files: List<File> }
 

@@ -9,19 +9,19 @@ pub table Language | label: Str   | markers: Str {
 }
 
 // Files are the same piece if their names differ only in dates, spelling of the language,
-// revision marks, punctuation, case and extension.
+// revision marks, punctuation, case and extension. So `topic` has its words run together.
 pub data Piece { topic: Text, language: Language = :unmarked }
 
-pub fn Piece.title(self) -> Text { "{@topic}{@language.label}" }
+// `title` is the piece as one file spells it, such as "youth news (Samoan)".
+pub data Name { piece: Piece, title: Text }
 
 // Pieces that may go by an English name and a Samoan one, with no marker on either.
 const translations: [(Str, Str)] = [
   ("announcements", "faasilasilaga"),
   ("baptism", "papatisoga"),
-  ("birthdays", "aso fanau"),
+  ("birthdays", "asofanau"),
   ("funeral", "maliu"),
   ("hymns", "pese"),
-  ("news", "tala fou"),
   ("news", "talafou"),
   ("notices", "faasilasilaga"),
   ("prayer", "tatalo"),
@@ -64,14 +64,26 @@ pub fn is_clutter(name: Str) -> Bool {
     or clutter_endings.any(ending => lower.ends_with(ending))
 }
 
+// An exported file may keep one of these before its own, as in "sermon.docx.pdf".
+const inner_extensions = "doc docx odt rtf txt pdf pub xls xlsx ods ppt pptx jpg jpeg png"
+
+fn without_inner_extensions(stem: Str) -> Str {
+  (rest, some(extension)) = stem.cut_last('.') else return stem
+  if inner_extensions.words().has(extension.lower_ascii()) {
+    without_inner_extensions(rest)
+  } else {
+    stem
+  }
+}
+
 // Returns the stem and the extension, which is "" if what follows the last dot doesn't look like
 // one, as in "notices 10.01".
 fn cut_extension(path: Str) -> (Str, Str) {
   (stem, some(extension)) = path.cut_last('.') else return (path, "")
-  is_extension = 1 <= extension.size <= 5
+  is_extension = (1 <= extension.size <= 5 or extension == "numbers")
     and extension[0].is_letter()
     and extension.bytes.all(byte => byte.is_letter() or byte.is_digit())
-  if is_extension { (stem, extension) } else { (path, "") }
+  if is_extension { (without_inner_extensions(stem), extension) } else { (path, "") }
 }
 
 // Removes the "(2)" that a second download gets.
@@ -126,8 +138,19 @@ fn is_only_mark(words: [Text], language: Language) -> Bool {
   take_language(edit rest) == language and rest.is_empty()
 }
 
+// Only two numbers are kept apart, so that "hymns 3 45" isn't "hymns 34 5".
+fn run_together(words: [Text]) -> Text {
+  var topic = ""
+  for word in words {
+    if topic.bytes.last() is some('0'..='9') and word[0].is_digit() { topic.push(' ') }
+    topic.add(word)
+  }
+
+  topic
+}
+
 // `path` is the file's place in the issue's folder, such as "Samoan/notices 10 Jan.docx".
-pub fn of_file(path: Str, issue: Date) -> Piece {
+pub fn of_file(path: Str, issue: Date) -> Name {
   (stem, extension) = cut_extension(path)
   var words = List<Text>(), language = Language.unmarked
   for name in reverse stem.split('/').list() {
@@ -143,5 +166,8 @@ pub fn of_file(path: Str, issue: Date) -> Piece {
 
   // Files that are named only by their date are told apart by their extensions.
   if words.is_empty() { words = ["unnamed {extension.lower_ascii()}".trim(), "file"] }
-  Piece { topic: words.join(" "), language }
+  Name {
+    piece: Piece { topic: run_together(words), language },
+    title: words.join(" ") + language.label,
+  }
 }

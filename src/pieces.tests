@@ -1,6 +1,8 @@
-fn title_of(path: Str) -> Text {
-  of_file(path, Date { year: 2027, month: 1, day: 10 }).title()
-}
+const issue = Date { year: 2027, month: 1, day: 10 }
+
+fn title_of(path: Str) -> Text { of_file(path, issue).title }
+
+fn piece_of(path: Str) -> Piece { of_file(path, issue).piece }
 
 test "dates, revision marks and extensions don't make a new piece" {
   path = each(
@@ -16,8 +18,6 @@ test "dates, revision marks and extensions don't make a new piece" {
   )
   expect title_of(path) == "sermon"
 }
-
-fn piece_of(path: Str) -> Piece { of_file(path, Date { year: 2027, month: 1, day: 10 }) }
 
 type Gap = nothing | space | dash | underscore | apostrophe
 
@@ -102,4 +102,9 @@ test "if a piece could be another's partner, the other could be its" {
   for partner in piece.possible_partners() {
     expect partner != piece and partner.possible_partners().has(piece)
   }
+}
+
+test "translated names can pair, however they're spaced" {
+  (english, samoan) = each(("Birthdays", "Aso fānau"), ("News", "Tala Fou"), ("News", "talafou"))
+  expect piece_of(english).possible_partners().has(piece_of(samoan))
 }

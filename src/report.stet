@@ -52,8 +52,8 @@ fn rhythm_line(past: [Sighting]) -> Text {
   }
 }
 
-fn partner_line(partner: Partner) -> Text {
-  title = partner.piece.title()
+fn partner_line(partner: Partner, found: Survey) -> Text {
+  title = found.title_of(partner.piece)
   whereabouts = if partner.is_here { "is here" } else { "hasn't come" }
   counts = "together in {partner.together.hits} of the last {partner.together.chances} issues"
   "Pairs with {title}, which {whereabouts}: {counts} with either."
@@ -79,17 +79,17 @@ fn file_line(file: File, lack: Lack) -> Text {
   }
 }
 
-fn pattern_lines(entry: Entry) -> List<Text> {
+fn pattern_lines(entry: Entry, found: Survey) -> List<Text> {
   var lines: List<Text> = [rhythm_line(entry.past)]
-  if entry.partner is some(partner) { lines.push(partner_line(partner)) }
+  if entry.partner is some(partner) { lines.push(partner_line(partner, found)) }
   lines
 }
 
 // Says what's wrong, and then the history behind the expectation.
-fn explain(entry: Entry, lack: Lack) -> List<Text> {
+fn explain(entry: Entry, lack: Lack, found: Survey) -> List<Text> {
   var lines = entry.files.map(file => file_line(file, lack))
   if lack is :carried_over(_) { lines.push(change_line(entry.past)) }
-  lines.append(pattern_lines(entry))
+  lines.append(pattern_lines(entry, found))
   if lack is :absent | :empty and entry.last_seen_as is some(path) {
     lines.push("Last seen as {path}.")
   }
@@ -144,8 +144,8 @@ fn Page.checklist(edit self, found: Survey) {
   @heading("CHECKLIST")
   for entry in found.entries {
     if history.rhythm(entry.past) is :occasional and entry.partner is none { continue }
-    details = pattern_lines(entry) + [change_line(entry.past)]
-    @item("{entry.piece.title()}: {status(entry)}", details)
+    details = pattern_lines(entry, found) + [change_line(entry.past)]
+    @item("{found.title_of(entry.piece)}: {status(entry)}", details)
   }
 }
 
@@ -174,7 +174,10 @@ pub fn write(found: Survey, notes: [Text], with_checklist: Bool) -> Text {
       found.entries.filter(entry => entry.lack is some(lack) and section_of(lack) == section)
     if not flagged.is_empty() { page.heading(section.heading) }
     for entry in flagged {
-      page.item(entry.piece.title(), explain(entry, entry.lack else panic("it was flagged")))
+      page.item(
+        found.title_of(entry.piece),
+        explain(entry, entry.lack else panic("it was flagged"), found),
+      )
     }
   }
 

@@ -38,7 +38,12 @@ spec fn Entry.is_judged_on(self, date: Date) -> Bool {
 }
 
 // `learned_from` has the date of each past issue that counted.
-pub data Survey { date: Date, learned_from: List<Date>, entries: List<Entry> }
+pub data Survey {
+  date: Date,
+  learned_from: List<Date>,
+  entries: List<Entry>,
+  titles: Map<Piece, Text>,
+}
 
 spec fn Survey.covers(self, issue: Issue) -> Bool {
   every file in issue.files {
@@ -158,7 +163,18 @@ fn all_pieces(past: [SortedIssue], coming: SortedIssue) -> List<Piece> {
     known.extend(issue.files.keys())
   }
 
-  known.keys().sorted_by(piece => piece.title())
+  known.keys().sorted_by(piece => (piece.topic[..], Int(piece.language)))
+}
+
+// A piece goes by its latest spelling.
+fn titles_in(evidence: [Issue], coming: Issue) -> Map<Piece, Text> {
+  var titles = Map<Piece, Text>()
+  for issue in evidence {
+    for file in issue.files { titles[file.piece] = file.title }
+  }
+
+  for file in coming.files { titles[file.piece] = file.title }
+  titles
 }
 
 fn compare(evidence: [Issue], coming: Issue) -> Survey {
@@ -186,7 +202,12 @@ fn compare(evidence: [Issue], coming: Issue) -> Survey {
       and entry.is_partner_here() == is_called_for(entry.piece, past, now)
   }
 
-  Survey { date: coming.date, learned_from: past.map(issue => issue.date), entries }
+  Survey {
+    date: coming.date,
+    learned_from: past.map(issue => issue.date),
+    entries,
+    titles: titles_in(evidence, coming),
+  }
 }
 
 // `past` is oldest first.
@@ -217,6 +238,10 @@ pub proof fn gap_counts_neither_way(before: [Past], gap: Past, after: [Past], co
   require before.size + 1 + after.size <= Size.max_items()
 
   claim run(before + [gap] + after, coming) == run(before + after, coming)
+}
+
+pub fn Survey.title_of(self, piece: Piece) -> Str {
+  @titles.get(piece) else panic("every piece came from some file")
 }
 
 // With less history than this, nothing can be found absent.

@@ -17,7 +17,8 @@ fn issue_of(number: Int, files: Str) -> Issue {
     date,
     files: files.words().map(word => {
       (path, some(mark)) = word.cut('=') else panic("a file needs its contents")
-      File { path, piece: pieces.of_file(path, date), contents: contents_of(mark) }
+      name = pieces.of_file(path, date)
+      File { path, piece: name.piece, title: name.title, contents: contents_of(mark) }
     }),
   }
 }
@@ -36,7 +37,7 @@ fn lacks_of(weeks: [Str]) -> List<(Text, Lack)> {
   }
 
   found = run(past, issue_of(past.size, weeks[past.size]))
-  found.entries.filter_map(entry => entry.lack.map(lack => (entry.piece.title(), lack)))
+  found.entries.filter_map(entry => entry.lack.map(lack => ("{found.title_of(entry.piece)}", lack)))
 }
 
 test "each piece is judged by its own history" {
