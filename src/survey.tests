@@ -80,6 +80,19 @@ test "a piece isn't absent because its name was typed or exported another way" {
   expect lacks_of(["{usual}=a", "{usual}=b", "{usual}=c", "{now}=d"]).is_empty()
 }
 
+test "a weekly piece that's dated by its range of days is learned" {
+  expect lacks_of(["roster_4-10Jan=a", "roster_11-17Jan=b", "roster_18-24Jan=c", "x=a"])
+    == [("roster", :absent)]
+}
+
+test "a monthly piece that's dated by its month in figures is learned" {
+  var weeks: List<Str> = List.filled(14, "cover=a")
+  weeks[0] = "birthdays_202601=a"
+  weeks[4] = "birthdays_202602=b"
+  weeks[8] = "birthdays_202603=c"
+  expect lacks_of(weeks) == [("birthdays", :absent)]
+}
+
 test "a blank file beside a filled one isn't an empty piece" {
   expect lacks_of(["sermon.txt= sermon.pdf=a"]).is_empty()
 }
