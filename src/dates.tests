@@ -111,6 +111,7 @@ test "a month's name wins over two numbers that make the same date" {
 }
 
 test "a piece's number is told from the date beside it, on every day of a year" {
+  gap = each(" ", "-", " - ")
   for date in Date { year: 2027, month: 1, day: 1 }.through(Date {
     year: 2027,
     month: 12,
@@ -127,9 +128,61 @@ test "a piece's number is told from the date beside it, on every day of a year" 
     ]
     for written in spellings {
       for number in 1..=3 {
-        name = "reading {number} {written}"
+        name = "reading {number}{gap}{written}"
         expect (name, strip(name, date).join(" ")) == (name, "reading {number}")
       }
+    }
+  }
+}
+
+fn short_month(date: Date) -> Str { time.month_names[date.month - 1][..3] }
+
+// Returns the ways to write a range of days, which names its month once if it can.
+fn ranges(first: Date, last: Date) -> List<Text> {
+  (from, until) = (short_month(first), short_month(last))
+  (a, b) = (first.day, last.day)
+  ["-", "–", " to "].flat_map(dash => {
+    spellings: List<Text> = if from == until {
+      ["{a}{dash}{b} {from}", "{from} {a}{dash}{b}", "{a.zero_pad(2)}{dash}{b.zero_pad(2)}{from}"]
+    } else {
+      ["{a} {from}{dash}{b} {until}", "{from} {a}{dash}{until} {b}"]
+    }
+
+    spellings
+  })
+}
+
+test "a week's range of days is stripped, in every week of six years" {
+  (start, length) = each((0, 6), (0, 7), (1, 4))
+  for number in 0..6 * 53 {
+    first = sunday(number).plus_days(start) else panic("it's near")
+    last = first.plus_days(length) else panic("it's near")
+    for range in ranges(first, last) {
+      for (name, rest) in [
+        ("roster {range}", "roster"),
+        ("team 1 {range}, {last.year}", "team 1"),
+      ] {
+        expect (name, strip(name, sunday(number)).join(" ")) == (name, "{rest}")
+      }
+    }
+  }
+}
+
+test "a month is stripped however it's written, in every week of six years" {
+  for number in 0..6 * 53 {
+    date = sunday(number)
+    (month, padded, year) = (date.month, date.month.zero_pad(2), date.year)
+    spellings: List<Text> = [
+      "{year}{padded}",
+      "{padded}{year}",
+      "{year}-{padded}",
+      "{month}-{year}",
+      "{padded}.{year % 100}",
+      "{year % 100}-{padded}",
+      "{short_month(date)} {year % 100}",
+    ]
+    for written in spellings {
+      expect (written, strip("birthdays {written}", date).join(" ")) == (written, "birthdays")
     }
   }
 }

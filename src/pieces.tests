@@ -13,6 +13,7 @@ test "dates, revision marks and extensions don't make a new piece" {
     "sermon (2).odt",
     "Copy of sermon v2 FINAL.docx",
     "sermon v2 10-01-27.txt",
+    "sermon v2 January.txt",
     "final/sermon.txt",
     "Draft sermon revised (updated).txt",
   )
