@@ -47,6 +47,8 @@ Names
   "NoticesSM", but not "noticessm".
 - Numbers that aren't dates stay, so "reading 1" and "reading 2" are two pieces. Two bare numbers,
   as in "10-01", are a date only in the week up to the issue.
+- A range of five to eight days is a date if it names its month, as in "10-16 Jan" or "Jan 11 to 15".
+  So is the issue's month, or one next to it, in figures: "2027-01", "202701", "01.27" or "1-2027".
 - "Copy", "draft", "revised", "updated", "v2" and "(2)" are dropped, and so is "final" unless it
   begins the name, once the language and "Copy of" are set aside.
 - The last word that names a language is the piece's mark. A subfolder that's named for that

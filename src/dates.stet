@@ -1,6 +1,6 @@
 // Reads the dates in the names of folders, and strips them from the names of files.
 import time { Date }
-import ./words
+import ./words { Word }
 
 type Order = day_first | month_first | year_first
 
@@ -56,21 +56,53 @@ fn date_in_order(a: Str, b: Str, c: Str, order: Order) -> Date? {
   }
 }
 
-// Returns a name's words, but for the "of" in "10th of January", which is "o" in Samoan.
-fn date_words(name: Str) -> List<Text> {
+fn is_month_at(all: [Word], at: Int) -> Bool {
+  all.get(at) is some(word) and named_month(word.text) is not none
+}
+
+fn number_at(all: [Word], at: Int) -> Int? { words.small_number(try all.get(at)?.text) }
+
+// Returns a name's words, but for those that would break up a date or be taken for part of one.
+fn date_words(name: Str) -> List<Word> {
   all = words.split(name)
-  var kept = List<Text>()
-  for at, word in all {
-    is_before_month = all.get(at + 1) is some(next) and named_month(next) is not none
-    if not (word is "of" | "o" and is_before_month) { kept.push(word) }
+  var kept = List<Word>(), at = 0
+  while at < all.size {
+    is_before_month = is_month_at(all, at + 1)
+    is_before_day = number_at(all, at + 1) is not none
+    is_after_date = is_month_at(all, at - 1) or number_at(all, at - 1) is not none
+    match all[at].text {
+      // As in "10th of January", which has "o" in Samoan.
+      "of" | "o" if is_before_month => at += 1
+
+      // "10 to 16" is read as "10-16".
+      "to" if is_after_date and (is_before_day or is_before_month) => {
+        kept.push(Word { text: all[at + 1].text, gap: "-" })
+        at += 2
+      }
+
+      // "v2 January" is a version, and not a day.
+      "v" if is_before_day and all[at + 1].gap == "" and is_month_at(all, at + 2) => at += 2
+      else => {
+        kept.push(all[at])
+        at += 1
+      }
+    }
   }
 
   kept
 }
 
+// Tests whether a week's range of days begins at this word, as in "10-16 Jan" or "Jan 11-15".
+fn is_range_at(all: [Word], at: Int) -> Bool {
+  (some(first), some(last)) = (number_at(all, at), number_at(all, at + 1)) else return false
+  all[at + 1].gap is "-" | "–"
+    and 4 <= last - first <= 7
+    and (is_month_at(all, at - 1) or is_month_at(all, at + 2))
+}
+
 // Returns the date in a folder's name. `usual` settles one that could be read in several orders.
 fn folder_date(name: Str, usual: Order) -> Date? {
-  all = date_words(name)
+  all = words.texts(date_words(name))
   var best: (Int, Date)? = none
   for at in 0..all.size {
     for size in [3, 1] {
@@ -144,12 +176,26 @@ fn Span.rank(self) -> (Bool, Int, Int, Int) {
   (@days_from_issue > 14, -@size, @days_from_issue, -@letters)
 }
 
+// Cuts each range of days down to its first, which leaves an ordinary date.
+fn without_range_ends(all: [Word], issue: Date) -> List<Word> {
+  var kept = List<Word>()
+  for at, word in all {
+    // In the issue of 7 January, "reading 1-7 Jan" is likelier to be the first reading.
+    is_numbered = number_at(all, at - 1) is some(1..=3)
+      and number_at(all, at) == issue.day
+      and is_month_at(all, at + 1)
+    if is_numbered or not is_range_at(all, at - 1) { kept.push(word) }
+  }
+
+  kept
+}
+
 // Removes the dates that have a day.
-fn without_days(all: [Text], issue: Date) -> List<Text> {
+fn without_days(all: [Word], issue: Date) -> List<Word> {
   var spans = List<Span>()
   for at in 0..all.size {
     for size in 1..=min(3, all.size - at) {
-      span = all[at..at + size]
+      span = words.texts(all[at..at + size])
       letters = span.sum(word => word.size)
       for date in possible_dates(span, issue) {
         days_from_issue = time.days_between(date, issue).abs()
@@ -166,20 +212,42 @@ fn is_year(word: Str, issue: Date) -> Bool {
   word.size == 4 and year_of(word) is some(year) and is_likely_year(year, issue)
 }
 
-// Tests for the issue's month or one next to it, written with two digits as in 2027-01.
-fn is_month_number(word: Str, issue: Date) -> Bool {
-  [-1, 0, 1].any(step => issue.plus_months(step) is some(date) and word == date.month.zero_pad(2))
+// Tests for the issue's month or one next to it, with its year.
+fn is_month_and_year(month: Str, year: Str, issue: Date) -> Bool {
+  [-1, 0, 1].filter_map(step => issue.plus_months(step)).any(date => {
+    (named_month(month) else month.to_int()) == date.month
+      and (year_of(year) == date.year or is_year(year, issue))
+  })
+}
+
+// Tests for such a month as one word, as in 202701.
+fn is_packed_month(word: Str, issue: Date) -> Bool {
+  word.size == 6
+    and word.to_u64() is not none
+    and (is_month_and_year(word[4..], word[..4], issue)
+      or is_month_and_year(word[..2], word[2..], issue))
+}
+
+// Tests whether this word and the next are such a month, as in "2027-01", "01.27" or "Jan 27". One
+// digit is a month in "roster 1-2027", but is likelier to be the piece's number in "roster 1 2027".
+fn is_month_and_year_at(all: [Word], at: Int, issue: Date) -> Bool {
+  (some(a), some(b)) = (all.get(at), all.get(at + 1)) else return false
+  is_tied = b.text.size == 4 and b.gap is "-" | "." | "_" and b.gap != a.gap
+  ((a.text.size > 1 or is_tied) and is_month_and_year(a.text, b.text, issue))
+    or (b.text.size > 1 and is_month_and_year(b.text, a.text, issue))
 }
 
 // Returns the words of a file's name without its dates, months and years. Other numbers stay, so
 // that "reading 1" and "reading 2" are two pieces.
 pub fn strip(name: Str, issue: Date) -> List<Text> {
-  rest = without_days(date_words(name), issue)
+  rest = without_days(without_range_ends(date_words(name), issue), issue)
   var kept = List<Text>()
-  for at, word in rest {
-    is_beside_year = [at - 1, at + 1].any(side => rest.get(side) is some(w) and is_year(w, issue))
-    if named_month(word) is not none or is_year(word, issue) { continue }
-    if is_beside_year and is_month_number(word, issue) { continue }
+  for at, word in words.texts(rest) {
+    if named_month(word) is not none or is_year(word, issue) or is_packed_month(word, issue) {
+      continue
+    }
+
+    if [at - 1, at].any(start => is_month_and_year_at(rest, start, issue)) { continue }
     kept.push(word)
   }
 

@@ -106,6 +106,12 @@ test "numbers that aren't dates stay" {
   expect stripped(name) == name
 }
 
+test "a piece's number isn't a month, unless it's tied to a year" {
+  expect stripped(each("roster 1 2027", "roster-1-2027", "roster 2027-1")) == "roster 1"
+  expect stripped("1st reading 2027") == "1st reading"
+  expect stripped("reading 1st 2027") == "reading 1st"
+}
+
 test "a month's name wins over two numbers that make the same date" {
   expect strip("reading 1 1 January", Date { year: 2027, month: 1, day: 1 }) == ["reading", "1"]
 }
@@ -188,5 +194,5 @@ test "a month is stripped however it's written, in every week of six years" {
 }
 
 test "stripping only removes words" (name: Text, date: Date) {
-  expect strip(name, date).all(word => words.split(name).has(word))
+  expect strip(name, date).all(word => words.texts(words.split(name)).has(word))
 }

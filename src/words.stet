@@ -25,28 +25,33 @@ table continues_word(previous: Kind, next: Kind) -> Bool {
   _                   | _        => false
 }
 
+// `gap` is the spaces and punctuation that came before the word.
+pub data Word { text: Text, gap: Text }
+
 // Returns the words and numbers of a name, in lower case, with no macrons or glottal stops.
-pub fn split(name: Str) -> List<Text> {
-  var words = List<Text>(), previous = Kind.separator, may_be_ordinal = List<Bool>()
+pub fn split(name: Str) -> List<Word> {
+  var words = List<Word>(), previous = Kind.separator, gap = ""
   for char in unicode.nfkd(name).chars {
     kind = kind_of(char)
     if kind == :silent { continue }
-    if kind != :separator {
+    if kind == :separator {
+      gap.push_char(char)
+    } else {
       if not continues_word(previous, kind) {
-        words.push("")
-        may_be_ordinal.push(previous == :digit)
+        words.push(Word { text: "", gap: replace(edit gap, "") })
       }
 
-      words[words.size - 1].push_char(unicode.lower_char(char))
+      words[words.size - 1].text.push_char(unicode.lower_char(char))
     }
 
     previous = kind
   }
 
-  var joined = List<Text>()
+  var joined = List<Word>()
   for at, word in words {
-    if may_be_ordinal[at] and ordinal_endings.has(word) {
-      joined[joined.size - 1].add(word)
+    follows_digit = at > 0 and word.gap == "" and words[at - 1].text[0].is_digit()
+    if follows_digit and ordinal_endings.has(word.text) {
+      joined[joined.size - 1].text.add(word.text)
     } else {
       joined.push(word)
     }
@@ -54,6 +59,8 @@ pub fn split(name: Str) -> List<Text> {
 
   joined
 }
+
+pub fn texts(words: [Word]) -> List<Text> { words.map(word => word.text) }
 
 // Returns the value of a word such as "7", "07" or "7th".
 pub fn small_number(word: Str) -> Int? {
