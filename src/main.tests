@@ -242,6 +242,21 @@ test "today is the editor's today" with scenarios {
   })
 }
 
+test "other numbers in a folder's name don't send the survey to the wrong issue" with scenarios {
+  with_tool(() => {
+    (names, latest) = each(
+      (["Week 01 04-01-26", "Week 02 11-01-26", "Week 03 18-01-26", "Week 04 25-01-26"], 25),
+      (["Jan 4-10 2026", "Jan 11-17 2026", "Jan 18-24 2026", "Jan 25-31 2026"], 31),
+    )
+    for at, name in names {
+      write_file("news/{name}/cover.txt", "x")
+      if at < 3 { write_file("news/{name}/sermon.txt", "{at}") }
+    }
+
+    expect run_command("news").stdout.starts_with("Issue of {latest} Jan 2026: 1 piece needs")
+  })
+}
+
 test "issues after the coming one change nothing" with scenarios {
   with_tool(() => {
     put_quarter()
