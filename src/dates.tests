@@ -57,6 +57,37 @@ test "any four Sundays in a row are read right, however their folders are writte
   }
 }
 
+test "an issue's number or a time beside the date doesn't change it, in any month of six years" {
+  (style, gap, extra) = (each(0..4), each("-", "_", " "), each(0..3))
+  for first in 0..6 * 53 by 4 {
+    sundays = List.filled_by(4, number => sunday(first + number))
+    names = sundays.map(date => {
+      (day, month, year) = (date.day.zero_pad(2), date.month.zero_pad(2), date.year % 100)
+      spellings: List<Text> = [
+        "{day} {month} {year}",
+        "{month} {day} {year}",
+        "{date.day} {date.month} {date.year}",
+        "{short_month(date)} {date.day} {year}",
+      ]
+      written = spellings[style].replace(" ", gap)
+      week = (date.day_number() / 7 % 52 + 1).zero_pad(2)
+      surroundings: List<Text> = ["Week {week} {written}", "{written} No {week}", "{written} 10.30"]
+      surroundings[extra]
+    })
+
+    expect (names, dated(names)) == (names, sundays.map(date => "{date}"))
+  }
+}
+
+test "a folder that's named for a range of days is dated by its last" {
+  for number in 0..6 * 53 {
+    last = sunday(number).plus_days(6) else panic("it's near")
+    for range in ranges(sunday(number), last) {
+      expect (range, dated(["{range} {last.year}"])[0]) == (range, "{last}")
+    }
+  }
+}
+
 test "no name is too odd to read" (names: List<Text>) { expect dated(names).size == names.size }
 
 const issue = Date { year: 2027, month: 1, day: 10 }
