@@ -36,6 +36,7 @@ Folders
 - An issue's folder is directly in the archive, and has a day, a month and a year in its name.
   Months may be named in English or Samoan. Other folders are skipped and noted.
 - 03-01-2027 is read in whichever order puts the most folders a week apart, and day first on a tie.
+  The same test picks the date out of "Week 02 10-01-27". A range of days is dated by its last.
 - Folders with the same date are one issue. Issues after the coming one are ignored.
 - A past issue counts neither way, and is noted, if any part of it can't be listed, if it has no
   files, or if none of them can be read. If the coming issue can't be listed, there's no report.

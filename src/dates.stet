@@ -100,24 +100,44 @@ fn is_range_at(all: [Word], at: Int) -> Bool {
     and (is_month_at(all, at - 1) or is_month_at(all, at + 2))
 }
 
+// Which date is meant, in a name such as "No 12 10-01-27" that could have several.
+type Pick = longest | first | last
+
+data Candidate { at: Size, letters: Int, date: Date }
+
+// Cuts "Jan 10-16 2027" down to its last day, as "10-16 Jan 2027" is read.
+fn without_range_starts(all: [Word]) -> List<Word> {
+  var kept = List<Word>()
+  for at, word in all {
+    is_before_year =
+      all.get(at + 2) is some(year) and year.text.size == 4 and year_of(year.text) is not none
+    if not (is_range_at(all, at) and is_before_year) { kept.push(word) }
+  }
+
+  kept
+}
+
 // Returns the date in a folder's name. `usual` settles one that could be read in several orders.
-fn folder_date(name: Str, usual: Order) -> Date? {
-  all = words.texts(date_words(name))
-  var best: (Int, Date)? = none
+fn folder_date(name: Str, usual: Order, pick: Pick) -> Date? {
+  all = words.texts(without_range_starts(date_words(name)))
+  var candidates = List<Candidate>()
   for at in 0..all.size {
     for size in [3, 1] {
       span = all[at..].first_items(size)
       for order in [usual, :day_first, :month_first, :year_first] {
         date = whole_date(span, order) else continue
-
-        // The longer spelling wins, so that "No 12 10-01-2027" isn't 12 October 2001.
-        length = span.sum(word => word.size)
-        if best is not some((longest, _)) or length > longest { best = (length, date) }
+        candidates.push(Candidate { at, letters: span.sum(word => word.size), date })
       }
     }
   }
 
-  best.map(((_, date)) => date)
+  best = candidates.min_by(candidate => match pick {
+    :longest => -candidate.letters
+    :first => candidate.at
+    :last => -candidate.at
+  })
+
+  best?.date
 }
 
 // Counts the dates that are a week after another.
@@ -127,9 +147,12 @@ fn weekly_steps(dates: [Date?]) -> Int {
 }
 
 // Returns the date in each name, or none if it has no date. 03-01-2027 may be in January or in
-// March, so this picks the order that puts the most folders a week apart, and day first on a tie.
+// March, so this takes the reading that puts the most folders a week apart. On a tie, that's the
+// longest date in each name, day first.
 pub fn of_folders(names: [Text]) -> List<Date?> {
-  readings = Order.all.map(order => names.map(name => folder_date(name, order)))
+  readings = Pick.all.flat_map(
+    pick => Order.all.map(order => names.map(name => folder_date(name, order, pick)))
+  )
   readings.min_by(dates => -weekly_steps(dates)) else panic("there's always an order")
 }
 
