@@ -131,6 +131,12 @@ test "the Samoan prayer doesn't stand in for the Samoan final prayer" {
   expect lacks_of([both, both, both, "Samoan_prayer=a"]) == [("final prayer (Samoan)", :absent)]
 }
 
+test "the funerals from before they were translated don't count against the pair" {
+  (alone, both) = ("funeral_en=a", "funeral_en=a funeral_sm=b")
+  expect lacks_of([alone, alone, both, "x=a", both, "y=a", "z=a", both, alone])
+    == [("funeral (Samoan)", :absent)]
+}
+
 test "a pair that's occasional may be left out whole" {
   expect lacks_after_pairs("maliu_en", "maliu_sm", each("", "maliu_en=d maliu_sm=d")).is_empty()
 }
