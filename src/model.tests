@@ -29,10 +29,15 @@ fn usual_slot(weeks: [Week], half: Int) -> Int? {
   best
 }
 
+fn lifetime_of(past: [Week], half: Int) -> [Week] {
+  var rest = past
+  while rest.size > 0 and not came(rest[0].marks[half]) { rest = rest[1..] }
+  rest
+}
+
 // Returns the name of what one half of a pair lacks, or "" if nothing.
 pub fn verdict(past: [Week], now: Week, half: Int) -> Text {
-  var lifetime = past
-  while lifetime.size > 0 and not came(lifetime[0].marks[half]) { lifetime = lifetime[1..] }
+  lifetime = lifetime_of(past, half)
   recent = lifetime.last_items(12)
   is_weekly = usually(recent.count(week => came(week.marks[half])), recent.size)
   slot = if is_weekly { none } else { usual_slot(lifetime.last_items(26), half) }
@@ -43,7 +48,9 @@ pub fn verdict(past: [Week], now: Week, half: Int) -> Text {
   if not came(mark) and is_off_week { return "" }
   if mark == "" { return "empty" }
   if mark == "." {
-    either = copy past.filter(week => came(week.marks[0]) or came(week.marks[1])).last_items(12)
+    since_both = lifetime.last_items(lifetime_of(past, 1 - half).size)
+    either =
+      copy since_both.filter(week => came(week.marks[0]) or came(week.marks[1])).last_items(12)
     both = either.count(week => came(week.marks[0]) and came(week.marks[1]))
     is_called_for = usually(both, either.size) and came(now.marks[1 - half])
     return if is_weekly or slot is not none or is_called_for { "absent" } else { "" }

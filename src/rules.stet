@@ -11,10 +11,13 @@ spec fn is_usual(hits: Int, chances: Int) -> Bool { hits >= 3 and 4 * hits >= 3 
 
 pub spec fn times_there(past: [Sighting]) -> Int { past.count(issue => is_there(issue.holding)) }
 
+spec fn began(past: [Sighting]) -> Int {
+  past.find_where(issue => is_there(issue.holding)) else past.size
+}
+
 // The latest issues, but none from before the piece first came.
 pub spec fn lately(past: [Sighting], count: Size) -> [Sighting] {
-  start = past.find_where(issue => is_there(issue.holding)) else past.size
-  latest(past[start..], count)
+  latest(past[began(past)..], count)
 }
 
 pub spec fn is_weekly(past: [Sighting]) -> Bool {
@@ -114,8 +117,9 @@ pub spec fn meetings(one: [Sighting], other: [Sighting], first: Int) -> [Bool] {
     .map(at => is_there_at(one, at) and is_there_at(other, at))
 }
 
+// Issues from before either half began don't count.
 pub spec fn come_together(one: [Sighting], other: [Sighting]) -> Bool {
-  recent = latest(meetings(one, other, 0), 12)
+  recent = latest(meetings(one, other, max(began(one), began(other))), 12)
   is_usual(recent.count(had_both => had_both), recent.size)
 }
 
