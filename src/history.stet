@@ -114,9 +114,8 @@ fn best_week(history: [Sighting]) -> Monthly? {
 pub type Rhythm = weekly(Tally) | monthly(Monthly) | occasional
 
 // The issues from before a piece began don't count against it.
-fn since_first(history: [Sighting]) -> [Sighting] {
-  start = history.find_where(past => past.holding.has_turned_up()) else history.size
-  history[start..]
+fn start_of(history: [Sighting]) -> Size {
+  history.find_where(past => past.holding.has_turned_up()) else history.size
 }
 
 pub fn rhythm(history: [Sighting]) -> Rhythm {
@@ -138,7 +137,7 @@ pub fn rhythm(history: [Sighting]) -> Rhythm {
     }
   }
 
-  lifetime = since_first(history)
+  lifetime = history[start_of(history)..]
   recent = attendance(lifetime.last_items(weekly_span))
   if recent.is_pattern() { return :weekly(recent) }
 
@@ -220,18 +219,19 @@ pub fn changes(all: [Version]) -> Tally {
 
 pub fn Tally.is_majority(self) -> Bool { 2 * @hits > @chances }
 
-// Counts the issues that had both pieces, among the latest that had either.
+// Counts the issues that had both pieces, among the latest that had either since both began.
 pub fn togetherness(one: [Sighting], other: [Sighting]) -> Tally {
   require one.size == other.size
 
   claim result.is_pattern() == rules.come_together(one, other)
 
+  start = max(start_of(one), start_of(other))
   var tally = Tally { hits: 0, chances: 0 }
-  for at in reverse 0..one.size {
+  for at in reverse start..one.size {
     invariant tally.chances == rules.meetings(one, other, at).size and tally.chances < 12
     invariant tally.hits == rules.meetings(one, other, at).count(had_both => had_both)
 
-    proof rules.meetings_from(one, other, at)
+    proof rules.meetings_from(one, other, start, at)
 
     (has_one, has_other) = (one[at].holding.has_turned_up(), other[at].holding.has_turned_up())
     if has_one or has_other { tally.chances += 1 }

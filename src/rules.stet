@@ -123,14 +123,14 @@ pub spec fn come_together(one: [Sighting], other: [Sighting]) -> Bool {
   is_usual(recent.count(had_both => had_both), recent.size)
 }
 
-pub proof fn meetings_from(one: [Sighting], other: [Sighting], at: Int) {
-  require 0 <= at < one.size
+pub proof fn meetings_from(one: [Sighting], other: [Sighting], start: Int, at: Int) {
+  require 0 <= start <= at < one.size
 
   spec (has_one, has_other) = (is_there_at(one, at), is_there_at(other, at))
   spec (these, later) = (meetings(one, other, at), meetings(one, other, at + 1))
   claim these == if has_one or has_other { [has_one and has_other] + later } else { later }
-  claim if these.size == 12 { latest(meetings(one, other, 0), 12) == these }
+  claim if these.size == 12 { latest(meetings(one, other, start), 12) == these }
 
   prove range_list(at, one.size) == [at] + range_list(at + 1, one.size)
-  range_list_join(0, at, one.size)
+  range_list_join(start, at, one.size)
 }
