@@ -57,6 +57,11 @@ test "a file that only begins with spaces isn't blank" {
   expect read_latest().coming.files[0].contents is :bytes(_)
 }
 
+test "a byte-order mark is blank only at the start, wherever a read happens to begin" {
+  put("2027-01-10/a", " ".repeat(1 << each(0..=20)) + "\u{feff}")
+  expect read_latest().coming.files[0].contents is :bytes(_)
+}
+
 test "files of one size are compared to their last byte" {
   body = "x".repeat(300_000)
   ending = each("a", "b", "aa")

@@ -80,6 +80,12 @@ test "a piece isn't absent because its name was typed or exported another way" {
   expect lacks_of(["{usual}=a", "{usual}=b", "{usual}=c", "{now}=d"]).is_empty()
 }
 
+test "a piece goes by its latest spelling" {
+  expect lacks_of(["youthnews=a", "youthnews=b", "Youth_News=c", "x=a"])
+    == [("youth news", :absent)]
+  expect lacks_of(["youthnews=a", "Youth_News="]) == [("youth news", :empty)]
+}
+
 test "a weekly piece that's dated by its range of days is learned" {
   expect lacks_of(["roster_4-10Jan=a", "roster_11-17Jan=b", "roster_18-24Jan=c", "x=a"])
     == [("roster", :absent)]
