@@ -8,7 +8,8 @@ SPEC.md is a short brief. These were decided without the owner, and are the like
 2. **Half of a monthly pair comes outside its usual week. Is the other half absent?** No. SPEC.md
    says "only in its usual week", and that wins over the pair.
 3. **Which folder is the coming issue?** The first that's dated today or later, and otherwise the
-   latest, with a note that says so.
+   latest, with a note that says so. So last week's issue can pass, with exit code 0, while this
+   week's has no folder. And any dated folder is an issue, even "Photos 2027-01-08".
 4. **How does this church name its two languages?** By a word in the file's name or its subfolder's,
    such as "Samoan", "SM", "English" or "Peretania", or by a dozen translated names such as "lauga"
    and "sermon". Both lists are in src/pieces.stet, and a Samoan speaker should look them over.
@@ -16,11 +17,25 @@ SPEC.md is a short brief. These were decided without the owner, and are the like
    zeros and a byte-order mark.
 6. **Is it a sermon or a notice, when it has only come two or three times?** Rules 2 and 3 can't
    both be kept there. Two copies that differ are taken for a piece that changes, though they may be
-   a corrected notice. Three with one repeat are taken for a standing notice.
+   a corrected notice. Three with one repeat are taken for a standing notice. A file that last
+   time didn't have is a change, so a notice whose PDF comes every other week can be taken to change.
 7. **What's the usual week, when the history fits two answers?** A piece that has only come in
    fourth weeks that were also the last is expected in the last. One that was in three quarters of
    the issues that count is weekly, even if those all fell in one week of the month. Either can
    break rule 4 until there's more history.
+8. **Is a piece carried over when just one of its files is?** No, since a photo may rightly stay.
+   So last week's sermon.docx passes beside a new sermon.mp3.
+9. **Should a piece that's in every issue, and changes once a month, be flagged in a new month?**
+   No. It's a standing notice, so last month's roster passes.
+10. **Are unfinished issues history?** All of those before the one that's checked are. So with
+    `--issue` set five weeks ahead, and nearly bare folders in between, nothing seems to be lacking.
+11. **Is a link that can't be followed a file or a subfolder?** It's taken for a file, and noted. If
+    it was a subfolder, its week counts against the pieces in it, which breaks rule 6. Leaving such
+    weeks out would leave no history where every issue has such a link.
+12. **Is it a date or a number?** In the issue of 10 January, "notices 8.1" and "roster 11.1-17.1"
+    keep numbers, and so aren't last week's pieces. "Roster 1 January" and "Roster 2 January" lose
+    theirs, and are one piece, and "reading 4-10 Jan" is taken for a range. A weekday's name stays.
+    A sample of the church's real names would settle these.
 
 ## Rules that must always hold
 1. If a piece comes every week and isn't in this issue, I'm told.
@@ -69,5 +84,6 @@ Contents
 - A piece that has come only once isn't known to change, and isn't called carried over.
 - A piece in several files is empty, or carried over, only if none of them has anything new.
 - Symbolic links to files and subfolders are followed inside the archive. One that leads out of it,
-  to nothing or to a folder that it's in counts as a file that can't be read.
+  to nothing or to a folder that it's in counts as a file that can't be read. So does one that
+  leaves the archive and comes back, or names it by way of another link.
 - A file in the coming issue that another program has open for writing is noted, where Linux says.

@@ -58,10 +58,10 @@ dates, case, punctuation, macrons and extensions are set aside.
 | is weekly | it was in three quarters of the last 12 issues |
 | is monthly | in the last 26 issues, it was in three quarters of those in one week of the month (the first to fourth, or the last), and in at most a quarter of the rest |
 | is half of a pair | its name and another's differ only in language, and both were in three quarters of the last 12 issues that had either |
-| normally changes | it differed from the time before on more than half of its last 12 appearances |
+| normally changes | on more than half of its last 12 appearances, it had a file that differed from all of its files the time before |
 
 The first three also take at least three appearances. Issues from before a piece began don't count
-against it. NOTES.md has the finer rules.
+against it, or against its pair. NOTES.md has the finer rules.
 
 ## What's proved, and what's tested
 The proofs begin once the files have been listed, named as pieces and looked at. They end at each
@@ -78,14 +78,15 @@ piece's verdict, and at whether the issue passes. They're about runs that finish
 - A piece that's weekly, by the table above, is flagged whenever it's absent.
 - Any other is found monthly just if a week fits the table, and is then asked for in one such week
   and in no other.
-- If it came in one week of each month and never in another, that's the week. But the fourth is
-  taken for the last until a month with five tells them apart. Choosing between two weeks that both
-  have exceptions is only tested.
+- If it came in one week of each month, for three months or more, and never in another, that's the
+  week. But the fourth is taken for the last until a month with five tells them apart. Choosing
+  between two weeks that both have exceptions is only tested.
 - Half of a pair is flagged as absent when the other half is in, unless it's monthly and isn't due.
   A piece that's neither weekly nor monthly is asked for only then. Two pieces are a pair just if
   their histories meet the table and their names can pair, as names that differ only in language do.
   Which other names can, such as "lauga" and "sermon", is only tested.
-- A piece that has a file in the folder is never called absent.
+- A piece that has a file in the folder is never called absent. Which piece a file is, going by its
+  name, is only tested.
 
 **Empty or unreadable**
 - A piece with a file that can't be read is always flagged.
