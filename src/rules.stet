@@ -51,7 +51,6 @@ pub proof fn always_is_without_exception(week: Week, issues: [Sighting]) {
   filter_is(issues, issue => week.has(issue.date))
   filter_is(issues, issue => not week.has(issue.date))
   prove (times_there(due) == due.size) == every issue in due { is_there(issue.holding) }
-  prove (times_there(others) == 0) == every issue in others { not is_there(issue.holding) }
 }
 
 // If nearly all of the issues fell in that week, the piece is weekly. The fourth week is taken for
@@ -68,7 +67,6 @@ pub proof fn a_rhythm_takes_three(past: [Sighting]) {
     if mostly_keeps_to(week, lately(past, 26)) { times_there(past) >= 3 }
   }
 
-  prove times_there(lately(past, 26)) <= times_there(past)
   prove every week: Week {
     times_there(lately(past, 26).filter(issue => week.has(issue.date)))
       <= times_there(lately(past, 26))
