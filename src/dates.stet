@@ -69,7 +69,7 @@ fn date_words(name: Str) -> List<Word> {
   while at < all.size {
     is_before_month = is_month_at(all, at + 1)
     is_before_day = number_at(all, at + 1) is not none
-    is_after_date = is_month_at(all, at - 1) or number_at(all, at - 1) is not none
+    is_after_date = is_month_at(all, at - 1) or (at > 0 and all[at - 1].text[0].is_digit())
     match all[at].text {
       // As in "10th of January", which has "o" in Samoan.
       "of" | "o" if is_before_month => at += 1

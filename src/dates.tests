@@ -205,6 +205,10 @@ test "a week's range of days is stripped, in every week of six years" {
   }
 }
 
+test "a range over New Year may give both years" {
+  expect stripped("roster 27 Dec 2026 to 2 Jan 2027") == "roster"
+}
+
 test "a month is stripped however it's written, in every week of six years" {
   for number in 0..6 * 53 {
     date = sunday(number)
