@@ -3,39 +3,16 @@
 ## Open questions
 SPEC.md is a short brief. These were decided without the owner, and are the likeliest to be wrong.
 
-1. **How often is "usually"?** Three times in four, and at least three times. So a piece that comes
-   twice a month or once a quarter is never expected on its own.
-2. **Half of a monthly pair comes outside its usual week. Is the other half absent?** No. SPEC.md
-   says "only in its usual week", and that wins over the pair.
 3. **Which folder is the coming issue?** The first that's dated today or later, and otherwise the
    latest, with a note that says so. So last week's issue can pass, with exit code 0, while this
    week's has no folder. And any dated folder is an issue, even "Photos 2027-01-08".
-4. **How does this church name its two languages?** By a word in the file's name or its subfolder's,
-   such as "Samoan", "SM", "English" or "Peretania", or by a dozen translated names such as "lauga"
-   and "sermon". Both lists are in src/pieces.stet, and a Samoan speaker should look them over.
-5. **Is a document with a blank page empty?** No. Empty means no bytes, or only spaces, line breaks,
-   zeros and a byte-order mark.
-6. **Is it a sermon or a notice, when it has only come two or three times?** Rules 2 and 3 can't
-   both be kept there. Two copies that differ are taken for a piece that changes, though they may be
-   a corrected notice. Three with one repeat are taken for a standing notice. A file that last
-   time didn't have is a change, so a notice whose PDF comes every other week can be taken to change.
-7. **What's the usual week, when the history fits two answers?** A piece that has only come in
-   fourth weeks that were also the last is expected in the last. One that was in three quarters of
-   the issues that count is weekly, even if those all fell in one week of the month. Either can
-   break rule 4 until there's more history.
 8. **Is a piece carried over when just one of its files is?** No, since a photo may rightly stay.
    So last week's sermon.docx passes beside a new sermon.mp3.
-9. **Should a piece that's in every issue, and changes once a month, be flagged in a new month?**
-   No. It's a standing notice, so last month's roster passes.
 10. **Are unfinished issues history?** All of those before the one that's checked are. So with
     `--issue` set five weeks ahead, and nearly bare folders in between, nothing seems to be lacking.
 11. **Is a link that can't be followed a file or a subfolder?** It's taken for a file, and noted. If
     it was a subfolder, its week counts against the pieces in it, which breaks rule 6. Leaving such
     weeks out would leave no history where every issue has such a link.
-12. **Is it a date or a number?** In the issue of 10 January, "notices 8.1" and "roster 11.1-17.1"
-    keep numbers, and so aren't last week's pieces. "Roster 1 January" and "Roster 2 January" lose
-    theirs, and are one piece, and "reading 4-10 Jan" is taken for a range. A weekday's name stays.
-    A sample of the church's real names would settle these.
 
 ## Rules that must always hold
 1. If a piece comes every week and isn't in this issue, I'm told.
@@ -70,9 +47,24 @@ Names
 - The last word that names a language is the piece's mark. A subfolder that's named for that
   language alone adds nothing, so "Samoan/notices SM" is "notices SM".
 - A piece with no language in its name can pair with one that has, as "notices" with "notices SM".
+- A language is named by a word in the file's name or its subfolder's, such as "Samoan", "SM",
+  "English" or "Peretania", or by a translated name such as "lauga" for "sermon".
+- In the issue of 10 January, "notices 8.1" and "roster 11.1-17.1" keep numbers, "Roster 1 January"
+  and "Roster 2 January" lose theirs, and "reading 4-10 Jan" is a range. A weekday's name stays.
 - Hidden files, Office's lock files, backups, unfinished downloads and thumbnails are ignored.
 
+Patterns
+- "Usually" is three times in four, and at least three times.
+- Half of a monthly pair that comes outside its usual week doesn't call for the other half.
+- A piece that has only come in fourth weeks that were also the last is expected in the last.
+- One that was in three quarters of the issues that count is weekly, even if those all fell in one
+  week of the month.
+- Two copies that differ are a piece that changes, and three with one repeat are a standing notice.
+  A file that last time didn't have is a change.
+- A piece that's in every issue and changes once a month is a standing notice, even in a new month.
+
 Contents
+- Empty means no bytes, or only spaces, line breaks, zeros and a byte-order mark.
 - An empty file is flagged whether or not it was expected, unless it's a monthly piece outside its
   week. In a past issue, it counts as not having come.
 - A file that can't be read is flagged in the coming issue. In a past one it counts as having come,

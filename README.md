@@ -63,6 +63,24 @@ dates, case, punctuation, macrons and extensions are set aside.
 The first three also take at least three appearances. Issues from before a piece began don't count
 against it, or against its pair. NOTES.md has the finer rules.
 
+## Limits
+- A piece that comes twice a month or once a quarter is never expected on its own.
+- If half of a monthly pair comes outside its usual week, the other half isn't asked for.
+- It knows the languages and the months only by the word lists in src/pieces.stet and
+  src/dates.stet. No Samoan speaker has checked those lists.
+- It doesn't look inside documents, so a Word file or a PDF with a blank page isn't seen as empty.
+- With two or three copies to go by, a corrected notice can be called carried over, and a sermon
+  that was repeated can pass as a standing notice. A notice whose PDF comes every other week can be
+  taken to change.
+- Until there's more history, a fourth week can be taken for the last, and a monthly piece for a
+  weekly one. Either is then asked for in the wrong week.
+- A roster that's in every issue and changes once a month is a standing notice, so last month's
+  passes.
+- A date can't always be told from a number. In the issue of 10 January, "notices 8.1" isn't taken
+  for last week's "notices", and "Roster 1 January" and "Roster 2 January" are taken for one piece.
+- A link that leaves the archive isn't followed, even if it comes back.
+- Every copy of a large file that never changes is read in full, which takes time.
+
 ## What's proved, and what's tested
 The proofs begin once the files have been listed, named as pieces and looked at. They end at each
 piece's verdict, and at whether the issue passes. They're about runs that finish.
@@ -113,5 +131,3 @@ issues.
 
 **Checked at run time:** any index or sum that the compiler can't show to be safe, which stops the
 program if it's wrong.
-
-It doesn't look inside documents, so a Word file or a PDF with a blank page isn't seen as empty.
