@@ -329,6 +329,28 @@ test "a reader that goes away ends the tool with 141" with scenarios {
   })
 }
 
+// Writes files whose bytes are in no other folder.
+fn put_new(folder: Str, names: [Str]) {
+  for name in names { write_file("news/{folder}/{name}", "{name} of {folder}\n") }
+}
+
+// Writes the four issues of January 2026.
+fn put_january(names: [Str]) {
+  for number in 0..4 { put_new("{sunday(number)}", names) }
+}
+
+fn none_coming(latest: Date) -> CommandResult {
+  refusal("no folder is dated today or later. To check the latest, give --issue {latest}")
+}
+
+test "last week's issue doesn't pass for this week's, which has no folder" with scenarios {
+  with_tool(() => {
+    put_january(["sermon.txt", "welcome.txt"])
+    expect run_command("news") == none_coming(sunday(3))
+    expect run_command("news --issue 2026-01-25").exit_code == 0
+  })
+}
+
 type Habit = weekly | monthly | month_end | now_and_then
 
 fn is_habitual(habit: Habit, date: Date, edit rng: random.Rng) -> Bool {
