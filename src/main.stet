@@ -32,6 +32,8 @@ table Outcome | exit_code: u8 {
 
 type NoIssue = none_dated | none_on(Date)
 
+fn local_date() -> Date { zone.local(system.time_zone()).to_local(Clock.now()).date }
+
 // The coming issue's place among the dated folders, and anything to tell the editor about that.
 data Choice { at: Size, note: Text? = none }
 
@@ -43,7 +45,7 @@ fn choose_issue(dated: [Dated], asked_for: Date?) -> Choice {
     }
   }
 
-  today = zone.local(system.time_zone()).to_local(Clock.now()).date
+  today = local_date()
   if dated.find_where(issue => not issue.date.is_before(today)) is some(at) { return Choice { at } }
   Choice {
     at: dated.size - 1,
@@ -57,6 +59,15 @@ fn check(path: Path, asked_for: Date?, with_checklist: Bool) -> Outcome {
     any survey.run(_, _) returned found {
       (result == :lacking) == found.entries.any(entry => entry.lack is not none)
         and (result == :lacking or (result == :complete) == (found.learned_from.size >= 3))
+    }
+  }
+
+  // Unless the editor names it, an issue whose date has gone by is never surveyed, so can't pass.
+  claim before survey.run(_, coming) {
+    if asked_for is some(date) {
+      coming.date == date
+    } else {
+      any local_date() returned today { not coming.date.is_before(today) }
     }
   }
 
