@@ -3,9 +3,7 @@
 ## Open questions
 SPEC.md is a short brief. These were decided without the owner, and are the likeliest to be wrong.
 
-3. **Which folder is the coming issue?** The first that's dated today or later, and otherwise the
-   latest, with a note that says so. So last week's issue can pass, with exit code 0, while this
-   week's has no folder. And any dated folder is an issue, even "Photos 2027-01-08".
+3. **Is any dated folder an issue?** Yes, even "Photos 2027-01-08".
 8. **Is a piece carried over when just one of its files is?** No, since a photo may rightly stay.
    So last week's sermon.docx passes beside a new sermon.mp3.
 10. **Are unfinished issues history?** All of those before the one that's checked are. So with
@@ -22,6 +20,7 @@ SPEC.md is a short brief. These were decided without the owner, and are the like
 5. If one half of a Samoan and English pair is in, I'm told when the other isn't.
 6. A past folder that can't be read counts neither for nor against a pattern.
 7. The volunteers' files are never changed.
+8. Unless I name it, an issue whose date has gone by never passes.
 
 ## Other rules
 Folders

@@ -8,8 +8,9 @@ setup, saves nothing and only reads. It runs on Linux.
     out/lacks ARCHIVE [--issue 2027-01-10] [--checklist]
 
 ARCHIVE has a dated folder for each issue. It checks the first that's dated today or later, unless
-`--issue` names another. `--checklist` also lists every pattern that it learned. It exits with 0 if
-nothing is lacking, 1 if something is, and 2 if it can't tell.
+`--issue` names another. If every issue's date has gone by and none is named, there's no report, and
+it says how to check the latest. `--checklist` also lists every pattern that it learned. It exits
+with 0 if nothing is lacking, 1 if something is, and 2 if it can't tell.
 
 ## Try it
 
@@ -86,6 +87,8 @@ The proofs begin once the files have been listed, named as pieces and looked at.
 piece's verdict, and at whether the issue passes. They're about runs that finish.
 
 **Which issues count**
+- An issue that's dated before today is surveyed only if `--issue` names it. Telling today's date is
+  only tested.
 - It goes back through the folders that it's given, skipping none, until it has 52 issues that can
   be read or there are no more.
 - A past folder that can't be listed, has no files or has none that can be read changes nothing in

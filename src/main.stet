@@ -30,27 +30,19 @@ table Outcome | exit_code: u8 {
   cannot_tell | 2
 }
 
-type NoIssue = none_dated | none_on(Date)
+type NoIssue = none_dated | none_on(Date) | all_past(latest: Date)
 
 fn local_date() -> Date { zone.local(system.time_zone()).to_local(Clock.now()).date }
 
-// The coming issue's place among the dated folders, and anything to tell the editor about that.
-data Choice { at: Size, note: Text? = none }
-
-fn choose_issue(dated: [Dated], asked_for: Date?) -> Choice {
-  if dated.is_empty() { fail NoIssue.none_dated }
+// Returns the coming issue's place among the dated folders.
+fn choose_issue(dated: [Dated], asked_for: Date?) -> Size {
+  latest = dated.last() else fail NoIssue.none_dated
   if asked_for is some(date) {
-    return Choice {
-      at: dated.find_where(issue => issue.date == date) else fail NoIssue.none_on(date),
-    }
+    return dated.find_where(issue => issue.date == date) else fail NoIssue.none_on(date)
   }
 
   today = local_date()
-  if dated.find_where(issue => not issue.date.is_before(today)) is some(at) { return Choice { at } }
-  Choice {
-    at: dated.size - 1,
-    note: "No folder is dated today or later, so this is the latest issue.",
-  }
+  dated.find_where(issue => not issue.date.is_before(today)) else fail NoIssue.all_past(latest.date)
 }
 
 fn check(path: Path, asked_for: Date?, with_checklist: Bool) -> Outcome {
@@ -78,12 +70,11 @@ fn check(path: Path, asked_for: Date?, with_checklist: Bool) -> Outcome {
 
   folder = Archive.open(path)
   index = folder.index()
-  choice = choose_issue(index.dated, asked_for)
-  reading = folder.read(index.dated[..choice.at], index.dated[choice.at])
+  at = choose_issue(index.dated, asked_for)
+  reading = folder.read(index.dated[..at], index.dated[at])
   found = survey.run(reading.past, reading.coming)
 
   var notes = List<Text>()
-  if choice.note is some(note) { notes.push(note) }
   for file in folder.being_written(reading.coming) {
     notes.push("{file} is still open for writing, so check again when it's saved.")
   }
@@ -112,6 +103,8 @@ fn main() -> u8 {
       zone.UnknownZone(failure) => "can't tell today's date, so give --issue: {failure}"
       NoIssue(:none_dated) => "found no dated folders. Name the folder that holds all the issues"
       NoIssue(:none_on(date)) => "no folder is dated {date}"
+      NoIssue(:all_past(latest)) =>
+        "no folder is dated today or later. To check the latest, give --issue {latest}"
     }
 
     return io.report(Outcome.cannot_tell.exit_code, "lacks: {system.unquoted_line(message)}")

@@ -99,7 +99,8 @@ test "a piece was last seen as a file that had something in it" with scenarios {
     put_quarter()
     put(sunday(12), "hymns.docx", "")
     put(sunday(13), "Hall hire.pdf", "ask the deacon")
-    expect run_command("news").stdout.contains("Last seen as 2026-03-29/hymns.txt.")
+    expect run_command("news --issue 2026-04-05").stdout
+      .contains("Last seen as 2026-03-29/hymns.txt.")
   })
 }
 
@@ -157,7 +158,7 @@ test "the checklist says what's flagged, and has a pair that's only occasional" 
           Too few copies can be read to tell whether it changes.
         maliu: not due
       """
-    expect run_command("news --checklist").stdout.contains(checklist)
+    expect run_command("news --issue {sunday(6)} --checklist").stdout.contains(checklist)
   })
 }
 
@@ -186,13 +187,12 @@ test "a complete issue passes, and what was left out is noted" with scenarios {
       Learned from 11 past issues, 4 Jan 2026 to 22 Mar 2026.
 
       NOTES
-        No folder is dated today or later, so this is the latest issue.
         28 Dec 2025 counts neither way: it has no files.
         22 Feb 2026 counts neither way: news/2026-02-22: access is denied.
         Folders with no date in their names were skipped: templates.
 
       """
-    expect run_command("news") == CommandResult { stdout }
+    expect run_command("news --issue 2026-03-29") == CommandResult { stdout }
   })
 }
 
@@ -253,7 +253,9 @@ test "other numbers in a folder's name don't send the survey to the wrong issue"
       if at < 3 { write_file("news/{name}/sermon.txt", "{at}") }
     }
 
-    expect run_command("news").stdout.starts_with("Issue of {latest} Jan 2026: 1 piece needs")
+    expect run_command("news").stderr.ends_with("give --issue 2026-01-{latest}\n")
+    output = run_command("news --issue 2026-01-{latest}").stdout
+    expect output.starts_with("Issue of {latest} Jan 2026: 1 piece needs")
   })
 }
 
@@ -282,7 +284,8 @@ test "too little history isn't a pass" with scenarios {
 test "a file's name can't control the terminal" with scenarios {
   with_tool(() => {
     put(sunday(0), "a\u{1b}[2J\nb.txt", "")
-    expect run_command("news").stdout.contains("/a\u{fffd}[2J\u{fffd}b.txt has nothing in it")
+    output = run_command("news --issue {sunday(0)}").stdout
+    expect output.contains("/a\u{fffd}[2J\u{fffd}b.txt has nothing in it")
   })
 }
 
@@ -313,7 +316,7 @@ test "with no issue to check, it says why" with scenarios {
     put_quarter()
     deny("2026-03-29")
     expect run_command("nowhere") == refusal("nowhere: no such file or folder")
-    expect run_command("news") == refusal("news/2026-03-29: access is denied")
+    expect run_command("news --issue 2026-03-29") == refusal("news/2026-03-29: access is denied")
     expect run_command("news --issue 2026-03-30") == refusal("no folder is dated 2026-03-30")
     expect run_command("news/2026-01-04")
       == refusal("found no dated folders. Name the folder that holds all the issues")
@@ -323,7 +326,7 @@ test "with no issue to check, it says why" with scenarios {
 test "a reader that goes away ends the tool with 141" with scenarios {
   with_tool(() => {
     put_quarter()
-    process = start_command("news")
+    process = start_command("news --issue 2026-03-29")
     process.close_output()
     expect process.wait_for_exit(1m) == 141
   })

@@ -23,7 +23,8 @@ for weeks_ago in range(40 * 52):
         recording.write(b"video")
         recording.truncate(2_000_000_000 + weeks_ago)
 
-run = subprocess.run([os.environ["PROGRAM"], "news"], capture_output=True, text=True, timeout=60)
+command = [os.environ["PROGRAM"], "news", "--issue", str(coming)]
+run = subprocess.run(command, capture_output=True, text=True, timeout=60)
 flagged = [line for line in run.stdout.splitlines() if not line.startswith("    ")]
 assert (run.returncode, run.stderr) == (1, ""), run
 assert flagged[:8] == [

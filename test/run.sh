@@ -23,11 +23,14 @@ for date in 2026-01-04 2026-01-11 2026-01-18 2026-01-25; do
   echo "sermon of $date" > "news/$date/sermon $date.txt"
   echo 'Ask the deacon' > "news/$date/hall hire.txt"
 done
-expect_exit 0 "$PROGRAM" news
+expect_exit 2 "$PROGRAM" news
+expect_text err 'give --issue 2026-01-25'
+
+expect_exit 0 "$PROGRAM" news --issue 2026-01-25
 expect_text out 'nothing is lacking'
 
 cp -R news/2026-01-25 news/2026-02-01
-expect_exit 1 "$PROGRAM" news
+expect_exit 1 "$PROGRAM" news --issue 2026-02-01
 expect_text out '1 piece needs attention'
 expect_text out 'the same as on 25 Jan 2026'
 
