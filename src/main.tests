@@ -354,6 +354,36 @@ test "last week's issue doesn't pass for this week's, which has no folder" with 
   })
 }
 
+test "last week's sermon.txt is carried over beside a new sermon.mp3" with scenarios {
+  with_tool(() => {
+    put_january(["sermon.txt", "sermon.mp3"])
+    put_new("2026-02-01", ["sermon.txt", "sermon.mp3"])
+    for number in 0..=4 { put(sunday(number), "sermon.jpg", "the pulpit\n") }
+    passed = """
+      Issue of 1 Feb 2026: nothing is lacking.
+      Learned from 4 past issues, 4 Jan 2026 to 25 Jan 2026.
+
+      """
+    expect run_command("news --issue 2026-02-01") == CommandResult { stdout: passed }
+
+    put(sunday(4), "sermon.txt", "sermon.txt of 2026-01-25\n")
+    stdout = """
+      Issue of 1 Feb 2026: 1 piece needs attention.
+      Learned from 4 past issues, 4 Jan 2026 to 25 Jan 2026.
+
+      CARRIED OVER
+        sermon
+          2026-02-01/sermon.jpg is here too.
+          2026-02-01/sermon.mp3 is here too.
+          2026-02-01/sermon.txt is byte for byte the same as on 25 Jan 2026.
+          Normally changes: it changed 3 of the last 3 times.
+          Weekly: in 4 of the last 4 issues.
+
+      """
+    expect run_command("news --issue 2026-02-01") == CommandResult { exit_code: 1, stdout }
+  })
+}
+
 type Habit = weekly | monthly | month_end | now_and_then
 
 fn is_habitual(habit: Habit, date: Date, edit rng: random.Rng) -> Bool {
