@@ -3,7 +3,7 @@ import file_details
 import random
 import sim
 import server/scenarios { CommandResult, main_host, run_command, start_command, write_file }
-import ./model { Week }
+import ./model { Bundle, Week }
 import ./samples { sunday }
 
 fn with_tool(scene: fn()) { scenarios.run(main, autostart: false, scene) }
@@ -451,5 +451,59 @@ test "the report agrees with a plain model" (seed: u32, habit: Habit) with scena
         past.push(week)
       }
     }
+  })
+}
+
+// Each of a sermon's three files has its own odds of changing, and of being absent.
+fn draw_sermons(first: Int, count: Int, edit rng: random.Rng) -> List<Bundle> {
+  var sermons = List.filled_by(count, at => Bundle { date: sunday(first + at), marks: [] })
+  for _ in 0..3 {
+    (changes_in_four, gaps_in_four) = (rng.below(5), rng.below(3))
+    var version = rng.below(12)
+    for at, edit sermon in sermons {
+      if rng.below(4) < if at == count - 1 { 2 } else { changes_in_four } { version += 1 }
+      usual: Text = if rng.below(4) < gaps_in_four { "." } else { "{version}" }
+      sermon.marks.push(if rng.below(15) == 0 { ["", "?"][rng.below(2)] } else { usual })
+    }
+  }
+
+  sermons
+}
+
+// The extensions are in capitals on odd days.
+fn sermon_name(date: Date, format: Int) -> Text {
+  extension = ["", ".mp3", ".txt"][format]
+  if date.day % 2 == 1 { "sermon{extension.upper_ascii()}" } else { "sermon{extension}" }
+}
+
+test "the files that are called stale are those of a plain model" (seed: u32) with scenarios {
+  with_tool(() => {
+    var rng = random.new(seed)
+    weeks = 1 + rng.below(16)
+    sermons = draw_sermons(0, weeks + 1, edit rng)
+    for sermon in sermons {
+      put(sermon.date, "cover.txt", "cover")
+      for format, mark in sermon.marks {
+        put_mark(sermon.date, sermon_name(sermon.date, format), mark)
+      }
+    }
+
+    now = sermons[weeks]
+    repeats = [0, 1, 2].map(format => model.carried_over(sermons[..weeks], now, format))
+    var expected = List<Text>()
+    for format, repeat in repeats {
+      from = repeat?.from else continue
+      day = zone.format("%-d %b %Y", from.start_of_day())
+      path = "{now.date}/{sermon_name(now.date, format)}"
+      expected.push("{path} is byte for byte the same as on {day}.")
+    }
+
+    if repeats.filter_map(repeat => repeat?.changes) is [first, ..] {
+      times = first.size.with_noun("time", "times")
+      expected.push("Normally changes: it changed {first.count(did => did)} of the last {times}.")
+    }
+
+    lines = run_command("news --issue {now.date}").stdout.lines().map(line => "{line.trim()}")
+    expect lines.filter(line => line.contains("byte") or line.contains("changed")) == expected
   })
 }

@@ -65,3 +65,42 @@ pub fn verdict(past: [Week], now: Week, half: Int) -> Text {
 
   if lead > 0 and copies.last() == mark { "carried over" } else { "" }
 }
+
+// One issue's files of a piece, with a mark for each extension.
+pub data Bundle { date: Date, marks: List<Text> }
+
+fn Bundle.only(self, format: Int) -> Bundle { Bundle { ..self, marks: [@marks[format]] } }
+
+fn Bundle.is_whole(self) -> Bool { @marks.any(mark => came(mark)) and not @marks.has("?") }
+
+fn Bundle.is_within(self, other: Bundle) -> Bool {
+  @marks.all(mark => not came(mark) or other.marks.has(mark))
+}
+
+// Says of each of the last twelve times whether the piece changed.
+fn changes(past: [Bundle]) -> List<Bool> {
+  copies = copy past.filter(then => then.is_whole()).last_items(13)
+  List.filled_by(max(copies.size - 1, 0), at => not copies[at + 1].is_within(copies[at]))
+}
+
+fn normally_changes(past: [Bundle]) -> Bool {
+  changes(past).sum(has_changed => if has_changed { 1 } else { -1 }) > 0
+}
+
+pub data Repeat { from: Date, changes: List<Bool> }
+
+fn repeat_of(past: [Bundle], now: Bundle) -> Repeat? {
+  if not now.is_whole() or not normally_changes(past) { return none }
+  for then in reverse past {
+    if now.is_within(then) { return Repeat { from: then.date, changes: changes(past) } }
+    if then.is_whole() { break }
+  }
+
+  none
+}
+
+// Says where one of a piece's files was carried over from, if it was.
+pub fn carried_over(past: [Bundle], now: Bundle, format: Int) -> Repeat? {
+  if not came(now.marks[format]) or not now.is_whole() or not normally_changes(past) { return none }
+  repeat_of(past, now) else repeat_of(past.map(then => then.only(format)), now.only(format))
+}
