@@ -4,8 +4,6 @@
 SPEC.md is a short brief. These were decided without the owner, and are the likeliest to be wrong.
 
 3. **Is any dated folder an issue?** Yes, even "Photos 2027-01-08".
-8. **Is a piece carried over when just one of its files is?** No, since a photo may rightly stay.
-   So last week's sermon.docx passes beside a new sermon.mp3.
 10. **Are unfinished issues history?** All of those before the one that's checked are. So with
     `--issue` set five weeks ahead, and nearly bare folders in between, nothing seems to be lacking.
 11. **Is a link that can't be followed a file or a subfolder?** It's taken for a file, and noted. If
@@ -21,6 +19,7 @@ SPEC.md is a short brief. These were decided without the owner, and are the like
 6. A past folder that can't be read counts neither for nor against a pattern.
 7. The volunteers' files are never changed.
 8. Unless I name it, an issue whose date has gone by never passes.
+9. A new file in one format never hides a stale one in another.
 
 ## Other rules
 Folders
@@ -73,7 +72,11 @@ Contents
   read. So a monthly piece is compared with last month's, and is flagged if it's left over in another
   week too. It's also compared with what can be read of any copy since.
 - A piece that has come only once isn't known to change, and isn't called carried over.
-- A piece in several files is empty, or carried over, only if none of them has anything new.
+- A piece in several files is empty only if all of them are.
+- A piece that normally changes, and isn't flagged as a whole, is carried over if its files of one
+  extension, taken alone, would be. Case is ignored, and files with no extension go together. It's
+  listed once, with the counts of the first stale file's extension, and its other files are "here
+  too".
 - Symbolic links to files and subfolders are followed inside the archive. One that leads out of it,
   to nothing or to a folder that it's in counts as a file that can't be read. So does one that
   leaves the archive and comes back, or names it by way of another link.

@@ -62,7 +62,12 @@ dates, case, punctuation, macrons and extensions are set aside.
 | normally changes | on more than half of its last 12 appearances, it had a file that differed from all of its files the time before |
 
 The first three also take at least three appearances. Issues from before a piece began don't count
-against it, or against its pair. NOTES.md has the finer rules.
+against it, or against its pair.
+
+A piece that normally changes is also checked one extension at a time. So last week's sermon.txt is
+flagged beside a new sermon.mp3, and a sermon.jpg that never changes is left alone.
+
+NOTES.md has the finer rules.
 
 ## Limits
 - A piece that comes twice a month or once a quarter is never expected on its own.
@@ -114,11 +119,14 @@ piece's verdict, and at whether the issue passes. They're about runs that finish
 - So is one whose files are all empty, unless it's monthly and isn't due.
 
 **Carried over**
-- A piece is flagged just if it normally changes, by the table, and all of its files were in its
-  last copy that can be read in full, or in a later one that can be read in part. The issue that's
-  named is such a copy.
+- A piece is flagged as a whole just if it normally changes, by the table, and all of its files were
+  in its last copy that can be read in full, or in a later one that can be read in part. The issue
+  that's named is such a copy.
 - So a sermon that was repeated once is still flagged, given four past copies. A notice that was
   corrected once is left alone, given three, and one that never changed always is.
+- A piece that passes as a whole is flagged just if it normally changes, and its files of some
+  extension, taken alone, meet the same rule. Each such extension is found, and no other. Reading an
+  extension from a name, and the date and counts that are given for it, are only tested.
 - Whenever two issues have files of the same piece and size, both files have digests, so they never
   match by size alone. That the digest is the SHA-256 of the whole file is only tested.
 

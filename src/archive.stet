@@ -84,7 +84,8 @@ fn Archive.list_issue(self, dated: Dated) -> Issue {
     place = @follow(folder)
     for path in @files_below(place) {
       Name { piece, title } = pieces.of_file(path[place.size + 1..], dated.date)
-      files.push(File { path, piece, title, contents: @examine(path, file => glance_at(file)) })
+      contents = @examine(path, file => glance_at(file))
+      files.push(File { path, piece, title, extension: pieces.extension_of(path), contents })
     }
   }
 

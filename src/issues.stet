@@ -6,7 +6,7 @@ import ./pieces { Piece }
 pub type Contents = blank | unreadable(reason: Text) | bytes(Fingerprint)
 
 // `path` is the file's place in the archive, such as "2027-01-10/sermon.docx".
-pub data File { path: Text, piece: Piece, title: Text, contents: Contents }
+pub data File { path: Text, piece: Piece, title: Text, extension: Text, contents: Contents }
 
 pub data Issue { date: Date, files: List<File> }
 
@@ -62,4 +62,9 @@ pub fn holding(files: [File]) -> Holding {
   readable = files.filter_map(file => if file.contents is :bytes(print) { print } else { none })
   if files.any(file => file.contents is :unreadable(_)) { return :unreadable(readable) }
   :filled(readable)
+}
+
+// Sums up those of a piece's files that have one extension.
+pub fn holding_in(extension: Str, files: [File]) -> Holding {
+  holding(files.filter(file => file.extension == extension))
 }

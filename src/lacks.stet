@@ -1,9 +1,19 @@
 // Decides what, if anything, the editor is told about one piece.
 import time { Date }
-import ./history { Holding, Sighting, Week }
+import ./history { Holding, Sighting, Tally, Week }
 import ./rules { has_all_of, is_there }
 
-pub type Lack = absent | empty | carried_over(from: Date) | unreadable
+// A piece's files of one extension, taken alone.
+pub data Format { extension: Text, past: List<Sighting>, now: Holding }
+
+pub data StaleFormat { extension: Text, from: Date, changes: Tally }
+
+pub type Lack =
+  | absent
+  | empty
+  | carried_over(from: Date)
+  | partly_carried_over(List<StaleFormat>)
+  | unreadable
 
 spec fn is_always_new(past: [Sighting]) -> Bool {
   past.all(issue => issue.holding is :filled(_))
@@ -25,6 +35,19 @@ fn is_off_week(past: [Sighting], date: Date) -> Bool {
 
 fn is_expected(past: [Sighting], date: Date, is_partner_here: Bool) -> Bool {
   history.rhythm(past).is_due(date) or (is_partner_here and not is_off_week(past, date))
+}
+
+pub fn changes_in(past: [Sighting]) -> Tally { history.changes(history.versions(past)) }
+
+// Returns the date of the issue that `now` was carried over from, if it was.
+fn carried_from(past: [Sighting], now: Holding) -> Date? {
+  claim (result is not none) == rules.is_stale(past, now)
+
+  :filled(files) = now else return none
+
+  // A copy that can only be read in part can show that the piece is old, but not that it's new.
+  last = try past.last_where(then => then.holding is :filled(_) or then.holding.has_all(files))
+  if last.holding.has_all(files) and changes_in(past).is_majority() { last.date } else { none }
 }
 
 // `now` is what the issue of `date` holds of the piece. `is_partner_here` says that the piece is
@@ -121,12 +144,38 @@ pub fn judge(past: [Sighting], now: Holding, date: Date, is_partner_here: Bool) 
     :absent => if is_expected(past, date, is_partner_here) { :absent } else { none }
     :empty => if is_off_week(past, date) { none } else { :empty }
     :unreadable(_) => :unreadable
-    :filled(files) => {
-      // A copy that can only be read in part can show that the piece is old, but not that it's new.
-      last = try past.last_where(then => then.holding is :filled(_) or then.holding.has_all(files))
-      is_stale =
-        last.holding.has_all(files) and history.changes(history.versions(past)).is_majority()
-      if is_stale { :carried_over(last.date) } else { none }
+    :filled(_) => :carried_over(try carried_from(past, now))
+  }
+}
+
+// Judges a piece that has passed as a whole, one extension at a time. `past` is the whole piece's.
+pub fn judge_formats(past: [Sighting], formats: [Format]) -> Lack? {
+  // A new file in one format never hides a stale one in another.
+  claim every format in formats {
+    if rules.normally_changes(rules.copies(past)) and rules.is_stale(format.past, format.now) {
+      result is some(:partly_carried_over(stale))
+        and any each in stale { each.extension == format.extension }
     }
   }
+
+  // A standing notice is left alone, and so is a format that's new or that normally stays.
+  claim if result is some(lack) {
+    rules.normally_changes(rules.copies(past))
+      and lack is :partly_carried_over(stale)
+      and not stale.is_empty()
+      and every each in stale {
+        any format in formats {
+          format.extension == each.extension and rules.is_stale(format.past, format.now)
+        }
+      }
+  }
+
+  if not changes_in(past).is_majority() { return none }
+  stale = formats.filter_map(format => StaleFormat {
+    extension: format.extension,
+    from: try carried_from(format.past, format.now),
+    changes: changes_in(format.past),
+  })
+
+  if stale.is_empty() { none } else { :partly_carried_over(stale) }
 }

@@ -70,7 +70,7 @@ test "a piece that changed on its only chance is taken to change" {
   expect verdict("ab", 'b') == :carried_over(sunday(1))
 }
 
-test "a piece in two files is carried over only if both are" {
+test "a piece in two files is carried over as a whole only if both are" {
   (old_file, new_file) = (Fingerprint { size: Int('c') }, Fingerprint { size: 1 })
   expect judge(history_of("abc"), :filled([old_file, new_file]), sunday(3), false) is none
   expect judge(history_of("abc"), :filled([old_file, old_file]), sunday(3), false)

@@ -86,6 +86,9 @@ fn cut_extension(path: Str) -> (Str, Str) {
   if is_extension { (without_inner_extensions(stem), extension) } else { (path, "") }
 }
 
+// It's in lower case, and is "" if there's none.
+pub fn extension_of(path: Str) -> Text { cut_extension(path).1.lower_ascii() }
+
 // Removes the "(2)" that a second download gets.
 fn without_copy_number(name: Str) -> Text {
   var rest: Text = name

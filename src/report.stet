@@ -1,7 +1,7 @@
 // Words the survey for the editor.
 import printf
 import time { Date }
-import ./history { Rhythm, Sighting }
+import ./history { Rhythm, Sighting, Tally }
 import ./issues { File, Past }
 import ./lacks { Lack }
 import ./survey { Entry, Partner, Survey }
@@ -14,10 +14,11 @@ table Section  | heading: Str {
 }
 
 table section_of(lack: Lack) -> Section {
-  :absent          => :absent
-  :empty           => :empty
-  :carried_over(_) => :carried_over
-  :unreadable      => :unreadable
+  :absent                 => :absent
+  :empty                  => :empty
+  :carried_over(_)        => :carried_over
+  :partly_carried_over(_) => :carried_over
+  :unreadable             => :unreadable
 }
 
 fn day(date: Date) -> Text {
@@ -59,8 +60,7 @@ fn partner_line(partner: Partner, found: Survey) -> Text {
   "Pairs with {title}, which {whereabouts}: {counts} with either."
 }
 
-fn change_line(past: [Sighting]) -> Text {
-  tally = history.changes(history.versions(past))
+fn change_line(tally: Tally) -> Text {
   if tally.chances == 0 {
     return "Too few copies can be read to tell whether it changes."
   }
@@ -69,11 +69,19 @@ fn change_line(past: [Sighting]) -> Text {
   "{kind}: it changed {tally.hits} of the last {tally.chances.with_noun("time", "times")}."
 }
 
+fn stale_since(file: File, lack: Lack) -> Date? {
+  match lack {
+    :carried_over(from) => from
+    :partly_carried_over(stale) => stale.first_where(each => each.extension == file.extension)?.from
+    else => none
+  }
+}
+
 fn file_line(file: File, lack: Lack) -> Text {
   match file.contents {
     :blank => "{file.path} has nothing in it."
     :unreadable(reason) => "{file.path}: {reason}."
-    :bytes(_) if lack is :carried_over(from) =>
+    :bytes(_) if stale_since(file, lack) is some(from) =>
       "{file.path} is byte for byte the same as on {day(from)}."
     :bytes(_) => "{file.path} is here too."
   }
@@ -88,7 +96,8 @@ fn pattern_lines(entry: Entry, found: Survey) -> List<Text> {
 // Says what's wrong, and then the history behind the expectation.
 fn explain(entry: Entry, lack: Lack, found: Survey) -> List<Text> {
   var lines = entry.files.map(file => file_line(file, lack))
-  if lack is :carried_over(_) { lines.push(change_line(entry.past)) }
+  if lack is :carried_over(_) { lines.push(change_line(lacks.changes_in(entry.past))) }
+  if lack is :partly_carried_over(stale) { lines.push(change_line(stale[0].changes)) }
   lines.append(pattern_lines(entry, found))
   if lack is :absent | :empty and entry.last_seen_as is some(path) {
     lines.push("Last seen as {path}.")
@@ -144,7 +153,7 @@ fn Page.checklist(edit self, found: Survey) {
   @heading("CHECKLIST")
   for entry in found.entries {
     if history.rhythm(entry.past) is :occasional and entry.partner is none { continue }
-    details = pattern_lines(entry, found) + [change_line(entry.past)]
+    details = pattern_lines(entry, found) + [change_line(lacks.changes_in(entry.past))]
     @item("{found.title_of(entry.piece)}: {status(entry)}", details)
   }
 }

@@ -104,6 +104,10 @@ pub spec fn normally_changes(all: [Sighting]) -> Bool {
   all.size >= 2 and 2 * times_changed(all, all.size - 12) > min(all.size - 1, 12)
 }
 
+pub spec fn is_stale(past: [Sighting], now: Holding) -> Bool {
+  normally_changes(copies(past)) and any at in 0..past.size { repeats(past, at, now) }
+}
+
 spec fn is_there_at(past: [Sighting], at: Int) -> Bool {
   0 <= at < past.size and is_there(past[at].holding)
 }

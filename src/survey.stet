@@ -2,20 +2,22 @@
 import time { Date }
 import ./history { Holding, Sighting, Tally }
 import ./issues { File, Issue, Past }
-import ./lacks { Lack }
+import ./lacks { Format, Lack }
 import ./pieces { Piece }
 import ./rules
 
 // The other half of a pair. `is_here` says whether it's in the coming issue.
 pub data Partner { piece: Piece, together: Tally, is_here: Bool }
 
-// All that's known of one piece. `files` are those in the coming issue.
+// All that's known of one piece. `files` are those in the coming issue, and `formats` has each of
+// their extensions, in the same order.
 pub data Entry {
   piece: Piece,
   past: List<Sighting>,
   last_seen_as: Text?,
   partner: Partner?,
   files: List<File>,
+  formats: List<Format>,
   lack: Lack?,
 }
 
@@ -27,14 +29,30 @@ spec fn is_history_of(piece: Piece, sightings: [Sighting], evidence: [Issue]) ->
   }
 }
 
+spec fn is_format_of(piece: Piece, format: Format, evidence: [Issue], coming: Issue) -> Bool {
+  format.now == issues.holding_in(format.extension, coming.files_of(piece))
+    and is_history_in(format.extension, piece, format.past, evidence)
+}
+
+spec fn is_history_in(extension: Str, piece: Piece, sightings: [Sighting], all: [Issue]) -> Bool {
+  sightings.size == all.size and every at, issue in all {
+    sightings[at].date == issue.date
+      and sightings[at].holding == issues.holding_in(extension, issue.files_of(piece))
+  }
+}
+
 spec fn Entry.is_partner_here(self) -> Bool { @partner is some(partner) and partner.is_here }
 
 spec fn Entry.is_drawn_from(self, evidence: [Issue], coming: Issue) -> Bool {
-  is_history_of(@piece, @past, evidence) and @files == coming.files_of(@piece)
+  is_history_of(@piece, @past, evidence)
+    and @files == coming.files_of(@piece)
+    and (every file in @files { @formats.any(format => format.extension == file.extension) })
+    and every format in @formats { is_format_of(@piece, format, evidence, coming) }
 }
 
 spec fn Entry.is_judged_on(self, date: Date) -> Bool {
-  @lack == lacks.judge(@past, issues.holding(@files), date, @is_partner_here())
+  whole = lacks.judge(@past, issues.holding(@files), date, @is_partner_here())
+  @lack == (whole else lacks.judge_formats(@past, @formats))
 }
 
 // `learned_from` has the date of each past issue that counted.
@@ -93,6 +111,17 @@ fn history_of(piece: Piece, past: [SortedIssue]) -> List<Sighting> {
   past.map(issue => Sighting { date: issue.date, holding: issue.holding(piece) })
 }
 
+fn format_of(piece: Piece, extension: Str, past: [SortedIssue], coming: SortedIssue) -> Format {
+  Format {
+    extension,
+    past: past.map(issue => Sighting {
+      date: issue.date,
+      holding: issues.holding_in(extension, issue.files_of(piece)),
+    }),
+    now: issues.holding_in(extension, coming.files_of(piece)),
+  }
+}
+
 spec fn is_called_for(piece: Piece, past: [SortedIssue], coming: SortedIssue) -> Bool {
   any other in piece.possible_partners() {
     rules.come_together(history_of(piece, past), history_of(other, past))
@@ -136,13 +165,17 @@ fn examine(piece: Piece, past: [SortedIssue], coming: SortedIssue) -> Entry {
   sightings = history_of(piece, past)
   partner = partner_of(piece, past, coming)
   is_partner_here = partner is some(other) and other.is_here
+  whole = lacks.judge(sightings, coming.holding(piece), coming.date, is_partner_here)
+  extensions = Set.of(coming.files_of(piece).map(file => file.extension)).keys()
+  formats = extensions.map(extension => format_of(piece, extension, past, coming))
   Entry {
     piece,
     past: sightings,
     last_seen_as: last_seen_as(piece, past),
     partner,
     files: coming.files_of(piece),
-    lack: lacks.judge(sightings, coming.holding(piece), coming.date, is_partner_here),
+    formats,
+    lack: whole else lacks.judge_formats(sightings, formats),
   }
 }
 

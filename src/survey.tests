@@ -18,7 +18,8 @@ fn issue_of(number: Int, files: Str) -> Issue {
     files: files.words().map(word => {
       (path, some(mark)) = word.cut('=') else panic("a file needs its contents")
       name = pieces.of_file(path, date)
-      File { path, piece: name.piece, title: name.title, contents: contents_of(mark) }
+      extension = pieces.extension_of(path)
+      File { path, piece: name.piece, title: name.title, extension, contents: contents_of(mark) }
     }),
   }
 }
@@ -69,6 +70,15 @@ test "a copy that's partly locked doesn't hide the one before it" {
 test "a standing notice hasn't changed when one of its files is unlocked" {
   (locked, whole) = ("hall.docx=a hall.pdf=?", "hall.docx=a hall.pdf=b")
   expect lacks_of([locked, whole, locked, whole, whole]).is_empty()
+}
+
+test "a standing notice is left alone, though its occasional PDF has always changed" {
+  (plain, revised) = ("hall.docx=a", "hall.docx=a hall.pdf=c")
+  expect lacks_of([plain, plain, plain, "hall.docx=a hall.pdf=b", revised, revised]).is_empty()
+}
+
+test "files of one extension are taken together" {
+  expect lacks_of(["sermon.txt=a", "sermon.txt=b", "sermon.txt=b sermon_v2.TXT=c"]).is_empty()
 }
 
 test "a piece isn't absent because its name was typed or exported another way" {
