@@ -384,6 +384,56 @@ test "last week's sermon.txt is carried over beside a new sermon.mp3" with scena
   })
 }
 
+// The report on an issue that has no sermon, though all of January's had.
+fn no_sermon(issue: Str, notes: [Str]) -> CommandResult {
+  stdout = """
+    Issue of {issue}: 1 piece needs attention.
+    Learned from 4 past issues, 4 Jan 2026 to 25 Jan 2026.
+
+    ABSENT
+      sermon
+        Weekly: in 4 of the last 4 issues.
+        Last seen as 2026-01-25/sermon.txt.
+
+    NOTES
+      {notes.join("\n  ")}
+
+    """
+  CommandResult { exit_code: 1, stdout }
+}
+
+test "folders of photos don't hide an absent sermon" with scenarios {
+  with_tool(() => {
+    put_january(["sermon.txt", "welcome.txt"])
+    put_new("2026-02-01", ["welcome.txt"])
+    for day in [16, 23] { put_new("Photos 2026-01-{day}", ["picnic.jpg"]) }
+    note = "Folders that don't look like issues were skipped: Photos 2026-01-16, Photos 2026-01-23."
+    expect run_command("news --issue 2026-02-01") == no_sermon("1 Feb 2026", [note])
+  })
+}
+
+test "Friday's photos aren't checked in place of Sunday's issue, unless named" with scenarios {
+  with_tool(() => {
+    for folder in ["2026-01-04", "2026-01-11 Baptism", "2026-01-17", "2026-01-25", "2099-01-04"] {
+      put_new(folder, ["sermon.txt", "welcome.txt"])
+    }
+
+    put_new("Photos 2099-01-02", ["picnic.jpg"])
+    stdout = """
+      Issue of 4 Jan 2099: nothing is lacking.
+      Learned from 4 past issues, 4 Jan 2026 to 25 Jan 2026.
+
+      NOTES
+        Folders that don't look like issues were skipped: Photos 2099-01-02.
+
+      """
+    expect run_command("news") == CommandResult { stdout }
+
+    named = run_command("news --issue 2099-01-02").stdout
+    expect named.starts_with("Issue of 2 Jan 2099: 2 pieces need") and not named.contains("skipped")
+  })
+}
+
 type Habit = weekly | monthly | month_end | now_and_then
 
 fn is_habitual(habit: Habit, date: Date, edit rng: random.Rng) -> Bool {
