@@ -1,5 +1,7 @@
 import file_details
+import random
 import system { FakeDisk }
+import zone
 import ./report
 import ./samples { sunday }
 import ./survey
@@ -26,6 +28,44 @@ test "the index has the dated folders, oldest first" {
   expect index.dated.map(issue => issue.folders.join("+"))
     == ["3 Jan 2027", "10 Jan 2027+2027-01-10 more"]
   expect index.undated == ["old"]
+}
+
+data Drawn { name: Text, weekday: Int, words: List<Text> }
+
+// Its date, numbers and case are written in any of several ways.
+fn draw_folder(week: Int, usual_day: Int, edit rng: random.Rng) -> Drawn {
+  weekday = if rng.below(3) == 0 { rng.below(7) } else { usual_day }
+  date = sunday(week).plus_days(weekday) else panic("it's near")
+  style = ["%Y-%m-%d", "%Y%m%d", "%b %-d, %Y", "%-dth of %B %Y"][rng.below(4)]
+  var name = zone.format(style, date.start_of_day()), words = List<Text>()
+  for word in ["NewsLetter", "Photos"] {
+    if rng.below(2) == 0 { continue }
+    words.push(word)
+    spelling: Text = [word.lower_ascii(), word.upper_ascii(), "{word} {word}"][rng.below(3)]
+    name = "{spelling} {name}"
+  }
+
+  if rng.below(2) == 0 { name.add(" #{100 + week}") }
+  Drawn { name, weekday, words }
+}
+
+test "a folder is skipped just if it's off the usual day and has a rare word" (seed: u32) {
+  var rng = random.new(seed), all = List<Drawn>()
+  usual_day = rng.below(7)
+  for week in 0..=rng.below(12) { all.push(draw_folder(week, usual_day, edit rng)) }
+  for folder in all { put("{folder.name}/a", "x") }
+
+  half = F64(all.size) / 2.0
+  kept = all.filter(folder => {
+    is_off_day = all.any(other => {
+      other.weekday != folder.weekday and F64(all.count(one => one.weekday == other.weekday)) > half
+    })
+
+    not is_off_day or folder.words.all(word => F64(all.count(one => one.words.has(word))) >= half)
+  })
+
+  expect Archive.open("news").index().dated.flat_map(issue => issue.folders)
+    == kept.map(folder => folder.name)
 }
 
 test "an issue has its subfolders' files, and no clutter" {

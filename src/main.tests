@@ -434,6 +434,23 @@ test "Friday's photos aren't checked in place of Sunday's issue, unless named" w
   })
 }
 
+test "skipped folders change nothing but the last note, whatever they hold" with scenarios {
+  with_tool(() => {
+    put_quarter()
+    put_new("templates", ["hymns.txt"])
+    put(sunday(13), "hymns.txt", "hymns 12")
+    before = run_command("news --issue 2026-04-05 --checklist")
+
+    folders = ["Camp 2027-03-05", "Choir 2026-04-02", "Photos 2026-03-30", "Photos 2026-04-03"]
+    (name, contents) = (each("hymns.txt", "picnic.jpg"), each("", "x"))
+    for folder in folders { write_file("news/{folder}/{name}", contents) }
+    note = "  Folders that don't look like issues were skipped: {folders.join(", ")}.\n"
+    expect run_command("news --issue 2026-04-05 --checklist")
+      == CommandResult { ..before, stdout: before.stdout + note }
+    expect run_command("news") == none_coming(sunday(13))
+  })
+}
+
 type Habit = weekly | monthly | month_end | now_and_then
 
 fn is_habitual(habit: Habit, date: Date, edit rng: random.Rng) -> Bool {
