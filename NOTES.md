@@ -3,7 +3,6 @@
 ## Open questions
 SPEC.md is a short brief. These were decided without the owner, and are the likeliest to be wrong.
 
-3. **Is any dated folder an issue?** Yes, even "Photos 2027-01-08".
 10. **Are unfinished issues history?** All of those before the one that's checked are. So with
     `--issue` set five weeks ahead, and nearly bare folders in between, nothing seems to be lacking.
 11. **Is a link that can't be followed a file or a subfolder?** It's taken for a file, and noted. If
@@ -20,6 +19,7 @@ SPEC.md is a short brief. These were decided without the owner, and are the like
 7. The volunteers' files are never changed.
 8. Unless I name it, an issue whose date has gone by never passes.
 9. A new file in one format never hides a stale one in another.
+10. A skipped, unfinished or unreadable folder never changes which pieces are expected.
 
 ## Other rules
 Folders
@@ -27,6 +27,10 @@ Folders
   Months may be named in English or Samoan. Other folders are skipped and noted.
 - 03-01-2027 is read in whichever order puts the most folders a week apart, and day first on a tie.
   The same test picks the date out of "Week 02 10-01-27". A range of days is dated by its last.
+- Where more than half of the dated folders fall on one weekday, one on another weekday is skipped if
+  its name has a word that fewer than half have. Dates, months, numbers and case are set aside. The
+  last note names all such folders, in order of name, even those after the coming issue.
+- `--issue` checks every folder of its date, and none of those is skipped.
 - Folders with the same date are one issue. Issues after the coming one are ignored.
 - A past issue counts neither way, and is noted, if any part of it can't be listed, if it has no
   files, or if none of them can be read. If the coming issue can't be listed, there's no report.

@@ -51,6 +51,10 @@ That prints:
         Weekly: in 4 of the last 4 issues.
 
 ## What it learns
+Where more than half of the dated folders fall on one weekday, a folder on another is skipped if its
+name has a word that fewer than half have, as in "Photos 2027-01-08". The report's last note names
+them, and `--issue` still checks one.
+
 It looks at the last 52 issues that it can read. Files are the same piece if their names match once
 dates, case, punctuation, macrons and extensions are set aside.
 
@@ -84,6 +88,10 @@ NOTES.md has the finer rules.
   passes.
 - A date can't always be told from a number. In the issue of 10 January, "notices 8.1" isn't taken
   for last week's "notices", and "Roster 1 January" and "Roster 2 January" are taken for one piece.
+- Which folders are issues is a guess. A real issue such as "Christmas 2026-12-25" or "Saturday 17
+  Jan 2026" is skipped. Photos are taken for an issue if they're dated on the usual weekday, if
+  they're named by their date alone, or if no weekday has more than half of the folders. Every dated
+  folder has a say in that, even one that's skipped or isn't past yet.
 - A link that leaves the archive isn't followed, even if it comes back.
 - Every copy of a large file that never changes is read in full, which takes time.
 

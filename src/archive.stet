@@ -4,6 +4,7 @@ import io
 import sha256 { Sha256 }
 import time { Date }
 import ./dates
+import ./folders { Custom, Folder }
 import ./history { Fingerprint }
 import ./issues { Contents, File, Issue, Past }
 import ./links { BadLink }
@@ -24,22 +25,34 @@ fn Archive.follow(self, path: Str) -> Text { links.follow(@top, @location, path)
 // Folders that have the same date make up one issue.
 pub data Dated { date: Date, folders: List<Text> }
 
-// `dated` is oldest first.
-pub data Index { dated: List<Dated>, undated: List<Text> }
+// `dated` is oldest first. `strays` have dates, but don't look like issues. They and the `undated`
+// are in order of name.
+pub data Index { dated: List<Dated>, undated: List<Text>, strays: List<Text> }
 
-pub fn Archive.index(self) -> Index {
+// A folder whose date is `asked_for` is an issue, whatever it looks like.
+pub fn Archive.index(self, asked_for: Date? = none) -> Index {
   names = @top.list_names().filter(name => not pieces.is_clutter(name) and @may_be_folder(name))
-  var by_date = Map<Date, List<Text>>(), undated = List<Text>()
+  var candidates = List<Folder>(), undated = List<Text>()
   for at, date in dates.of_folders(names) {
     if date is some(known) {
-      by_date.get_or_insert(known, []).push(names[at])
+      candidates.push(Folder { name: names[at], date: known })
     } else {
       undated.push(names[at])
     }
   }
 
-  dated = by_date.map((date, folders) => Dated { date, folders })
-  Index { dated: dated.sorted_by(issue => issue.date), undated }
+  custom = Custom.of(candidates)
+  var by_date = Map<Date, List<Text>>(), strays = List<Text>()
+  for folder in candidates {
+    if custom.rules_out(folder) and asked_for != folder.date {
+      strays.push(folder.name)
+    } else {
+      by_date.get_or_insert(folder.date, []).push(folder.name)
+    }
+  }
+
+  dated = by_date.map((date, same) => Dated { date, folders: same })
+  Index { dated: dated.sorted_by(issue => issue.date), undated, strays }
 }
 
 // A name that can't be looked up may be an issue, and is reported when it can't be listed.

@@ -156,6 +156,24 @@ pub fn of_folders(names: [Text]) -> List<Date?> {
   readings.min_by(dates => -weekly_steps(dates)) else panic("there's always an order")
 }
 
+// Returns the words of a folder's name, but for its dates and numbers. Case makes no difference, so
+// "NewsLetter" is one word.
+pub fn other_words(name: Str) -> List<Text> {
+  var kept = List<Text>(), follows_kept = false
+  for word in date_words(name) {
+    is_kept = not word.text[0].is_digit() and named_month(word.text) is none
+    if is_kept and follows_kept and word.gap == "" {
+      kept[kept.size - 1].add(word.text)
+    } else if is_kept {
+      kept.push(word.text)
+    }
+
+    follows_kept = is_kept
+  }
+
+  kept
+}
+
 // Reads a day and a month with no year, as each date around `issue` that they could stand for.
 fn yearless_dates(a: Str, b: Str, issue: Date) -> List<Date> {
   var dates = List<Date>()

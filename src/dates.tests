@@ -231,3 +231,8 @@ test "a month is stripped however it's written, in every week of six years" {
 test "stripping only removes words" (name: Text, date: Date) {
   expect strip(name, date).all(word => words.texts(words.split(name)).has(word))
 }
+
+test "a folder's words are the same whatever their case, and whatever dates are among them" {
+  name = each("NewsLetterJan17 2026", "NEWSLETTER_20260117", "3rd newsletter, 11 to 17 o Me 2026")
+  expect other_words(name) == ["newsletter"]
+}

@@ -69,7 +69,7 @@ fn check(path: Path, asked_for: Date?, with_checklist: Bool) -> Outcome {
   }
 
   folder = Archive.open(path)
-  index = folder.index()
+  index = folder.index(asked_for)
   at = choose_issue(index.dated, asked_for)
   reading = folder.read(index.dated[..at], index.dated[at])
   found = survey.run(reading.past, reading.coming)
@@ -82,6 +82,10 @@ fn check(path: Path, asked_for: Date?, with_checklist: Bool) -> Outcome {
   notes.append(report.gaps(reading.past))
   if not index.undated.is_empty() {
     notes.push("Folders with no date in their names were skipped: {index.undated.join(", ")}.")
+  }
+
+  if not index.strays.is_empty() {
+    notes.push("Folders that don't look like issues were skipped: {index.strays.join(", ")}.")
   }
 
   io.with_stdout(print => print(report.write(found, notes, with_checklist)))
