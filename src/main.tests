@@ -451,6 +451,43 @@ test "skipped folders change nothing but the last note, whatever they hold" with
   })
 }
 
+test "folders that were made ahead don't hide an absent sermon" with scenarios {
+  with_tool(() => {
+    put_january(["sermon.txt", "welcome.txt"])
+    for folder in ["2099-01-04", "2099-01-11", "2099-01-18"] { put_new(folder, ["welcome.txt"]) }
+    notes = [4, 11].map(day => "{day} Jan 2099 counts neither way: it isn't past yet.")
+    expect run_command("news --issue 2099-01-18") == no_sermon("18 Jan 2099", notes)
+  })
+}
+
+test "a piece is carried over from a folder made ahead, or from its last past copy" with scenarios {
+  with_tool(() => {
+    put_january(["sermon.txt", "welcome.txt"])
+    put_new("2099-01-04", ["sermon.txt", "welcome.txt"])
+    write_file("news/2099-01-11/sermon.txt", "sermon.txt of 2099-01-04\n")
+    write_file("news/2099-01-11/welcome.txt", "welcome.txt of 2026-01-25\n")
+    stdout = """
+      Issue of 11 Jan 2099: 2 pieces need attention.
+      Learned from 4 past issues, 4 Jan 2026 to 25 Jan 2026.
+
+      CARRIED OVER
+        sermon
+          2099-01-11/sermon.txt is byte for byte the same as on 4 Jan 2099.
+          Normally changes: it changed 3 of the last 3 times.
+          Weekly: in 4 of the last 4 issues.
+        welcome
+          2099-01-11/welcome.txt is byte for byte the same as on 25 Jan 2026.
+          Normally changes: it changed 3 of the last 3 times.
+          Weekly: in 4 of the last 4 issues.
+
+      NOTES
+        4 Jan 2099 counts neither way: it isn't past yet.
+
+      """
+    expect run_command("news --issue 2099-01-11") == CommandResult { exit_code: 1, stdout }
+  })
+}
+
 type Habit = weekly | monthly | month_end | now_and_then
 
 fn is_habitual(habit: Habit, date: Date, edit rng: random.Rng) -> Bool {
