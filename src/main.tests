@@ -488,6 +488,55 @@ test "a piece is carried over from a folder made ahead, or from its last past co
   })
 }
 
+// The simulated clock starts on Monday 1 March 2027, and this is the number of the Sunday after.
+const next_sunday = 61
+
+test "unfinished issues change nothing but the notes, whatever they hold" with scenarios {
+  with_tool(() => {
+    for number in 7..next_sunday { put_new("{sunday(number)}", ["YouthNews.txt"]) }
+    deny("{sunday(20)}")
+    put_new("2027-03-28", ["funeral EN.txt"])
+    before = run_command("news --issue 2027-03-28 --checklist")
+    expect before.stdout.contains("Learned from 52") and before.exit_code == 1
+
+    (mark, is_denied) = each(("x", false), ("", false), ("?", false), (".", false), ("x", true))
+    var stdout = copy before.stdout
+    for number in next_sunday..next_sunday + 3 {
+      date = sunday(number)
+      put(date, ".DS_Store", "x")
+      for name in ["youthnews.txt", "funeral EN.txt", "funeral SM.txt"] {
+        put_mark(date, name, mark)
+      }
+
+      if is_denied { deny("{date}") }
+      stdout.add("  {date.day} Mar 2027 counts neither way: it isn't past yet.\n")
+    }
+
+    expect run_command("news --issue 2027-03-28 --checklist") == CommandResult { ..before, stdout }
+  })
+}
+
+test "a locked subfolder in an unfinished issue doesn't hide a copy beside it" with scenarios {
+  with_tool(() => {
+    put_january(["sermon.txt"])
+    for ahead in [0, 1] { put(sunday(next_sunday + ahead), "sermon.txt", "Lent") }
+    locked = each("2027-03-07/Youth", "2027-03-07 more", "7 Mar 2027")
+    put_new(locked, ["news.txt"])
+    deny(locked)
+    expect run_command("news --issue 2027-03-14").stdout.contains("the same as on 7 Mar 2027")
+  })
+}
+
+test "an issue is unfinished until its day is sure to be over" with scenarios {
+  with_tool(() => {
+    for folder in ["2027-02-21", "2027-02-28", "2027-03-07"] { put_new(folder, ["a.txt"]) }
+    (place, counted) = each(("WST-13", 2), ("SST11", 1), ("Pacific/Nowhere", 1))
+    output = run_command("TZ={place} news --issue 2027-03-07").stdout
+    expect output.contains("only {counted} could be used")
+    expect output.contains("28 Feb 2027 counts neither way: it isn't past yet") == (counted == 1)
+  })
+}
+
 type Habit = weekly | monthly | month_end | now_and_then
 
 fn is_habitual(habit: Habit, date: Date, edit rng: random.Rng) -> Bool {
@@ -558,14 +607,20 @@ test "the report agrees with a plain model" (seed: u32, habit: Habit) with scena
   })
 }
 
-// Each of a sermon's three files has its own odds of changing, and of being absent.
+// Each of a sermon's three files has its own odds of changing, and of being absent. In the last
+// issue, it's new or one of its latest versions.
 fn draw_sermons(first: Int, count: Int, edit rng: random.Rng) -> List<Bundle> {
   var sermons = List.filled_by(count, at => Bundle { date: sunday(first + at), marks: [] })
   for _ in 0..3 {
     (changes_in_four, gaps_in_four) = (rng.below(5), rng.below(3))
     var version = rng.below(12)
     for at, edit sermon in sermons {
-      if rng.below(4) < if at == count - 1 { 2 } else { changes_in_four } { version += 1 }
+      if at == count - 1 {
+        version += [1, 1, 0, 0, -1, -2][rng.below(6)]
+      } else if rng.below(4) < changes_in_four {
+        version += 1
+      }
+
       usual: Text = if rng.below(4) < gaps_in_four { "." } else { "{version}" }
       sermon.marks.push(if rng.below(15) == 0 { ["", "?"][rng.below(2)] } else { usual })
     }
@@ -583,8 +638,8 @@ fn sermon_name(date: Date, format: Int) -> Text {
 test "the files that are called stale are those of a plain model" (seed: u32) with scenarios {
   with_tool(() => {
     var rng = random.new(seed)
-    weeks = 1 + rng.below(16)
-    sermons = draw_sermons(0, weeks + 1, edit rng)
+    (weeks, ahead) = (1 + rng.below(16), rng.below(4))
+    sermons = draw_sermons(next_sunday - weeks, weeks + ahead + 1, edit rng)
     for sermon in sermons {
       put(sermon.date, "cover.txt", "cover")
       for format, mark in sermon.marks {
@@ -592,8 +647,9 @@ test "the files that are called stale are those of a plain model" (seed: u32) wi
       }
     }
 
-    now = sermons[weeks]
-    repeats = [0, 1, 2].map(format => model.carried_over(sermons[..weeks], now, format))
+    (past, unfinished) = (sermons[..weeks], sermons[weeks..weeks + ahead])
+    now = sermons[weeks + ahead]
+    repeats = [0, 1, 2].map(format => model.carried_over(past, unfinished, now, format))
     var expected = List<Text>()
     for format, repeat in repeats {
       from = repeat?.from else continue

@@ -89,8 +89,12 @@ fn normally_changes(past: [Bundle]) -> Bool {
 
 pub data Repeat { from: Date, changes: List<Bool> }
 
-fn repeat_of(past: [Bundle], now: Bundle) -> Repeat? {
+fn repeat_of(past: [Bundle], unfinished: [Bundle], now: Bundle) -> Repeat? {
   if not now.is_whole() or not normally_changes(past) { return none }
+  for then in reverse unfinished {
+    if now.is_within(then) { return Repeat { from: then.date, changes: changes(past) } }
+  }
+
   for then in reverse past {
     if now.is_within(then) { return Repeat { from: then.date, changes: changes(past) } }
     if then.is_whole() { break }
@@ -100,7 +104,11 @@ fn repeat_of(past: [Bundle], now: Bundle) -> Repeat? {
 }
 
 // Says where one of a piece's files was carried over from, if it was.
-pub fn carried_over(past: [Bundle], now: Bundle, format: Int) -> Repeat? {
+pub fn carried_over(past: [Bundle], unfinished: [Bundle], now: Bundle, format: Int) -> Repeat? {
   if not came(now.marks[format]) or not now.is_whole() or not normally_changes(past) { return none }
-  repeat_of(past, now) else repeat_of(past.map(then => then.only(format)), now.only(format))
+  repeat_of(past, unfinished, now) else repeat_of(
+    past.map(then => then.only(format)),
+    unfinished.map(then => then.only(format)),
+    now.only(format),
+  )
 }
