@@ -3,8 +3,6 @@
 ## Open questions
 SPEC.md is a short brief. These were decided without the owner, and are the likeliest to be wrong.
 
-10. **Are unfinished issues history?** All of those before the one that's checked are. So with
-    `--issue` set five weeks ahead, and nearly bare folders in between, nothing seems to be lacking.
 11. **Is a link that can't be followed a file or a subfolder?** It's taken for a file, and noted. If
     it was a subfolder, its week counts against the pieces in it, which breaks rule 6. Leaving such
     weeks out would leave no history where every issue has such a link.
@@ -34,6 +32,10 @@ Folders
 - Folders with the same date are one issue. Issues after the coming one are ignored.
 - A past issue counts neither way, and is noted, if any part of it can't be listed, if it has no
   files, or if none of them can be read. If the coming issue can't be listed, there's no report.
+- An issue that's dated today or later, and before the one that's checked, is unfinished. It counts
+  neither way, isn't among the 52, and is never where a piece was last seen or gets its spelling.
+  It has just one note, after those on past issues, whatever can't be read in it.
+- If the time zone is unknown, `--issue` still works, and today is the earliest that it is anywhere.
 - With fewer than three past issues that count, it never says that nothing is lacking.
 
 Names
@@ -75,6 +77,8 @@ Contents
 - "Last time" is the last issue in which the piece had something in it, and all of its files can be
   read. So a monthly piece is compared with last month's, and is flagged if it's left over in another
   week too. It's also compared with what can be read of any copy since.
+- A piece that normally changes is also compared with what can be read of every unfinished issue.
+  The latest copy that matches is named.
 - A piece that has come only once isn't known to change, and isn't called carried over.
 - A piece in several files is empty only if all of them are.
 - A piece that normally changes, and isn't flagged as a whole, is carried over if its files of one

@@ -55,8 +55,8 @@ Where more than half of the dated folders fall on one weekday, a folder on anoth
 name has a word that fewer than half have, as in "Photos 2027-01-08". The report's last note names
 them, and `--issue` still checks one.
 
-It looks at the last 52 issues that it can read. Files are the same piece if their names match once
-dates, case, punctuation, macrons and extensions are set aside.
+It looks at the last 52 past issues that it can read. Files are the same piece if their names match
+once dates, case, punctuation, macrons and extensions are set aside.
 
 | A piece | If |
 |-|-|
@@ -70,6 +70,9 @@ against it, or against its pair.
 
 A piece that normally changes is also checked one extension at a time. So last week's sermon.txt is
 flagged beside a new sermon.mp3, and a sermon.jpg that never changes is left alone.
+
+With `--issue` set ahead, the issues from today up to that one are unfinished. They count neither
+for nor against any pattern, but a piece can be carried over from one.
 
 NOTES.md has the finer rules.
 

@@ -67,19 +67,39 @@ fn Archive.is_link_to_subfolder(self, link: Str) -> Bool {
   @top.stat(target)?.kind is :folder and not link.starts_with("{target}/")
 }
 
+// A link to a subfolder is entered only once, so a loop of them can't hold up a listing.
+fn Archive.should_enter(self, entry: Str, edit entered: Set<Text>) -> Bool {
+  match @top.stat(entry)?.kind {
+    some(:folder) => true
+    some(:link) => @is_link_to_subfolder(entry) and entered.add(entry)
+    else => false
+  }
+}
+
+// Returns where the folder really is, and the names in it.
+fn Archive.list_folder(self, folder: Str) -> (Text, List<Text>) {
+  place = @follow(folder)
+  (place, @top.list_names(place))
+}
+
+// Whether an issue has to be listed in full, or the parts that can't be listed are left out.
+type Extent = whole | what_can_be
+
 // Returns the path of everything below a folder but its subfolders and clutter, which isn't even
-// looked up. A link to a subfolder is entered only once, so a loop of them can't hold this up.
-fn Archive.files_below(self, folder: Str) -> List<Text> {
+// looked up.
+fn Archive.files_below(self, folder: Str, extent: Extent) -> List<Text> {
   var paths = List<Text>(), entered = Set<Text>(), waiting: List<Text> = [folder]
   while waiting.pop() is some(parent) {
-    place = @follow(parent)
-    for name in @top.list_names(place) {
+    (place, names) = @list_folder(parent) catch e {
+      if extent == :whole { fail e }
+      continue
+    }
+
+    for name in names {
       if pieces.is_clutter(name) { continue }
-      entry = "{place}/{name}"
-      is_subfolder = match @top.stat(entry)?.kind {
-        some(:folder) => true
-        some(:link) => @is_link_to_subfolder(entry) and entered.add(entry)
-        else => false
+      is_subfolder = @should_enter("{place}/{name}", edit entered) catch e {
+        if extent == :whole { fail e }
+        continue
       }
 
       path = "{parent}/{name}"
@@ -90,12 +110,17 @@ fn Archive.files_below(self, folder: Str) -> List<Text> {
   paths.sorted()
 }
 
-// Fails if any part of the issue can't be listed, since any piece could be in that part.
-fn Archive.list_issue(self, dated: Dated) -> Issue {
+// Only a whole issue can show that a piece is absent, since it could be in any part that's left
+// out.
+fn Archive.list_issue(self, dated: Dated, extent: Extent) -> Issue {
   var files = List<File>()
   for folder in dated.folders {
-    place = @follow(folder)
-    for path in @files_below(place) {
+    place = @follow(folder) catch e {
+      if extent == :whole { fail e }
+      continue
+    }
+
+    for path in @files_below(place, extent) {
       Name { piece, title } = pieces.of_file(path[place.size + 1..], dated.date)
       contents = @examine(path, file => glance_at(file))
       files.push(File { path, piece, title, extension: pieces.extension_of(path), contents })
@@ -214,7 +239,7 @@ fn sizes_in(past: [Past], coming: Issue) -> Sizes {
       if is_in_two_issues(key, past[..at], coming) { sizes.count(key) > 1 }
     }
 
-    if found is :listed(issue) { sizes.add(issue) }
+    if found is :listed(issue) | :uncounted(issue, _) { sizes.add(issue) }
   }
 
   sizes
@@ -262,7 +287,7 @@ fn Archive.add_all_digests(self, edit past: List<Past>, edit coming: Issue) {
 
     invariant every left in at..past.size { past[left] == (old past)[left] }
 
-    if edit found is :listed(issue) { @add_digests(edit issue, sizes) }
+    if edit found is :listed(issue) | :uncounted(issue, _) { @add_digests(edit issue, sizes) }
   }
 
   prove every key: (Piece, Int) {
@@ -294,8 +319,23 @@ spec fn are_latest_of(past: [Past], earlier: [Dated]) -> Bool {
 
 spec fn readable_in(past: [Past]) -> Int { past.count(found => found.is_readable()) }
 
+spec fn has_only_past_evidence(past: [Past], today: Date) -> Bool {
+  every found in past {
+    if found is :listed(issue) { issue.date.is_before(today) }
+  }
+}
+
+fn Archive.list_earlier(self, dated: Dated, today: Date) -> Past {
+  if not dated.date.is_before(today) {
+    return :uncounted(@list_issue(dated, :what_can_be), "it isn't past yet")
+  }
+
+  :listed(@list_issue(dated, :whole))
+}
+
 // Lists the latest of the `earlier` issues, until enough of them count.
-fn Archive.list_past(self, earlier: [Dated], wanted: Size) -> List<Past> {
+fn Archive.list_past(self, earlier: [Dated], wanted: Size, today: Date) -> List<Past> {
+  claim has_only_past_evidence(result, today)
   claim are_latest_of(result, earlier)
   claim readable_in(result) <= wanted
 
@@ -305,7 +345,7 @@ fn Archive.list_past(self, earlier: [Dated], wanted: Size) -> List<Past> {
     invariant past.size == earlier.size - at
 
     if counted == wanted { break }
-    found = Past.listed(@list_issue(older)) catch e {
+    found = @list_earlier(older, today) catch e {
       match e {
         io.Error(failure) => Past.unlisted(older.date, failure.unquoted())
         BadLink(link) => Past.unlisted(older.date, link.message())
@@ -321,8 +361,11 @@ fn Archive.list_past(self, earlier: [Dated], wanted: Size) -> List<Past> {
 }
 
 // `earlier` is oldest first. This fails only if the coming issue can't be listed.
-pub fn Archive.read(self, earlier: [Dated], dated: Dated) -> Reading {
+pub fn Archive.read(self, earlier: [Dated], dated: Dated, today: Date) -> Reading {
   claim if succeeds { can_be_compared(result.past, result.coming) }
+
+  // An issue that's dated today or later never counts.
+  claim if succeeds { has_only_past_evidence(result.past, today) }
 
   // It goes back, skipping none, until it has 52 issues that can be read or there are no more.
   claim if succeeds {
@@ -334,13 +377,13 @@ pub fn Archive.read(self, earlier: [Dated], dated: Dated) -> Reading {
     readable_in(result.past) == 52 or result.past.size == earlier.size
   }
 
-  var coming = @list_issue(dated), past = List<Past>()
+  var coming = @list_issue(dated, :whole), past = List<Past>()
 
   // This goes around again only if an issue turns out to be unreadable when it's read in full.
   while past.size < earlier.size {
     wanted = survey_span - past.count(found => found.evidence() is not none)
     if wanted == 0 { break }
-    past = @list_past(earlier[..earlier.size - past.size], wanted) + past
+    past = @list_past(earlier[..earlier.size - past.size], wanted, today) + past
     @add_all_digests(edit past, edit coming)
   }
 

@@ -14,7 +14,8 @@ fn put(path: Str, contents: [u8]) { Fs.write_file("news/{path}", contents) }
 fn read_latest() -> Reading {
   archive = Archive.open("news")
   dated = archive.index().dated
-  archive.read(dated[..dated.size - 1], dated[dated.size - 1])
+  coming = dated[dated.size - 1]
+  archive.read(dated[..dated.size - 1], coming, today: coming.date)
 }
 
 test "the index has the dated folders, oldest first" {

@@ -14,21 +14,22 @@ pub spec fn Issue.files_of(self, piece: Piece) -> [File] {
   @files.filter(file => file.piece == piece)
 }
 
-// An issue is unlisted if any of its folders or subfolders couldn't be listed.
-pub type Past = listed(Issue) | unlisted(Date, reason: Text)
+// An issue is unlisted if any of its folders or subfolders couldn't be listed. An uncounted one
+// says nothing about any pattern either, but a piece can still be carried over from it.
+pub type Past = listed(Issue) | uncounted(Issue, reason: Text) | unlisted(Date, reason: Text)
 
 pub spec fn Past.date(self) -> Date {
   match self {
-    :listed(issue) => issue.date
+    :listed(issue) | :uncounted(issue, _) => issue.date
     :unlisted(date, _) => date
   }
 }
 
 pub spec fn Past.files(self) -> [File] {
-  if self is :listed(issue) { issue.files } else { [] }
+  if self is :listed(issue) | :uncounted(issue, _) { issue.files } else { [] }
 }
 
-// The whole folder could be listed, and it has a file that can be read.
+// It isn't uncounted, the whole folder could be listed, and it has a file that can be read.
 pub spec fn Past.is_readable(self) -> Bool {
   self is :listed(issue) and any file in issue.files { file.contents is :blank | :bytes(_) }
 }
@@ -41,6 +42,11 @@ pub fn Past.evidence(self) -> read Issue? {
 
   :listed(issue) = self else return none
   if issue.files.all(file => file.contents is :unreadable(_)) { none } else { issue }
+}
+
+pub fn Past.uncounted_issue(self) -> read Issue? {
+  :uncounted(issue, _) = self else return none
+  issue
 }
 
 // Sums up the files of one piece. A blank one beside a filled one is just a leftover.

@@ -4,7 +4,7 @@ import ./history { Holding, Sighting, Tally, Week }
 import ./rules { has_all_of, is_there }
 
 // A piece's files of one extension, taken alone.
-pub data Format { extension: Text, past: List<Sighting>, now: Holding }
+pub data Format { extension: Text, past: List<Sighting>, uncounted: List<Sighting>, now: Holding }
 
 pub data StaleFormat { extension: Text, from: Date, changes: Tally }
 
@@ -39,20 +39,29 @@ fn is_expected(past: [Sighting], date: Date, is_partner_here: Bool) -> Bool {
 
 pub fn changes_in(past: [Sighting]) -> Tally { history.changes(history.versions(past)) }
 
-// Returns the date of the issue that `now` was carried over from, if it was.
-fn carried_from(past: [Sighting], now: Holding) -> Date? {
-  claim (result is not none) == rules.is_stale(past, now)
+// Returns the date of the latest issue that `now` was carried over from, if it was.
+fn carried_from(past: [Sighting], uncounted: [Sighting], now: Holding) -> Date? {
+  claim (result is not none) == rules.is_stale(past, uncounted, now)
 
   :filled(files) = now else return none
 
   // A copy that can only be read in part can show that the piece is old, but not that it's new.
+  // So can one in an issue that doesn't count.
   last = try past.last_where(then => then.holding is :filled(_) or then.holding.has_all(files))
-  if last.holding.has_all(files) and changes_in(past).is_majority() { last.date } else { none }
+  latest = uncounted.last_where(then => then.holding.has_all(files)) else last
+  if latest.holding.has_all(files) and changes_in(past).is_majority() { latest.date } else { none }
 }
 
 // `now` is what the issue of `date` holds of the piece. `is_partner_here` says that the piece is
-// half of a pair, and that the other half has turned up.
-pub fn judge(past: [Sighting], now: Holding, date: Date, is_partner_here: Bool) -> Lack? {
+// half of a pair, and that the other half has turned up. `uncounted` is the piece in the issues
+// that count neither way, oldest first.
+pub fn judge(
+  past: [Sighting],
+  now: Holding,
+  date: Date,
+  is_partner_here: Bool,
+  uncounted: [Sighting] = [],
+) -> Lack? {
   // A piece that has been in every past issue, and in at least three, is missed.
   claim if now is :absent and past.size >= 3 and past.all(issue => is_there(issue.holding)) {
     result == :absent
@@ -103,16 +112,20 @@ pub fn judge(past: [Sighting], now: Holding, date: Date, is_partner_here: Bool) 
     }
   }
 
+  // An issue that doesn't count is named in place of a past one only if it has the same copy.
+  spec is_in_uncounted = result is some(:carried_over(from))
+    and any issue in uncounted { issue.date == from and has_all_of(issue.holding, now) }
+
   // A piece that has been new in every issue is flagged if it's the same as in the last.
   claim if past.size >= 2 and is_always_new(past) and now == past[past.size - 1].holding {
-    result == :carried_over(past[past.size - 1].date)
+    result == :carried_over(past[past.size - 1].date) or is_in_uncounted
   }
 
   // Last week's work never passes for new, whatever else of last week's can't be read.
   claim if past.last() is some(last)
       and has_all_of(last.holding, now)
       and rules.normally_changes(rules.copies(past)) {
-    result == :carried_over(last.date)
+    result == :carried_over(last.date) or is_in_uncounted
   }
 
   // A piece that has never changed is left alone.
@@ -120,9 +133,9 @@ pub fn judge(past: [Sighting], now: Holding, date: Date, is_partner_here: Bool) 
 
   // Whatever its gaps, a piece is flagged just if it normally changes, and hasn't since last time.
   spec copies = rules.copies(past)
-  spec is_as_last_time = any at in 0..past.size { rules.repeats(past, at, now) }
+  spec is_as_last_time = rules.is_as_last_time(past, uncounted, now)
   claim (result is some(:carried_over(_))) == (is_as_last_time and rules.normally_changes(copies))
-  claim if result is some(:carried_over(from)) {
+  claim if result is some(:carried_over(from)) and not is_in_uncounted {
     any at in 0..past.size { rules.repeats(past, at, now) and past[at].date == from }
   }
 
@@ -135,7 +148,7 @@ pub fn judge(past: [Sighting], now: Holding, date: Date, is_partner_here: Bool) 
   claim if copies.size >= 3 and changed <= 1 { result is not some(:carried_over(_)) }
 
   // New work is never called old: all of it really was in the issue that's named.
-  claim if result is some(:carried_over(from)) {
+  claim if result is some(:carried_over(from)) and not is_in_uncounted {
     now is :filled(_) and past.any(issue => issue.date == from and has_all_of(issue.holding, now))
   }
 
@@ -144,7 +157,7 @@ pub fn judge(past: [Sighting], now: Holding, date: Date, is_partner_here: Bool) 
     :absent => if is_expected(past, date, is_partner_here) { :absent } else { none }
     :empty => if is_off_week(past, date) { none } else { :empty }
     :unreadable(_) => :unreadable
-    :filled(_) => :carried_over(try carried_from(past, now))
+    :filled(_) => :carried_over(try carried_from(past, uncounted, now))
   }
 }
 
@@ -152,7 +165,8 @@ pub fn judge(past: [Sighting], now: Holding, date: Date, is_partner_here: Bool) 
 pub fn judge_formats(past: [Sighting], formats: [Format]) -> Lack? {
   // A new file in one format never hides a stale one in another.
   claim every format in formats {
-    if rules.normally_changes(rules.copies(past)) and rules.is_stale(format.past, format.now) {
+    if rules.normally_changes(rules.copies(past))
+        and rules.is_stale(format.past, format.uncounted, format.now) {
       result is some(:partly_carried_over(stale))
         and any each in stale { each.extension == format.extension }
     }
@@ -165,7 +179,8 @@ pub fn judge_formats(past: [Sighting], formats: [Format]) -> Lack? {
       and not stale.is_empty()
       and every each in stale {
         any format in formats {
-          format.extension == each.extension and rules.is_stale(format.past, format.now)
+          format.extension == each.extension
+            and rules.is_stale(format.past, format.uncounted, format.now)
         }
       }
   }
@@ -173,7 +188,7 @@ pub fn judge_formats(past: [Sighting], formats: [Format]) -> Lack? {
   if not changes_in(past).is_majority() { return none }
   stale = formats.filter_map(format => StaleFormat {
     extension: format.extension,
-    from: try carried_from(format.past, format.now),
+    from: try carried_from(format.past, format.uncounted, format.now),
     changes: changes_in(format.past),
   })
 

@@ -35,13 +35,12 @@ type NoIssue = none_dated | none_on(Date) | all_past(latest: Date)
 fn local_date() -> Date { zone.local(system.time_zone()).to_local(Clock.now()).date }
 
 // Returns the coming issue's place among the dated folders.
-fn choose_issue(dated: [Dated], asked_for: Date?) -> Size {
+fn choose_issue(dated: [Dated], asked_for: Date?, today: Date) -> Size {
   latest = dated.last() else fail NoIssue.none_dated
   if asked_for is some(date) {
     return dated.find_where(issue => issue.date == date) else fail NoIssue.none_on(date)
   }
 
-  today = local_date()
   dated.find_where(issue => not issue.date.is_before(today)) else fail NoIssue.all_past(latest.date)
 }
 
@@ -65,13 +64,22 @@ fn check(path: Path, asked_for: Date?, with_checklist: Bool) -> Outcome {
 
   // The survey gets all that was read.
   claim before survey.run(past, coming) {
-    any Archive.read(_, _, _) returned reading { reading.past == past and reading.coming == coming }
+    any Archive.read(_, _, _, _) returned reading {
+      reading.past == past and reading.coming == coming
+    }
   }
 
   folder = Archive.open(path)
   index = folder.index(asked_for)
-  at = choose_issue(index.dated, asked_for)
-  reading = folder.read(index.dated[..at], index.dated[at])
+  today = local_date() catch e {
+    if asked_for is none { fail e }
+
+    // A named issue can do without the time zone. No zone is further behind UTC than this.
+    time.date(Clock.now() - 12h)
+  }
+
+  at = choose_issue(index.dated, asked_for, today)
+  reading = folder.read(index.dated[..at], index.dated[at], today)
   found = survey.run(reading.past, reading.coming)
 
   var notes = List<Text>()

@@ -162,6 +162,7 @@ fn Page.checklist(edit self, found: Survey) {
 pub fn gaps(past: [Past]) -> List<Text> {
   past.flat_map(found => match found {
     :unlisted(date, reason) => ["{day(date)} counts neither way: {reason}."]
+    :uncounted(issue, reason) => ["{day(issue.date)} counts neither way: {reason}."]
     :listed(issue) if issue.files.is_empty() => [
       "{day(issue.date)} counts neither way: it has no files.",
     ]

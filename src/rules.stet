@@ -104,8 +104,13 @@ pub spec fn normally_changes(all: [Sighting]) -> Bool {
   all.size >= 2 and 2 * times_changed(all, all.size - 12) > min(all.size - 1, 12)
 }
 
-pub spec fn is_stale(past: [Sighting], now: Holding) -> Bool {
-  normally_changes(copies(past)) and any at in 0..past.size { repeats(past, at, now) }
+pub spec fn is_as_last_time(past: [Sighting], uncounted: [Sighting], now: Holding) -> Bool {
+  (any at in 0..past.size { repeats(past, at, now) })
+    or any issue in uncounted { has_all_of(issue.holding, now) }
+}
+
+pub spec fn is_stale(past: [Sighting], uncounted: [Sighting], now: Holding) -> Bool {
+  is_as_last_time(past, uncounted, now) and normally_changes(copies(past))
 }
 
 spec fn is_there_at(past: [Sighting], at: Int) -> Bool {

@@ -14,6 +14,7 @@ pub data Partner { piece: Piece, together: Tally, is_here: Bool }
 pub data Entry {
   piece: Piece,
   past: List<Sighting>,
+  uncounted: List<Sighting>,
   last_seen_as: Text?,
   partner: Partner?,
   files: List<File>,
@@ -29,11 +30,6 @@ spec fn is_history_of(piece: Piece, sightings: [Sighting], evidence: [Issue]) ->
   }
 }
 
-spec fn is_format_of(piece: Piece, format: Format, evidence: [Issue], coming: Issue) -> Bool {
-  format.now == issues.holding_in(format.extension, coming.files_of(piece))
-    and is_history_in(format.extension, piece, format.past, evidence)
-}
-
 spec fn is_history_in(extension: Str, piece: Piece, sightings: [Sighting], all: [Issue]) -> Bool {
   sightings.size == all.size and every at, issue in all {
     sightings[at].date == issue.date
@@ -41,17 +37,27 @@ spec fn is_history_in(extension: Str, piece: Piece, sightings: [Sighting], all: 
   }
 }
 
+spec fn are_formats_of(files: [File], formats: [Format]) -> Bool {
+  (every file in files {
+    any format in formats { format.extension == file.extension }
+  }) and every format in formats { format.now == issues.holding_in(format.extension, files) }
+}
+
 spec fn Entry.is_partner_here(self) -> Bool { @partner is some(partner) and partner.is_here }
 
-spec fn Entry.is_drawn_from(self, evidence: [Issue], coming: Issue) -> Bool {
+spec fn Entry.is_drawn_from(self, evidence: [Issue], uncounted: [Issue], coming: Issue) -> Bool {
   is_history_of(@piece, @past, evidence)
+    and is_history_of(@piece, @uncounted, uncounted)
     and @files == coming.files_of(@piece)
-    and (every file in @files { @formats.any(format => format.extension == file.extension) })
-    and every format in @formats { is_format_of(@piece, format, evidence, coming) }
+    and are_formats_of(@files, @formats)
+    and every format in @formats {
+      is_history_in(format.extension, @piece, format.past, evidence)
+        and is_history_in(format.extension, @piece, format.uncounted, uncounted)
+    }
 }
 
 spec fn Entry.is_judged_on(self, date: Date) -> Bool {
-  whole = lacks.judge(@past, issues.holding(@files), date, @is_partner_here())
+  whole = lacks.judge(@past, issues.holding(@files), date, @is_partner_here(), @uncounted)
   @lack == (whole else lacks.judge_formats(@past, @formats))
 }
 
@@ -111,15 +117,32 @@ fn history_of(piece: Piece, past: [SortedIssue]) -> List<Sighting> {
   past.map(issue => Sighting { date: issue.date, holding: issue.holding(piece) })
 }
 
-fn format_of(piece: Piece, extension: Str, past: [SortedIssue], coming: SortedIssue) -> Format {
-  Format {
-    extension,
-    past: past.map(issue => Sighting {
-      date: issue.date,
-      holding: issues.holding_in(extension, issue.files_of(piece)),
-    }),
-    now: issues.holding_in(extension, coming.files_of(piece)),
+fn history_in(extension: Str, piece: Piece, past: [SortedIssue]) -> List<Sighting> {
+  claim every all: List<Issue> {
+    if are_sortings_of(past, all) { is_history_in(extension, piece, result, all) }
   }
+
+  past.map(issue => Sighting {
+    date: issue.date,
+    holding: issues.holding_in(extension, issue.files_of(piece)),
+  })
+}
+
+fn formats_of(
+  piece: Piece,
+  past: [SortedIssue],
+  uncounted: [SortedIssue],
+  files: [File],
+) -> List<Format> {
+  claim are_formats_of(files, result)
+
+  extensions = Set.of(files.map(file => file.extension)).keys()
+  extensions.map(extension => Format {
+    extension,
+    past: history_in(extension, piece, past),
+    uncounted: history_in(extension, piece, uncounted),
+    now: issues.holding_in(extension, files),
+  })
 }
 
 spec fn is_called_for(piece: Piece, past: [SortedIssue], coming: SortedIssue) -> Bool {
@@ -156,7 +179,12 @@ fn last_seen_as(piece: Piece, past: [SortedIssue]) -> Text? {
   last.files_of(piece).first_where(file => file.contents is not :blank)?.path
 }
 
-fn examine(piece: Piece, past: [SortedIssue], coming: SortedIssue) -> Entry {
+fn examine(
+  piece: Piece,
+  past: [SortedIssue],
+  uncounted: [SortedIssue],
+  coming: SortedIssue,
+) -> Entry {
   claim result.piece == piece and result.past == history_of(piece, past)
   claim result.files == coming.files_of(piece)
   claim result.is_judged_on(coming.date)
@@ -165,12 +193,13 @@ fn examine(piece: Piece, past: [SortedIssue], coming: SortedIssue) -> Entry {
   sightings = history_of(piece, past)
   partner = partner_of(piece, past, coming)
   is_partner_here = partner is some(other) and other.is_here
-  whole = lacks.judge(sightings, coming.holding(piece), coming.date, is_partner_here)
-  extensions = Set.of(coming.files_of(piece).map(file => file.extension)).keys()
-  formats = extensions.map(extension => format_of(piece, extension, past, coming))
+  others = history_of(piece, uncounted)
+  whole = lacks.judge(sightings, coming.holding(piece), coming.date, is_partner_here, others)
+  formats = formats_of(piece, past, uncounted, coming.files_of(piece))
   Entry {
     piece,
     past: sightings,
+    uncounted: others,
     last_seen_as: last_seen_as(piece, past),
     partner,
     files: coming.files_of(piece),
@@ -210,15 +239,16 @@ fn titles_in(evidence: [Issue], coming: Issue) -> Map<Piece, Text> {
   titles
 }
 
-fn compare(evidence: [Issue], coming: Issue) -> Survey {
+fn compare(evidence: [Issue], uncounted: [Issue], coming: Issue) -> Survey {
   claim result.covers(coming) and every issue in evidence { result.covers(issue) }
-  claim every entry in result.entries { entry.is_drawn_from(evidence, coming) }
+  claim every entry in result.entries { entry.is_drawn_from(evidence, uncounted, coming) }
   claim every entry in result.entries { entry.is_judged_on(coming.date) }
   claim result.has_right_partners()
 
   past = evidence.map(issue => sort_into_pieces(issue))
+  others = uncounted.map(issue => sort_into_pieces(issue))
   now = sort_into_pieces(coming)
-  entries = all_pieces(past, now).map(piece => examine(piece, past, now))
+  entries = all_pieces(past, now).map(piece => examine(piece, past, others, now))
   prove every piece: Piece {
     if rules.is_there(now.holding(piece)) { now.files.has(piece) }
   }
@@ -246,6 +276,7 @@ fn compare(evidence: [Issue], coming: Issue) -> Survey {
 // `past` is oldest first.
 pub fn run(past: [Past], coming: Issue) -> Survey {
   spec evidence = past.filter_map(each => each.evidence())
+  spec uncounted = past.filter_map(each => each.uncounted_issue())
   claim result.date == coming.date and result.learned_from == evidence.map(issue => issue.date)
 
   // No piece is overlooked, and each is judged by its own files and its own history.
@@ -255,19 +286,23 @@ pub fn run(past: [Past], coming: Issue) -> Survey {
   }
 
   claim every entry in result.entries {
-    entry.is_drawn_from(evidence, coming) and entry.is_judged_on(coming.date)
+    entry.is_drawn_from(evidence, uncounted, coming) and entry.is_judged_on(coming.date)
   }
 
   // A piece's partner is here just if their names and both of their histories make them a pair.
   claim result.has_right_partners()
 
-  compare(past.filter_map(each => each.evidence()), coming)
+  compare(
+    past.filter_map(each => each.evidence()),
+    past.filter_map(each => each.uncounted_issue()),
+    coming,
+  )
 }
 
 // A past issue that can't be listed, has no files or has none that can be read changes nothing in
 // the survey, wherever it comes.
 pub proof fn gap_counts_neither_way(before: [Past], gap: Past, after: [Past], coming: Issue) {
-  require not gap.is_readable()
+  require not gap.is_readable() and gap is not :uncounted(_, _)
   require before.size + 1 + after.size <= Size.max_items()
 
   claim run(before + [gap] + after, coming) == run(before + after, coming)
