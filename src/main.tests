@@ -537,6 +537,49 @@ test "an issue is unfinished until its day is sure to be over" with scenarios {
   })
 }
 
+fn link(date: Date, name: Str, target: Str) {
+  main_host().edit_disk(disk => {
+    with Fs, Disk, FileInfo, FileControl = edit disk {
+      place = system.any_path("news/{date}/{name}")
+      file_details.make_symlink(system.any_path(target), place) catch e { panic("no link: {e}") }
+    }
+  })
+}
+
+test "a subfolder that's linked from outside doesn't count against its pieces" with scenarios {
+  with_tool(() => {
+    for number in 0..=12 { put_new("{sunday(number)}", ["welcome.txt"]) }
+    for number in 0..8 { put_new("{sunday(number)}", ["Samoan/notices.txt"]) }
+    for number in 8..12 { link(sunday(number), "Samoan", "../../elsewhere") }
+    stdout = """
+      Issue of 29 Mar 2026: 1 piece needs attention.
+      Learned from 8 past issues, 4 Jan 2026 to 22 Feb 2026.
+
+      ABSENT
+        notices (Samoan)
+          Weekly: in 8 of the last 8 issues.
+          Last seen as 2026-02-22/Samoan/notices.txt.
+
+      NOTES
+        1 Mar 2026 counts neither way: 2026-03-01/Samoan: it's a link that leads out of the archive.
+        8 Mar 2026 counts neither way: 2026-03-08/Samoan: it's a link that leads out of the archive.
+        15 Mar 2026 counts neither way: 2026-03-15/Samoan: it's a link that leads out of the archive.
+        22 Mar 2026 counts neither way: 2026-03-22/Samoan: it's a link that leads out of the archive.
+
+      """
+    expect run_command("news --issue 2026-03-29") == CommandResult { exit_code: 1, stdout }
+  })
+}
+
+test "issues with such a link are left out, even if too little history is left" with scenarios {
+  with_tool(() => {
+    put_january(["welcome.txt"])
+    for number in 0..3 { link(sunday(number), "Samoan", "/elsewhere") }
+    result = run_command("news --issue 2026-01-25")
+    expect result.exit_code == 2 and result.stdout.contains("only 0 could be used")
+  })
+}
+
 type Habit = weekly | monthly | month_end | now_and_then
 
 fn is_habitual(habit: Habit, date: Date, edit rng: random.Rng) -> Bool {
