@@ -580,6 +580,68 @@ test "issues with such a link are left out, even if too little history is left" 
   })
 }
 
+test "a link that can't be followed may be a subfolder, unless it has an extension" with scenarios {
+  with_tool(() => {
+    put_january(["sermon.txt", "Youth.old/news.txt"])
+    put_new("2026-02-01", ["Youth.old/news.txt"])
+    put_new("2026-02-08", ["Youth.old/news.txt"])
+    put_new(".locked", ["inner/a.txt"])
+    deny(".locked")
+
+    (name, has_extension) = each(
+      ("Samoan", false),
+      ("Samoan 1.02", false),
+      ("Youth.old/Samoan", false),
+      ("sermon.TXT", true),
+    )
+    target = each(
+      "/elsewhere",
+      "../../../elsewhere",
+      "nothing",
+      "/here/news",
+      "/here/news/../news/2026-01-04",
+      "/here/news/.locked/inner",
+      "/here/news/2026-02-01",
+      "/here/news/2026-02-01/{name}",
+    )
+    link(sunday(4), name, target)
+
+    result = run_command("news --issue 2026-02-08")
+    if has_extension {
+      expect result.stdout.contains("Learned from 5")
+      expect result.stdout.contains("2026-02-01/{name} turned up, but can't be compared")
+    } else {
+      note = result.stdout.lines().last() else panic("there's a report")
+      expect note.starts_with("  1 Feb 2026 counts neither way: 2026-02-01/{name}: ")
+      expect result == no_sermon("8 Feb 2026", [note.trim()])
+    }
+
+    expect run_command("news --issue 2026-02-01").stdout.contains("CAN'T BE READ")
+  })
+}
+
+test "a locked file with no extension isn't a subfolder, nor is a link to one" with scenarios {
+  with_tool(() => {
+    put_january(["sermon", "welcome.txt"])
+    lock(sunday(0), "sermon")
+    link(sunday(1), "Samoan", "../2026-01-04/sermon")
+    expect run_command("news --issue 2026-01-25").exit_code == 0
+  })
+}
+
+test "last week's sermon is still carried over from beside such a link" with scenarios {
+  with_tool(() => {
+    put_january(["sermon.txt"])
+    linked = each(2, 3)
+    link(sunday(linked), "Samoan", "/elsewhere")
+    put(sunday(4), "sermon.txt", "sermon.txt of {sunday(linked)}\n")
+
+    // An older one isn't what the sermon was last time.
+    verdict: Str = if linked == 3 { "the same as on 25 Jan 2026" } else { "nothing is lacking" }
+    expect run_command("news --issue 2026-02-01").stdout.contains(verdict)
+  })
+}
+
 type Habit = weekly | monthly | month_end | now_and_then
 
 fn is_habitual(habit: Habit, date: Date, edit rng: random.Rng) -> Bool {

@@ -75,6 +75,14 @@ expect_text "28 Dec 2025 counts neither way: 2025-12-28: it's a link to nothing"
 expect_text '11 Jan 2026 counts neither way'
 expect_text '18 Jan 2026 counts neither way'
 
+echo 'So does one with a subfolder that is linked from outside.'
+mkdir elsewhere
+ln -s ../../elsewhere news/2026-01-25/Samoan
+check 0
+rm news/2026-01-25/Samoan
+expect_text 'Learned from 4 past issues'
+expect_text "25 Jan 2026 counts neither way: 2026-01-25/Samoan: it's a link that leads out"
+
 echo 'A file that another process is writing is noted.'
 exec 3> $coming/sermon.txt
 check 1
