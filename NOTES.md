@@ -1,11 +1,9 @@
 # Notes
 
 ## Open questions
-SPEC.md is a short brief. These were decided without the owner, and are the likeliest to be wrong.
-
-11. **Is a link that can't be followed a file or a subfolder?** It's taken for a file, and noted. If
-    it was a subfolder, its week counts against the pieces in it, which breaks rule 6. Leaving such
-    weeks out would leave no history where every issue has such a link.
+1. **Is a piece still compared with a past issue that has a subfolder linked from outside?** Yes. The
+   issue counts neither way, but ignoring its files would let last week's sermon pass, against rule
+   2. A past issue with a locked subfolder is ignored whole. Should that be compared too?
 
 ## Rules that must always hold
 1. If a piece comes every week and isn't in this issue, I'm told.
@@ -32,6 +30,8 @@ Folders
 - Folders with the same date are one issue. Issues after the coming one are ignored.
 - A past issue counts neither way, and is noted, if any part of it can't be listed, if it has no
   files, or if none of them can be read. If the coming issue can't be listed, there's no report.
+- In a past issue, a link that isn't followed and has no extension is taken for a subfolder. That
+  issue counts neither way, and is noted, even if too little history is left.
 - An issue that's dated today or later, and before the one that's checked, is unfinished. It counts
   neither way, isn't among the 52, and is never where a piece was last seen or gets its spelling.
   It has just one note, after those on past issues, whatever can't be read in it.
@@ -77,8 +77,8 @@ Contents
 - "Last time" is the last issue in which the piece had something in it, and all of its files can be
   read. So a monthly piece is compared with last month's, and is flagged if it's left over in another
   week too. It's also compared with what can be read of any copy since.
-- A piece that normally changes is also compared with what can be read of every unfinished issue.
-  The latest copy that matches is named.
+- A piece that normally changes is also compared with what can be read of every unfinished issue,
+  and of any since last time that was left out for a link. The latest copy that matches is named.
 - A piece that has come only once isn't known to change, and isn't called carried over.
 - A piece in several files is empty only if all of them are.
 - A piece that normally changes, and isn't flagged as a whole, is carried over if its files of one
@@ -86,6 +86,7 @@ Contents
   listed once, with the counts of the first stale file's extension, and its other files are "here
   too".
 - Symbolic links to files and subfolders are followed inside the archive. One that leads out of it,
-  to nothing or to a folder that it's in counts as a file that can't be read. So does one that
-  leaves the archive and comes back, or names it by way of another link.
+  to nothing or to a folder that it's in isn't, nor is one that leaves the archive and comes back,
+  or names it by way of another link. Unless it's taken for a subfolder, it's a file that can't be
+  read.
 - A file in the coming issue that another program has open for writing is noted, where Linux says.

@@ -95,6 +95,11 @@ NOTES.md has the finer rules.
   Jan 2026" is skipped. Photos are taken for an issue if they're dated on the usual weekday, if
   they're named by their date alone, or if no weekday has more than half of the folders. Every dated
   folder has a say in that, even one that's skipped or isn't past yet.
+- Whether a past issue's link that can't be followed was a subfolder is a guess from its name. With
+  no extension, the whole issue counts neither way, even if the link was to a file, and such a link
+  in every issue leaves no history. A subfolder called "St.Paul" is taken for a file, so its week
+  counts against the pieces in it. An extension is up to five letters and digits, and begins with a
+  letter, so ".3gp" isn't one.
 - A link that leaves the archive isn't followed, even if it comes back.
 - Every copy of a large file that never changes is read in full, which takes time.
 

@@ -55,13 +55,13 @@ pub fn Archive.index(self, asked_for: Date? = none) -> Index {
   Index { dated: dated.sorted_by(issue => issue.date), undated, strays }
 }
 
-// A name that can't be looked up may be an issue, and is reported when it can't be listed.
+// A name that can't be looked up may be an issue or a subfolder, which then counts neither way.
 fn Archive.may_be_folder(self, name: Str) -> Bool {
   stat = @top.stat(@follow(name)) catch _ { return true }
   stat?.kind is :folder
 }
 
-// A link that can't be followed is taken for a file, and is reported when it can't be read.
+// A link that can't be followed is listed among the files, as one that can't be read.
 fn Archive.is_link_to_subfolder(self, link: Str) -> Bool {
   target = @follow(link) catch _ { return false }
   @top.stat(target)?.kind is :folder and not link.starts_with("{target}/")
@@ -330,7 +330,17 @@ fn Archive.list_earlier(self, dated: Dated, today: Date) -> Past {
     return :uncounted(@list_issue(dated, :what_can_be), "it isn't past yet")
   }
 
-  :listed(@list_issue(dated, :whole))
+  issue = @list_issue(dated, :whole)
+
+  // A link that wasn't followed, and has no extension, may be a subfolder with any piece in it.
+  for file in issue.files {
+    :unreadable(reason) = file.contents else continue
+    if file.extension == "" and @may_be_folder(file.path) {
+      return :uncounted(issue, "{file.path}: {reason}")
+    }
+  }
+
+  :listed(issue)
 }
 
 // Lists the latest of the `earlier` issues, until enough of them count.

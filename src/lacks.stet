@@ -43,12 +43,21 @@ pub fn changes_in(past: [Sighting]) -> Tally { history.changes(history.versions(
 fn carried_from(past: [Sighting], uncounted: [Sighting], now: Holding) -> Date? {
   claim (result is not none) == rules.is_stale(past, uncounted, now)
 
+  // No later issue that doesn't count has the same copy.
+  claim if result is some(from) and rules.is_oldest_first(uncounted) {
+    every issue in uncounted {
+      if has_all_of(issue.holding, now) { not from.is_before(issue.date) }
+    }
+  }
+
   :filled(files) = now else return none
 
   // A copy that can only be read in part can show that the piece is old, but not that it's new.
-  // So can one in an issue that doesn't count.
+  // So can one in a later issue that doesn't count.
   last = try past.last_where(then => then.holding is :filled(_) or then.holding.has_all(files))
-  latest = uncounted.last_where(then => then.holding.has_all(files)) else last
+  latest = uncounted.last_where(
+    then => last.date.is_before(then.date) and then.holding.has_all(files)
+  ) else last
   if latest.holding.has_all(files) and changes_in(past).is_majority() { latest.date } else { none }
 }
 

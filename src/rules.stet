@@ -104,9 +104,20 @@ pub spec fn normally_changes(all: [Sighting]) -> Bool {
   all.size >= 2 and 2 * times_changed(all, all.size - 12) > min(all.size - 1, 12)
 }
 
+pub spec fn is_oldest_first(issues: [Sighting]) -> Bool {
+  every at in 0..issues.size {
+    every earlier in 0..at { issues[earlier].date.is_before(issues[at].date) }
+  }
+}
+
+spec fn is_since_last_copy(past: [Sighting], date: Date) -> Bool {
+  past.last_where(issue => issue.holding is :filled(_)) is some(last) and last.date.is_before(date)
+}
+
 pub spec fn is_as_last_time(past: [Sighting], uncounted: [Sighting], now: Holding) -> Bool {
-  (any at in 0..past.size { repeats(past, at, now) })
-    or any issue in uncounted { has_all_of(issue.holding, now) }
+  (any at in 0..past.size { repeats(past, at, now) }) or any issue in uncounted {
+    has_all_of(issue.holding, now) and is_since_last_copy(past, issue.date)
+  }
 }
 
 pub spec fn is_stale(past: [Sighting], uncounted: [Sighting], now: Holding) -> Bool {
