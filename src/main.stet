@@ -62,6 +62,11 @@ fn check(path: Path, asked_for: Date?, with_checklist: Bool) -> Outcome {
     }
   }
 
+  // The archive is read as of the editor's today, whenever that's known.
+  claim before Archive.read(_, _, _, as_of) {
+    every local_date() returned today { as_of == today }
+  }
+
   // The survey gets all that was read.
   claim before survey.run(past, coming) {
     any Archive.read(_, _, _, _) returned reading {

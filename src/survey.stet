@@ -135,6 +135,10 @@ fn formats_of(
   files: [File],
 ) -> List<Format> {
   claim are_formats_of(files, result)
+  claim every format in result {
+    format.past == history_in(format.extension, piece, past)
+      and format.uncounted == history_in(format.extension, piece, uncounted)
+  }
 
   extensions = Set.of(files.map(file => file.extension)).keys()
   extensions.map(extension => Format {
@@ -187,6 +191,8 @@ fn examine(
 ) -> Entry {
   claim result.piece == piece and result.past == history_of(piece, past)
   claim result.files == coming.files_of(piece)
+  claim result.uncounted == history_of(piece, uncounted)
+  claim result.formats == formats_of(piece, past, uncounted, result.files)
   claim result.is_judged_on(coming.date)
   claim result.is_partner_here() == is_called_for(piece, past, coming)
 
@@ -306,6 +312,45 @@ pub proof fn gap_counts_neither_way(before: [Past], gap: Past, after: [Past], co
   require before.size + 1 + after.size <= Size.max_items()
 
   claim run(before + [gap] + after, coming) == run(before + after, coming)
+}
+
+spec fn Entry.expects_as(self, other: Entry) -> Bool {
+  @piece == other.piece
+    and @past == other.past
+    and @partner == other.partner
+    and @last_seen_as == other.last_seen_as
+    and (@lack == :absent) == (other.lack == :absent)
+    and (@lack == :empty) == (other.lack == :empty)
+}
+
+proof fn uncounted_sets_no_expectation(
+  evidence: [Issue],
+  one: [Issue],
+  other: [Issue],
+  coming: Issue,
+) {
+  spec (found, again) = (compare(evidence, one, coming), compare(evidence, other, coming))
+  claim found.entries.size == again.entries.size
+  claim every at, entry in found.entries { entry.expects_as(again.entries[at]) }
+}
+
+// Whatever is in an issue that doesn't count, it never changes which pieces are expected, or why.
+pub proof fn only_evidence_is_learned(before: [Past], gap: Past, after: [Past], coming: Issue) {
+  require not gap.is_readable()
+  require before.size + 1 + after.size <= Size.max_items()
+
+  spec (found, without) = (run(before + [gap] + after, coming), run(before + after, coming))
+  claim found.learned_from == without.learned_from and found.entries.size == without.entries.size
+  claim every at, entry in found.entries { entry.expects_as(without.entries[at]) }
+
+  spec evidence = (before + after).filter_map(each => each.evidence())
+  prove (before + [gap] + after).filter_map(each => each.evidence()) == evidence
+  uncounted_sets_no_expectation(
+    evidence,
+    (before + [gap] + after).filter_map(each => each.uncounted_issue()),
+    (before + after).filter_map(each => each.uncounted_issue()),
+    coming,
+  )
 }
 
 pub fn Survey.title_of(self, piece: Piece) -> Str {
