@@ -98,8 +98,8 @@ NOTES.md has the finer rules.
 - Whether a past issue's link that can't be followed was a subfolder is a guess from its name. With
   no extension, the whole issue counts neither way, even if the link was to a file, and such a link
   in every issue leaves no history. A subfolder called "St.Paul" is taken for a file, so its week
-  counts against the pieces in it. An extension is up to five letters and digits, and begins with a
-  letter, so ".3gp" isn't one.
+  counts against the pieces in it. An ending that's long or begins with a digit, such as ".3gp",
+  isn't taken for an extension.
 - A link that leaves the archive isn't followed, even if it comes back.
 - Every copy of a large file that never changes is read in full, which takes time.
 
@@ -110,10 +110,12 @@ piece's verdict, and at whether the issue passes. They're about runs that finish
 **Which issues count**
 - An issue that's dated before today is surveyed only if `--issue` names it. Telling today's date is
   only tested.
-- It goes back through the folders that it's given, skipping none, until it has 52 issues that can
-  be read or there are no more.
+- It goes back through the folders that it's given, skipping none, until it has 52 issues that count
+  or there are no more. One that's dated today or later never counts.
+- An issue that doesn't count never changes which pieces are absent or empty, their histories, their
+  pairs or where they were last seen. Leaving one out for a link is only tested.
 - A past folder that can't be listed, has no files or has none that can be read changes nothing in
-  the survey of the others. Every other one counts.
+  the survey of the others. Every other past one counts, unless it's left out for a link.
 - Every piece in those issues or the coming one is judged, by its own files and its own history.
 
 **Absent**
@@ -136,8 +138,9 @@ piece's verdict, and at whether the issue passes. They're about runs that finish
 
 **Carried over**
 - A piece is flagged as a whole just if it normally changes, by the table, and all of its files were
-  in its last copy that can be read in full, or in a later one that can be read in part. The issue
-  that's named is such a copy.
+  in its last past copy that can be read in full, or in a later one that can be read in part, is
+  unfinished or was left out for a link. The issue that's named is such a copy. That it's the latest
+  of them all is only tested.
 - So a sermon that was repeated once is still flagged, given four past copies. A notice that was
   corrected once is left alone, given three, and one that never changed always is.
 - A piece that passes as a whole is flagged just if it normally changes, and its files of some
@@ -149,12 +152,12 @@ piece's verdict, and at whether the issue passes. They're about runs that finish
 An issue passes just if nothing is flagged and at least three past issues count. And the compiler
 checks that the program only reads files.
 
-**Only tested:** reading dates and names, choosing the coming issue and the folders before it,
-listing folders and following links, telling that a file is empty or has changed while it was read,
-the report's words and counts, and the exit codes. The tests compare the report with a plain model
-on generated archives, fail each call to the disk in turn, and empty a file at each moment of a run.
-They also run the built program on real links, pipes and locked folders, and on forty years of
-issues.
+**Only tested:** reading dates and names, which folders are skipped, choosing the coming issue and
+the folders before it, listing folders and following links, telling that a file is empty or has
+changed while it was read, the report's words and counts, and the exit codes. The tests compare the
+report with a plain model on generated archives, fail each call to the disk in turn, and empty a
+file at each moment of a run. They also run the built program on real links, pipes and locked
+folders, and on forty years of issues.
 
 **Checked at run time:** any index or sum that the compiler can't show to be safe, which stops the
 program if it's wrong.
