@@ -1,9 +1,9 @@
 # Notes
 
 ## Open questions
-1. **Is a piece still compared with a past issue that has a subfolder linked from outside?** Yes. The
-   issue counts neither way, but ignoring its files would let last week's sermon pass, against rule
-   2. A past issue with a locked subfolder is ignored whole. Should that be compared too?
+1. **Is a piece still compared with a past issue that has a subfolder linked from outside?** Yes.
+   The issue counts neither way, but ignoring its files would let last week's sermon pass, against
+   rule 2. A past issue with a locked subfolder is ignored whole. Should that be compared too?
 
 ## Rules that must always hold
 1. If a piece comes every week and isn't in this issue, I'm told.
