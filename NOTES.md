@@ -1,9 +1,11 @@
 # Notes
 
 ## Open questions
-1. **Is a piece still compared with a past issue that has a subfolder linked from outside?** Yes.
-   The issue counts neither way, but ignoring its files would let last week's sermon pass, against
-   rule 2. A past issue with a locked subfolder is ignored whole. Should that be compared too?
+1. **Does "Sermon 2 - Peace" join a series of "Sermon - Hope" and "Sermon - Joy"?** No. Numbers are
+   dropped only for a series that formed without them, so that a second sermon never stands in for
+   the first. The sermon is absent, and the file is offered as a near miss.
+2. **Is a subfolder's name a word that a break can follow?** No. "Youth/10 Jan - Sermon - Joy" leads
+   with "youth sermon". So "Sermons/10 Jan - Hope" and "Sermons/17 Jan - Joy" are in no series.
 
 ## Rules that must always hold
 1. If a piece comes every week and isn't in this issue, I'm told.
@@ -16,6 +18,10 @@
 8. Unless I name it, an issue whose date has gone by never passes.
 9. A new file in one format never hides a stale one in another.
 10. A skipped, unfinished or unreadable folder never changes which pieces are expected.
+11. If a piece comes every week under a new title or number, I'm told when it's absent or is last
+    week's copy.
+12. A series or a near miss never hides anything that would be flagged without it.
+13. Folders that don't count never change what's a series.
 
 ## Other rules
 Folders
@@ -30,6 +36,8 @@ Folders
 - Folders with the same date are one issue. Issues after the coming one are ignored.
 - A past issue counts neither way, and is noted, if any part of it can't be listed, if it has no
   files, or if none of them can be read. If the coming issue can't be listed, there's no report.
+- What can be read of a past issue with a locked subfolder, or with one of its folders locked, is
+  still searched for copies.
 - In a past issue, a link that isn't followed and has no extension is taken for a subfolder. That
   issue counts neither way, and is noted, even if too little history is left.
 - An issue that's dated today or later, and before the one that's checked, is unfinished. It counts
@@ -67,6 +75,31 @@ Patterns
   A file that last time didn't have is a change.
 - A piece that's in every issue and changes once a month is a standing notice, even in a new month.
 
+Series
+- A name is loose if, taken alone, it isn't weekly, monthly or half of a pair with another name.
+  Other names never join a series.
+- A break is "(", or a hyphen or an en dash with a space on each side. A lead is the subfolder, the
+  language, and the file's own words up to the first break that follows one of them.
+- A date, a language or a revision mark is set aside first, but a break beside it or in it stays. So
+  "Sermon (SM) Hope" leads with "sermon (Samoan)". The bracket of "(2)" is no break.
+- Loose names with one lead are a series if together they're weekly or monthly. The rest are tried
+  again without their leads' numbers, which include "2nd" and those in a subfolder's name.
+- No series forms on a lead with no words, or on the name of a series or of a piece that isn't loose.
+- Only past issues that count decide what's a series. Each file joins by its own lead, so "Sermon
+  Hope" doesn't, though it's the same name as "Sermon - Hope".
+- A series is a piece, called by its lead. It can pair with another series, or with a piece that had
+  no file in one. "Its name varies." follows its rhythm, in the report and the checklist.
+- Each name in a series is judged alone too. It isn't listed or counted if all of its files are in a
+  series under the same heading. That entry then says which of them are carried over, even if only
+  their own name shows it.
+
+Near misses
+- An absent piece's entry ends with "Could it be …?" for each file in the coming issue, in order of
+  path, that can be read, isn't empty, is loose, is in no series, has that piece's language or none,
+  and has a name that begins with the piece's or is one slip from it. The checklist leaves these out.
+- A slip is one character added, dropped or changed, or two neighbours swapped, once the words are
+  run together. The piece is still absent.
+
 Contents
 - Empty means no bytes, or only spaces, line breaks, zeros and a byte-order mark.
 - An empty file is flagged whether or not it was expected, unless it's a monthly piece outside its
@@ -78,7 +111,8 @@ Contents
   read. So a monthly piece is compared with last month's, and is flagged if it's left over in another
   week too. It's also compared with what can be read of any copy since.
 - A piece that normally changes is also compared with what can be read of every unfinished issue,
-  and of any since last time that was left out for a link. The latest copy that matches is named.
+  and of any since last time that was left out for a link or a locked part. The latest copy that
+  matches is named.
 - A piece that has come only once isn't known to change, and isn't called carried over.
 - A piece in several files is empty only if all of them are.
 - A piece that normally changes, and isn't flagged as a whole, is carried over if its files of one
