@@ -100,7 +100,6 @@ NOTES.md has the finer rules.
   in every issue leaves no history. A subfolder called "St.Paul" is taken for a file, so its week
   counts against the pieces in it. An ending that's long or begins with a digit, such as ".3gp",
   isn't taken for an extension.
-- A past issue with a locked subfolder is ignored whole, so a piece carried over from it passes.
 - A link that leaves the archive isn't followed, even if it comes back.
 - Every copy of a large file that never changes is read in full, which takes time.
 

@@ -130,6 +130,10 @@ fn Archive.list_issue(self, dated: Dated, extent: Extent) -> Issue {
   Issue { date: dated.date, files }
 }
 
+fn Archive.list_what_can_be(self, dated: Dated) -> Issue {
+  @list_issue(dated, :what_can_be) catch _ { panic("whatever fails is left out") }
+}
+
 fn while_unchanged(file: io.File, inspect: fn(io.File) -> Contents fails io.Error) -> Contents {
   file.fail_if_changed(() => inspect(file))
 }
@@ -327,10 +331,22 @@ spec fn has_only_past_evidence(past: [Past], today: Date) -> Bool {
 
 fn Archive.list_earlier(self, dated: Dated, today: Date) -> Past {
   if not dated.date.is_before(today) {
-    return :uncounted(@list_issue(dated, :what_can_be), "it isn't past yet")
+    return :uncounted(@list_what_can_be(dated), "it isn't past yet")
   }
 
-  issue = @list_issue(dated, :whole)
+  issue = @list_issue(dated, :whole) catch e {
+    reason: Text = match e {
+      io.Error(failure) => failure.unquoted()
+      BadLink(link) => link.message()
+    }
+
+    rest = @list_what_can_be(dated)
+    return if rest.files.is_empty() {
+      :unlisted(dated.date, reason)
+    } else {
+      :uncounted(rest, reason)
+    }
+  }
 
   // A link that wasn't followed, and has no extension, may be a subfolder with any piece in it.
   for file in issue.files {
@@ -355,13 +371,7 @@ fn Archive.list_past(self, earlier: [Dated], wanted: Size, today: Date) -> List<
     invariant past.size == earlier.size - at
 
     if counted == wanted { break }
-    found = @list_earlier(older, today) catch e {
-      match e {
-        io.Error(failure) => Past.unlisted(older.date, failure.unquoted())
-        BadLink(link) => Past.unlisted(older.date, link.message())
-      }
-    }
-
+    found = @list_earlier(older, today)
     if found.evidence() is not none { counted += 1 }
     past.push(found)
   }

@@ -177,11 +177,18 @@ test "links that lead back to a folder that's being listed can't be read" {
     == ["3 Jan 2027 counts neither way: 2027-01-03: it's a link to the whole archive."]
 }
 
-test "a past issue is unlisted if any part of it is" {
+test "a past issue doesn't count if any part of it can't be listed" {
   for path in ["2027-01-03/a", "2027-01-03/youth/b", "2027-01-10/a"] { put(path, "x") }
   denied = each("news/2027-01-03", "news/2027-01-03/youth")
   Fs.denied = [denied]
-  expect read_latest().past is [:unlisted(_, reason)] and reason == "{denied}: access is denied"
+  past = read_latest().past
+  if denied == "news/2027-01-03" {
+    expect past is [:unlisted(_, _)]
+  } else {
+    expect past is [:uncounted(rest, _)] and rest.files.map(file => file.title) == ["a"]
+  }
+
+  expect report.gaps(past) == ["3 Jan 2027 counts neither way: {denied}: access is denied."]
 }
 
 test "the coming issue has to be listed in full" {

@@ -14,8 +14,8 @@ pub spec fn Issue.files_of(self, piece: Piece) -> [File] {
   @files.filter(file => file.piece == piece)
 }
 
-// An issue is unlisted if any of its folders or subfolders couldn't be listed. An uncounted one
-// says nothing about any pattern either, but a piece can still be carried over from it.
+// An issue is unlisted if its listing failed, and found no files. An uncounted one says nothing
+// about any pattern either, but a piece can still be carried over from it.
 pub type Past = listed(Issue) | uncounted(Issue, reason: Text) | unlisted(Date, reason: Text)
 
 pub spec fn Past.date(self) -> Date {

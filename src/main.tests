@@ -642,6 +642,34 @@ test "last week's sermon is still carried over from beside such a link" with sce
   })
 }
 
+test "last week's sermon is still carried over from beside a locked subfolder" with scenarios {
+  with_tool(() => {
+    put_january(["sermon.txt"])
+    locked = each("2026-02-01/Youth", "2026-02-01/Youth/Samoan", "2026-02-01 more", "1 Feb 2026")
+    put_new(locked, ["news.txt"])
+    deny(locked)
+    for number in [4, 5] { put(sunday(number), "sermon.txt", "Lent") }
+    stdout = """
+      Issue of 8 Feb 2026: 1 piece needs attention.
+      Learned from 4 past issues, 4 Jan 2026 to 25 Jan 2026.
+
+      CARRIED OVER
+        sermon
+          2026-02-08/sermon.txt is byte for byte the same as on 1 Feb 2026.
+          Normally changes: it changed 3 of the last 3 times.
+          Weekly: in 4 of the last 4 issues.
+
+      NOTES
+        1 Feb 2026 counts neither way: news/{locked}: access is denied.
+
+      """
+    expect run_command("news --issue 2026-02-08") == CommandResult { exit_code: 1, stdout }
+
+    put(sunday(5), "sermon.txt", "Hope")
+    expect run_command("news --issue 2026-02-08").exit_code == 0
+  })
+}
+
 type Habit = weekly | monthly | month_end | now_and_then
 
 fn is_habitual(habit: Habit, date: Date, edit rng: random.Rng) -> Bool {

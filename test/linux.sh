@@ -83,6 +83,19 @@ rm news/2026-01-25/Samoan
 expect_text 'Learned from 4 past issues'
 expect_text "25 Jan 2026 counts neither way: 2026-01-25/Samoan: it's a link that leads out"
 
+echo 'One with a locked subfolder is still searched for copies.'
+mkdir news/2026-02-01/choir
+touch news/2026-02-01/choir/songs.txt
+cp news/2026-02-01/sermon.txt $coming/sermon.txt
+for mode in 000 444; do
+  chmod $mode news/2026-02-01/choir
+  check 1
+  chmod 755 news/2026-02-01/choir
+  expect_text 'Learned from 4 past issues'
+  expect_text 'sermon.txt is byte for byte the same as on 1 Feb 2026'
+  expect_text '1 Feb 2026 counts neither way: news/2026-02-01/choir'
+done
+
 echo 'A file that another process is writing is noted.'
 exec 3> $coming/sermon.txt
 check 1
