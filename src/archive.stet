@@ -8,7 +8,7 @@ import ./folders { Custom, Folder }
 import ./history { Fingerprint }
 import ./issues { Contents, File, Issue, Past }
 import ./links { BadLink }
-import ./pieces { Name, Piece }
+import ./pieces { Piece }
 
 // How many past issues are learned from. Those that don't count aren't among them.
 const survey_span = 52
@@ -121,9 +121,8 @@ fn Archive.list_issue(self, dated: Dated, extent: Extent) -> Issue {
     }
 
     for path in @files_below(place, extent) {
-      Name { piece, title } = pieces.of_file(path[place.size + 1..], dated.date)
-      contents = @examine(path, file => glance_at(file))
-      files.push(File { path, piece, title, extension: pieces.extension_of(path), contents })
+      name = pieces.of_file(path[place.size + 1..], dated.date)
+      files.push(File.new(path, name, @examine(path, file => glance_at(file))))
     }
   }
 

@@ -76,7 +76,7 @@ fn date_words(name: Str) -> List<Word> {
 
       // "10 to 16" is read as "10-16".
       "to" if is_after_date and (is_before_day or is_before_month) => {
-        kept.push(Word { text: all[at + 1].text, gap: "-" })
+        kept.push(Word { ..all[at + 1], gap: "-" })
         at += 2
       }
 
@@ -280,16 +280,16 @@ fn is_month_and_year_at(all: [Word], at: Int, issue: Date) -> Bool {
 
 // Returns the words of a file's name without its dates, months and years. Other numbers stay, so
 // that "reading 1" and "reading 2" are two pieces.
-pub fn strip(name: Str, issue: Date) -> List<Text> {
+pub fn strip(name: Str, issue: Date) -> List<Word> {
   rest = without_days(without_range_ends(date_words(name), issue), issue)
-  var kept = List<Text>()
+  var kept = List<Word>()
   for at, word in words.texts(rest) {
     if named_month(word) is not none or is_year(word, issue) or is_packed_month(word, issue) {
       continue
     }
 
     if [at - 1, at].any(start => is_month_and_year_at(rest, start, issue)) { continue }
-    kept.push(word)
+    kept.push(rest[at])
   }
 
   kept

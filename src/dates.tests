@@ -92,7 +92,7 @@ test "no name is too odd to read" (names: List<Text>) { expect dated(names).size
 
 const issue = Date { year: 2027, month: 1, day: 10 }
 
-fn stripped(name: Str) -> Text { strip(name, issue).join(" ") }
+fn stripped(name: Str, date: Date = issue) -> Text { words.texts(strip(name, date)).join(" ") }
 
 test "dates are stripped from a file's name" {
   date = each(
@@ -144,7 +144,7 @@ test "a piece's number isn't a month, unless it's tied to a year" {
 }
 
 test "a month's name wins over two numbers that make the same date" {
-  expect strip("reading 1 1 January", Date { year: 2027, month: 1, day: 1 }) == ["reading", "1"]
+  expect stripped("reading 1 1 January", Date { year: 2027, month: 1, day: 1 }) == "reading 1"
 }
 
 test "a piece's number is told from the date beside it, on every day of a year" {
@@ -166,7 +166,7 @@ test "a piece's number is told from the date beside it, on every day of a year" 
     for written in spellings {
       for number in 1..=3 {
         name = "reading {number}{gap}{written}"
-        expect (name, strip(name, date).join(" ")) == (name, "reading {number}")
+        expect (name, stripped(name, date)) == (name, "reading {number}")
       }
     }
   }
@@ -199,7 +199,7 @@ test "a week's range of days is stripped, in every week of six years" {
         ("roster {range}", "roster"),
         ("team 1 {range}, {last.year}", "team 1"),
       ] {
-        expect (name, strip(name, sunday(number)).join(" ")) == (name, "{rest}")
+        expect (name, stripped(name, sunday(number))) == (name, "{rest}")
       }
     }
   }
@@ -223,13 +223,13 @@ test "a month is stripped however it's written, in every week of six years" {
       "{short_month(date)} {year % 100}",
     ]
     for written in spellings {
-      expect (written, strip("birthdays {written}", date).join(" ")) == (written, "birthdays")
+      expect (written, stripped("birthdays {written}", date)) == (written, "birthdays")
     }
   }
 }
 
 test "stripping only removes words" (name: Text, date: Date) {
-  expect strip(name, date).all(word => words.texts(words.split(name)).has(word))
+  expect strip(name, date).all(word => words.texts(words.split(name)).has(word.text))
 }
 
 test "a folder's words are the same whatever their case, and whatever dates are among them" {

@@ -1,12 +1,25 @@
 // An issue as it was found on the disk, and whether it counts as history.
 import time { Date }
 import ./history { Fingerprint, Holding }
-import ./pieces { Piece }
+import ./pieces { FileName, Name, Piece }
 
 pub type Contents = blank | unreadable(reason: Text) | bytes(Fingerprint)
 
 // `path` is the file's place in the archive, such as "2027-01-10/sermon.docx".
-pub data File { path: Text, piece: Piece, title: Text, extension: Text, contents: Contents }
+pub data File {
+  path: Text,
+  piece: Piece,
+  title: Text,
+  lead: Name?,
+  bare_lead: Name?,
+  extension: Text,
+  contents: Contents,
+}
+
+pub fn File.new(path: Str, take name: FileName, take contents: Contents) -> File {
+  FileName { piece, title, lead, bare_lead } = take name
+  File { path, piece, title, lead, bare_lead, extension: pieces.extension_of(path), contents }
+}
 
 pub data Issue { date: Date, files: List<File> }
 

@@ -1,6 +1,7 @@
 // Works out which piece of the newsletter a file is, from its name.
 import time { Date }
 import ./dates
+import ./words { Word }
 
 pub table Language | label: Str   | markers: Str {
   unmarked         | ""           | ""
@@ -14,6 +15,10 @@ pub data Piece { topic: Text, language: Language = :unmarked }
 
 // `title` is the piece as one file spells it, such as "youth news (Samoan)".
 pub data Name { piece: Piece, title: Text }
+
+// `lead` is the name without its title, such as "notices 400" for "Notices 400 - Harvest", and
+// `bare_lead` is that without its numbers. Each is none if it has no words.
+pub data FileName { piece: Piece, title: Text, lead: Name?, bare_lead: Name? }
 
 // Pieces that may go by an English name and a Samoan one, with no marker on either.
 const translations: [(Str, Str)] = [
@@ -97,20 +102,21 @@ fn without_copy_number(name: Str) -> Text {
 }
 
 // Removes the words that mark a version of a piece, as in "Copy of sermon v2 final".
-fn without_revision_words(words: [Text]) -> List<Text> {
-  if words is ["copy", "of", ..] { return without_revision_words(words[2..]) }
+fn without_revision_words(all: [Word]) -> List<Word> {
+  texts = words.texts(all)
+  if texts is ["copy", "of", ..] { return without_revision_words(all[2..]) }
 
   // At the start, "final" is likelier to be part of the name, as in "Final prayer".
-  start = if words is ["final", _, ..] { 1 } else { 0 }
-  var kept: List<Text> = words[..start], rest = words[start..]
-  while not rest.is_empty() {
-    match rest {
-      ["copy", "of", ..] => rest = rest[2..]
-      ["v", number, ..] if number.to_int() is not none => rest = rest[2..]
-      ["copy" | "draft" | "final" | "revised" | "updated", ..] => rest = rest[1..]
+  start = if texts is ["final", _, ..] { 1 } else { 0 }
+  var kept: List<Word> = all[..start], at = start
+  while at < all.size {
+    match texts[at..] {
+      ["copy", "of", ..] => at += 2
+      ["v", number, ..] if number.to_int() is not none => at += 2
+      ["copy" | "draft" | "final" | "revised" | "updated", ..] => at += 1
       else => {
-        kept.push(rest[0])
-        rest = rest[1..]
+        kept.push(all[at])
+        at += 1
       }
     }
   }
@@ -123,28 +129,28 @@ fn marked_language(word: Str) -> Language? {
 }
 
 // Removes the last word that names a language, so "Samoan class EN" is in English.
-fn take_language(edit words: List<Text>) -> Language {
-  for at in reverse 0..words.size {
-    language = marked_language(words[at]) else continue
+fn take_language(edit all: List<Word>) -> Language {
+  for at in reverse 0..all.size {
+    language = marked_language(all[at].text) else continue
 
     // As in "gagana Sāmoa" and "fa'aSāmoa".
-    start = if at > 0 and words[at - 1] is "gagana" | "faa" { at - 1 } else { at }
-    words.remove_range(start, at + 1)
+    start = if at > 0 and all[at - 1].text is "gagana" | "faa" { at - 1 } else { at }
+    all.remove_range(start, at + 1)
     return language
   }
 
   :unmarked
 }
 
-fn is_only_mark(words: [Text], language: Language) -> Bool {
-  var rest: List<Text> = words
+fn is_only_mark(all: [Word], language: Language) -> Bool {
+  var rest: List<Word> = all
   take_language(edit rest) == language and rest.is_empty()
 }
 
 // Only two numbers are kept apart, so that "hymns 3 45" isn't "hymns 34 5".
-fn run_together(words: [Text]) -> Text {
+fn run_together(texts: [Text]) -> Text {
   var topic = ""
-  for word in words {
+  for word in texts {
     if topic.bytes.last() is some('0'..='9') and word[0].is_digit() { topic.push(' ') }
     topic.add(word)
   }
@@ -152,11 +158,23 @@ fn run_together(words: [Text]) -> Text {
   topic
 }
 
+fn name_of(texts: [Text], language: Language) -> Name {
+  Name {
+    piece: Piece { topic: run_together(texts), language },
+    title: texts.join(" ") + language.label,
+  }
+}
+
+fn before_first_break(all: [Word]) -> [Word] {
+  all[..all.find_where(word => word.section > all[0].section) else all.size]
+}
+
 // `path` is the file's place in the issue's folder, such as "Samoan/notices 10 Jan.docx".
-pub fn of_file(path: Str, issue: Date) -> Name {
+pub fn of_file(path: Str, issue: Date) -> FileName {
   (stem, extension) = cut_extension(path)
-  var words = List<Text>(), language = Language.unmarked
-  for name in reverse stem.split('/').list() {
+  names = stem.split('/').list()
+  var whole = List<Text>(), lead = List<Text>(), language = Language.unmarked
+  for at, name in reverse names {
     var part = dates.strip(without_copy_number(name), issue)
     if language == :unmarked {
       language = take_language(edit part)
@@ -164,13 +182,20 @@ pub fn of_file(path: Str, issue: Date) -> Name {
       continue  // This subfolder repeats the mark, as in "Samoan/notices SM".
     }
 
-    words = without_revision_words(part) + words
+    kept = without_revision_words(part)
+    is_subfolder = at < names.size - 1
+    whole = words.texts(kept) + whole
+    lead = words.texts(if is_subfolder { kept[..] } else { before_first_break(kept) }) + lead
   }
 
   // Files that are named only by their date are told apart by their extensions.
-  if words.is_empty() { words = ["unnamed {extension.lower_ascii()}".trim(), "file"] }
-  Name {
-    piece: Piece { topic: run_together(words), language },
-    title: words.join(" ") + language.label,
+  if whole.is_empty() { whole = ["unnamed {extension.lower_ascii()}".trim(), "file"] }
+  Name { piece, title } = name_of(whole, language)
+  bare_lead = lead.filter(word => not word[0].is_digit())
+  FileName {
+    piece,
+    title,
+    lead: if lead.is_empty() { none } else { name_of(lead, language) },
+    bare_lead: if bare_lead.is_empty() { none } else { name_of(bare_lead, language) },
   }
 }

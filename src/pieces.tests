@@ -109,3 +109,77 @@ test "translated names can pair, however they're spaced" {
   (english, samoan) = each(("Birthdays", "Aso fānau"), ("News", "Tala Fou"), ("News", "talafou"))
   expect piece_of(english).possible_partners().has(piece_of(samoan))
 }
+
+fn lead_of(path: Str) -> Text? { of_file(path, issue).lead?.title }
+
+fn bare_lead_of(path: Str) -> Text? { of_file(path, issue).bare_lead?.title }
+
+test "a lead ends at the first break that follows a word" {
+  path = each(
+    "Sermon.txt",
+    "Sermon - Hope.txt",
+    "Sermon – Hope - Part 2.txt",
+    "Sermon\u{a0}-  Hope.txt",
+    "Sermon (Hope).txt",
+    "Sermon(Hope) and joy.txt",
+    " - Sermon - Hope.txt",
+    "(Sermon - Hope).txt",
+  )
+  expect (path, lead_of(path)) == (path, "sermon")
+}
+
+test "other punctuation is no break" {
+  gap = each(" ", "-", " -", "- ", "–", "_-_", " -- ", " — ", ": ", " [", ") ", " (2) ")
+  expect (gap, lead_of("Sermon{gap}Hope.txt")) == (gap, "sermon hope")
+}
+
+test "dates, the language and revision marks are set aside first, wherever they are" {
+  (mark, label) = each(
+    ("2027-01-10", ""),
+    ("10th of January", ""),
+    ("4 to 10 Jan", ""),
+    ("Jan 2027", ""),
+    ("Copy of", ""),
+    ("draft", ""),
+    ("v2", ""),
+    ("(2)", ""),
+    ("EN", " (English)"),
+    ("gagana Sāmoa", " (Samoan)"),
+  )
+  name = each(
+    "{mark} Youth news - Camp",
+    "{mark} - Youth news - Camp",
+    "({mark}) Youth news (Camp)",
+    "Youth {mark} news - Camp",
+    "Youth news {mark} - Camp",
+    "Youth news - {mark} Camp",
+    "Youth news - {mark} - Camp",
+    "Youth news ({mark}) Camp",
+    "Youth news - Camp {mark}",
+  )
+  expect (name, lead_of("{name}.txt")) == (name, "youth news{label}")
+}
+
+test "a subfolder stays in the lead, and has no breaks" {
+  expect lead_of("Youth - Seniors (Apia)/Report - Camp.txt") == "youth seniors apia report"
+  expect lead_of("Youth/10 Jan - Report - Camp.txt") == "youth report"
+  expect lead_of("Samoan/Sermon - Alofa.txt") == "sermon (Samoan)"
+}
+
+test "a bare lead has no numbers" {
+  expect lead_of("Reading 1 - Luke 4.txt") == "reading 1"
+  expect bare_lead_of(each("Reading 1 - Luke 4.txt", "2nd reading", "398reading")) == "reading"
+  expect bare_lead_of("Week 12/notices 398 SM.txt") == "week notices (Samoan)"
+}
+
+test "a lead with no words is none" {
+  expect lead_of(each("2027-01-10.pdf", "10 Jan SM.txt", "draft")) is none
+  expect bare_lead_of(each("398.txt", "398 - Hope.txt", "Samoan/398.txt")) is none
+}
+
+test "every lead is the start of its name, in the same language" (path: Text) {
+  name = of_file(path, issue)
+  lead = name.lead else return
+  expect name.piece.topic.starts_with(lead.piece.topic)
+  expect name.piece.language == lead.piece.language
+}

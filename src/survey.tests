@@ -17,9 +17,7 @@ fn issue_of(number: Int, files: Str) -> Issue {
     date,
     files: files.words().map(word => {
       (path, some(mark)) = word.cut('=') else panic("a file needs its contents")
-      name = pieces.of_file(path, date)
-      extension = pieces.extension_of(path)
-      File { path, piece: name.piece, title: name.title, extension, contents: contents_of(mark) }
+      File.new(path, pieces.of_file(path, date), contents_of(mark))
     }),
   }
 }

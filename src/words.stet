@@ -25,12 +25,16 @@ table continues_word(previous: Kind, next: Kind) -> Bool {
   _                   | _        => false
 }
 
-// `gap` is the spaces and punctuation that came before the word.
-pub data Word { text: Text, gap: Text }
+// `gap` is the spaces and punctuation that came before the word. `section` counts the breaks before
+// it, so they can still be found when other words have been set aside.
+pub data Word { text: Text, gap: Text, section: Int }
+
+// A break may set off a title, as in "Sermon - Hope" or "Sermon (Hope)".
+fn has_break(gap: Str) -> Bool { gap.has('(') or gap.contains(" - ") or gap.contains(" – ") }
 
 // Returns the words and numbers of a name, in lower case, with no macrons or glottal stops.
 pub fn split(name: Str) -> List<Word> {
-  var words = List<Word>(), previous = Kind.separator, gap = ""
+  var words = List<Word>(), previous = Kind.separator, gap = "", section = 0
   for char in unicode.nfkd(name).chars {
     kind = kind_of(char)
     if kind == :silent { continue }
@@ -38,7 +42,8 @@ pub fn split(name: Str) -> List<Word> {
       gap.push_char(char)
     } else {
       if not continues_word(previous, kind) {
-        words.push(Word { text: "", gap: replace(edit gap, "") })
+        if has_break(gap) { section += 1 }
+        words.push(Word { text: "", gap: replace(edit gap, ""), section })
       }
 
       words[words.size - 1].text.push_char(unicode.lower_char(char))
