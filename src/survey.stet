@@ -1,10 +1,11 @@
 // Sets the coming issue beside the past ones, a piece at a time.
 import time { Date }
-import ./history { Holding, Sighting, Tally }
+import ./history { Sighting, Tally }
 import ./issues { File, Issue, Past }
 import ./lacks { Format, Lack }
 import ./pieces { Piece }
 import ./rules
+import ./sorting { SortedIssue, history_in, history_of, is_history_in, is_history_of }
 
 // The other half of a pair. `is_here` says whether it's in the coming issue.
 pub data Partner { piece: Piece, together: Tally, is_here: Bool }
@@ -20,21 +21,6 @@ pub data Entry {
   files: List<File>,
   formats: List<Format>,
   lack: Lack?,
-}
-
-// There's a sighting for each issue, which sums up this piece's files and no others.
-spec fn is_history_of(piece: Piece, sightings: [Sighting], evidence: [Issue]) -> Bool {
-  sightings.size == evidence.size and every at, issue in evidence {
-    sightings[at].date == issue.date
-      and sightings[at].holding == issues.holding(issue.files_of(piece))
-  }
-}
-
-spec fn is_history_in(extension: Str, piece: Piece, sightings: [Sighting], all: [Issue]) -> Bool {
-  sightings.size == all.size and every at, issue in all {
-    sightings[at].date == issue.date
-      and sightings[at].holding == issues.holding_in(extension, issue.files_of(piece))
-  }
 }
 
 spec fn are_formats_of(files: [File], formats: [Format]) -> Bool {
@@ -85,47 +71,6 @@ spec fn Survey.has_right_partners(self) -> Bool {
   every half in @entries {
     half.is_partner_here() == any other in @entries { other.calls_for(half) }
   }
-}
-
-data SortedIssue { date: Date, files: Map<Piece, List<File>> }
-
-spec fn SortedIssue.is_sorting_of(self, issue: Issue) -> Bool {
-  @date == issue.date
-    and (every file in issue.files { @files.has(file.piece) })
-    and every piece: Piece { @files_of(piece) == issue.files_of(piece) }
-}
-
-spec fn are_sortings_of(sorted: [SortedIssue], evidence: [Issue]) -> Bool {
-  sorted.size == evidence.size and every at, issue in evidence { sorted[at].is_sorting_of(issue) }
-}
-
-fn sort_into_pieces(issue: Issue) -> SortedIssue {
-  claim result.is_sorting_of(issue)
-
-  SortedIssue { date: issue.date, files: issue.files.group_by(file => file.piece) }
-}
-
-fn SortedIssue.files_of(self, piece: Piece) -> [File] { @files.get(piece) else [] }
-
-fn SortedIssue.holding(self, piece: Piece) -> Holding { issues.holding(@files_of(piece)) }
-
-fn history_of(piece: Piece, past: [SortedIssue]) -> List<Sighting> {
-  claim every evidence: List<Issue> {
-    if are_sortings_of(past, evidence) { is_history_of(piece, result, evidence) }
-  }
-
-  past.map(issue => Sighting { date: issue.date, holding: issue.holding(piece) })
-}
-
-fn history_in(extension: Str, piece: Piece, past: [SortedIssue]) -> List<Sighting> {
-  claim every all: List<Issue> {
-    if are_sortings_of(past, all) { is_history_in(extension, piece, result, all) }
-  }
-
-  past.map(issue => Sighting {
-    date: issue.date,
-    holding: issues.holding_in(extension, issue.files_of(piece)),
-  })
 }
 
 fn formats_of(
@@ -251,9 +196,9 @@ fn compare(evidence: [Issue], uncounted: [Issue], coming: Issue) -> Survey {
   claim every entry in result.entries { entry.is_judged_on(coming.date) }
   claim result.has_right_partners()
 
-  past = evidence.map(issue => sort_into_pieces(issue))
-  others = uncounted.map(issue => sort_into_pieces(issue))
-  now = sort_into_pieces(coming)
+  past = evidence.map(issue => sorting.sort_into_pieces(issue))
+  others = uncounted.map(issue => sorting.sort_into_pieces(issue))
+  now = sorting.sort_into_pieces(coming)
   entries = all_pieces(past, now).map(piece => examine(piece, past, others, now))
   prove every piece: Piece {
     if rules.is_there(now.holding(piece)) { now.files.has(piece) }
