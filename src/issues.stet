@@ -21,6 +21,20 @@ pub fn File.new(path: Str, take name: FileName, take contents: Contents) -> File
   File { path, piece, title, lead, bare_lead, extension: pieces.extension_of(path), contents }
 }
 
+// Returns the same file, as one of another piece.
+pub fn File.renamed(self, take name: Name) -> File {
+  Name { piece, title } = take name
+  File {
+    path: @path,
+    piece,
+    title,
+    lead: none,
+    bare_lead: none,
+    extension: @extension,
+    contents: @contents,
+  }
+}
+
 pub data Issue { date: Date, files: List<File> }
 
 pub spec fn Issue.files_of(self, piece: Piece) -> [File] {

@@ -1,6 +1,8 @@
 // Sample histories for the tests.
 import time { Date }
 import ./history { Fingerprint, Holding, Sighting }
+import ./issues { Contents, File, Issue, Past }
+import ./pieces
 
 // Counts from 4 January 2026. March, May, August and November of that year have five Sundays.
 pub fn sunday(number: Int) -> Date {
@@ -25,4 +27,34 @@ pub fn history_of(marks: Str) -> List<Sighting> {
   }
 
   sightings
+}
+
+fn contents_of(mark: Str) -> Contents {
+  match mark {
+    "" => :blank
+    "?" => :unreadable("access is denied")
+    else => :bytes(Fingerprint { size: Int(mark[0]) })
+  }
+}
+
+// `files` looks like "sermon=a notices_sm=b", where a letter stands for a file's bytes.
+pub fn issue_of(number: Int, files: Str) -> Issue {
+  date = sunday(number)
+  Issue {
+    date,
+    files: files.words().map(word => {
+      (path, some(mark)) = word.cut('=') else panic("a file needs its contents")
+      File.new(path, pieces.of_file(path, date), contents_of(mark))
+    }),
+  }
+}
+
+// "!" is a folder that can't be listed, and one that begins with "~" is uncounted.
+pub fn past_of(weeks: [Str]) -> List<Past> {
+  List.filled_by(weeks.size, number => {
+    files = weeks[number]
+    if files == "!" { return :unlisted(sunday(number), "denied") }
+    if files.strip_prefix("~") is some(rest) { return :uncounted(issue_of(number, rest), "a link") }
+    :listed(issue_of(number, files))
+  })
 }

@@ -1,40 +1,8 @@
-import ./history { Fingerprint }
-import ./issues { Contents }
-import ./samples { sunday }
+import ./samples { issue_of, past_of, sunday }
 
-fn contents_of(mark: Str) -> Contents {
-  match mark {
-    "" => :blank
-    "?" => :unreadable("access is denied")
-    else => :bytes(Fingerprint { size: Int(mark[0]) })
-  }
-}
-
-// `files` looks like "sermon=a notices_sm=b", where a letter stands for a file's bytes.
-fn issue_of(number: Int, files: Str) -> Issue {
-  date = sunday(number)
-  Issue {
-    date,
-    files: files.words().map(word => {
-      (path, some(mark)) = word.cut('=') else panic("a file needs its contents")
-      File.new(path, pieces.of_file(path, date), contents_of(mark))
-    }),
-  }
-}
-
-// The last week is the coming one, and "!" is a folder that can't be listed.
+// The last week is the coming one.
 fn lacks_of(weeks: [Str]) -> List<(Text, Lack)> {
-  var past = List<Past>()
-  for number, files in weeks[..weeks.size - 1] {
-    past.push(
-      if files == "!" {
-        :unlisted(sunday(number), "denied")
-      } else {
-        :listed(issue_of(number, files))
-      }
-    )
-  }
-
+  past = past_of(weeks[..weeks.size - 1])
   found = run(past, issue_of(past.size, weeks[past.size]))
   found.entries.filter_map(entry => entry.lack.map(lack => ("{found.title_of(entry.piece)}", lack)))
 }

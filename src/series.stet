@@ -1,0 +1,73 @@
+// Finds the pieces whose names vary, such as "Sermon - Hope" and "Sermon - Joy".
+import ./history
+import ./issues { File, Issue, Past }
+import ./pieces { Name, Piece }
+import ./sorting { SortedIssue, history_of, sort_into_pieces }
+
+// `steady` has the names that aren't loose. `leads` has the series that formed with their numbers,
+// and `bare_leads` those that formed without.
+pub type Catalog { steady: Set<Piece>, leads: Set<Piece> = Set(), bare_leads: Set<Piece> = Set() }
+
+pub fn Catalog.is_loose(self, name: Piece) -> Bool { not @steady.has(name) }
+
+// Returns the lead of the series that the file is in, if it's in one.
+pub fn Catalog.series_of(self, file: File) -> Name? {
+  if not @is_loose(file.piece) { return none }
+  if file.lead is some(lead) and @leads.has(lead.piece) { return lead }
+  if file.bare_lead is some(lead) and @bare_leads.has(lead.piece) { return lead }
+  none
+}
+
+// Only these can have a pattern. Most titles come once, and aren't worth following further.
+fn frequent_pieces(past: [SortedIssue]) -> List<Piece> {
+  var counts = Map<Piece, Int>()
+  for issue in past {
+    for piece, _ in issue.files { counts.increment(piece) }
+  }
+
+  counts.retain((_, count) => count >= history.fewest_for_pattern)
+  counts.keys()
+}
+
+fn has_rhythm(piece: Piece, past: [SortedIssue]) -> Bool {
+  history.rhythm(history_of(piece, past)) is not :occasional
+}
+
+fn is_paired(piece: Piece, past: [SortedIssue]) -> Bool {
+  piece.possible_partners().any(other => {
+    history.togetherness(history_of(piece, past), history_of(other, past)).is_pattern()
+  })
+}
+
+fn steady_names(evidence: [Issue]) -> Set<Piece> {
+  past = evidence.map(issue => sort_into_pieces(issue))
+  Set.of(frequent_pieces(past).filter(name => has_rhythm(name, past) or is_paired(name, past)))
+}
+
+type Round = with_numbers | without_numbers
+
+// Returns the issue's loose files that are in no series yet, each under its lead.
+fn Catalog.candidates(self, issue: Issue, round: Round) -> Issue {
+  files = issue.files.filter_map(file => {
+    if not @is_loose(file.piece) or @series_of(file) is not none { return none }
+    file.renamed(try if round == :with_numbers { file.lead } else { file.bare_lead })
+  })
+
+  Issue { date: issue.date, files }
+}
+
+fn Catalog.new_series(self, evidence: [Issue], round: Round) -> Set<Piece> {
+  past = evidence.map(issue => sort_into_pieces(@candidates(issue, round)))
+  free = frequent_pieces(past).filter(lead => @is_loose(lead) and not @leads.has(lead))
+  Set.of(free.filter(lead => has_rhythm(lead, past)))
+}
+
+fn learn(evidence: [Issue]) -> Catalog {
+  var catalog = Catalog { steady: steady_names(evidence) }
+  catalog.leads = catalog.new_series(evidence, :with_numbers)
+  catalog.bare_leads = catalog.new_series(evidence, :without_numbers)
+  catalog
+}
+
+// `past` is oldest first.
+pub fn find(past: [Past]) -> Catalog { learn(past.filter_map(each => each.evidence())) }
