@@ -9,6 +9,7 @@ import ./history { Fingerprint }
 import ./issues { Contents, File, Issue, Past }
 import ./links { BadLink }
 import ./pieces { Piece }
+import ./series { Catalog }
 
 // How many past issues are learned from. Those that don't count aren't among them.
 const survey_span = 52
@@ -178,123 +179,140 @@ fn read_in_full(file: io.File, seen: Fingerprint) -> Contents {
 }
 
 // Files that have the same key can only be told apart by their digests.
-spec fn size_key(file: File) -> (Piece, Int)? {
-  if file.contents is :bytes(print) { (file.piece, print.size) } else { none }
+data Key { piece: Piece, size: Int }
+
+spec fn Key.fits(self, file: File, catalog: Catalog) -> Bool {
+  file.contents is :bytes(print) and print.size == @size and catalog.pieces_of(file).has(@piece)
 }
 
-spec fn has_key(files: [File], key: (Piece, Int)) -> Bool {
-  any file in files { size_key(file) == key }
+fn keys_of(file: File, catalog: Catalog) -> List<Key> {
+  claim every key: Key { result.has(key) == key.fits(file, catalog) }
+
+  :bytes(print) = file.contents else return []
+  catalog.pieces_of(file).map(piece => Key { piece, size: print.size })
 }
 
-spec fn has_digests(files: [File], key: (Piece, Int)) -> Bool {
+spec fn has_key(files: [File], key: Key, catalog: Catalog) -> Bool {
+  any file in files { key.fits(file, catalog) }
+}
+
+spec fn has_digests(files: [File], key: Key, catalog: Catalog) -> Bool {
   every file in files {
-    if size_key(file) == key { file.contents is :bytes(print) and print.digest is not none }
+    if key.fits(file, catalog) { file.contents is :bytes(print) and print.digest is not none }
   }
 }
 
-spec fn is_in_two_issues(key: (Piece, Int), past: [Past], coming: Issue) -> Bool {
+spec fn is_in_any(key: Key, past: [Past], coming: Issue, catalog: Catalog) -> Bool {
+  has_key(coming.files, key, catalog) or any found in past { has_key(found.files(), key, catalog) }
+}
+
+spec fn is_in_two_issues(key: Key, past: [Past], coming: Issue, catalog: Catalog) -> Bool {
   any at in 0..past.size {
-    has_key(past[at].files(), key)
-      and (has_key(coming.files, key) or any before in 0..at { has_key(past[before].files(), key) })
+    has_key(past[at].files(), key, catalog)
+      and (has_key(coming.files, key, catalog)
+        or any before in 0..at { has_key(past[before].files(), key, catalog) })
   }
 }
 
 // No two issues' files of one piece are called the same, or different, for want of a digest.
-spec fn can_be_compared(past: [Past], coming: Issue) -> Bool {
-  every key: (Piece, Int) {
-    if is_in_two_issues(key, past, coming) {
-      has_digests(coming.files, key) and every found in past { has_digests(found.files(), key) }
+spec fn can_be_compared(past: [Past], coming: Issue, catalog: Catalog) -> Bool {
+  every key: Key {
+    if is_in_two_issues(key, past, coming, catalog) {
+      has_digests(coming.files, key, catalog)
+        and every found in past { has_digests(found.files(), key, catalog) }
     }
   }
 }
 
-// How many files there are of each piece and size.
-type Sizes { counts: Map<(Piece, Int), Int> = Map() }
+// How many issues have a file of each piece and size.
+type Sizes { counts: Map<Key, Int> = Map() }
   claim every _, count in @counts { count >= 1 }
 
-fn Sizes.count(self, key: (Piece, Int)) -> Int { @counts.get(key) else 0 }
+fn Sizes.count(self, key: Key) -> Int { @counts.get(key) else 0 }
 
-fn Sizes.add(edit self, issue: Issue) {
-  claim every key: (Piece, Int) {
-    @count(key) >= min((old self).count(key) + Int(has_key(issue.files, key)), 2)
+fn Sizes.add(edit self, issue: Issue, catalog: Catalog) {
+  claim every key: Key {
+    @count(key) >= min((old self).count(key) + Int(has_key(issue.files, key, catalog)), 2)
   }
 
-  for file in issue.files {
-    if file.contents is :bytes(print) { @counts.increment((file.piece, print.size)) }
-  }
+  for key in Set.of(issue.files.flat_map(file => keys_of(file, catalog))) { @counts.increment(key) }
 }
 
-fn sizes_in(past: [Past], coming: Issue) -> Sizes {
-  claim every key: (Piece, Int) {
-    if is_in_two_issues(key, past, coming) { result.count(key) > 1 }
+fn sizes_in(past: [Past], coming: Issue, catalog: Catalog) -> Sizes {
+  claim every key: Key {
+    if is_in_two_issues(key, past, coming, catalog) { result.count(key) > 1 }
   }
 
   var sizes = Sizes {}
-  sizes.add(coming)
+  sizes.add(coming, catalog)
   for at, found in past {
-    invariant every key: (Piece, Int) {
-      if has_key(coming.files, key) or any before in 0..at { has_key(past[before].files(), key) } {
-        sizes.count(key) > 0
-      }
+    invariant every key: Key {
+      if is_in_any(key, past[..at], coming, catalog) { sizes.count(key) > 0 }
     }
 
-    invariant every key: (Piece, Int) {
-      if is_in_two_issues(key, past[..at], coming) { sizes.count(key) > 1 }
+    invariant every key: Key {
+      if is_in_two_issues(key, past[..at], coming, catalog) { sizes.count(key) > 1 }
     }
 
-    if found is :listed(issue) | :uncounted(issue, _) { sizes.add(issue) }
+    if found is :listed(issue) | :uncounted(issue, _) { sizes.add(issue, catalog) }
   }
 
   sizes
 }
 
 // It's the same file, unless it can't be read after all, and it has a digest if it needs one.
-spec fn Sizes.is_settled(self, file: File, was: File) -> Bool {
-  file.piece == was.piece
-    and (file.contents is :blank) == (was.contents is :blank)
-    and if size_key(file) is some(key) {
-      size_key(was) == key
-        and (@count(key) <= 1 or (file.contents is :bytes(print) and print.digest is not none))
+spec fn Sizes.is_settled(self, file: File, was: File, catalog: Catalog) -> Bool {
+  (file.contents is :blank) == (was.contents is :blank)
+    and if file.contents is :bytes(print) {
+      was.contents is :bytes(_) and every key: Key {
+        if key.fits(file, catalog) {
+          key.fits(was, catalog) and (@count(key) <= 1 or print.digest is not none)
+        }
+      }
     }
 }
 
-spec fn Sizes.are_settled(self, files: [File], were: [File]) -> Bool {
-  files.size == were.size and every at, file in files { @is_settled(file, were[at]) }
+spec fn Sizes.are_settled(self, files: [File], were: [File], catalog: Catalog) -> Bool {
+  files.size == were.size and every at, file in files { @is_settled(file, were[at], catalog) }
 }
 
 // Only files that their sizes don't tell apart are read in full, so that a year of recorded
 // sermons takes no time.
-fn Archive.add_digests(self, edit issue: Issue, sizes: Sizes) {
-  claim sizes.are_settled(issue.files, old issue.files) and issue.date == old issue.date
+fn Archive.add_digests(self, edit issue: Issue, sizes: Sizes, catalog: Catalog) {
+  claim sizes.are_settled(issue.files, old issue.files, catalog) and issue.date == old issue.date
 
   for edit file in issue.files {
     :bytes(seen) = file.contents else continue
-    if seen.digest is none and sizes.count((file.piece, seen.size)) > 1 {
+    if seen.digest is none and keys_of(file, catalog).any(key => sizes.count(key) > 1) {
       file.contents = @examine(file.path, opened => read_in_full(opened, seen))
     }
   }
 }
 
-fn Archive.add_all_digests(self, edit past: List<Past>, edit coming: Issue) {
-  claim can_be_compared(past, coming)
+fn Archive.add_all_digests(self, edit past: List<Past>, edit coming: Issue, catalog: Catalog) {
+  claim can_be_compared(past, coming, catalog)
   claim coming.date == old coming.date and past.size == old past.size
   claim every at, found in past { found.date() == (old past)[at].date() }
   claim readable_in(past) <= readable_in(old past)
 
-  sizes = sizes_in(past, coming)
-  @add_digests(edit coming, sizes)
+  sizes = sizes_in(past, coming, catalog)
+  @add_digests(edit coming, sizes, catalog)
   for at, edit found in past {
     invariant every done in 0..at {
-      sizes.are_settled(past[done].files(), (old past)[done].files())
+      sizes.are_settled(past[done].files(), (old past)[done].files(), catalog)
     }
 
     invariant every left in at..past.size { past[left] == (old past)[left] }
 
-    if edit found is :listed(issue) | :uncounted(issue, _) { @add_digests(edit issue, sizes) }
+    if edit found is :listed(issue) | :uncounted(issue, _) {
+      @add_digests(edit issue, sizes, catalog)
+    }
   }
 
-  prove every key: (Piece, Int) {
-    if is_in_two_issues(key, past, coming) { is_in_two_issues(key, old past, old coming) }
+  prove every key: Key {
+    if is_in_two_issues(key, past, coming, catalog) {
+      is_in_two_issues(key, old past, old coming, catalog)
+    }
   }
 
   prove every at, found in past {
@@ -379,9 +397,15 @@ fn Archive.list_past(self, earlier: [Dated], wanted: Size, today: Date) -> List<
   past
 }
 
+fn still_wanted(past: [Past]) -> Int {
+  survey_span - past.count(found => found.evidence() is not none)
+}
+
 // `earlier` is oldest first. This fails only if the coming issue can't be listed.
 pub fn Archive.read(self, earlier: [Dated], dated: Dated, today: Date) -> Reading {
-  claim if succeeds { can_be_compared(result.past, result.coming) }
+  claim if succeeds {
+    can_be_compared(result.past, result.coming, series.find(result.past))
+  }
 
   // An issue that's dated today or later never counts.
   claim if succeeds { has_only_past_evidence(result.past, today) }
@@ -398,13 +422,13 @@ pub fn Archive.read(self, earlier: [Dated], dated: Dated, today: Date) -> Readin
 
   var coming = @list_issue(dated, :whole), past = List<Past>()
 
-  // This goes around again only if an issue turns out to be unreadable when it's read in full.
-  while past.size < earlier.size {
-    wanted = survey_span - past.count(found => found.evidence() is not none)
-    if wanted == 0 { break }
-    past = @list_past(earlier[..earlier.size - past.size], wanted, today) + past
-    @add_all_digests(edit past, edit coming)
+  // This goes around again only if an issue turns out to be unreadable when it's read in full. That
+  // makes room for an older one, and may change what's a series.
+  loop {
+    past = @list_past(earlier[..earlier.size - past.size], still_wanted(past), today) + past
+    catalog = series.find(past)
+    @add_all_digests(edit past, edit coming, catalog)
+    has_all = still_wanted(past) == 0 or past.size == earlier.size
+    if has_all and series.find(past) == catalog { return Reading { past, coming } }
   }
-
-  Reading { past, coming }
 }

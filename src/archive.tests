@@ -113,6 +113,39 @@ test "files of one size are compared to their last byte" {
   expect (last.files[0].contents == reading.coming.files[0].contents) == (ending == "a")
 }
 
+test "a file in a series is read in full just if another issue has one of its size" {
+  for path in [
+    "2026-01-04/Talk - Hope",
+    "2026-01-11/Talk - Love",
+    "2026-01-18/Talk - Joy",
+    "2026-01-25/Talk - Lent",
+    "2026-01-25/Talk - Life",
+    "2026-01-18/Camp - Day",
+    "2026-01-25/Camp - Eve",
+  ] {
+    put(path, if path.contains("01-25/Talk") { "longer" } else { "short" })
+  }
+
+  put("2026-01-25/Talk - Peace", "other")
+  digested = read_latest().coming.files
+    .filter(file => file.contents is :bytes(print) and print.digest is not none)
+  expect digested.map(file => file.title) == ["talk peace"]
+}
+
+// Without the issue of 11 January, the talks are in four issues of five, and so are a series.
+test "a series has its digests, even if it forms only once an issue has failed" {
+  for number in [0, 3, 4, 5, 6] { put("{sunday(number)}/Talk - {100 + number}", "{number}") }
+  for number in [1, 2] { put("{sunday(number)}/cover", "x") }
+  calls_before = each(0..400)
+  Fs.failing_calls = [calls_before]
+  reading = read_latest() catch _ { return }
+  if calls_before == 399 { expect not Fs.failing_calls.is_empty() }  // So no call was left out.
+  talk = reading.coming.files[0]
+  if series.find(reading.past).series_of(talk) is not none {
+    expect talk.contents is not :bytes(Fingerprint { digest: none, .. })
+  }
+}
+
 test "a chain of up to forty links is followed, whether they're relative or absolute" {
   (folder, length) = (each("", "/here/news/2027-01-10/"), each(40, 41))
   put("2027-01-10/.0", "x")

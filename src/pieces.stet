@@ -10,8 +10,11 @@ pub table Language | label: Str   | markers: Str {
 }
 
 // Files are the same piece if their names differ only in dates, spelling of the language,
-// revision marks, punctuation, case and extension. So `topic` has its words run together.
-pub data Piece { topic: Text, language: Language = :unmarked }
+// revision marks, punctuation, case and extension. So `topic` has its words run together. A series
+// is a piece too, and is never the same one as a name that's spelled like its lead.
+pub data Piece { topic: Text, language: Language = :unmarked, is_series: Bool = false }
+
+pub fn Piece.as_series(self) -> Piece { Piece { ..self, is_series: true } }
 
 // `title` is the piece as one file spells it, such as "youth news (Samoan)".
 pub data Name { piece: Piece, title: Text }
@@ -39,7 +42,9 @@ const translations: [(Str, Str)] = [
 // in either language. Only their history says whether the two are a pair.
 pub fn Piece.possible_partners(self) -> List<Piece> {
   claim every other: Piece {
-    if other.topic == @topic and other.language != @language { result.has(other) }
+    if other.topic == @topic and other.language != @language and not other.is_series {
+      result.has(other)
+    }
   }
 
   others = Language.all.filter(language => language != @language)

@@ -10,12 +10,19 @@ pub type Catalog { steady: Set<Piece>, leads: Set<Piece> = Set(), bare_leads: Se
 
 pub fn Catalog.is_loose(self, name: Piece) -> Bool { not @steady.has(name) }
 
-// Returns the lead of the series that the file is in, if it's in one.
+// Returns the series that the file is in, if it's in one.
 pub fn Catalog.series_of(self, file: File) -> Name? {
   if not @is_loose(file.piece) { return none }
-  if file.lead is some(lead) and @leads.has(lead.piece) { return lead }
-  if file.bare_lead is some(lead) and @bare_leads.has(lead.piece) { return lead }
+  if file.lead is some(lead) and @leads.has(lead.piece) { return called_by(lead) }
+  if file.bare_lead is some(lead) and @bare_leads.has(lead.piece) { return called_by(lead) }
   none
+}
+
+fn called_by(lead: Name) -> Name { Name { piece: lead.piece.as_series(), title: lead.title } }
+
+// A file in a series is still its own name's too.
+pub fn Catalog.pieces_of(self, file: File) -> List<Piece> {
+  if @series_of(file) is some(name) { [file.piece, name.piece] } else { [file.piece] }
 }
 
 // Only these can have a pattern. Most titles come once, and aren't worth following further.
