@@ -670,6 +670,125 @@ test "last week's sermon is still carried over from beside a locked subfolder" w
   })
 }
 
+// Writes a file in each of January's issues, with each of these names in turn.
+fn put_in_turn(names: [Str]) {
+  for number, name in names { put(sunday(number), name, "week {number}\n") }
+}
+
+fn put_sermons() {
+  put_in_turn(["Sermon - Hope.txt", "Sermon - Love.txt", "Sermon - Faith.txt", "Sermon - Joy.txt"])
+}
+
+fn put_numbered_notices() {
+  put_in_turn(["notices 396.txt", "notices 397.txt", "notices 398.txt", "notices 399.txt"])
+}
+
+// Writes a welcome in January's issues, and in that of 1 February.
+fn put_welcomes() {
+  for number in 0..=4 { put_new("{sunday(number)}", ["welcome.txt"]) }
+}
+
+test "a piece is absent, though it had a new title or number each week" with scenarios {
+  with_tool(() => {
+    put_welcomes()
+    put_numbered_notices()
+    put_in_turn([
+      "Sermon - Hope.txt",
+      "sermon.txt",
+      "Sermon (Faith).txt",
+      "2026-01-25 - Sermon - Joy.txt",
+    ])
+    stdout = """
+      Issue of 1 Feb 2026: 2 pieces need attention.
+      Learned from 4 past issues, 4 Jan 2026 to 25 Jan 2026.
+
+      ABSENT
+        notices
+          Weekly: in 4 of the last 4 issues.
+          Its name varies.
+          Last seen as 2026-01-25/notices 399.txt.
+        sermon
+          Weekly: in 4 of the last 4 issues.
+          Its name varies.
+          Last seen as 2026-01-25/2026-01-25 - Sermon - Joy.txt.
+
+      """
+    expect run_command("news --issue 2026-02-01") == CommandResult { exit_code: 1, stdout }
+  })
+}
+
+test "a new title or number passes, even if the file is the size of last week's" with scenarios {
+  with_tool(() => {
+    put_welcomes()
+    put_sermons()
+    put_numbered_notices()
+    for name in ["Sermon - Peace.txt", "notices 400 - Harvest.txt"] {
+      put(sunday(4), name, "week 4\n")
+    }
+
+    stdout = """
+      Issue of 1 Feb 2026: nothing is lacking.
+      Learned from 4 past issues, 4 Jan 2026 to 25 Jan 2026.
+
+      """
+    expect run_command("news --issue 2026-02-01") == CommandResult { stdout }
+  })
+}
+
+test "the checklist has a monthly series, and none of its names" with scenarios {
+  with_tool(() => {
+    for number in 0..=10 { put_new("{sunday(number)}", ["welcome.txt"]) }
+    for month, title in ["Budget", "Roof fund", "Audit"] {
+      put(sunday(4 * month), "Treasurer - {title}.txt", "month {month}")
+    }
+
+    stdout = """
+      Issue of 15 Mar 2026: nothing is lacking.
+      Learned from 10 past issues, 4 Jan 2026 to 8 Mar 2026.
+
+      CHECKLIST
+        treasurer: not due
+          Monthly, in the first week: in 3 of 3 such issues, and 0 of 7 others.
+          Its name varies.
+          Normally changes: it changed 2 of the last 2 times.
+        welcome: here
+          Weekly: in 10 of the last 10 issues.
+          Normally changes: it changed 9 of the last 9 times.
+
+      """
+    expect run_command("news --issue 2026-03-15 --checklist") == CommandResult { stdout }
+  })
+}
+
+test "a folder made ahead makes no series, but its files join one" with scenarios {
+  with_tool(() => {
+    put_january(["welcome.txt"])
+    put_sermons()
+    put_new("2026-01-18", ["Youth - Camp.txt"])
+    put_new("2026-01-25", ["Youth - Choir.txt"])
+    put_new("2099-01-04", ["Youth - Games.txt"])
+    put_new("2099-01-11", ["welcome.txt"])
+    write_file("news/2099-01-04/Sermon - Peace.txt", "written ahead\n")
+    write_file("news/2099-01-11/Sermon - Mercy.txt", "written ahead\n")
+    stdout = """
+      Issue of 11 Jan 2099: 1 piece needs attention.
+      Learned from 4 past issues, 4 Jan 2026 to 25 Jan 2026.
+
+      CARRIED OVER
+        sermon
+          2099-01-11/Sermon - Mercy.txt is byte for byte the same as on 4 Jan 2099.
+          Normally changes: it changed 3 of the last 3 times.
+          Weekly: in 4 of the last 4 issues.
+          Its name varies.
+
+      NOTES
+        4 Jan 2099 counts neither way: it isn't past yet.
+
+      """
+    expect run_command("news --issue 2099-01-11") == CommandResult { exit_code: 1, stdout }
+  })
+}
+
 type Habit = weekly | monthly | month_end | now_and_then
 
 fn is_habitual(habit: Habit, date: Date, edit rng: random.Rng) -> Bool {

@@ -89,6 +89,7 @@ fn file_line(file: File, lack: Lack) -> Text {
 
 fn pattern_lines(entry: Entry, found: Survey) -> List<Text> {
   var lines: List<Text> = [rhythm_line(entry.past)]
+  if entry.piece.is_series { lines.push("Its name varies.") }
   if entry.partner is some(partner) { lines.push(partner_line(partner, found)) }
   lines
 }

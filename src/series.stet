@@ -25,6 +25,13 @@ pub fn Catalog.pieces_of(self, file: File) -> List<Piece> {
   if @series_of(file) is some(name) { [file.piece, name.piece] } else { [file.piece] }
 }
 
+// Lists each file that's in a series once more, under that series, so that every rule for pieces
+// holds for both the series and the name.
+pub fn Catalog.add_series(self, issue: Issue) -> Issue {
+  joined = issue.files.filter_map(file => file.renamed(try @series_of(file)))
+  Issue { date: issue.date, files: issue.files + joined }
+}
+
 // Only these can have a pattern. Most titles come once, and aren't worth following further.
 fn frequent_pieces(past: [SortedIssue]) -> List<Piece> {
   var counts = Map<Piece, Int>()

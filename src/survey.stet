@@ -5,6 +5,7 @@ import ./issues { File, Issue, Past }
 import ./lacks { Format, Lack }
 import ./pieces { Piece }
 import ./rules
+import ./series
 import ./sorting { SortedIssue, history_in, history_of, is_history_in, is_history_of }
 
 // The other half of a pair. `is_here` says whether it's in the coming issue.
@@ -176,7 +177,7 @@ fn all_pieces(past: [SortedIssue], coming: SortedIssue) -> List<Piece> {
     known.extend(issue.files.keys())
   }
 
-  known.keys().sorted_by(piece => (piece.topic[..], Int(piece.language)))
+  known.keys().sorted_by(piece => (piece.topic[..], Int(piece.language), piece.is_series))
 }
 
 // A piece goes by its latest spelling.
@@ -243,10 +244,11 @@ pub fn run(past: [Past], coming: Issue) -> Survey {
   // A piece's partner is here just if their names and both of their histories make them a pair.
   claim result.has_right_partners()
 
+  catalog = series.find(past)
   compare(
-    past.filter_map(each => each.evidence()),
-    past.filter_map(each => each.uncounted_issue()),
-    coming,
+    past.filter_map(each => each.evidence()).map(issue => catalog.add_series(issue)),
+    past.filter_map(each => each.uncounted_issue()).map(issue => catalog.add_series(issue)),
+    catalog.add_series(coming),
   )
 }
 

@@ -127,3 +127,24 @@ test "a pair takes both matching names and a history" {
   expect lacks_after_pairs("funeral_en", "wedding_sm", "funeral_en=d").is_empty()
   expect lacks_of(["a_sm=a", "a_en=a", "a_sm=b", "a_en=b", "a_en=c a_sm=c", "a_en=d"]).is_empty()
 }
+
+test "a series that never changes is a standing notice" {
+  expect lacks_of(["hall397=a", "hall398=a", "hall399=a", "hall400=a"]).is_empty()
+}
+
+test "a series is checked one extension at a time too" {
+  weeks =
+    ["a", "b", "c"].map(mark => "talk({mark}).txt={mark} talk({mark}).mp3={mark.upper_ascii()}")
+  expect lacks_of([weeks[0], weeks[1], weeks[2], "talk(d).txt=c talk(d).mp3=D"])
+    is [("talk", :partly_carried_over(_))]
+}
+
+test "a name that's spelled like a series, but has another lead, doesn't stand in for it" {
+  expect lacks_of(["youth_news(a)=a", "youth_news(b)=b", "youth_news(c)=c", "youth(news)=d"])
+    == [("youth news", :absent)]
+}
+
+test "a title that's used three weeks running is a piece of its own" {
+  expect lacks_of(["talk(hope)=a", "talk(hope)=b", "talk(hope)=c", "talk(joy)=d"])
+    == [("talk hope", :absent)]
+}
