@@ -671,7 +671,7 @@ test "last week's sermon is still carried over from beside a locked subfolder" w
 }
 
 // Writes a file in each of January's issues, with each of these names in turn.
-fn put_in_turn(names: [Str]) {
+fn put_in_turn(names: [Text]) {
   for number, name in names { put(sunday(number), name, "week {number}\n") }
 }
 
@@ -786,6 +786,110 @@ test "a folder made ahead makes no series, but its files join one" with scenario
 
       """
     expect run_command("news --issue 2099-01-11") == CommandResult { exit_code: 1, stdout }
+  })
+}
+
+test "a series is empty or carried over, and its names aren't listed as well" with scenarios {
+  with_tool(() => {
+    put_welcomes()
+    put_sermons()
+    put_numbered_notices()
+    put(sunday(4), "Sermon - Peace.txt", "week 3\n")
+    put(sunday(4), "notices 400.txt", "")
+    stdout = """
+      Issue of 1 Feb 2026: 2 pieces need attention.
+      Learned from 4 past issues, 4 Jan 2026 to 25 Jan 2026.
+
+      EMPTY
+        notices
+          2026-02-01/notices 400.txt has nothing in it.
+          Weekly: in 4 of the last 4 issues.
+          Its name varies.
+          Last seen as 2026-01-25/notices 399.txt.
+
+      CARRIED OVER
+        sermon
+          2026-02-01/Sermon - Peace.txt is byte for byte the same as on 25 Jan 2026.
+          Normally changes: it changed 3 of the last 3 times.
+          Weekly: in 4 of the last 4 issues.
+          Its name varies.
+
+      """
+    expect run_command("news --issue 2026-02-01") == CommandResult { exit_code: 1, stdout }
+  })
+}
+
+test "two readings are two series, and an empty notice is flagged beside a filled one"
+    with scenarios {
+  with_tool(() => {
+    put_welcomes()
+    for lead in ["Reading 1", "Reading 2", "Notice"] {
+      put_in_turn(["Luke", "Acts", "Ruth", "James"].map(title => "{lead} - {title}.txt"))
+    }
+
+    put_new("2026-02-01", ["Reading 1 - Amos.txt", "Notice - Picnic.txt"])
+    put(sunday(4), "Notice - Funeral.txt", "")
+    stdout = """
+      Issue of 1 Feb 2026: 2 pieces need attention.
+      Learned from 4 past issues, 4 Jan 2026 to 25 Jan 2026.
+
+      ABSENT
+        reading 2
+          Weekly: in 4 of the last 4 issues.
+          Its name varies.
+          Last seen as 2026-01-25/Reading 2 - James.txt.
+
+      EMPTY
+        notice funeral
+          2026-02-01/Notice - Funeral.txt has nothing in it.
+          New: not in any past issue.
+
+      """
+    expect run_command("news --issue 2026-02-01") == CommandResult { exit_code: 1, stdout }
+  })
+}
+
+test "a name is listed if its series is under another heading, or lacks one of its files"
+    with scenarios {
+  with_tool(() => {
+    put_sermons()
+    put(sunday(4), "Sermon - Peace.txt", "")
+    (other, mark, heading) =
+      each(("Sermon - Lent.txt", "?", "can't be read"), ("Sermon Peace.pdf", "", "empty"))
+    put_mark(sunday(4), other, mark)
+    output = run_command("news --issue 2026-02-01").stdout
+    expect output.starts_with("Issue of 1 Feb 2026: 2 pieces need attention.")
+    expect heading_over("sermon", output) == heading
+    expect heading_over("sermon peace", output) == "empty"
+  })
+}
+
+test "a series that's stale in one format doesn't hide a name that's stale in another"
+    with scenarios {
+  with_tool(() => {
+    put_sermons()
+    for number in [2, 3] {
+      put(sunday(number), "Sermon - Slides.pdf", "slides {number}")
+    }
+
+    put(sunday(4), "Sermon - Notes.pdf", "new")
+    put(sunday(4), "Sermon - Peace.txt", "week 3\n")
+    put(sunday(4), "Sermon - Slides.pdf", "slides 3")
+    stdout = """
+      Issue of 1 Feb 2026: 1 piece needs attention.
+      Learned from 4 past issues, 4 Jan 2026 to 25 Jan 2026.
+
+      CARRIED OVER
+        sermon
+          2026-02-01/Sermon - Notes.pdf is here too.
+          2026-02-01/Sermon - Peace.txt is byte for byte the same as on 25 Jan 2026.
+          2026-02-01/Sermon - Slides.pdf is byte for byte the same as on 25 Jan 2026.
+          Normally changes: it changed 3 of the last 3 times.
+          Weekly: in 4 of the last 4 issues.
+          Its name varies.
+
+      """
+    expect run_command("news --issue 2026-02-01") == CommandResult { exit_code: 1, stdout }
   })
 }
 

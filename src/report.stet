@@ -21,6 +21,25 @@ table section_of(lack: Lack) -> Section {
   :unreadable             => :unreadable
 }
 
+fn is_under(section: Section, entry: Entry) -> Bool {
+  entry.lack is some(lack) and section_of(lack) == section
+}
+
+// A name is left out if all of its files are in a series that's listed here.
+fn listed_under(section: Section, entries: [Entry]) -> List<Entry> {
+  flagged = entries.filter(entry => is_under(section, entry))
+  in_series = Set.of(
+    flagged
+      .filter(entry => entry.piece.is_series)
+      .flat_map(entry => entry.files.map(file => file.path))
+  )
+  flagged.filter(entry => {
+    entry.piece.is_series
+      or entry.files.is_empty()
+      or entry.files.any(file => not in_series.has(file.path))
+  })
+}
+
 fn day(date: Date) -> Text {
   "{date.day} {time.month_names[date.month - 1][..3]} {date.year}"
 }
@@ -77,12 +96,23 @@ fn stale_since(file: File, lack: Lack) -> Date? {
   }
 }
 
-fn file_line(file: File, lack: Lack) -> Text {
+// A series' entry also speaks for the names in it that are carried over, since they aren't listed.
+fn stale_by_name_since(file: File, found: Survey) -> Date? {
+  own = try found.entries.first_where(entry => {
+    not entry.piece.is_series and entry.files.any(each => each.path == file.path)
+  })
+
+  stale_since(file, try own.lack)
+}
+
+fn file_line(file: File, lack: Lack, found: Survey) -> Text {
   match file.contents {
     :blank => "{file.path} has nothing in it."
     :unreadable(reason) => "{file.path}: {reason}."
-    :bytes(_) if stale_since(file, lack) is some(from) =>
-      "{file.path} is byte for byte the same as on {day(from)}."
+    :bytes(_)
+      if section_of(lack) == :carried_over
+        and (stale_since(file, lack) else stale_by_name_since(file, found)) is some(from) =>
+          "{file.path} is byte for byte the same as on {day(from)}."
     :bytes(_) => "{file.path} is here too."
   }
 }
@@ -96,7 +126,7 @@ fn pattern_lines(entry: Entry, found: Survey) -> List<Text> {
 
 // Says what's wrong, and then the history behind the expectation.
 fn explain(entry: Entry, lack: Lack, found: Survey) -> List<Text> {
-  var lines = entry.files.map(file => file_line(file, lack))
+  var lines = entry.files.map(file => file_line(file, lack, found))
   if lack is :carried_over(_) { lines.push(change_line(lacks.changes_in(entry.past))) }
   if lack is :partly_carried_over(stale) { lines.push(change_line(stale[0].changes)) }
   lines.append(pattern_lines(entry, found))
@@ -123,7 +153,7 @@ fn Page.item(edit self, title: Str, details: [Text]) {
 }
 
 fn Page.summary(edit self, found: Survey) {
-  count = found.entries.count(entry => entry.lack is not none)
+  count = Section.all.sum(section => listed_under(section, found.entries).size)
   verdict = if count > 0 {
     count.with_noun("piece needs attention", "pieces need attention")
   } else if found.has_enough_history() {
@@ -181,8 +211,7 @@ pub fn write(found: Survey, notes: [Text], with_checklist: Bool) -> Text {
   var page = Page {}
   page.summary(found)
   for section in Section.all {
-    flagged =
-      found.entries.filter(entry => entry.lack is some(lack) and section_of(lack) == section)
+    flagged = listed_under(section, found.entries)
     if not flagged.is_empty() { page.heading(section.heading) }
     for entry in flagged {
       page.item(
