@@ -4,9 +4,12 @@ import ./issues { File, Issue, Past }
 import ./pieces { Name, Piece }
 import ./sorting { SortedIssue, history_of, sort_into_pieces }
 
-// `steady` has the names that aren't loose. `leads` has the series that formed with their numbers,
-// and `bare_leads` those that formed without.
-pub type Catalog { steady: Set<Piece>, leads: Set<Piece> = Set(), bare_leads: Set<Piece> = Set() }
+pub type Catalog {
+  steady: Set<Piece>,              // the names that aren't loose
+  leads: Set<Piece> = Set(),       // the series that formed with their numbers
+  bare_leads: Set<Piece> = Set(),  // and those that formed without
+  members: Set<Piece> = Set(),     // the names that had a file in a series, in an issue that counts
+}
 
 pub fn Catalog.is_loose(self, name: Piece) -> Bool { not @steady.has(name) }
 
@@ -30,6 +33,19 @@ pub fn Catalog.pieces_of(self, file: File) -> List<Piece> {
 pub fn Catalog.add_series(self, issue: Issue) -> Issue {
   joined = issue.files.filter_map(file => file.renamed(try @series_of(file)))
   Issue { date: issue.date, files: issue.files + joined }
+}
+
+fn Catalog.is_series_lead(self, name: Piece) -> Bool { @leads.has(name) or @bare_leads.has(name) }
+
+// Any two names may pair, as may two series, or a series and a name that's in none.
+pub fn Catalog.possible_partners(self, piece: Piece) -> List<Piece> {
+  var partners = List<Piece>()
+  for name in piece.possible_partners() {
+    if not (piece.is_series and @members.has(name)) { partners.push(name) }
+    if @is_series_lead(name) and not @members.has(piece) { partners.push(name.as_series()) }
+  }
+
+  partners
 }
 
 // Only these can have a pattern. Most titles come once, and aren't worth following further.
@@ -72,14 +88,21 @@ fn Catalog.candidates(self, issue: Issue, round: Round) -> Issue {
 
 fn Catalog.new_series(self, evidence: [Issue], round: Round) -> Set<Piece> {
   past = evidence.map(issue => sort_into_pieces(@candidates(issue, round)))
-  free = frequent_pieces(past).filter(lead => @is_loose(lead) and not @leads.has(lead))
+  free = frequent_pieces(past).filter(lead => @is_loose(lead) and not @is_series_lead(lead))
   Set.of(free.filter(lead => has_rhythm(lead, past)))
+}
+
+fn Catalog.names_in_series(self, evidence: [Issue]) -> Set<Piece> {
+  Set.of(evidence.flat_map(issue => {
+    issue.files.filter_map(file => if @series_of(file) is none { none } else { file.piece })
+  }))
 }
 
 fn learn(evidence: [Issue]) -> Catalog {
   var catalog = Catalog { steady: steady_names(evidence) }
   catalog.leads = catalog.new_series(evidence, :with_numbers)
   catalog.bare_leads = catalog.new_series(evidence, :without_numbers)
+  catalog.members = catalog.names_in_series(evidence)
   catalog
 }
 

@@ -5,7 +5,7 @@ import ./issues { File, Issue, Past }
 import ./lacks { Format, Lack }
 import ./pieces { Piece }
 import ./rules
-import ./series
+import ./series { Catalog }
 import ./sorting { SortedIssue, history_in, history_of, is_history_in, is_history_of }
 
 // The other half of a pair. `is_here` says whether it's in the coming issue.
@@ -62,15 +62,15 @@ spec fn Survey.covers(self, issue: Issue) -> Bool {
   }
 }
 
-spec fn Entry.calls_for(self, half: Entry) -> Bool {
-  half.piece.possible_partners().has(@piece)
+spec fn Entry.calls_for(self, half: Entry, catalog: Catalog) -> Bool {
+  catalog.possible_partners(half.piece).has(@piece)
     and rules.come_together(half.past, @past)
     and rules.is_there(issues.holding(@files))
 }
 
-spec fn Survey.has_right_partners(self) -> Bool {
+spec fn Survey.has_right_partners(self, catalog: Catalog) -> Bool {
   every half in @entries {
-    half.is_partner_here() == any other in @entries { other.calls_for(half) }
+    half.is_partner_here() == any other in @entries { other.calls_for(half, catalog) }
   }
 }
 
@@ -95,19 +95,29 @@ fn formats_of(
   })
 }
 
-spec fn is_called_for(piece: Piece, past: [SortedIssue], coming: SortedIssue) -> Bool {
-  any other in piece.possible_partners() {
+spec fn is_called_for(
+  piece: Piece,
+  past: [SortedIssue],
+  coming: SortedIssue,
+  catalog: Catalog,
+) -> Bool {
+  any other in catalog.possible_partners(piece) {
     rules.come_together(history_of(piece, past), history_of(other, past))
       and rules.is_there(coming.holding(other))
   }
 }
 
 // If there are several, this prefers one that's here.
-fn partner_of(piece: Piece, past: [SortedIssue], coming: SortedIssue) -> Partner? {
-  claim (result is some(partner) and partner.is_here) == is_called_for(piece, past, coming)
+fn partner_of(
+  piece: Piece,
+  past: [SortedIssue],
+  coming: SortedIssue,
+  catalog: Catalog,
+) -> Partner? {
+  claim (result is some(partner) and partner.is_here) == is_called_for(piece, past, coming, catalog)
 
   sightings = history_of(piece, past)
-  candidates = piece.possible_partners().map(other => Partner {
+  candidates = catalog.possible_partners(piece).map(other => Partner {
     piece: other,
     together: history.togetherness(sightings, history_of(other, past)),
     is_here: coming.holding(other).has_turned_up(),
@@ -134,16 +144,17 @@ fn examine(
   past: [SortedIssue],
   uncounted: [SortedIssue],
   coming: SortedIssue,
+  catalog: Catalog,
 ) -> Entry {
   claim result.piece == piece and result.past == history_of(piece, past)
   claim result.files == coming.files_of(piece)
   claim result.uncounted == history_of(piece, uncounted)
   claim result.formats == formats_of(piece, past, uncounted, result.files)
   claim result.is_judged_on(coming.date)
-  claim result.is_partner_here() == is_called_for(piece, past, coming)
+  claim result.is_partner_here() == is_called_for(piece, past, coming, catalog)
 
   sightings = history_of(piece, past)
-  partner = partner_of(piece, past, coming)
+  partner = partner_of(piece, past, coming, catalog)
   is_partner_here = partner is some(other) and other.is_here
   others = history_of(piece, uncounted)
   whole = lacks.judge(sightings, coming.holding(piece), coming.date, is_partner_here, others)
@@ -191,16 +202,16 @@ fn titles_in(evidence: [Issue], coming: Issue) -> Map<Piece, Text> {
   titles
 }
 
-fn compare(evidence: [Issue], uncounted: [Issue], coming: Issue) -> Survey {
+fn compare(evidence: [Issue], uncounted: [Issue], coming: Issue, catalog: Catalog) -> Survey {
   claim result.covers(coming) and every issue in evidence { result.covers(issue) }
   claim every entry in result.entries { entry.is_drawn_from(evidence, uncounted, coming) }
   claim every entry in result.entries { entry.is_judged_on(coming.date) }
-  claim result.has_right_partners()
+  claim result.has_right_partners(catalog)
 
   past = evidence.map(issue => sorting.sort_into_pieces(issue))
   others = uncounted.map(issue => sorting.sort_into_pieces(issue))
   now = sorting.sort_into_pieces(coming)
-  entries = all_pieces(past, now).map(piece => examine(piece, past, others, now))
+  entries = all_pieces(past, now).map(piece => examine(piece, past, others, now, catalog))
   prove every piece: Piece {
     if rules.is_there(now.holding(piece)) { now.files.has(piece) }
   }
@@ -214,7 +225,7 @@ fn compare(evidence: [Issue], uncounted: [Issue], coming: Issue) -> Survey {
   prove every entry in entries {
     entry.past == history_of(entry.piece, past)
       and issues.holding(entry.files) == now.holding(entry.piece)
-      and entry.is_partner_here() == is_called_for(entry.piece, past, now)
+      and entry.is_partner_here() == is_called_for(entry.piece, past, now, catalog)
   }
 
   Survey {
@@ -242,13 +253,14 @@ pub fn run(past: [Past], coming: Issue) -> Survey {
   }
 
   // A piece's partner is here just if their names and both of their histories make them a pair.
-  claim result.has_right_partners()
+  claim result.has_right_partners(series.find(past))
 
   catalog = series.find(past)
   compare(
     past.filter_map(each => each.evidence()).map(issue => catalog.add_series(issue)),
     past.filter_map(each => each.uncounted_issue()).map(issue => catalog.add_series(issue)),
     catalog.add_series(coming),
+    catalog,
   )
 }
 
@@ -275,8 +287,10 @@ proof fn uncounted_sets_no_expectation(
   one: [Issue],
   other: [Issue],
   coming: Issue,
+  catalog: Catalog,
 ) {
-  spec (found, again) = (compare(evidence, one, coming), compare(evidence, other, coming))
+  spec found = compare(evidence, one, coming, catalog)
+  spec again = compare(evidence, other, coming, catalog)
   claim found.entries.size == again.entries.size
   claim every at, entry in found.entries { entry.expects_as(again.entries[at]) }
 }
@@ -290,13 +304,15 @@ pub proof fn only_evidence_is_learned(before: [Past], gap: Past, after: [Past], 
   claim found.learned_from == without.learned_from and found.entries.size == without.entries.size
   claim every at, entry in found.entries { entry.expects_as(without.entries[at]) }
 
-  spec evidence = (before + after).filter_map(each => each.evidence())
-  prove (before + [gap] + after).filter_map(each => each.evidence()) == evidence
+  spec (all, rest) = (before + [gap] + after, before + after)
+  spec catalog = series.find(rest)
+  prove all.filter_map(each => each.evidence()) == rest.filter_map(each => each.evidence())
   uncounted_sets_no_expectation(
-    evidence,
-    (before + [gap] + after).filter_map(each => each.uncounted_issue()),
-    (before + after).filter_map(each => each.uncounted_issue()),
-    coming,
+    rest.filter_map(each => each.evidence()).map(issue => catalog.add_series(issue)),
+    all.filter_map(each => each.uncounted_issue()).map(issue => catalog.add_series(issue)),
+    rest.filter_map(each => each.uncounted_issue()).map(issue => catalog.add_series(issue)),
+    catalog.add_series(coming),
+    catalog,
   )
 }
 

@@ -148,3 +148,30 @@ test "a title that's used three weeks running is a piece of its own" {
   expect lacks_of(["talk(hope)=a", "talk(hope)=b", "talk(hope)=c", "talk(joy)=d"])
     == [("talk hope", :absent)]
 }
+
+// Returns what each piece pairs with. A "#" in the files' names stands for a new number each week.
+fn pairs_of(weeks: [Str]) -> List<Text> {
+  numbered = List.filled_by(weeks.size, at => weeks[at].replace("#", "{400 + at}"))
+  found = run(past_of(numbered.map(week => week[..])), issue_of(weeks.size, ""))
+  found.entries.filter_map(
+    entry => "{found.title_of(entry.piece)} + {found.title_of(try entry.partner?.piece)}"
+  )
+}
+
+test "a series pairs with another, or with a name that's in none" {
+  both = each("sermon(#)=a lauga#=a", "sermon#=a lauga=a", "sermon=a lauga(#)=a")
+  expect pairs_of([both, both, both]) == ["lauga + sermon", "sermon + lauga"]
+}
+
+test "a series doesn't pair with a name that's in one" {
+  (named, titled) = ("talk(#)en=a talk_sm=a", "talk(#)sm=a")
+  expect pairs_of([named, named, named, "talk(#)en=a {titled}", titled])
+    == ["talk (English) + talk (Samoan)", "talk (Samoan) + talk (English)"]
+}
+
+test "a series calls for its other half, though that's only occasional" {
+  // The Samoan one is too rare to be weekly, since it began long before the English.
+  both = ["a", "b", "c"].map(mark => "talk({mark})en={mark} talk_sm={mark}")
+  expect lacks_of(["talk_sm=z", "x=a", "y=a", both[0], both[1], both[2], "talk(d)en=d"])
+    == [("talk (Samoan)", :absent)]
+}
