@@ -893,6 +893,80 @@ test "a series that's stale in one format doesn't hide a name that's stale in an
   })
 }
 
+test "an absent piece's near misses are offered, and never stand in for it" with scenarios {
+  with_tool(() => {
+    put_welcomes()
+    put_january(["Report - Youth.txt", "sermon.txt", "notices.txt"])
+    put_new("2026-02-01", [
+      "Report - Picnic.txt",
+      "Sermon - Slides.txt",
+      "notcies.txt",
+      "notice.txt",
+      "notes.txt",
+    ])
+    stdout = """
+      Issue of 1 Feb 2026: 3 pieces need attention.
+      Learned from 4 past issues, 4 Jan 2026 to 25 Jan 2026.
+
+      ABSENT
+        notices
+          Weekly: in 4 of the last 4 issues.
+          Last seen as 2026-01-25/notices.txt.
+          Could it be 2026-02-01/notcies.txt?
+          Could it be 2026-02-01/notice.txt?
+        report youth
+          Weekly: in 4 of the last 4 issues.
+          Last seen as 2026-01-25/Report - Youth.txt.
+        sermon
+          Weekly: in 4 of the last 4 issues.
+          Last seen as 2026-01-25/sermon.txt.
+          Could it be 2026-02-01/Sermon - Slides.txt?
+
+      """
+    expect run_command("news --issue 2026-02-01") == CommandResult { exit_code: 1, stdout }
+  })
+}
+
+test "half of a pair of series is offered only a file that may be in its language" with scenarios {
+  with_tool(() => {
+    put_welcomes()
+    put_in_turn(["Hope", "Love", "Faith", "Joy"].map(title => "Sermon - {title} EN.txt"))
+    put_in_turn(
+      ["Faamoemoe", "Alofa", "Faatuatua", "Olioli"].map(title => "Sermon SM - {title}.txt")
+    )
+    put_new("2026-02-01", ["Sermon - Peace EN.txt", "sermon Filemu.txt", "sermon slides EN.txt"])
+    stdout = """
+      Issue of 1 Feb 2026: 1 piece needs attention.
+      Learned from 4 past issues, 4 Jan 2026 to 25 Jan 2026.
+
+      ABSENT
+        sermon (Samoan)
+          Weekly: in 4 of the last 4 issues.
+          Its name varies.
+          Pairs with sermon (English), which is here: together in 4 of the last 4 issues with either.
+          Last seen as 2026-01-25/Sermon SM - Olioli.txt.
+          Could it be 2026-02-01/sermon Filemu.txt?
+
+      """
+    expect run_command("news --issue 2026-02-01") == CommandResult { exit_code: 1, stdout }
+  })
+}
+
+test "a near miss can be read, isn't empty, is loose and is in no series" with scenarios {
+  with_tool(() => {
+    put_january(["youth.txt", "youth choir.txt"])
+    put_in_turn(["A", "B", "C", "D"].map(title => "Youth news - {title}.txt"))
+    put_new("2026-02-01", ["youth choir.txt", "Youth news - E.txt", "youth camp.txt"])
+    put_new("2026-02-01 more", ["youth games.txt"])
+    put_mark(sunday(4), "youth camp.pdf", each("", "?"))
+    lines = run_command("news --issue 2026-02-01 --checklist").stdout.lines()
+    expect lines.filter(line => line.contains("Could it be")) == [
+      "    Could it be 2026-02-01 more/youth games.txt?",
+      "    Could it be 2026-02-01/youth camp.txt?",
+    ]
+  })
+}
+
 type Habit = weekly | monthly | month_end | now_and_then
 
 fn is_habitual(habit: Habit, date: Date, edit rng: random.Rng) -> Bool {

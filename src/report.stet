@@ -134,6 +134,10 @@ fn explain(entry: Entry, lack: Lack, found: Survey) -> List<Text> {
     lines.push("Last seen as {path}.")
   }
 
+  if lack is :absent {
+    for file in found.near_misses_of(entry.piece) { lines.push("Could it be {file.path}?") }
+  }
+
   lines
 }
 

@@ -3,6 +3,7 @@ import time { Date }
 import ./history { Sighting, Tally }
 import ./issues { File, Issue, Past }
 import ./lacks { Format, Lack }
+import ./near_misses
 import ./pieces { Piece }
 import ./rules
 import ./series { Catalog }
@@ -48,12 +49,14 @@ spec fn Entry.is_judged_on(self, date: Date) -> Bool {
   @lack == (whole else lacks.judge_formats(@past, @formats))
 }
 
-// `learned_from` has the date of each past issue that counted.
+// `learned_from` has the date of each past issue that counted. `unplaced` has the coming issue's
+// files that may be an absent piece under another name, in order of path.
 pub data Survey {
   date: Date,
   learned_from: List<Date>,
   entries: List<Entry>,
   titles: Map<Piece, Text>,
+  unplaced: List<File>,
 }
 
 spec fn Survey.covers(self, issue: Issue) -> Bool {
@@ -202,6 +205,13 @@ fn titles_in(evidence: [Issue], coming: Issue) -> Map<Piece, Text> {
   titles
 }
 
+fn is_unplaced(file: File, catalog: Catalog) -> Bool {
+  file.contents is :bytes(_)
+    and not file.piece.is_series
+    and catalog.is_loose(file.piece)
+    and catalog.series_of(file) is none
+}
+
 fn compare(evidence: [Issue], uncounted: [Issue], coming: Issue, catalog: Catalog) -> Survey {
   claim result.covers(coming) and every issue in evidence { result.covers(issue) }
   claim every entry in result.entries { entry.is_drawn_from(evidence, uncounted, coming) }
@@ -233,6 +243,9 @@ fn compare(evidence: [Issue], uncounted: [Issue], coming: Issue, catalog: Catalo
     learned_from: past.map(issue => issue.date),
     entries,
     titles: titles_in(evidence, coming),
+    unplaced: coming.files
+      .filter(file => is_unplaced(file, catalog))
+      .sorted_by(file => file.path[..]),
   }
 }
 
@@ -318,6 +331,10 @@ pub proof fn only_evidence_is_learned(before: [Past], gap: Past, after: [Past], 
 
 pub fn Survey.title_of(self, piece: Piece) -> Str {
   @titles.get(piece) else panic("every piece came from some file")
+}
+
+pub fn Survey.near_misses_of(self, absent: Piece) -> List<File> {
+  @unplaced.filter(file => near_misses.could_be(file.piece, absent))
 }
 
 // With less history than this, nothing can be found absent.
