@@ -3,7 +3,7 @@ import file_details
 import random
 import sim
 import server/scenarios { CommandResult, main_host, run_command, start_command, write_file }
-import ./model { Bundle, Week }
+import ./model { Bundle, Folder, Titled, Week }
 import ./samples { sunday }
 
 fn with_tool(scene: fn()) { scenarios.run(main, autostart: false, scene) }
@@ -1095,5 +1095,61 @@ test "the files that are called stale are those of a plain model" (seed: u32) wi
 
     lines = run_command("news --issue {now.date}").stdout.lines().map(line => "{line.trim()}")
     expect lines.filter(line => line.contains("byte") or line.contains("changed")) == expected
+  })
+}
+
+// Each head has its own habit, and its own odds of a new number, a new title and new bytes.
+fn draw_titled(first: Int, count: Int, edit rng: random.Rng) -> List<Folder> {
+  var folders =
+    List.filled_by(count, at => Folder { date: sunday(first + at), counts: true, files: [] })
+  for _ in 0..=rng.below(4) {
+    (head, halves) = (["talk", "talk", "note", ""][rng.below(4)], rng.below(3))
+    habit = [Habit.weekly, :weekly, :monthly, :now_and_then][rng.below(4)]
+    (numbers, titles) = ([1, 2, 60][rng.below(3)], [1, 2, 26][rng.below(3)])
+    (has_number, versions) = (head == "" or rng.below(2) == 0, 1 + rng.below(4))
+    for at, edit folder in folders {
+      is_due = is_habitual(habit, folder.date, edit rng)
+      number: Text = if has_number { "{400 + rng.below(numbers)}" } else { "" }
+      title: Text = ["", "x{Char(u8('a' + rng.below(titles)))}x"][min(rng.below(titles), 1)]
+      for half in 0..2 {
+        mark = next_mark(is_due, if at == count - 1 { 2 } else { 12 }, versions, edit rng)
+        file = Titled { head, number, title, half, mark }
+        is_new = folder.files.all(other => titled_name(other) != titled_name(file))
+        if mark != "." and halves != half and is_new { folder.files.push(file) }
+      }
+    }
+  }
+
+  folders
+}
+
+fn titled_name(file: Titled) -> Text {
+  "{file.head} {file.number} - {file.title} {["EN", "SM"][file.half]}.txt"
+}
+
+test "what's listed of names that vary agrees with a plain model" (seed: u32) with scenarios {
+  with_tool(() => {
+    var rng = random.new(seed)
+    (weeks, ahead) = (3 + rng.below(16), rng.below(3))
+    var folders = draw_titled(next_sunday - weeks, weeks + ahead + 1, edit rng)
+    for at, edit folder in folders {
+      put(folder.date, "Youth/cover.txt", "cover")
+      for file in folder.files { put_mark(folder.date, titled_name(file), file.mark) }
+      is_locked = at < weeks and rng.below(8) == 0
+      if is_locked { deny("{folder.date}/Youth") }
+      folder.counts = at < weeks and not is_locked
+    }
+
+    output = run_command("news --issue {sunday(next_sunday + ahead)}").stdout
+    var listed = List<(Text, Text)>(), heading = ""
+    for line in output.lines() {
+      if not line.starts_with(" ") { heading = line.lower_ascii() }
+      if line.starts_with("  ") and line[2] != ' ' and heading != "notes" {
+        listed.push((heading, line.trim()))
+      }
+    }
+
+    expect listed.sorted() == model.listed(folders).sorted()
+    expect listed.is_empty() or output.contains(": {listed.size} piece")
   })
 }

@@ -35,12 +35,21 @@ fn lifetime_of(past: [Week], half: Int) -> [Week] {
   rest
 }
 
+fn is_weekly(past: [Week], half: Int) -> Bool {
+  recent = lifetime_of(past, half).last_items(12)
+  usually(recent.count(week => came(week.marks[half])), recent.size)
+}
+
+fn is_pair(past: [Week]) -> Bool {
+  since_both = lifetime_of(past, 0).last_items(lifetime_of(past, 1).size)
+  either = copy since_both.filter(week => came(week.marks[0]) or came(week.marks[1])).last_items(12)
+  usually(either.count(week => came(week.marks[0]) and came(week.marks[1])), either.size)
+}
+
 // Returns the name of what one half of a pair lacks, or "" if nothing.
 pub fn verdict(past: [Week], now: Week, half: Int) -> Text {
-  lifetime = lifetime_of(past, half)
-  recent = lifetime.last_items(12)
-  is_weekly = usually(recent.count(week => came(week.marks[half])), recent.size)
-  slot = if is_weekly { none } else { usual_slot(lifetime.last_items(26), half) }
+  weekly = is_weekly(past, half)
+  slot = if weekly { none } else { usual_slot(lifetime_of(past, half).last_items(26), half) }
   is_off_week = slot is some(usual) and not is_in(usual, now.date)
 
   mark = now.marks[half]
@@ -48,12 +57,8 @@ pub fn verdict(past: [Week], now: Week, half: Int) -> Text {
   if not came(mark) and is_off_week { return "" }
   if mark == "" { return "empty" }
   if mark == "." {
-    since_both = lifetime.last_items(lifetime_of(past, 1 - half).size)
-    either =
-      copy since_both.filter(week => came(week.marks[0]) or came(week.marks[1])).last_items(12)
-    both = either.count(week => came(week.marks[0]) and came(week.marks[1]))
-    is_called_for = usually(both, either.size) and came(now.marks[1 - half])
-    return if is_weekly or slot is not none or is_called_for { "absent" } else { "" }
+    is_called_for = is_pair(past) and came(now.marks[1 - half])
+    return if weekly or slot is not none or is_called_for { "absent" } else { "" }
   }
 
   readable = past.map(week => week.marks[half]).filter(each => came(each) and each != "?")
@@ -111,4 +116,138 @@ pub fn carried_over(past: [Bundle], unfinished: [Bundle], now: Bundle, format: I
     unfinished.map(then => then.only(format)),
     now.only(format),
   )
+}
+
+// A text file such as "talk 401 - hope", in one half of a pair. It may have no number or title.
+pub data Titled { head: Text, number: Text, title: Text, half: Int, mark: Text }
+
+pub data Folder { date: Date, counts: Bool, files: List<Titled> }
+
+// A name, or a series that formed with or without its numbers.
+type Kind = name | lead | bare_lead
+
+data Group { kind: Kind, words: Text, half: Int }
+
+fn Titled.group(self, kind: Kind) -> Group {
+  parts: List<Text> = match kind {
+    :name => [@head, @number, @title]
+    :lead => [@head, @number]
+    :bare_lead => [@head]
+  }
+
+  Group { kind, words: parts.filter(part => part != "").join(" "), half: @half }
+}
+
+// A folder, with the groups that each of its files is in.
+data Placed { folder: Folder, groups: List<List<Group>> }
+
+fn Placed.bundle(self, group: Group) -> Bundle {
+  var marks = List<Text>()
+  for at, file in @folder.files {
+    if @groups[at].has(group) { marks.push(file.mark) }
+  }
+
+  Bundle { date: @folder.date, marks }
+}
+
+// Says only whether anything came, and whether it can be read.
+fn Bundle.mark(self) -> Text {
+  if @marks.has("?") { return "?" }
+  if @marks.any(mark => came(mark)) { return "{@date}" }
+  if @marks.is_empty() { "." } else { "" }
+}
+
+fn weeks_of(all: [Placed], group: Group, other: Group) -> List<Week> {
+  all.map(each => Week {
+    date: each.folder.date,
+    marks: [each.bundle(group).mark(), each.bundle(other).mark()],
+  })
+}
+
+fn counted(all: [Placed]) -> List<Placed> { all.filter(each => each.folder.counts) }
+
+fn has_rhythm(all: [Placed], group: Group) -> Bool {
+  weeks = weeks_of(counted(all), group, group)
+  is_weekly(weeks, 0) or usual_slot(lifetime_of(weeks, 0).last_items(26), 0) is not none
+}
+
+fn is_loose(all: [Placed], name: Group) -> Bool {
+  not has_rhythm(all, name)
+    and not is_pair(weeks_of(counted(all), name, Group { ..name, half: 1 - name.half }))
+}
+
+fn groups_in(all: [Placed]) -> List<Group> {
+  Set.of(all.flat_map(each => each.groups.flat_map(groups => groups))).keys()
+}
+
+// Puts each loose file that's in no series under its lead, and takes it out if that's no series.
+fn form_series(edit all: List<Placed>, kind: Kind) {
+  before = groups_in(all)
+  steady = before.filter(group => group.kind == :name and not is_loose(all, group))
+  taken = steady + before.filter(group => group.kind != :name)
+  for edit each in all {
+    for at, edit groups in each.groups {
+      if groups is [name] and not steady.has(name) {
+        groups.push(each.folder.files[at].group(kind))
+      }
+    }
+  }
+
+  failed = groups_in(all).filter(lead => {
+    is_taken = taken.any(other => other.words == lead.words and other.half == lead.half)
+    lead.kind == kind and (lead.words == "" or is_taken or not has_rhythm(all, lead))
+  })
+
+  for edit each in all {
+    for edit groups in each.groups { groups.retain(group => not failed.has(group)) }
+  }
+}
+
+fn is_in_series(all: [Placed], name: Group) -> Bool {
+  counted(all).any(each => each.groups.any(groups => groups is [own, _] and own == name))
+}
+
+fn heading_of(all: [Placed], group: Group) -> Text {
+  (past, now) = (counted(all), all.last_items(1))
+  bundles = past.map(each => each.bundle(group))
+  last = bundles.last_where(bundle => bundle.is_whole())?.date
+  since = all[..all.size - 1].filter(each => {
+    not each.folder.counts and last is some(date) and date.is_before(each.folder.date)
+  })
+
+  if repeat_of(bundles, since.map(each => each.bundle(group)), now[0].bundle(group)) is not none {
+    return "carried over"
+  }
+
+  partners = groups_in(past).filter(other => {
+    is_mixed = (other.kind == :name) != (group.kind == :name)
+    other.words == group.words
+      and other.half != group.half
+      and not (is_mixed and (is_in_series(all, other) or is_in_series(all, group)))
+  })
+
+  // Nothing is in this group, so it never calls for the other.
+  nobody = Group { kind: :name, words: "nobody", half: 0 }
+  verdicts = (partners + [nobody]).map(other => {
+    verdict(weeks_of(past, group, other), weeks_of(now, group, other)[0], 0)
+  })
+
+  verdicts.first_where(each => each != "") else ""
+}
+
+// Returns the heading and title of all that the report lists. The last folder is the coming one.
+pub fn listed(folders: [Folder]) -> List<(Text, Text)> {
+  var all =
+    folders.map(folder => Placed { folder, groups: folder.files.map(file => [file.group(:name)]) })
+  form_series(edit all, :lead)
+  form_series(edit all, :bare_lead)
+
+  groups_in(all).filter_map(group => {
+    heading = heading_of(all, group)
+    own = all[all.size - 1].groups.filter(groups => groups[0] == group)
+    is_told = not own.is_empty()
+      and own.all(groups => groups is [_, series] and heading_of(all, series) == heading)
+    if heading == "" or is_told { return none }
+    (heading, "{group.words} {["(English)", "(Samoan)"][group.half]}")
+  })
 }
