@@ -224,6 +224,17 @@ spec fn can_be_compared(past: [Past], coming: Issue, catalog: Catalog) -> Bool {
   }
 }
 
+proof fn compared_alike(past: [Past], coming: Issue, one: Catalog, other: Catalog) {
+  require one == other and can_be_compared(past, coming, one)
+
+  claim can_be_compared(past, coming, other)
+
+  series.equal_catalogs_agree(one, other)
+  prove every key: Key {
+    if is_in_two_issues(key, past, coming, other) { is_in_two_issues(key, past, coming, one) }
+  }
+}
+
 // How many issues have a file of each piece and size.
 type Sizes { counts: Map<Key, Int> = Map() }
   claim every _, count in @counts { count >= 1 }
@@ -293,6 +304,7 @@ fn Archive.add_all_digests(self, edit past: List<Past>, edit coming: Issue, cata
   claim can_be_compared(past, coming, catalog)
   claim coming.date == old coming.date and past.size == old past.size
   claim every at, found in past { found.date() == (old past)[at].date() }
+  claim every at, found in past { (found is :listed(_)) == ((old past)[at] is :listed(_)) }
   claim readable_in(past) <= readable_in(old past)
 
   sizes = sizes_in(past, coming, catalog)
@@ -425,10 +437,16 @@ pub fn Archive.read(self, earlier: [Dated], dated: Dated, today: Date) -> Readin
   // This goes around again only if an issue turns out to be unreadable when it's read in full. That
   // makes room for an older one, and may change what's a series.
   loop {
+    invariant coming.date == dated.date and are_latest_of(past, earlier)
+    invariant has_only_past_evidence(past, today) and readable_in(past) <= 52
+
     past = @list_past(earlier[..earlier.size - past.size], still_wanted(past), today) + past
     catalog = series.find(past)
     @add_all_digests(edit past, edit coming, catalog)
     has_all = still_wanted(past) == 0 or past.size == earlier.size
-    if has_all and series.find(past) == catalog { return Reading { past, coming } }
+    if has_all and series.find(past) == catalog {
+      proof compared_alike(past, coming, catalog, series.find(past))
+      return Reading { past, coming }
+    }
   }
 }

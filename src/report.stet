@@ -25,18 +25,41 @@ fn is_under(section: Section, entry: Entry) -> Bool {
   entry.lack is some(lack) and section_of(lack) == section
 }
 
+spec fn is_in_series(path: Text, entries: [Entry]) -> Bool {
+  any entry in entries {
+    entry.piece.is_series and any file in entry.files { file.path == path }
+  }
+}
+
+fn paths_in_series(entries: [Entry]) -> Set<Text> {
+  claim every path in result { is_in_series(path, entries) }
+
+  var paths = Set<Text>()
+  for entry in entries {
+    if not entry.piece.is_series { continue }
+    for file in entry.files { paths.add(file.path) }
+  }
+
+  paths
+}
+
 // A name is left out if all of its files are in a series that's listed here.
 fn listed_under(section: Section, entries: [Entry]) -> List<Entry> {
+  claim every entry in result { entries.has(entry) and is_under(section, entry) }
+
+  // A series hides nothing: whatever is flagged is listed, or each of its files is, under a series.
+  claim every entry in entries {
+    if is_under(section, entry) and not result.has(entry) {
+      not entry.files.is_empty() and every file in entry.files { is_in_series(file.path, result) }
+    }
+  }
+
   flagged = entries.filter(entry => is_under(section, entry))
-  in_series = Set.of(
-    flagged
-      .filter(entry => entry.piece.is_series)
-      .flat_map(entry => entry.files.map(file => file.path))
-  )
+  told = paths_in_series(flagged)
   flagged.filter(entry => {
     entry.piece.is_series
       or entry.files.is_empty()
-      or entry.files.any(file => not in_series.has(file.path))
+      or entry.files.any(file => not told.has(file.path))
   })
 }
 

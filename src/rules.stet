@@ -30,6 +30,10 @@ pub spec fn mostly_keeps_to(week: Week, issues: [Sighting]) -> Bool {
   is_usual(times_there(due), due.size) and 4 * times_there(others) <= others.size
 }
 
+pub spec fn is_weekly_or_monthly(past: [Sighting]) -> Bool {
+  is_weekly(past) or any week: Week { mostly_keeps_to(week, lately(past, 26)) }
+}
+
 pub spec fn may_be_off_week(past: [Sighting], date: Date) -> Bool {
   not is_weekly(past) and any week: Week {
     mostly_keeps_to(week, lately(past, 26)) and not week.has(date)
@@ -151,4 +155,24 @@ pub proof fn meetings_from(one: [Sighting], other: [Sighting], start: Int, at: I
 
   prove range_list(at, one.size) == [at] + range_list(at + 1, one.size)
   range_list_join(start, at, one.size)
+}
+
+proof fn meetings_take_both(one: [Sighting], other: [Sighting], first: Int) {
+  require 0 <= first <= one.size
+  decreases one.size - first
+
+  claim meetings(one, other, first).count(had_both => had_both) <= times_there(one[first..])
+
+  if first < one.size {
+    meetings_from(one, other, first, first)
+    meetings_take_both(one, other, first + 1)
+    prove one[first..] == [one[first]] + one[first + 1..]
+  }
+}
+
+pub proof fn a_pair_takes_three(one: [Sighting], other: [Sighting]) {
+  claim if come_together(one, other) { times_there(one) >= 3 }
+
+  spec first = max(began(one), began(other))
+  if first <= one.size { meetings_take_both(one, other, first) }
 }

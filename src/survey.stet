@@ -249,32 +249,70 @@ fn compare(evidence: [Issue], uncounted: [Issue], coming: Issue, catalog: Catalo
   }
 }
 
+proof fn series_leave_names_alone(
+  entry: Entry,
+  evidence: [Issue],
+  uncounted: [Issue],
+  coming: Issue,
+  catalog: Catalog,
+) {
+  spec (past, others) = (catalog.add_series_to_all(evidence), catalog.add_series_to_all(uncounted))
+  claim if not entry.piece.is_series
+      and entry.is_drawn_from(past, others, catalog.add_series(coming)) {
+    entry.is_drawn_from(evidence, uncounted, coming)
+  }
+}
+
 // `past` is oldest first.
 pub fn run(past: [Past], coming: Issue) -> Survey {
   spec evidence = past.filter_map(each => each.evidence())
   spec uncounted = past.filter_map(each => each.uncounted_issue())
+  spec known = series.find(past)
   claim result.date == coming.date and result.learned_from == evidence.map(issue => issue.date)
 
-  // No piece is overlooked, and each is judged by its own files and its own history.
+  // No name is overlooked, and each is judged by its own files and its own history, whatever series
+  // there are.
   claim result.covers(coming)
   claim every found in past {
     if found is :listed(issue) and found.is_readable() { result.covers(issue) }
   }
 
   claim every entry in result.entries {
-    entry.is_drawn_from(evidence, uncounted, coming) and entry.is_judged_on(coming.date)
+    entry.is_judged_on(coming.date)
+      and if not entry.piece.is_series { entry.is_drawn_from(evidence, uncounted, coming) }
+  }
+
+  // Nor is any series, which is judged by the files that are in it.
+  claim every issue in known.add_series_to_all(evidence) { result.covers(issue) }
+  claim every entry in result.entries {
+    entry.is_drawn_from(
+      known.add_series_to_all(evidence),
+      known.add_series_to_all(uncounted),
+      known.add_series(coming),
+    )
   }
 
   // A piece's partner is here just if their names and both of their histories make them a pair.
-  claim result.has_right_partners(series.find(past))
+  claim result.has_right_partners(known)
 
   catalog = series.find(past)
-  compare(
-    past.filter_map(each => each.evidence()).map(issue => catalog.add_series(issue)),
-    past.filter_map(each => each.uncounted_issue()).map(issue => catalog.add_series(issue)),
+  survey = compare(
+    catalog.add_series_to_all(past.filter_map(each => each.evidence())),
+    catalog.add_series_to_all(past.filter_map(each => each.uncounted_issue())),
     catalog.add_series(coming),
     catalog,
   )
+  prove every at, issue in evidence {
+    survey.covers(catalog.add_series_to_all(evidence)[at]) and survey.covers(issue)
+  }
+
+  prove every entry in survey.entries {
+    if not entry.piece.is_series { entry.is_drawn_from(evidence, uncounted, coming) }
+  } by {
+    series_leave_names_alone(entry, evidence, uncounted, coming, catalog)
+  }
+
+  survey
 }
 
 // A past issue that can't be listed, has no files or has none that can be read changes nothing in
@@ -284,6 +322,12 @@ pub proof fn gap_counts_neither_way(before: [Past], gap: Past, after: [Past], co
   require before.size + 1 + after.size <= Size.max_items()
 
   claim run(before + [gap] + after, coming) == run(before + after, coming)
+
+  spec (all, rest) = (before + [gap] + after, before + after)
+  series.only_evidence_makes_series(before, gap, after)
+  prove all.filter_map(each => each.evidence()) == rest.filter_map(each => each.evidence())
+  prove all.filter_map(each => each.uncounted_issue())
+    == rest.filter_map(each => each.uncounted_issue())
 }
 
 spec fn Entry.expects_as(self, other: Entry) -> Bool {
@@ -321,12 +365,48 @@ pub proof fn only_evidence_is_learned(before: [Past], gap: Past, after: [Past], 
   spec catalog = series.find(rest)
   prove all.filter_map(each => each.evidence()) == rest.filter_map(each => each.evidence())
   uncounted_sets_no_expectation(
-    rest.filter_map(each => each.evidence()).map(issue => catalog.add_series(issue)),
-    all.filter_map(each => each.uncounted_issue()).map(issue => catalog.add_series(issue)),
-    rest.filter_map(each => each.uncounted_issue()).map(issue => catalog.add_series(issue)),
+    catalog.add_series_to_all(rest.filter_map(each => each.evidence())),
+    catalog.add_series_to_all(all.filter_map(each => each.uncounted_issue())),
+    catalog.add_series_to_all(rest.filter_map(each => each.uncounted_issue())),
     catalog.add_series(coming),
     catalog,
   )
+}
+
+// A series that has come in every issue that counts is missed, unless one of its files is here.
+pub proof fn a_weekly_series_is_missed(past: [Past], coming: Issue, piece: Piece) {
+  spec catalog = series.find(past)
+  spec evidence = past.filter_map(each => each.evidence())
+
+  require evidence.size >= 3
+  require every issue in evidence {
+    any file in issue.files {
+      catalog.series_of(file)?.piece == piece and file.contents is not :blank
+    }
+  }
+
+  require every file in coming.files {
+    file.piece != piece and catalog.series_of(file)?.piece != piece
+  }
+
+  claim any entry in run(past, coming).entries { entry.piece == piece and entry.lack == :absent }
+
+  spec joined = catalog.add_series_to_all(evidence)
+  prove every issue in joined {
+    any file in issue.files { file.piece == piece and file.contents is not :blank }
+  }
+
+  prove every issue in joined { rules.is_there(issues.holding(issue.files_of(piece))) }
+  prove catalog.add_series(coming).files_of(piece).is_empty()
+  prove run(past, coming).covers(joined[0])
+  prove every entry in run(past, coming).entries { is_history_of(entry.piece, entry.past, joined) }
+  prove every entry in run(past, coming).entries {
+    if entry.piece == piece {
+      entry.past.size >= 3
+        and entry.past.all(then => rules.is_there(then.holding))
+        and entry.files.is_empty()
+    }
+  }
 }
 
 pub fn Survey.title_of(self, piece: Piece) -> Str {
