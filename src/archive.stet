@@ -230,9 +230,6 @@ proof fn compared_alike(past: [Past], coming: Issue, one: Catalog, other: Catalo
   claim can_be_compared(past, coming, other)
 
   series.equal_catalogs_agree(one, other)
-  prove every key: Key {
-    if is_in_two_issues(key, past, coming, other) { is_in_two_issues(key, past, coming, one) }
-  }
 }
 
 // How many issues have a file of each piece and size.

@@ -166,7 +166,6 @@ proof fn meetings_take_both(one: [Sighting], other: [Sighting], first: Int) {
   if first < one.size {
     meetings_from(one, other, first, first)
     meetings_take_both(one, other, first + 1)
-    prove one[first..] == [one[first]] + one[first + 1..]
   }
 }
 
