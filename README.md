@@ -71,8 +71,18 @@ against it, or against its pair.
 A piece that normally changes is also checked one extension at a time. So last week's sermon.txt is
 flagged beside a new sermon.mp3, and a sermon.jpg that never changes is left alone.
 
+A name that fits none of the first three rows is *loose*. Its *lead* is its words up to the first
+"(", " - " or " – " that follows one. Loose names with one lead are a *series* if together they're
+weekly or monthly, as "Sermon - Hope" and "Sermon - Joy" may be. The rest are tried again without
+their numbers, which finds "notices 398" and "notices 399". A series is checked like any other
+piece, and its entry says "Its name varies." Each name in it is still judged alone too.
+
+An absent piece's entry asks "Could it be 2027-01-10/notcies.txt?" of each loose file in no series
+whose name begins with the piece's, or is one slip from it. The piece is still absent.
+
 With `--issue` set ahead, the issues from today up to that one are unfinished. They count neither
-for nor against any pattern, but a piece can be carried over from one.
+for nor against any pattern, but a piece can be carried over from one. The same goes for a past
+issue with a subfolder that's locked, or linked from outside.
 
 NOTES.md has the finer rules.
 
@@ -91,6 +101,18 @@ NOTES.md has the finer rules.
   passes.
 - A date can't always be told from a number. In the issue of 10 January, "notices 8.1" isn't taken
   for last week's "notices", and "Roster 1 January" and "Roster 2 January" are taken for one piece.
+- Which names are a series is a guess:
+  - A title with no break isn't seen as one. "Sermon Hope" and "Sermon Joy" are one-offs, so an
+    absent sermon passes. If the other sermons are a series, it's called absent, and "Sermon Joy"
+    is offered as a near miss.
+  - A title that's used three weeks running is a weekly piece of its own, and is asked for in the
+    next two issues. Meanwhile its weeks count against the series, which may not be found.
+  - A title that names a language is taken to be in it. "Sermon - Samoan heritage" is a Samoan
+    sermon, so a series with no language is called absent, and that file isn't offered for it.
+  - Files that only share a lead, such as each week's "IMG_0412.jpg", are a series too. One new
+    file in a series hides an old one of the same extension, unless that name is flagged alone.
+- A near miss is a guess from the name alone. "reading 2" may be offered for "reading 1", and a name
+  with two slips isn't offered.
 - Which folders are issues is a guess. A real issue such as "Christmas 2026-12-25" or "Saturday 17
   Jan 2026" is skipped. Photos are taken for an issue if they're dated on the usual weekday, if
   they're named by their date alone, or if no weekday has more than half of the folders. Every dated
@@ -113,10 +135,23 @@ piece's verdict, and at whether the issue passes. They're about runs that finish
 - It goes back through the folders that it's given, skipping none, until it has 52 issues that count
   or there are no more. One that's dated today or later never counts.
 - An issue that doesn't count never changes which pieces are absent or empty, their histories, their
-  pairs or where they were last seen. Leaving one out for a link is only tested.
-- A past folder that can't be listed, has no files or has none that can be read changes nothing in
-  the survey of the others. Every other past one counts, unless it's left out for a link.
+  pairs or where they were last seen. Nor does it change what's a series. Leaving one out for a link
+  or a locked subfolder is only tested.
+- A past folder that can't be listed at all, has no files or has none that can be read changes
+  nothing in the survey of the others. Every other past one counts, unless it's left out for a link
+  or a locked subfolder.
 - Every piece in those issues or the coming one is judged, by its own files and its own history.
+
+**Series**
+- A name is loose just if, by the table, it isn't weekly, monthly or half of a pair. No other name
+  joins a series, and no series takes the name of another, or of a piece that isn't loose.
+- Any other lead is a series if it has come under loose names in every issue that counts, and there
+  are at least three. Finding a file's lead, and which series the file joins, are only tested.
+- A series that had something in it in each of those issues is flagged when none of its files is
+  here. What's proved below of a piece holds for a series too, except which names it can pair with.
+- Each name is still judged by just its own files, and keeps every partner that it would have
+  without series. If it's flagged, it's listed, or all of its files are in series that are listed
+  under the same heading. What those entries say of each file is only tested.
 
 **Absent**
 - A piece that's weekly, by the table above, is flagged whenever it's absent.
@@ -139,8 +174,8 @@ piece's verdict, and at whether the issue passes. They're about runs that finish
 **Carried over**
 - A piece is flagged as a whole just if it normally changes, by the table, and all of its files were
   in its last past copy that can be read in full, or in a later one that can be read in part, is
-  unfinished or was left out for a link. The issue that's named is such a copy. That it's the latest
-  of them all is only tested.
+  unfinished or was left out for a link or a locked subfolder. The issue that's named is such a
+  copy. That it's the latest of them all is only tested.
 - So a sermon that was repeated once is still flagged, given four past copies. A notice that was
   corrected once is left alone, given three, and one that never changed always is.
 - A piece that passes as a whole is flagged just if it normally changes, and its files of some
@@ -152,12 +187,12 @@ piece's verdict, and at whether the issue passes. They're about runs that finish
 An issue passes just if nothing is flagged and at least three past issues count. And the compiler
 checks that the program only reads files.
 
-**Only tested:** reading dates and names, which folders are skipped, choosing the coming issue and
-the folders before it, listing folders and following links, telling that a file is empty or has
-changed while it was read, the report's words and counts, and the exit codes. The tests compare the
-report with a plain model on generated archives, fail each call to the disk in turn, and empty a
-file at each moment of a run. They also run the built program on real links, pipes and locked
-folders, and on forty years of issues.
+**Only tested:** reading dates and names, near misses, which folders are skipped, choosing the
+coming issue and the folders before it, listing folders and following links, telling that a file is
+empty or has changed while it was read, the report's words and counts, and the exit codes. The tests
+compare the report with a plain model on generated archives, fail each call to the disk in turn, and
+empty a file at each moment of a run. They also run the built program on real links, pipes and
+locked folders, on forty years of issues, and on a year with a hundred titles in each.
 
 **Checked at run time:** any index or sum that the compiler can't show to be safe, which stops the
 program if it's wrong.

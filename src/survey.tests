@@ -144,9 +144,18 @@ test "a name that's spelled like a series, but has another lead, doesn't stand i
     == [("youth news", :absent)]
 }
 
-test "a title that's used three weeks running is a piece of its own" {
-  expect lacks_of(["talk(hope)=a", "talk(hope)=b", "talk(hope)=c", "talk(joy)=d"])
-    == [("talk hope", :absent)]
+test "a title that's used three weeks running is a piece of its own, for two more" {
+  weeks: [Str] = [
+    "talk(hope)=a", "talk(hope)=b", "talk(hope)=c", "talk(a)=d", "talk(b)=e", "talk(c)=f",
+  ]
+  expect lacks_of(weeks[..each(4, 5)]) == [("talk hope", :absent)]
+  expect lacks_of(weeks).is_empty()
+}
+
+test "a title with no break, or one that names a language, is outside the series" {
+  expect lacks_of(["talk_hope=a", "talk_love=b", "talk_joy=c", "x=a"]).is_empty()
+  now = each("talk_peace=d", "talk(samoan_heritage)=d")
+  expect lacks_of(["talk(hope)=a", "talk(love)=b", "talk(joy)=c", now]) == [("talk", :absent)]
 }
 
 // Returns what each piece pairs with. A "#" in the files' names stands for a new number each week.
