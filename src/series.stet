@@ -28,6 +28,10 @@ fn called_by(lead: Name) -> Name { Name { piece: lead.piece.as_series(), title: 
 
 // A file in a series is still its own name's too.
 pub fn Catalog.pieces_of(self, file: File) -> List<Piece> {
+  claim every piece: Piece {
+    result.has(piece) == (piece == file.piece or piece == @series_of(file)?.piece)
+  }
+
   if @series_of(file) is some(name) { [file.piece, name.piece] } else { [file.piece] }
 }
 
@@ -75,6 +79,10 @@ fn Catalog.is_series_lead(self, name: Piece) -> Bool { @leads.has(name) or @bare
 pub fn Catalog.possible_partners(self, piece: Piece) -> List<Piece> {
   claim every name in piece.possible_partners() {
     if not piece.is_series { result.has(name) }
+  }
+
+  claim every other in result {
+    any name in piece.possible_partners() { other == name or other == name.as_series() }
   }
 
   var partners = List<Piece>()
