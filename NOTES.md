@@ -84,7 +84,8 @@ Series
   "Sermon (SM) Hope" leads with "sermon (Samoan)". The bracket of "(2)" is no break.
 - Loose names with one lead are a series if together they're weekly or monthly. The rest are tried
   again without their leads' numbers, which include "2nd" and those in a subfolder's name.
-- No series forms on a lead with no words, or on the name of a series or of a piece that isn't loose.
+- No series forms on a lead with no words, or on the name of a series or of a piece that isn't
+  loose.
 - Only past issues that count decide what's a series. Each file joins by its own lead, so "Sermon
   Hope" doesn't, though it's the same name as "Sermon - Hope".
 - A series is a piece, called by its lead. It can pair with another series, or with a piece that had
@@ -96,7 +97,8 @@ Series
 Near misses
 - An absent piece's entry ends with "Could it be …?" for each file in the coming issue, in order of
   path, that can be read, isn't empty, is loose, is in no series, has that piece's language or none,
-  and has a name that begins with the piece's or is one slip from it. The checklist leaves these out.
+  and has a name that begins with the piece's or is one slip from it. The checklist leaves these
+  out.
 - A slip is one character added, dropped or changed, or two neighbours swapped, once the words are
   run together. The piece is still absent.
 
