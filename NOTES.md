@@ -1,11 +1,7 @@
 # Notes
 
 ## Open questions
-1. **Does "Sermon 2 - Peace" join a series of "Sermon - Hope" and "Sermon - Joy"?** No. Numbers are
-   dropped only for a series that formed without them, so that a second sermon never stands in for
-   the first. The sermon is absent, and the file is offered as a near miss.
-2. **Is a subfolder's name a word that a break can follow?** No. "Youth/10 Jan - Sermon - Joy" leads
-   with "youth sermon". So "Sermons/10 Jan - Hope" and "Sermons/17 Jan - Joy" are in no series.
+None.
 
 ## Rules that must always hold
 1. If a piece comes every week and isn't in this issue, I'm told.
@@ -80,10 +76,14 @@ Series
   Other names never join a series.
 - A break is "(", or a hyphen or an en dash with a space on each side. A lead is the subfolder, the
   language, and the file's own words up to the first break that follows one of them.
+- A subfolder's name isn't a word that a break can follow. "Youth/10 Jan - Sermon - Joy" leads with
+  "youth sermon", and "Sermons/10 Jan - Hope" and "Sermons/17 Jan - Joy" are in no series.
 - A date, a language or a revision mark is set aside first, but a break beside it or in it stays. So
   "Sermon (SM) Hope" leads with "sermon (Samoan)". The bracket of "(2)" is no break.
 - Loose names with one lead are a series if together they're weekly or monthly. The rest are tried
   again without their leads' numbers, which include "2nd" and those in a subfolder's name.
+- Numbers are dropped only for a series that formed without them. So "Sermon 2 - Peace" doesn't join
+  "Sermon - Hope" and "Sermon - Joy". The sermon is absent, and the file is offered as a near miss.
 - No series forms on a lead with no words, or on the name of a series or of a piece that isn't
   loose.
 - Only past issues that count decide what's a series. Each file joins by its own lead, so "Sermon

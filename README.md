@@ -105,6 +105,8 @@ NOTES.md has the finer rules.
   - A title with no break isn't seen as one. "Sermon Hope" and "Sermon Joy" are one-offs, so an
     absent sermon passes. If the other sermons are a series, it's called absent, and "Sermon Joy"
     is offered as a near miss.
+  - A break has to follow a word of the file's own name, and not just its subfolder's. So
+    "Sermons/10 Jan - Hope" and "Sermons/17 Jan - Joy" are in no series, and an absent one passes.
   - A title that's used three weeks running is a weekly piece of its own, and is asked for in the
     next two issues. Meanwhile its weeks count against the series, which may not be found.
   - A title that names a language is taken to be in it. "Sermon - Samoan heritage" is a Samoan
