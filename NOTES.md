@@ -1,7 +1,13 @@
 # Notes
 
 ## Open questions
-None.
+1. **Should a standing notice be flagged when its Samoan is the same as its English?** It isn't.
+   Untranslated halves go under CARRIED OVER, and rule 3 says that a standing notice never does. So
+   a bilingual notice that's kept under both names passes. But so does a Samoan notice that seldom
+   changes, in the week that the English is copied over it. To catch that, rule 3 needs an
+   exception, or untranslated halves need a heading of their own.
+2. **Which is the Samoan half when both have the Samoan name?** The marks decide, so a pair has just
+   one. It's "lauga SM" beside "lauga" or "lauga EN", and "lauga" beside "lauga EN".
 
 ## Rules that must always hold
 1. If a piece comes every week and isn't in this issue, I'm told.
@@ -18,6 +24,9 @@ None.
     week's copy.
 12. A series or a near miss never hides anything that would be flagged without it.
 13. Folders that don't count never change what's a series.
+14. Two files that differ in any byte are never called the same.
+15. Whatever would be flagged without the check for untranslated halves is still flagged, under the
+    same heading.
 
 ## Other rules
 Folders
@@ -93,6 +102,20 @@ Series
 - Each name in a series is judged alone too. It isn't listed or counted if all of its files are in a
   series under the same heading. That entry then says which of them are carried over, even if only
   their own name shows it.
+
+Untranslated halves
+- The Samoan half of a pair is the one that's marked Samoan, has the Samoan name, or whose other
+  half is marked English. It may be a series.
+- It's untranslated if it has a file with something in it in the coming issue, and every such file
+  is byte for byte one of the other half's there, whatever their extensions. That holds outside a
+  monthly pair's week too, and when another of the English files can't be read.
+- One that the checklist calls "Standing" is left alone. One with too few copies to tell isn't.
+- A piece that's the Samoan half of several pairs is compared with each other half in turn.
+- It's listed once, under CARRIED OVER, with no line on how often it changes. Each copied file's
+  line names the first match, in order of path, in the halves that it's a copy of.
+- A piece that's flagged for anything else keeps that entry. So a name that's carried over is still
+  listed beside its untranslated series, as an untranslated name is beside a carried-over series.
+- A file in the coming issue is read in full if the other half has one of its size there.
 
 Near misses
 - An absent piece's entry ends with "Could it be …?" for each file in the coming issue, in order of
