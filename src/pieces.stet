@@ -62,6 +62,13 @@ pub fn Piece.possible_partners(self) -> List<Piece> {
   partners
 }
 
+// Tests whether this is the Samoan half of its pair with `other`. A mark outranks a name, so
+// "lauga EN" is in English.
+pub fn Piece.is_samoan_beside(self, other: Piece) -> Bool {
+  if @language != other.language { return @language == :samoan or other.language == :english }
+  translations.any(((_, samoan)) => @topic == samoan)
+}
+
 const clutter_names: [Str] = ["thumbs.db", "desktop.ini", "__macosx"]
 const clutter_endings: [Str] = ["~", ".tmp", ".bak", ".part", ".crdownload"]
 

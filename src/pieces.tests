@@ -183,3 +183,27 @@ test "every lead is the start of its name, in the same language" (path: Text) {
   expect name.piece.topic.starts_with(lead.piece.topic)
   expect name.piece.language == lead.piece.language
 }
+
+test "the Samoan half is known by its mark, its name or the other half's mark" {
+  names: [Str; 2] = each(
+    ["notices SM", "notices EN"],
+    ["notices SM", "notices"],
+    ["notices", "notices EN"],
+    ["lauga", "sermon"],
+    ["lauga", "sermon EN"],
+    ["lauga SM", "sermon"],
+    ["lauga", "lauga EN"],
+    ["lauga SM", "lauga EN"],
+    ["lauga SM", "lauga"],
+  )
+  (samoan, english) = (piece_of(names[0]), piece_of(names[1]))
+  expect samoan.is_samoan_beside(english) and not english.is_samoan_beside(samoan)
+}
+
+test "every pair has just one Samoan half" {
+  (english, samoan) = translations[each(0..translations.size)]
+  piece = Piece { topic: each(english, samoan, "roster"), language: each(Language.all) }
+  for other in piece.possible_partners() {
+    expect piece.is_samoan_beside(other) != other.is_samoan_beside(piece)
+  }
+}
