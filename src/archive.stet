@@ -10,6 +10,8 @@ import ./issues { Contents, File, Issue, Past }
 import ./links { BadLink }
 import ./pieces { Piece }
 import ./series { Catalog }
+import ./sorting { SortedIssue }
+import ./translations
 
 // How many past issues are learned from. Those that don't count aren't among them.
 const survey_span = 52
@@ -196,6 +198,10 @@ spec fn has_key(files: [File], key: Key, catalog: Catalog) -> Bool {
   any file in files { key.fits(file, catalog) }
 }
 
+fn keys_in(issue: Issue, catalog: Catalog) -> Set<Key> {
+  Set.of(issue.files.flat_map(file => keys_of(file, catalog)))
+}
+
 spec fn has_digests(files: [File], key: Key, catalog: Catalog) -> Bool {
   every file in files {
     if key.fits(file, catalog) { file.contents is :bytes(print) and print.digest is not none }
@@ -243,12 +249,12 @@ fn Sizes.add(edit self, issue: Issue, catalog: Catalog) {
     @count(key) >= min((old self).count(key) + Int(has_key(issue.files, key, catalog)), 2)
   }
 
-  for key in Set.of(issue.files.flat_map(file => keys_of(file, catalog))) { @counts.increment(key) }
+  for key in keys_in(issue, catalog) { @counts.increment(key) }
 }
 
-fn sizes_in(past: [Past], coming: Issue, catalog: Catalog) -> Sizes {
+fn keys_in_two_issues(past: [Past], coming: Issue, catalog: Catalog) -> Set<Key> {
   claim every key: Key {
-    if is_in_two_issues(key, past, coming, catalog) { result.count(key) > 1 }
+    if is_in_two_issues(key, past, coming, catalog) { result.has(key) }
   }
 
   var sizes = Sizes {}
@@ -265,33 +271,52 @@ fn sizes_in(past: [Past], coming: Issue, catalog: Catalog) -> Sizes {
     if found is :listed(issue) | :uncounted(issue, _) { sizes.add(issue, catalog) }
   }
 
-  sizes
+  Set.of(sizes.counts.keys().filter(key => sizes.count(key) > 1))
+}
+
+fn sorted_evidence(past: [Past], catalog: Catalog) -> List<SortedIssue> {
+  evidence = catalog.add_series_to_all(past.filter_map(each => each.evidence()))
+  evidence.map(issue => sorting.sort_into_pieces(issue))
+}
+
+// Returns both halves' keys for each size that the halves of a pair share in the coming issue.
+fn keys_in_both_halves(past: [SortedIssue], coming: Issue, catalog: Catalog) -> Set<Key> {
+  keys = keys_in(coming, catalog)
+  var alike = Set<Key>()
+  for samoan in keys {
+    for piece in translations.english_halves(samoan.piece, past, catalog) {
+      english = Key { piece, size: samoan.size }
+      if keys.has(english) { alike.extend([samoan, english]) }
+    }
+  }
+
+  alike
 }
 
 // It's the same file, unless it can't be read after all, and it has a digest if it needs one.
-spec fn Sizes.is_settled(self, file: File, was: File, catalog: Catalog) -> Bool {
+spec fn is_settled(file: File, was: File, alike: Set<Key>, catalog: Catalog) -> Bool {
   (file.contents is :blank) == (was.contents is :blank)
     and if file.contents is :bytes(print) {
       was.contents is :bytes(_) and every key: Key {
         if key.fits(file, catalog) {
-          key.fits(was, catalog) and (@count(key) <= 1 or print.digest is not none)
+          key.fits(was, catalog) and (not alike.has(key) or print.digest is not none)
         }
       }
     }
 }
 
-spec fn Sizes.are_settled(self, files: [File], were: [File], catalog: Catalog) -> Bool {
-  files.size == were.size and every at, file in files { @is_settled(file, were[at], catalog) }
+spec fn are_settled(files: [File], were: [File], alike: Set<Key>, catalog: Catalog) -> Bool {
+  files.size == were.size and every at, file in files { is_settled(file, were[at], alike, catalog) }
 }
 
 // Only files that their sizes don't tell apart are read in full, so that a year of recorded
 // sermons takes no time.
-fn Archive.add_digests(self, edit issue: Issue, sizes: Sizes, catalog: Catalog) {
-  claim sizes.are_settled(issue.files, old issue.files, catalog) and issue.date == old issue.date
+fn Archive.add_digests(self, edit issue: Issue, alike: Set<Key>, catalog: Catalog) {
+  claim are_settled(issue.files, old issue.files, alike, catalog) and issue.date == old issue.date
 
   for edit file in issue.files {
     :bytes(seen) = file.contents else continue
-    if seen.digest is none and keys_of(file, catalog).any(key => sizes.count(key) > 1) {
+    if seen.digest is none and keys_of(file, catalog).any(key => alike.has(key)) {
       file.contents = @examine(file.path, opened => read_in_full(opened, seen))
     }
   }
@@ -304,17 +329,17 @@ fn Archive.add_all_digests(self, edit past: List<Past>, edit coming: Issue, cata
   claim every at, found in past { (found is :listed(_)) == ((old past)[at] is :listed(_)) }
   claim readable_in(past) <= readable_in(old past)
 
-  sizes = sizes_in(past, coming, catalog)
-  @add_digests(edit coming, sizes, catalog)
+  alike = keys_in_two_issues(past, coming, catalog)
+  @add_digests(edit coming, alike, catalog)
   for at, edit found in past {
     invariant every done in 0..at {
-      sizes.are_settled(past[done].files(), (old past)[done].files(), catalog)
+      are_settled(past[done].files(), (old past)[done].files(), alike, catalog)
     }
 
     invariant every left in at..past.size { past[left] == (old past)[left] }
 
     if edit found is :listed(issue) | :uncounted(issue, _) {
-      @add_digests(edit issue, sizes, catalog)
+      @add_digests(edit issue, alike, catalog)
     }
   }
 
@@ -327,6 +352,12 @@ fn Archive.add_all_digests(self, edit past: List<Past>, edit coming: Issue, cata
   prove every at, found in past {
     if found.is_readable() { (old past)[at].is_readable() }
   }
+}
+
+// Past issues are never compared half with half, so only the coming one needs these.
+fn Archive.add_digests_of_pairs(self, past: [Past], edit coming: Issue, catalog: Catalog) {
+  alike = keys_in_both_halves(sorted_evidence(past, catalog), coming, catalog)
+  @add_digests(edit coming, alike, catalog)
 }
 
 // Asks Linux which of an issue's files some program has open for writing. It only says for the
@@ -441,8 +472,10 @@ pub fn Archive.read(self, earlier: [Dated], dated: Dated, today: Date) -> Readin
     catalog = series.find(past)
     @add_all_digests(edit past, edit coming, catalog)
     has_all = still_wanted(past) == 0 or past.size == earlier.size
-    if has_all and series.find(past) == catalog {
-      proof compared_alike(past, coming, catalog, series.find(past))
+    latest = series.find(past)
+    if has_all and latest == catalog {
+      proof compared_alike(past, coming, catalog, latest)
+      @add_digests_of_pairs(past, edit coming, latest)
       return Reading { past, coming }
     }
   }

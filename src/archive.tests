@@ -132,6 +132,27 @@ test "a file in a series is read in full just if another issue has one of its si
   expect digested.map(file => file.title) == ["talk peace"]
 }
 
+test "half of a pair is read in full just if the other half has a file of its size in this issue" {
+  for number in 0..3 {
+    for name in ["talk EN.mp3", "talk SM.mp3", "hymns.mp3"] {
+      put("{sunday(number)}/{name}", "x".repeat(10 + number))
+    }
+  }
+
+  for name in ["talk EN.txt", "talk SM.rtf", "hymns.mp3", "camp EN.mp3", "camp SM.mp3"] {
+    put("{sunday(3)}/{name}", "same")
+  }
+
+  put("{sunday(3)}/talk EN.mp3", "short")
+  for name in ["talk SM.mp3", "talk SM.wav"] { put("{sunday(3)}/{name}", "longer") }
+  reading = read_latest()
+  files = reading.past.filter_map(found => found.evidence()).flat_map(issue => issue.files)
+  digested = (files + reading.coming.files).filter(
+    file => file.contents is :bytes(print) and print.digest is not none
+  )
+  expect digested.map(file => file.path) == ["2026-01-25/talk EN.txt", "2026-01-25/talk SM.rtf"]
+}
+
 // Without the issue of 11 January, the talks are in four issues of five, and so are a series.
 test "a series has its digests, even if it forms only once an issue has failed" {
   for number in [0, 3, 4, 5, 6] { put("{sunday(number)}/Talk - {100 + number}", "{number}") }
