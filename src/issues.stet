@@ -35,6 +35,11 @@ pub fn File.renamed(self, take name: Name) -> File {
   }
 }
 
+// Files of different pieces may have one size and no digests, which doesn't make them the same.
+pub fn File.is_same_as(self, other: File) -> Bool {
+  @contents is :bytes(print) and print.digest is not none and @contents == other.contents
+}
+
 pub data Issue { date: Date, files: List<File> }
 
 pub spec fn Issue.files_of(self, piece: Piece) -> [File] {

@@ -1,6 +1,7 @@
 // Decides what, if anything, the editor is told about one piece.
 import time { Date }
 import ./history { Holding, Sighting, Tally, Week }
+import ./issues { File }
 import ./rules { has_all_of, is_there }
 
 // A piece's files of one extension, taken alone.
@@ -13,6 +14,7 @@ pub type Lack =
   | empty
   | carried_over(from: Date)
   | partly_carried_over(List<StaleFormat>)
+  | untranslated(originals: List<File>)
   | unreadable
 
 spec fn is_always_new(past: [Sighting]) -> Bool {

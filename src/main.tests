@@ -967,6 +967,30 @@ test "a near miss can be read, isn't empty, is loose and is in no series" with s
   })
 }
 
+// Writes files that all have the same bytes, in the issue of 1 February.
+fn put_alike(names: [Str], contents: Str) {
+  for name in names { put(sunday(4), name, contents) }
+}
+
+test "the editor is told when the Samoan is still the English" with scenarios {
+  with_tool(() => {
+    put_january(["notices EN.txt", "notices SM.txt"])
+    put_alike(["notices EN.txt", "notices SM.txt"], "Choir meets at 6\n")
+    stdout = """
+      Issue of 1 Feb 2026: 1 piece needs attention.
+      Learned from 4 past issues, 4 Jan 2026 to 25 Jan 2026.
+
+      CARRIED OVER
+        notices (Samoan)
+          2026-02-01/notices SM.txt is byte for byte the same as 2026-02-01/notices EN.txt.
+          Weekly: in 4 of the last 4 issues.
+          Pairs with notices (English), which is here: together in 4 of the last 4 issues with either.
+
+      """
+    expect run_command("news --issue 2026-02-01") == CommandResult { exit_code: 1, stdout }
+  })
+}
+
 type Habit = weekly | monthly | month_end | now_and_then
 
 fn is_habitual(habit: Habit, date: Date, edit rng: random.Rng) -> Bool {

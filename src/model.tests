@@ -46,7 +46,7 @@ fn is_pair(past: [Week]) -> Bool {
   usually(either.count(week => came(week.marks[0]) and came(week.marks[1])), either.size)
 }
 
-// Returns the name of what one half of a pair lacks, or "" if nothing.
+// Returns the name of what one half of a pair lacks, or "" if nothing. Half 1 is the Samoan.
 pub fn verdict(past: [Week], now: Week, half: Int) -> Text {
   weekly = is_weekly(past, half)
   slot = if weekly { none } else { usual_slot(lifetime_of(past, half).last_items(26), half) }
@@ -68,7 +68,9 @@ pub fn verdict(past: [Week], now: Week, half: Int) -> Text {
     lead += if copies[at] == copies[at - 1] { -1 } else { 1 }
   }
 
-  if lead > 0 and copies.last() == mark { "carried over" } else { "" }
+  is_standing = copies.size > 1 and lead <= 0
+  is_untranslated = half == 1 and is_pair(past) and mark == now.marks[0] and not is_standing
+  if (lead > 0 and copies.last() == mark) or is_untranslated { "carried over" } else { "" }
 }
 
 // One issue's files of a piece, with a mark for each extension.
@@ -207,7 +209,27 @@ fn is_in_series(all: [Placed], name: Group) -> Bool {
   counted(all).any(each => each.groups.any(groups => groups is [own, _] and own == name))
 }
 
-fn heading_of(all: [Placed], group: Group) -> Text {
+fn partners_of(all: [Placed], group: Group) -> List<Group> {
+  groups_in(counted(all)).filter(other => {
+    is_mixed = (other.kind == :name) != (group.kind == :name)
+    other.words == group.words
+      and other.half != group.half
+      and not (is_mixed and (is_in_series(all, other) or is_in_series(all, group)))
+  })
+}
+
+fn is_still_english(all: [Placed], group: Group) -> Bool {
+  (past, now) = (counted(all), all[all.size - 1])
+  bundles = past.map(each => each.bundle(group))
+  group.half == 1
+    and now.bundle(group).is_whole()
+    and (normally_changes(bundles) or changes(bundles).is_empty())
+    and partners_of(all, group).any(other => {
+      is_pair(weeks_of(past, group, other)) and now.bundle(group).is_within(now.bundle(other))
+    })
+}
+
+fn lack_of(all: [Placed], group: Group) -> Text {
   (past, now) = (counted(all), all.last_items(1))
   bundles = past.map(each => each.bundle(group))
   last = bundles.last_where(bundle => bundle.is_whole())?.date
@@ -219,20 +241,14 @@ fn heading_of(all: [Placed], group: Group) -> Text {
     return "carried over"
   }
 
-  partners = groups_in(past).filter(other => {
-    is_mixed = (other.kind == :name) != (group.kind == :name)
-    other.words == group.words
-      and other.half != group.half
-      and not (is_mixed and (is_in_series(all, other) or is_in_series(all, group)))
-  })
-
   // Nothing is in this group, so it never calls for the other.
   nobody = Group { kind: :name, words: "nobody", half: 0 }
-  verdicts = (partners + [nobody]).map(other => {
+  verdicts = (partners_of(all, group) + [nobody]).map(other => {
     verdict(weeks_of(past, group, other), weeks_of(now, group, other)[0], 0)
   })
 
-  verdicts.first_where(each => each != "") else ""
+  verdicts.first_where(each => each != "")
+    else if is_still_english(all, group) { "untranslated" } else { "" }
 }
 
 // Returns the heading and title of all that the report lists. The last folder is the coming one.
@@ -243,11 +259,12 @@ pub fn listed(folders: [Folder]) -> List<(Text, Text)> {
   form_series(edit all, :bare_lead)
 
   groups_in(all).filter_map(group => {
-    heading = heading_of(all, group)
+    lack = lack_of(all, group)
     own = all[all.size - 1].groups.filter(groups => groups[0] == group)
     is_told = not own.is_empty()
-      and own.all(groups => groups is [_, series] and heading_of(all, series) == heading)
-    if heading == "" or is_told { return none }
+      and own.all(groups => groups is [_, series] and lack_of(all, series) == lack)
+    if lack == "" or is_told { return none }
+    heading: Text = if lack == "untranslated" { "carried over" } else { lack }
     (heading, "{group.words} {["(English)", "(Samoan)"][group.half]}")
   })
 }

@@ -5,6 +5,7 @@ import ./history { Rhythm, Sighting, Tally }
 import ./issues { File, Past }
 import ./lacks { Lack }
 import ./survey { Entry, Partner, Survey }
+import ./translations
 
 table Section  | heading: Str {
   absent       | "ABSENT"
@@ -18,6 +19,7 @@ table section_of(lack: Lack) -> Section {
   :empty                  => :empty
   :carried_over(_)        => :carried_over
   :partly_carried_over(_) => :carried_over
+  :untranslated(_)        => :carried_over
   :unreadable             => :unreadable
 }
 
@@ -43,7 +45,10 @@ fn paths_in_series(entries: [Entry]) -> Set<Text> {
   paths
 }
 
-// A name is left out if all of its files are in a series that's listed here.
+fn is_untranslated(entry: Entry) -> Bool { entry.lack is some(:untranslated(_)) }
+
+// A name is left out if all of its files are in a series that's listed here. An entry tells of
+// copies of the English or of old copies, never both, so neither kind stands in for the other.
 fn listed_under(section: Section, entries: [Entry]) -> List<Entry> {
   claim every entry in result { entries.has(entry) and is_under(section, entry) }
 
@@ -55,8 +60,10 @@ fn listed_under(section: Section, entries: [Entry]) -> List<Entry> {
   }
 
   flagged = entries.filter(entry => is_under(section, entry))
-  told = paths_in_series(flagged)
+  in_untranslated = paths_in_series(flagged.filter(entry => is_untranslated(entry)))
+  in_others = paths_in_series(flagged.filter(entry => not is_untranslated(entry)))
   flagged.filter(entry => {
+    told = if is_untranslated(entry) { in_untranslated } else { in_others }
     entry.piece.is_series
       or entry.files.is_empty()
       or entry.files.any(file => not told.has(file.path))
@@ -132,6 +139,10 @@ fn file_line(file: File, lack: Lack, found: Survey) -> Text {
   match file.contents {
     :blank => "{file.path} has nothing in it."
     :unreadable(reason) => "{file.path}: {reason}."
+    :bytes(_) if lack is :untranslated(originals) => {
+      original = translations.first_match(file, originals) else panic("each file is a copy")
+      "{file.path} is byte for byte the same as {original.path}."
+    }
     :bytes(_)
       if section_of(lack) == :carried_over
         and (stale_since(file, lack) else stale_by_name_since(file, found)) is some(from) =>

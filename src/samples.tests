@@ -33,7 +33,7 @@ fn contents_of(mark: Str) -> Contents {
   match mark {
     "" => :blank
     "?" => :unreadable("access is denied")
-    else => :bytes(Fingerprint { size: Int(mark[0]) })
+    else => :bytes(Fingerprint { size: 1, digest: [mark[0]; 32] })
   }
 }
 

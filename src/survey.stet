@@ -8,12 +8,14 @@ import ./pieces { Piece }
 import ./rules
 import ./series { Catalog }
 import ./sorting { SortedIssue, history_in, history_of, is_history_in, is_history_of }
+import ./translations
 
 // The other half of a pair. `is_here` says whether it's in the coming issue.
 pub data Partner { piece: Piece, together: Tally, is_here: Bool }
 
 // All that's known of one piece. `files` are those in the coming issue, and `formats` has each of
-// their extensions, in the same order.
+// their extensions, in the same order. If it's the Samoan half of any pairs, `english` has each
+// other half's files in that issue.
 pub data Entry {
   piece: Piece,
   past: List<Sighting>,
@@ -22,6 +24,7 @@ pub data Entry {
   partner: Partner?,
   files: List<File>,
   formats: List<Format>,
+  english: List<List<File>>,
   lack: Lack?,
 }
 
@@ -46,7 +49,10 @@ spec fn Entry.is_drawn_from(self, evidence: [Issue], uncounted: [Issue], coming:
 
 spec fn Entry.is_judged_on(self, date: Date) -> Bool {
   whole = lacks.judge(@past, issues.holding(@files), date, @is_partner_here(), @uncounted)
-  @lack == (whole else lacks.judge_formats(@past, @formats))
+  @lack
+    == (whole
+      else lacks.judge_formats(@past, @formats)
+      else translations.judge(@past, @files, @english))
 }
 
 // `learned_from` has the date of each past issue that counted. `unplaced` has the coming issue's
@@ -130,6 +136,17 @@ fn partner_of(
   partners.first_where(other => other.is_here) else partners.first()
 }
 
+fn english_files(
+  piece: Piece,
+  past: [SortedIssue],
+  coming: SortedIssue,
+  catalog: Catalog,
+) -> List<List<File>> {
+  // Most titles came once, and aren't here to be compared.
+  if coming.files_of(piece).is_empty() { return [] }
+  translations.english_halves(piece, past, catalog).map(half => copy coming.files_of(half))
+}
+
 fn last_seen_as(piece: Piece, past: [SortedIssue]) -> Text? {
   // The editor is never sent to look at a blank file, or at another piece's.
   claim if result is some(path) {
@@ -161,16 +178,21 @@ fn examine(
   is_partner_here = partner is some(other) and other.is_here
   others = history_of(piece, uncounted)
   whole = lacks.judge(sightings, coming.holding(piece), coming.date, is_partner_here, others)
-  formats = formats_of(piece, past, uncounted, coming.files_of(piece))
+  files = coming.files_of(piece)
+  formats = formats_of(piece, past, uncounted, files)
+  english = english_files(piece, past, coming, catalog)
   Entry {
     piece,
     past: sightings,
     uncounted: others,
     last_seen_as: last_seen_as(piece, past),
     partner,
-    files: coming.files_of(piece),
+    files,
     formats,
-    lack: whole else lacks.judge_formats(sightings, formats),
+    english,
+    lack: whole
+      else lacks.judge_formats(sightings, formats)
+      else translations.judge(sightings, files, english),
   }
 }
 

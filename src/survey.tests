@@ -120,7 +120,7 @@ test "the funerals from before they were translated don't count against the pair
 }
 
 test "a pair that's occasional may be left out whole" {
-  expect lacks_after_pairs("maliu_en", "maliu_sm", each("", "maliu_en=d maliu_sm=d")).is_empty()
+  expect lacks_after_pairs("maliu_en", "maliu_sm", each("", "maliu_en=d maliu_sm=e")).is_empty()
 }
 
 test "a pair takes both matching names and a history" {
@@ -183,4 +183,54 @@ test "a series calls for its other half, though that's only occasional" {
   both = ["a", "b", "c"].map(mark => "talk({mark})en={mark} talk_sm={mark}")
   expect lacks_of(["talk_sm=z", "x=a", "y=a", both[0], both[1], both[2], "talk(d)en=d"])
     == [("talk (Samoan)", :absent)]
+}
+
+// Returns the pieces that are untranslated, after three issues in which all of `names` were new.
+fn untranslated_after(names: Str, coming: Str) -> List<Text> {
+  past = ["a", "b", "c"].map(mark => names.words().map(name => "{name}={mark}").join(" "))
+  lacks_of([past[0], past[1], past[2], coming])
+    .filter_map(((title, lack)) => if lack is :untranslated(_) { title } else { none })
+}
+
+test "a Samoan half is untranslated if all that's in it is in the English" {
+  coming = each(
+    "talk_en.txt=d talk_sm.rtf=d",
+    "talk_en.txt=d talk_en.jpg=e talk_sm.txt=d",
+    "talk_en.txt=d talk_en.pdf=? talk_sm.txt=d",
+    "talk_en.txt=d talk_sm.txt=d talk_sm.rtf=d talk_sm.pdf=",
+  )
+  expect untranslated_after("talk_en talk_sm", coming) == ["talk (Samoan)"]
+}
+
+test "a half isn't untranslated if it has work of its own, or is flagged for something else" {
+  coming = each(
+    "talk_en.txt=d talk_en.jpg=e talk_sm.txt=f talk_sm.jpg=e",
+    "talk_en=d talk_sm=e hymns_en=e",
+    "talk_en=c talk_sm=c",
+    "talk_en= talk_sm=",
+    "talk_en=? talk_sm=?",
+    "talk_en.txt=d talk_sm.txt=d talk_sm.pdf=?",
+  )
+  expect untranslated_after("talk_en talk_sm hymns_en", coming).is_empty()
+}
+
+test "a half of several pairs is compared with each other half in turn" {
+  names = "announcements notices faasilasilaga"
+  expect untranslated_after(names, "announcements=d notices=e faasilasilaga={each("d", "e")}")
+    == ["faasilasilaga"]
+  expect untranslated_after(
+    names,
+    "announcements=d notices=e faasilasilaga.txt=d faasilasilaga.jpg=e",
+  ).is_empty()
+}
+
+test "a standing notice is left alone, even if it's the same as the English" {
+  usual = each("hall_en=a hall_sm=a", "hall_en=a hall_sm=b")
+  expect lacks_of([usual, usual, usual, each("hall_en=a hall_sm=a", "hall_en=c hall_sm=c")])
+    .is_empty()
+}
+
+test "a half with too few copies to be a standing notice can be untranslated" {
+  (locked, both) = ("hall_en=a hall_sm=?", "hall_en=a hall_sm=a")
+  expect lacks_of([locked, locked, both, both]) is [("hall (Samoan)", :untranslated(_))]
 }
