@@ -274,3 +274,35 @@ test "whichever call to the disk fails, a carried-over piece doesn't pass unrema
   expect found.date == sunday(4)
   expect found.has_lacks() or not report.gaps(reading.past).is_empty()
 }
+
+// Each half is new in three past issues, and then has these bytes.
+fn put_halves(english: Str, samoan: Str) {
+  for number in 0..3 {
+    for half in ["EN", "SM"] { put("{sunday(number)}/talk {half}", "x".repeat(10 + number)) }
+  }
+
+  put("{sunday(3)}/talk EN", english)
+  put("{sunday(3)}/talk SM", samoan)
+}
+
+test "the halves of a pair are compared to their last byte" {
+  (body, ending) = ("x".repeat(300_000), each("a", "b", "aa"))
+  put_halves(body + "a", body + ending)
+  reading = read_latest()
+  expect survey.run(reading.past, reading.coming).has_lacks() == (ending == "a")
+}
+
+test "whichever call to the disk fails, a translation isn't called a copy, and a copy is remarked" {
+  samoan = each("Hymn", "Pese")
+  put_halves("Hymn", samoan)
+  calls_before = each(0..300)
+  Fs.failing_calls = [calls_before]
+  reading = read_latest() catch _ { return }
+  if calls_before == 299 { expect not Fs.failing_calls.is_empty() }  // So no call was left out.
+  found = survey.run(reading.past, reading.coming)
+  if samoan == "Hymn" {
+    expect found.has_lacks() or not report.gaps(reading.past).is_empty()
+  } else {
+    expect found.entries.all(entry => entry.lack is not some(:untranslated(_)))
+  }
+}

@@ -991,6 +991,220 @@ test "the editor is told when the Samoan is still the English" with scenarios {
   })
 }
 
+test "a translation passes, even if it's the size of the English" with scenarios {
+  with_tool(() => {
+    put_january(["hymns EN.txt", "hymns SM.txt"])
+    put(sunday(4), "hymns EN.txt", "Hymn 124\n")
+    put(sunday(4), "hymns SM.txt", "Pese 124\n")
+    stdout = """
+      Issue of 1 Feb 2026: nothing is lacking.
+      Learned from 4 past issues, 4 Jan 2026 to 25 Jan 2026.
+
+      """
+    expect run_command("news --issue 2026-02-01") == CommandResult { stdout }
+  })
+}
+
+test "a half with no mark can be untranslated, and the checklist says so" with scenarios {
+  with_tool(() => {
+    put_january(["sermon.txt", "lauga.txt", "roster.txt", "roster EN.txt"])
+    put_alike(["sermon.txt", "lauga.txt"], "Peace be with you\n")
+    put_alike(["roster.txt", "roster EN.txt"], "Youth on the door\n")
+    stdout = """
+      Issue of 1 Feb 2026: 2 pieces need attention.
+      Learned from 4 past issues, 4 Jan 2026 to 25 Jan 2026.
+
+      CARRIED OVER
+        lauga
+          2026-02-01/lauga.txt is byte for byte the same as 2026-02-01/sermon.txt.
+          Weekly: in 4 of the last 4 issues.
+          Pairs with sermon, which is here: together in 4 of the last 4 issues with either.
+        roster
+          2026-02-01/roster.txt is byte for byte the same as 2026-02-01/roster EN.txt.
+          Weekly: in 4 of the last 4 issues.
+          Pairs with roster (English), which is here: together in 4 of the last 4 issues with either.
+
+      CHECKLIST
+        lauga: CARRIED OVER
+          Weekly: in 4 of the last 4 issues.
+          Pairs with sermon, which is here: together in 4 of the last 4 issues with either.
+          Normally changes: it changed 3 of the last 3 times.
+        roster: CARRIED OVER
+          Weekly: in 4 of the last 4 issues.
+          Pairs with roster (English), which is here: together in 4 of the last 4 issues with either.
+          Normally changes: it changed 3 of the last 3 times.
+        roster (English): here
+          Weekly: in 4 of the last 4 issues.
+          Pairs with roster, which is here: together in 4 of the last 4 issues with either.
+          Normally changes: it changed 3 of the last 3 times.
+        sermon: here
+          Weekly: in 4 of the last 4 issues.
+          Pairs with lauga, which is here: together in 4 of the last 4 issues with either.
+          Normally changes: it changed 3 of the last 3 times.
+
+      """
+    expect run_command("news --issue 2026-02-01 --checklist")
+      == CommandResult { exit_code: 1, stdout }
+  })
+}
+
+fn put_sermons_in_both() {
+  titles: [(Str, Str)] = [
+    ("Hope", "Faamoemoe"),
+    ("Love", "Alofa"),
+    ("Faith", "Faatuatua"),
+    ("Joy", "Olioli"),
+  ]
+  for number, (english, samoan) in titles {
+    put_new("{sunday(number)}", ["Sermon - {english} EN.txt", "Sermon SM - {samoan}.txt"])
+  }
+}
+
+test "an untranslated series is listed once" with scenarios {
+  with_tool(() => {
+    put_sermons_in_both()
+    put_alike(["Sermon - Peace EN.txt", "Sermon SM - Filemu.txt"], "Peace\n")
+    stdout = """
+      Issue of 1 Feb 2026: 1 piece needs attention.
+      Learned from 4 past issues, 4 Jan 2026 to 25 Jan 2026.
+
+      CARRIED OVER
+        sermon (Samoan)
+          2026-02-01/Sermon SM - Filemu.txt is byte for byte the same as 2026-02-01/Sermon - Peace EN.txt.
+          Weekly: in 4 of the last 4 issues.
+          Its name varies.
+          Pairs with sermon (English), which is here: together in 4 of the last 4 issues with either.
+
+      """
+    expect run_command("news --issue 2026-02-01") == CommandResult { exit_code: 1, stdout }
+  })
+}
+
+test "a copy names its first match, and an empty file beside it has its usual line" with scenarios {
+  with_tool(() => {
+    put_january(["English/notices.txt", "Samoan/notices.txt"])
+    put_alike(
+      ["English/notices.md", "English/notices.txt", "Samoan/notices.txt"],
+      "Choir meets at 6\n",
+    )
+    put(sunday(4), "Samoan/notices.rtf", "")
+    stdout = """
+      Issue of 1 Feb 2026: 1 piece needs attention.
+      Learned from 4 past issues, 4 Jan 2026 to 25 Jan 2026.
+
+      CARRIED OVER
+        notices (Samoan)
+          2026-02-01/Samoan/notices.rtf has nothing in it.
+          2026-02-01/Samoan/notices.txt is byte for byte the same as 2026-02-01/English/notices.md.
+          Weekly: in 4 of the last 4 issues.
+          Pairs with notices (English), which is here: together in 4 of the last 4 issues with either.
+
+      """
+    expect run_command("news --issue 2026-02-01") == CommandResult { exit_code: 1, stdout }
+  })
+}
+
+test "a shared photo beside a translation passes, as do copies that aren't a pair" with scenarios {
+  with_tool(() => {
+    put_january(["welcome EN.txt", "welcome SM.txt"])
+    put(sunday(4), "welcome EN.txt", "Welcome\n")
+    put(sunday(4), "welcome SM.txt", "Afio mai\n")
+    put_alike(["welcome EN.jpg", "welcome SM.jpg"], "the new roof\n")
+    put_alike(["camp EN.txt", "camp SM.txt"], "Bring a mat\n")
+    stdout = """
+      Issue of 1 Feb 2026: nothing is lacking.
+      Learned from 4 past issues, 4 Jan 2026 to 25 Jan 2026.
+
+      """
+    expect run_command("news --issue 2026-02-01") == CommandResult { stdout }
+  })
+}
+
+test "halves that are both empty, or both last week's, keep those entries" with scenarios {
+  with_tool(() => {
+    put_january(["notices EN.txt", "notices SM.txt", "hymns EN.txt", "hymns SM.txt"])
+    for name in ["notices EN.txt", "notices SM.txt"] {
+      for number in [3, 4] { put(sunday(number), name, "Choir meets at 6\n") }
+    }
+
+    put_alike(["hymns EN.txt", "hymns SM.txt"], "")
+    stdout = """
+      Issue of 1 Feb 2026: 4 pieces need attention.
+      Learned from 4 past issues, 4 Jan 2026 to 25 Jan 2026.
+
+      EMPTY
+        hymns (English)
+          2026-02-01/hymns EN.txt has nothing in it.
+          Weekly: in 4 of the last 4 issues.
+          Pairs with hymns (Samoan), which hasn't come: together in 4 of the last 4 issues with either.
+          Last seen as 2026-01-25/hymns EN.txt.
+        hymns (Samoan)
+          2026-02-01/hymns SM.txt has nothing in it.
+          Weekly: in 4 of the last 4 issues.
+          Pairs with hymns (English), which hasn't come: together in 4 of the last 4 issues with either.
+          Last seen as 2026-01-25/hymns SM.txt.
+
+      CARRIED OVER
+        notices (English)
+          2026-02-01/notices EN.txt is byte for byte the same as on 25 Jan 2026.
+          Normally changes: it changed 3 of the last 3 times.
+          Weekly: in 4 of the last 4 issues.
+          Pairs with notices (Samoan), which is here: together in 4 of the last 4 issues with either.
+        notices (Samoan)
+          2026-02-01/notices SM.txt is byte for byte the same as on 25 Jan 2026.
+          Normally changes: it changed 3 of the last 3 times.
+          Weekly: in 4 of the last 4 issues.
+          Pairs with notices (English), which is here: together in 4 of the last 4 issues with either.
+
+      """
+    expect run_command("news --issue 2026-02-01") == CommandResult { exit_code: 1, stdout }
+  })
+}
+
+test "the first match is by path, among all of the issue's folders and the half's pairs"
+    with scenarios {
+  with_tool(() => {
+    names: [Str] = ["announcements.txt", "notices.txt", "faasilasilaga.txt"]
+    put_january(names)
+    put_alike(names, "Choir")
+    write_file("news/2026-02-01 more/notices.txt", "Choir")
+    lines = run_command("news --issue 2026-02-01").stdout.lines()
+    expect lines.filter(line => line.contains("byte")) == [
+      "    2026-02-01/faasilasilaga.txt is byte for byte the same as 2026-02-01 more/notices.txt.",
+    ]
+  })
+}
+
+test "a name that's carried over keeps its entry beside its untranslated series" with scenarios {
+  with_tool(() => {
+    put_sermons_in_both()
+    for number in [2, 3] {
+      put(sunday(number), "Sermon SM - Ata.txt", "slides {number}")
+    }
+
+    put_alike(["Sermon - Peace EN.txt", "Sermon SM - Filemu.txt"], "Peace")
+    put_alike(["Sermon - Slides EN.txt", "Sermon SM - Ata.txt"], "slides 3")
+    stdout = """
+      Issue of 1 Feb 2026: 2 pieces need attention.
+      Learned from 4 past issues, 4 Jan 2026 to 25 Jan 2026.
+
+      CARRIED OVER
+        sermon (Samoan)
+          2026-02-01/Sermon SM - Ata.txt is byte for byte the same as 2026-02-01/Sermon - Slides EN.txt.
+          2026-02-01/Sermon SM - Filemu.txt is byte for byte the same as 2026-02-01/Sermon - Peace EN.txt.
+          Weekly: in 4 of the last 4 issues.
+          Its name varies.
+          Pairs with sermon (English), which is here: together in 4 of the last 4 issues with either.
+        sermon ata (Samoan)
+          2026-02-01/Sermon SM - Ata.txt is byte for byte the same as on 25 Jan 2026.
+          Normally changes: it changed 1 of the last 1 time.
+          Occasional: in 2 of the last 4 issues.
+
+      """
+    expect run_command("news --issue 2026-02-01") == CommandResult { exit_code: 1, stdout }
+  })
+}
+
 type Habit = weekly | monthly | month_end | now_and_then
 
 fn is_habitual(habit: Habit, date: Date, edit rng: random.Rng) -> Bool {
