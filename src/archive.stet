@@ -199,6 +199,8 @@ spec fn has_key(files: [File], key: Key, catalog: Catalog) -> Bool {
 }
 
 fn keys_in(issue: Issue, catalog: Catalog) -> Set<Key> {
+  claim every key: Key { result.has(key) == has_key(issue.files, key, catalog) }
+
   Set.of(issue.files.flat_map(file => keys_of(file, catalog)))
 }
 
@@ -279,15 +281,67 @@ fn sorted_evidence(past: [Past], catalog: Catalog) -> List<SortedIssue> {
   evidence.map(issue => sorting.sort_into_pieces(issue))
 }
 
+spec fn Key.may_be_copy_of(self, english: Key, past: [SortedIssue], catalog: Catalog) -> Bool {
+  opaque
+  @size == english.size and translations.is_pair(@piece, english.piece, past, catalog)
+}
+
+spec fn is_in_both_halves(
+  samoan: Key,
+  english: Key,
+  past: [SortedIssue],
+  coming: Issue,
+  catalog: Catalog,
+) -> Bool {
+  has_key(coming.files, samoan, catalog)
+    and has_key(coming.files, english, catalog)
+    and samoan.may_be_copy_of(english, past, catalog)
+}
+
+// No copy of the English passes for want of a digest.
+spec fn can_compare_halves(past: [SortedIssue], coming: Issue, catalog: Catalog) -> Bool {
+  every samoan: Key {
+    every english: Key {
+      if is_in_both_halves(samoan, english, past, coming, catalog) {
+        has_digests(coming.files, samoan, catalog) and has_digests(coming.files, english, catalog)
+      }
+    }
+  }
+}
+
+// Returns this key and those of its size in its English halves, or nothing if there are none.
+fn matched_keys(samoan: Key, keys: Set<Key>, past: [SortedIssue], catalog: Catalog) -> List<Key> {
+  claim every english in keys {
+    if samoan.may_be_copy_of(english, past, catalog) { result.has(samoan) and result.has(english) }
+  }
+
+  halves = translations.english_halves(samoan.piece, past, catalog)
+  matches = halves.map(piece => Key { piece, size: samoan.size }).filter(key => keys.has(key))
+  if matches.is_empty() { [] } else { matches + [samoan] }
+}
+
 // Returns both halves' keys for each size that the halves of a pair share in the coming issue.
 fn keys_in_both_halves(past: [SortedIssue], coming: Issue, catalog: Catalog) -> Set<Key> {
+  claim every samoan: Key {
+    every english: Key {
+      if is_in_both_halves(samoan, english, past, coming, catalog) {
+        result.has(samoan) and result.has(english)
+      }
+    }
+  }
+
   keys = keys_in(coming, catalog)
   var alike = Set<Key>()
-  for samoan in keys {
-    for piece in translations.english_halves(samoan.piece, past, catalog) {
-      english = Key { piece, size: samoan.size }
-      if keys.has(english) { alike.extend([samoan, english]) }
+  for key in keys {
+    invariant every samoan in keys {
+      every english in keys {
+        if not _rest.has(samoan) and samoan.may_be_copy_of(english, past, catalog) {
+          alike.has(samoan) and alike.has(english)
+        }
+      }
     }
+
+    alike.extend(matched_keys(key, keys, past, catalog))
   }
 
   alike
@@ -297,11 +351,13 @@ fn keys_in_both_halves(past: [SortedIssue], coming: Issue, catalog: Catalog) -> 
 spec fn is_settled(file: File, was: File, alike: Set<Key>, catalog: Catalog) -> Bool {
   (file.contents is :blank) == (was.contents is :blank)
     and if file.contents is :bytes(print) {
-      was.contents is :bytes(_) and every key: Key {
-        if key.fits(file, catalog) {
-          key.fits(was, catalog) and (not alike.has(key) or print.digest is not none)
+      was.contents is :bytes(seen)
+        and (seen.digest is none or print.digest is not none)
+        and every key: Key {
+          if key.fits(file, catalog) {
+            key.fits(was, catalog) and (not alike.has(key) or print.digest is not none)
+          }
         }
-      }
     }
 }
 
@@ -356,6 +412,10 @@ fn Archive.add_all_digests(self, edit past: List<Past>, edit coming: Issue, cata
 
 // Past issues are never compared half with half, so only the coming one needs these.
 fn Archive.add_digests_of_pairs(self, past: [Past], edit coming: Issue, catalog: Catalog) {
+  claim can_compare_halves(sorted_evidence(past, catalog), coming, catalog)
+  claim if can_be_compared(past, old coming, catalog) { can_be_compared(past, coming, catalog) }
+  claim coming.date == old coming.date
+
   alike = keys_in_both_halves(sorted_evidence(past, catalog), coming, catalog)
   @add_digests(edit coming, alike, catalog)
 }
@@ -445,6 +505,14 @@ fn still_wanted(past: [Past]) -> Int {
 pub fn Archive.read(self, earlier: [Dated], dated: Dated, today: Date) -> Reading {
   claim if succeeds {
     can_be_compared(result.past, result.coming, series.find(result.past))
+  }
+
+  claim if succeeds {
+    can_compare_halves(
+      sorted_evidence(result.past, series.find(result.past)),
+      result.coming,
+      series.find(result.past),
+    )
   }
 
   // An issue that's dated today or later never counts.

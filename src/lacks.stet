@@ -163,6 +163,8 @@ pub fn judge(
     now is :filled(_) and past.any(issue => issue.date == from and has_all_of(issue.holding, now))
   }
 
+  claim result is not some(:partly_carried_over(_) | :untranslated(_))
+
   proof rules.a_rhythm_takes_three(past)
   match now {
     :absent => if is_expected(past, date, is_partner_here) { :absent } else { none }

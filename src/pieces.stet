@@ -65,6 +65,13 @@ pub fn Piece.possible_partners(self) -> List<Piece> {
 // Tests whether this is the Samoan half of its pair with `other`. A mark outranks a name, so
 // "lauga EN" is in English.
 pub fn Piece.is_samoan_beside(self, other: Piece) -> Bool {
+  claim if @language == :samoan and other.language != :samoan { result }
+  claim if other.language == :english and @language != :english { result }
+
+  // The English half is never taken for the Samoan.
+  claim if @language == :english and other.language != :english { not result }
+  claim if other.language == :samoan and @language != :samoan { not result }
+
   if @language != other.language { return @language == :samoan or other.language == :english }
   translations.any(((_, samoan)) => @topic == samoan)
 }

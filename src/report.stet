@@ -27,46 +27,50 @@ fn is_under(section: Section, entry: Entry) -> Bool {
   entry.lack is some(lack) and section_of(lack) == section
 }
 
-spec fn is_in_series(path: Text, entries: [Entry]) -> Bool {
+// An entry tells of copies of the English or of old copies, never both. So neither kind of mention
+// stands in for the other.
+data Mention { path: Text, is_untranslated: Bool }
+
+fn mention_of(file: File, entry: Entry) -> Mention {
+  Mention { path: file.path, is_untranslated: entry.lack is some(:untranslated(_)) }
+}
+
+spec fn is_in_series(mention: Mention, entries: [Entry]) -> Bool {
   any entry in entries {
-    entry.piece.is_series and any file in entry.files { file.path == path }
+    entry.piece.is_series and any file in entry.files { mention_of(file, entry) == mention }
   }
 }
 
-fn paths_in_series(entries: [Entry]) -> Set<Text> {
-  claim every path in result { is_in_series(path, entries) }
+fn mentions_in_series(entries: [Entry]) -> Set<Mention> {
+  claim every mention in result { is_in_series(mention, entries) }
 
-  var paths = Set<Text>()
+  var mentions = Set<Mention>()
   for entry in entries {
     if not entry.piece.is_series { continue }
-    for file in entry.files { paths.add(file.path) }
+    for file in entry.files { mentions.add(mention_of(file, entry)) }
   }
 
-  paths
+  mentions
 }
 
-fn is_untranslated(entry: Entry) -> Bool { entry.lack is some(:untranslated(_)) }
-
-// A name is left out if all of its files are in a series that's listed here. An entry tells of
-// copies of the English or of old copies, never both, so neither kind stands in for the other.
+// A name is left out if a series that's listed here mentions each of its files as it would.
 fn listed_under(section: Section, entries: [Entry]) -> List<Entry> {
   claim every entry in result { entries.has(entry) and is_under(section, entry) }
 
   // A series hides nothing: whatever is flagged is listed, or each of its files is, under a series.
   claim every entry in entries {
     if is_under(section, entry) and not result.has(entry) {
-      not entry.files.is_empty() and every file in entry.files { is_in_series(file.path, result) }
+      not entry.files.is_empty()
+        and every file in entry.files { is_in_series(mention_of(file, entry), result) }
     }
   }
 
   flagged = entries.filter(entry => is_under(section, entry))
-  in_untranslated = paths_in_series(flagged.filter(entry => is_untranslated(entry)))
-  in_others = paths_in_series(flagged.filter(entry => not is_untranslated(entry)))
+  told = mentions_in_series(flagged)
   flagged.filter(entry => {
-    told = if is_untranslated(entry) { in_untranslated } else { in_others }
     entry.piece.is_series
       or entry.files.is_empty()
-      or entry.files.any(file => not told.has(file.path))
+      or entry.files.any(file => not told.has(mention_of(file, entry)))
   })
 }
 

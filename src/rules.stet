@@ -108,6 +108,10 @@ pub spec fn normally_changes(all: [Sighting]) -> Bool {
   all.size >= 2 and 2 * times_changed(all, all.size - 12) > min(all.size - 1, 12)
 }
 
+pub spec fn is_standing(past: [Sighting]) -> Bool {
+  copies(past).size >= 2 and not normally_changes(copies(past))
+}
+
 pub spec fn is_oldest_first(issues: [Sighting]) -> Bool {
   every at in 0..issues.size {
     every earlier in 0..at { issues[earlier].date.is_before(issues[at].date) }

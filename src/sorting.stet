@@ -32,7 +32,7 @@ spec fn SortedIssue.is_sorting_of(self, issue: Issue) -> Bool {
     and every piece: Piece { @files_of(piece) == issue.files_of(piece) }
 }
 
-spec fn are_sortings_of(sorted: [SortedIssue], evidence: [Issue]) -> Bool {
+pub spec fn are_sortings_of(sorted: [SortedIssue], evidence: [Issue]) -> Bool {
   sorted.size == evidence.size and every at, issue in evidence { sorted[at].is_sorting_of(issue) }
 }
 

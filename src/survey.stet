@@ -83,6 +83,23 @@ spec fn Survey.has_right_partners(self, catalog: Catalog) -> Bool {
   }
 }
 
+spec fn Entry.is_copy_of(self, english: Entry, catalog: Catalog) -> Bool {
+  catalog.possible_partners(@piece).has(english.piece)
+    and @piece.is_samoan_beside(english.piece)
+    and rules.come_together(@past, english.past)
+    and translations.is_all_from(@files, english.files)
+}
+
+spec fn Entry.is_still_english(self) -> Bool {
+  any half in @english { translations.is_all_from(@files, half) }
+}
+
+spec fn Survey.has_right_english(self, catalog: Catalog) -> Bool {
+  every half in @entries {
+    half.is_still_english() == any other in @entries { half.is_copy_of(other, catalog) }
+  }
+}
+
 fn formats_of(
   piece: Piece,
   past: [SortedIssue],
@@ -136,12 +153,27 @@ fn partner_of(
   partners.first_where(other => other.is_here) else partners.first()
 }
 
+spec fn is_copied(
+  piece: Piece,
+  past: [SortedIssue],
+  coming: SortedIssue,
+  catalog: Catalog,
+) -> Bool {
+  any other in catalog.possible_partners(piece) {
+    translations.is_pair(piece, other, past, catalog)
+      and translations.is_all_from(coming.files_of(piece), coming.files_of(other))
+  }
+}
+
 fn english_files(
   piece: Piece,
   past: [SortedIssue],
   coming: SortedIssue,
   catalog: Catalog,
 ) -> List<List<File>> {
+  claim is_copied(piece, past, coming, catalog)
+    == any half in result { translations.is_all_from(coming.files_of(piece), half) }
+
   // Most titles came once, and aren't here to be compared.
   if coming.files_of(piece).is_empty() { return [] }
   translations.english_halves(piece, past, catalog).map(half => copy coming.files_of(half))
@@ -171,6 +203,7 @@ fn examine(
   claim result.uncounted == history_of(piece, uncounted)
   claim result.formats == formats_of(piece, past, uncounted, result.files)
   claim result.is_judged_on(coming.date)
+  claim result.is_still_english() == is_copied(piece, past, coming, catalog)
   claim result.is_partner_here() == is_called_for(piece, past, coming, catalog)
 
   sightings = history_of(piece, past)
@@ -234,16 +267,55 @@ fn is_unplaced(file: File, catalog: Catalog) -> Bool {
     and catalog.series_of(file) is none
 }
 
+// A half that's here has an entry, so what's known of the pieces' pairs holds among the entries.
+proof fn halves_are_among(
+  entries: [Entry],
+  past: [SortedIssue],
+  now: SortedIssue,
+  catalog: Catalog,
+) {
+  require every piece: Piece {
+    if now.files.has(piece) {
+      any entry in entries { entry.piece == piece }
+    }
+  }
+
+  require every entry in entries {
+    entry.past == history_of(entry.piece, past)
+      and entry.files == now.files_of(entry.piece)
+      and entry.is_partner_here() == is_called_for(entry.piece, past, now, catalog)
+      and entry.is_still_english() == is_copied(entry.piece, past, now, catalog)
+  }
+
+  claim every half in entries {
+    half.is_partner_here() == any other in entries { other.calls_for(half, catalog) }
+  }
+
+  claim every half in entries {
+    half.is_still_english() == any other in entries { half.is_copy_of(other, catalog) }
+  }
+}
+
 fn compare(evidence: [Issue], uncounted: [Issue], coming: Issue, catalog: Catalog) -> Survey {
   claim result.covers(coming) and every issue in evidence { result.covers(issue) }
   claim every entry in result.entries { entry.is_drawn_from(evidence, uncounted, coming) }
   claim every entry in result.entries { entry.is_judged_on(coming.date) }
   claim result.has_right_partners(catalog)
+  claim result.has_right_english(catalog)
 
   past = evidence.map(issue => sorting.sort_into_pieces(issue))
   others = uncounted.map(issue => sorting.sort_into_pieces(issue))
   now = sorting.sort_into_pieces(coming)
   entries = all_pieces(past, now).map(piece => examine(piece, past, others, now, catalog))
+  prove sorting.are_sortings_of(past, evidence) and sorting.are_sortings_of(others, uncounted)
+  prove every entry in entries {
+    every format in entry.formats {
+      format.past == history_in(format.extension, entry.piece, past)
+        and format.uncounted == history_in(format.extension, entry.piece, others)
+    }
+  }
+
+  prove every entry in entries { entry.is_drawn_from(evidence, uncounted, coming) }
   prove every piece: Piece {
     if rules.is_there(now.holding(piece)) { now.files.has(piece) }
   }
@@ -259,6 +331,8 @@ fn compare(evidence: [Issue], uncounted: [Issue], coming: Issue, catalog: Catalo
       and issues.holding(entry.files) == now.holding(entry.piece)
       and entry.is_partner_here() == is_called_for(entry.piece, past, now, catalog)
   }
+
+  proof halves_are_among(entries, past, now, catalog)
 
   Survey {
     date: coming.date,
@@ -316,6 +390,9 @@ pub fn run(past: [Past], coming: Issue) -> Survey {
 
   // A piece's partner is here just if their names and both of their histories make them a pair.
   claim result.has_right_partners(known)
+
+  // A Samoan half is compared with the other half of each of its pairs, and with nothing else.
+  claim result.has_right_english(known)
 
   catalog = series.find(past)
   survey = compare(
@@ -428,6 +505,31 @@ pub proof fn a_weekly_series_is_missed(past: [Past], coming: Issue, piece: Piece
         and entry.past.all(then => rules.is_there(then.holding))
         and entry.files.is_empty()
     }
+  }
+}
+
+pub proof fn untranslated_hides_nothing(entry: Entry, date: Date) {
+  require entry.is_judged_on(date)
+
+  spec whole = lacks.judge(
+    entry.past,
+    issues.holding(entry.files),
+    date,
+    entry.is_partner_here(),
+    entry.uncounted,
+  )
+  spec otherwise = whole else lacks.judge_formats(entry.past, entry.formats)
+
+  // Whatever else a piece is flagged for, it keeps that verdict. So does one that isn't a copy.
+  claim if otherwise is not none or not entry.is_still_english() { entry.lack == otherwise }
+  claim if translations.judge(entry.past, entry.files, entry.english) returns _ {
+    (entry.lack is some(:untranslated(_)))
+      == (otherwise is none and entry.is_still_english() and not rules.is_standing(entry.past))
+  }
+
+  // A standing notice is never called carried over, in any way.
+  claim if rules.is_standing(entry.past) {
+    entry.lack is none | some(:absent | :empty | :unreadable)
   }
 }
 
