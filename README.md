@@ -71,6 +71,13 @@ against it, or against its pair.
 A piece that normally changes is also checked one extension at a time. So last week's sermon.txt is
 flagged beside a new sermon.mp3, and a sermon.jpg that never changes is left alone.
 
+The Samoan half of a pair is the one that's marked Samoan, has the Samoan name, as "lauga" has, or
+whose other half is marked English. It's *untranslated* if it has a file with something in it, and
+each such file is byte for byte the same as one of the other half's in the coming issue. It's then
+listed under CARRIED OVER, unless it's already flagged or is a standing notice:
+
+    2027-01-10/notices SM.txt is byte for byte the same as 2027-01-10/notices EN.txt.
+
 A name that fits none of the first three rows is *loose*. Its *lead* is its words up to the first
 "(", " - " or " – " that follows one. Loose names with one lead are a *series* if together they're
 weekly or monthly, as "Sermon - Hope" and "Sermon - Joy" may be. The rest are tried again without
@@ -92,6 +99,10 @@ NOTES.md has the finer rules.
 - It knows the languages and the months only by the word lists in src/pieces.stet and
   src/dates.stet. No Samoan speaker has checked those lists.
 - It doesn't look inside documents, so a Word file or a PDF with a blank page isn't seen as empty.
+- A copy of the English that's been edited or saved again may pass for a translation. So does an
+  exact copy beside any Samoan file that the English half doesn't have.
+- A Samoan half that the checklist calls "Standing" is never called untranslated, even in a week
+  when the English has been copied over it.
 - With two or three copies to go by, a corrected notice can be called carried over, and a sermon
   that was repeated can pass as a standing notice. A notice whose PDF comes every other week can be
   taken to change.
@@ -125,7 +136,8 @@ NOTES.md has the finer rules.
   counts against the pieces in it. An ending that's long or begins with a digit, such as ".3gp",
   isn't taken for an extension.
 - A link that leaves the archive isn't followed, even if it comes back.
-- Every copy of a large file that never changes is read in full, which takes time.
+- Every copy of a large file that never changes is read in full, which takes time. So is one that
+  both halves of a pair have in the coming issue.
 
 ## What's proved, and what's tested
 The proofs begin once the files have been listed, named as pieces and looked at. They end at each
@@ -173,7 +185,7 @@ piece's verdict, and at whether the issue passes. They're about runs that finish
 - A piece with a file that can't be read is always flagged.
 - So is one whose files are all empty, unless it's monthly and isn't due.
 
-**Carried over**
+**Carried over from another issue**
 - A piece is flagged as a whole just if it normally changes, by the table, and all of its files were
   in its last past copy that can be read in full, or in a later one that can be read in part, is
   unfinished or was left out for a link or a locked subfolder. The issue that's named is such a
@@ -186,6 +198,18 @@ piece's verdict, and at whether the issue passes. They're about runs that finish
 - Whenever two issues have files of the same piece and size, both files have digests, so they never
   match by size alone. That the digest is the SHA-256 of the whole file is only tested.
 
+**Untranslated**
+- A piece is called untranslated just if it's the Samoan half of a pair, has something in it, has
+  nothing that the other half doesn't, isn't flagged for anything else and isn't a standing notice.
+  Where the halves' marks differ, they decide which is the Samoan. Telling it by a name such as
+  "lauga" is only tested.
+- A piece that's flagged for anything else keeps that verdict. An untranslated series never takes
+  the place of a name that's carried over from another issue.
+- A standing notice, which has two past copies or more and doesn't normally change, is never called
+  carried over or untranslated.
+- Files of the two halves that have one size in the coming issue both have digests. A copy is only
+  matched with a file of its size and digest. That it's the first such file is only tested.
+
 An issue passes just if nothing is flagged and at least three past issues count. And the compiler
 checks that the program only reads files.
 
@@ -194,7 +218,7 @@ coming issue and the folders before it, listing folders and following links, tel
 empty or has changed while it was read, the report's words and counts, and the exit codes. The tests
 compare the report with a plain model on generated archives, fail each call to the disk in turn, and
 empty a file at each moment of a run. They also run the built program on real links, pipes and
-locked folders, on forty years of issues, and on a year with a hundred titles in each.
+locked folders, on forty years of issues, and on a year with a hundred titles or fifty pairs in each.
 
 **Checked at run time:** any index or sum that the compiler can't show to be safe, which stops the
 program if it's wrong.
