@@ -218,7 +218,7 @@ coming issue and the folders before it, listing folders and following links, tel
 empty or has changed while it was read, the report's words and counts, and the exit codes. The tests
 compare the report with a plain model on generated archives, fail each call to the disk in turn, and
 empty a file at each moment of a run. They also run the built program on real links, pipes and
-locked folders, on forty years of issues, and on a year with a hundred titles or fifty pairs in each.
+locked folders, on forty years of issues, and on a year of a hundred titles or fifty pairs a week.
 
 **Checked at run time:** any index or sum that the compiler can't show to be safe, which stops the
 program if it's wrong.
