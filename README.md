@@ -149,20 +149,24 @@ piece's verdict, and at whether the issue passes. They're about runs that finish
 - It goes back through the folders that it's given, skipping none, until it has 52 issues that count
   or there are no more. One that's dated today or later never counts.
 - An issue that doesn't count never changes which pieces are absent or empty, their histories, their
-  pairs or where they were last seen. Nor does it change what's a series. Leaving one out for a link
-  or a locked subfolder is only tested.
+  pairs or where they were last seen. Nor does it change what's a series.
 - A past folder that can't be listed at all, has no files or has none that can be read changes
-  nothing in the survey of the others. Every other past one counts, unless it's left out for a link
-  or a locked subfolder.
-- Every piece in those issues or the coming one is judged, by its own files and its own history.
+  nothing in the survey of the others.
+- Every other past issue counts, unless it's left out for a link or a locked subfolder. This rule
+  is only tested.
+- Every piece in the coming issue, or in one that counts, is judged by its own files and history.
 
 **Series**
 - A name is loose just if, by the table, it isn't weekly, monthly or half of a pair. No other name
   joins a series, and no series takes the name of another, or of a piece that isn't loose.
 - Any other lead is a series if it has come under loose names in every issue that counts, and there
   are at least three. Finding a file's lead, and which series the file joins, are only tested.
-- A series that had something in it in each of those issues is flagged when none of its files is
-  here. What's proved below of a piece holds for a series too, except which names it can pair with.
+- So a piece that comes every week under a new title isn't always a series, and can be missed. A
+  name that was half of a pair can stay one for a year after it last came. Until then, an old pair
+  of "Sermon" and "Lauga" keeps "Sermon - Hope" and "Sermon - Joy" from being a series.
+- A series that had something in it in every issue that counts, and in at least three, is flagged
+  when none of its files is here.
+- What's proved below of a piece holds for a series too, except which names it can pair with.
 - Each name is still judged by just its own files, and keeps every partner that it would have
   without series. If it's flagged, it's listed, or all of its files are in series that are listed
   under the same heading. What those entries say of each file is only tested.
@@ -182,19 +186,19 @@ piece's verdict, and at whether the issue passes. They're about runs that finish
   name, is only tested.
 
 **Empty or unreadable**
-- A piece with a file that can't be read is always flagged.
-- So is one whose files are all empty, unless it's monthly and isn't due.
+- A piece is always flagged if one of its files in the coming issue can't be read.
+- So is one whose files there are all empty, unless it's monthly and isn't due.
 
 **Carried over from another issue**
-- A piece is flagged as a whole just if it normally changes, by the table, and all of its files were
-  in its last past copy that can be read in full, or in a later one that can be read in part, is
-  unfinished or was left out for a link or a locked subfolder. The issue that's named is such a
-  copy. That it's the latest of them all is only tested.
-- So a sermon that was repeated once is still flagged, given four past copies. A notice that was
+- A piece is carried over as a whole just if it normally changes, by the table, and one recent copy
+  had all of its files. That's its last past copy that can be read in full, or any later one, even
+  if that can only be read in part, is unfinished or was left out.
+- The issue that's named has such a copy. That it's the latest to have one is only tested.
+- A sermon that was repeated once is still flagged, given four past copies. A notice that was
   corrected once is left alone, given three, and one that never changed always is.
-- A piece that passes as a whole is flagged just if it normally changes, and its files of some
-  extension, taken alone, meet the same rule. Each such extension is found, and no other. Reading an
-  extension from a name, and the date and counts that are given for it, are only tested.
+- A piece that passes as a whole is carried over in part just if it normally changes, and its files
+  of some extension, taken alone, would be carried over. Each such extension is found, and no other.
+  Reading an extension from a name, and the date and counts that are given for it, are only tested.
 - Whenever two issues have files of the same piece and size, both files have digests, so they never
   match by size alone. That the digest is the SHA-256 of the whole file is only tested.
 
@@ -203,12 +207,13 @@ piece's verdict, and at whether the issue passes. They're about runs that finish
   nothing that the other half doesn't, isn't flagged for anything else and isn't a standing notice.
   Where the halves' marks differ, they decide which is the Samoan. Telling it by a name such as
   "lauga" is only tested.
-- A piece that's flagged for anything else keeps that verdict. An untranslated series never takes
-  the place of a name that's carried over from another issue.
+- A piece that's flagged for anything else keeps that verdict. That a carried-over name is still
+  listed beside its untranslated series is only tested.
 - A standing notice, which has two past copies or more and doesn't normally change, is never called
-  carried over or untranslated.
+  carried over or untranslated itself. Its file can still be listed under a series that is.
 - Files of the two halves that have one size in the coming issue both have digests. A copy is only
-  matched with a file of its size and digest. That it's the first such file is only tested.
+  matched with a file of its size and digest. That the file that's named is the other half's, and
+  is the first to match, is only tested.
 
 An issue passes just if nothing is flagged and at least three past issues count. And the compiler
 checks that the program only reads files.
