@@ -87,3 +87,119 @@ It raises a false alarm when:
    Samoan series, "Sermon SM - Alofa mo Samoa" leaves the Samoan sermon absent.
 2. A fortnightly "Notice - Hall hire" that never changes comes twice running, and is the only file
    of a weekly "Notice" series. It's listed as carried over, under the series, despite rule 3.
+
+## 8 January 2027, a second review, at b1d3f50
+I looked where the review above didn't: issue numbers that begin a name, fixed names that look like
+dates, names that are only a date and a language, a year each of twenty folder formats and fifteen
+file formats (with times, week numbers and spaced ranges), links that meet, chain or lie beside the
+issues, odd characters, bad arguments, a full or closed output, and a limit of 16 open files.
+Nothing panicked. A year of 1,000 photos an issue, with last week's all carried over, took 3 s.
+
+As above, each file has its own contents unless it's called a copy, and today is 8 January 2027. The
+past issues are Sundays up to 3 Jan 2027, and the command is `lacks ARCHIVE`, unless I say so.
+
+### Bugs, worst first
+**1. Where each name begins with the issue's number and a dash, even an empty folder passes.**
+- Input: twelve issues, from "388 - Sermon.txt", "388 - Notices.txt" and "388 - Hymns.txt" up to the
+  same with 399. 2027-01-10 is empty.
+- Right answer: all three are absent, by must-hold rules 1 and 11. It says so for "388 Sermon.txt".
+- It said "nothing is lacking" and exited with 0, and the checklist was empty. It also passes a
+  "400 - Sermon.txt" that's a copy of 399's. With names such as "Issue 388 - Sermon.txt", all three
+  are one piece, "issue", so a folder with only the hymns passes.
+- This follows the rules for a lead, which clash with rule 11. README.md doesn't warn of a name that
+  begins with its number.
+
+**2. With folders such as "Jan 4 - 10, 2027", last September's issue passes as the coming one.**
+- Input: twenty folders, "Aug 17 - 23, 2026" to "Dec 28 - Jan 3, 2027", each with sermon.txt and
+  hymns.txt. "Jan 4 - 10, 2027" has only hymns.txt.
+- Right answer: the issue of 10 Jan lacks its sermon, as it says if the dashes have no spaces. "A
+  range of days is dated by its last", and by rule 8 an issue whose date has gone by never passes.
+- It checked "Sep 21 - 27, 2026", said "Issue of 21 Sep 2027: nothing is lacking" and "Learned from
+  15 past issues, 14 Sep 2020 to 3 Jan 2027", and exited with 0, with no note.
+- "Jan 4 – 10, 2027" and "Jan 4-10 27" were read as 10 Apr 2027, and "2027 Jan 4-10" as 4 Jan. None
+  of these has two whole dates, as the folders in bug 4 above do.
+
+**3. A weekly file that's dated "12 - 18 Oct", with spaces, isn't missed.**
+- Input: twelve issues with hymns.txt, and "notices 12 - 18 Oct.txt", "notices 19 - 25 Oct.txt",
+  "notices 26 Oct - 1 Nov.txt" and so on. 2027-01-10 has only hymns.txt.
+- Right answer: the notices are absent, by rule 1. "A range of five to eight days is a date if it
+  names its month", and if it were taken for a number, rule 11 would apply.
+- It said "nothing is lacking", and exited with 0. After a year of them, the checklist has the
+  notices as "not due" and "Monthly, in the first week". It's the same with "notices Oct 12 - 18",
+  though "notices Oct 12-18" gets the right answer.
+
+**4. A file whose name never changes is called absent, and a copy of it passes the next week.**
+- Input: every Sunday from 2026-08-09 to 2026-11-08 has hymns.txt and "Service 10.30.txt". The last
+  service is a copy of 1 November's. Run it with `--issue` for the last two dates.
+- Right answer: nothing is lacking on 1 Nov, and the service is carried over on 8 Nov, by rule 2.
+- On 1 Nov it called the service absent, with no near miss. On 8 Nov it said "nothing is lacking",
+  and exited with 0. It's the same with "Sunday school ages 5-12.txt" on 6 and 13 Dec 2026, and with
+  "Pages 1-2.txt" on 8 and 15 Feb 2026.
+- Likewise a standing "Hall hire 2026-11.txt", copied into every issue from 1 Nov, is called absent
+  on 3 and 10 Jan: "Last seen as 2026-12-27/Hall hire 2026-11.txt. Could it be 2027-01-10/Hall hire
+  2026-11.txt?" SPEC.md says that a standing notice is left alone.
+- This follows NOTES.md's rules on when figures are a date, which clash with rule 2. README.md says
+  that a date can't always be told from a number, but not that one name can be two pieces.
+
+**5. Files that are named by just a language and a date are split by extension, so a half passes.**
+- Input: twelve issues with files such as "English 2027-01-03.docx" and "Samoan 2027-01-03.odt". The
+  Samoan is .docx and .odt by turns. 2027-01-10 has only "English 2027-01-10.docx".
+- Right answer: the Samoan is absent, by rules 1 and 5. README.md says that extensions are set aside
+  in matching names. It does say so if every name begins with "News".
+- It said "nothing is lacking", and exited with 0. It also passes a "Samoan 2027-01-10.docx" that's
+  a copy of the English.
+- A test shows that a file with only a date for a name is meant to go by its extension, but neither
+  README.md nor NOTES.md has that rule.
+
+**6. A weekly piece is lost where some of its names come monthly.**
+This is akin to bug 2 above, but takes just one language.
+- Input A: 26 Sundays to 22 Nov 2026 have hymns.txt, and "Notices week 1.txt" to "Notices week
+  5.txt" by the week of the month. 2026-11-29 has only hymns.txt. Give `--issue 2026-11-29`.
+- Right answer: the notices are absent, by rules 1 and 11.
+- It said "nothing is lacking", and exited with 0. It also passes a week 4 that's a copy of week 3.
+- Input B: 27 Sundays to 3 Jan 2027 have a sermon with a new title, such as "Sermon - Hope.txt", but
+  each month's first is "Sermon - Communion.txt". Give `--issue 2027-01-03`.
+- Right answer: nothing is lacking.
+- It called the sermon absent, with no near miss, and said "Missed 1 Nov 2026, 6 Dec 2026".
+
+**7. A link to a file, beside an issue's folder, takes that whole issue out of the history.**
+- Input: six issues with sermon.txt and hymns.txt. Beside each folder is a link such as
+  ARCHIVE/2027-01-03.pdf, to the published PDF outside the archive. 2027-01-10 has only hymns.txt.
+- Right answer: the sermon is absent. Every folder can be read in full, and NOTES.md takes a link
+  for a folder only if it has no extension.
+- It said that each issue "counts neither way", and "can't tell yet what's lacking", and exited
+  with 2. With such a link for 2027-01-10 too, there's no report at all.
+
+**8. A link inside the archive isn't followed if an issue reaches it by two paths.**
+- Input: ARCHIVE has standing/hall.txt and logos/crest.png, and standing/logos is a link to
+  ../logos. Six issues and 2027-01-10 have English/notices.txt and Samoan/notices.txt, and in each
+  of those subfolders a link, "standing", to ../../standing.
+- Right answer: nothing is lacking. No link leads out, to nothing or to a folder that it's in, so
+  NOTES.md says that all are followed.
+- It listed "2027-01-10/English/standing/logos: it's a folder" under CAN'T BE READ, counted none of
+  the six past issues, and exited with 1.
+
+### For the owner to decide
+I saw each of these too, and none is in the list above.
+
+It says "nothing is lacking" when:
+1. "Funeral EN - Sione.txt" has no Samoan, though all six funerals in half a year came in both
+   languages, each under its own title. A titled piece can pair only if it's weekly or monthly.
+2. The Samoan sermon is absent, and has come every week as "Lauga" or "Sermon SM" by turns.
+3. "Reading (2).txt" is absent, empty or last week's, beside a new "Reading (1).txt", though both
+   come every week.
+4. The coming folder is empty, after four holiday weeks whose folders hold only empty placeholders.
+   Those count against every piece, though folders with no files wouldn't.
+5. The sermon is a copy of the one from two weeks ago.
+6. Last week's sermon.docx is beside a new sermon.mp3, and the text was a .txt until last week. One
+   copy is too few for that extension, despite rule 9.
+7. The only file of a sermon series is an unfinished "Sermon - Rain.docx.partial" or ".filepart".
+   NOTES.md says that unfinished downloads are ignored, and one that ends in ".part" is.
+
+Also:
+1. A new photo each week that's kept as both English/cover.jpg and Samoan/cover.jpg is called
+   untranslated, though the notices beside it are translated.
+2. If each issue has a link to the one before, there's no report from the 42nd issue on. It says
+   that the link "goes in a circle".
+3. Recordings of one fixed length are all read in full, even if they differ in their first bytes. A
+   year of hour-long WAV files, 34 GB, took 53 s as sparse files, so a real disk would take minutes.
