@@ -1205,6 +1205,93 @@ test "a name that's carried over keeps its entry beside its untranslated series"
   })
 }
 
+test "a pair's plain names don't stop its later titles from being followed" with scenarios {
+  with_tool(() => {
+    titles: [(Str, Str)] = [
+      ("Hope", "Faamoemoe"),
+      ("Love", "Alofa"),
+      ("Faith", "Faatuatua"),
+      ("Joy", "Olioli"),
+      ("Peace", "Filemu"),
+    ]
+    for number in 0..=8 { put_new("{sunday(number)}", ["hymns.txt"]) }
+    for number in 0..3 { put_new("{sunday(number)}", ["Sermon.txt", "Lauga.txt"]) }
+    for at, (english, samoan) in titles {
+      put_new("{sunday(3 + at)}", ["Sermon - {english}.txt", "Lauga - {samoan}.txt"])
+    }
+
+    stdout = """
+      Issue of 1 Mar 2026: 2 pieces need attention.
+      Learned from 8 past issues, 4 Jan 2026 to 22 Feb 2026.
+
+      ABSENT
+        lauga
+          Weekly: in 8 of the last 8 issues.
+          Its name varies.
+          Pairs with sermon, which hasn't come: together in 8 of the last 8 issues with either.
+          Last seen as 2026-02-22/Lauga - Filemu.txt.
+        sermon
+          Weekly: in 8 of the last 8 issues.
+          Its name varies.
+          Pairs with lauga, which hasn't come: together in 8 of the last 8 issues with either.
+          Last seen as 2026-02-22/Sermon - Peace.txt.
+
+      """
+    expect run_command("news --issue 2026-03-01") == CommandResult { exit_code: 1, stdout }
+  })
+}
+
+// Three preachers take turns for nine weeks. The coming issue is on 8 March.
+fn put_preachers() {
+  for number in 0..9 {
+    preacher = ["Tavita", "Sione", "Mele"][number % 3]
+    put_new("{sunday(number)}", ["Sermon EN - {preacher}.txt", "Sermon SM - {preacher}.txt"])
+  }
+}
+
+test "last week's sermons don't pass under the next preacher's name" with scenarios {
+  with_tool(() => {
+    put_preachers()
+    for half in ["EN", "SM"] {
+      put(sunday(9), "Sermon {half} - Tavita.txt", "Sermon {half} - Mele.txt of 2026-03-01\n")
+    }
+
+    stdout = """
+      Issue of 8 Mar 2026: 2 pieces need attention.
+      Learned from 9 past issues, 4 Jan 2026 to 1 Mar 2026.
+
+      CARRIED OVER
+        sermon (English)
+          2026-03-08/Sermon EN - Tavita.txt is byte for byte the same as on 1 Mar 2026.
+          Normally changes: it changed 8 of the last 8 times.
+          Weekly: in 9 of the last 9 issues.
+          Its name varies.
+          Pairs with sermon (Samoan), which is here: together in 9 of the last 9 issues with either.
+        sermon (Samoan)
+          2026-03-08/Sermon SM - Tavita.txt is byte for byte the same as on 1 Mar 2026.
+          Normally changes: it changed 8 of the last 8 times.
+          Weekly: in 9 of the last 9 issues.
+          Its name varies.
+          Pairs with sermon (English), which is here: together in 9 of the last 9 issues with either.
+
+      CHECKLIST
+        sermon (English): CARRIED OVER
+          Weekly: in 9 of the last 9 issues.
+          Its name varies.
+          Pairs with sermon (Samoan), which is here: together in 9 of the last 9 issues with either.
+          Normally changes: it changed 8 of the last 8 times.
+        sermon (Samoan): CARRIED OVER
+          Weekly: in 9 of the last 9 issues.
+          Its name varies.
+          Pairs with sermon (English), which is here: together in 9 of the last 9 issues with either.
+          Normally changes: it changed 8 of the last 8 times.
+
+      """
+    expect run_command("news --issue 2026-03-08 --checklist")
+      == CommandResult { exit_code: 1, stdout }
+  })
+}
+
 type Habit = weekly | monthly | month_end | now_and_then
 
 fn is_habitual(habit: Habit, date: Date, edit rng: random.Rng) -> Bool {
