@@ -1,3 +1,4 @@
+import random
 import ./samples { issue_of, past_of, sunday }
 
 // The last week is the coming one.
@@ -183,6 +184,37 @@ test "a series calls for its other half, though that's only occasional" {
   both = ["a", "b", "c"].map(mark => "talk({mark})en={mark} talk_sm={mark}")
   expect lacks_of(["talk_sm=z", "x=a", "y=a", both[0], both[1], both[2], "talk(d)en=d"])
     == [("talk (Samoan)", :absent)]
+}
+
+// Returns the verdict on the series that's called `title`. Each week has a file for each of the
+// `heads`, unless its ending is "". They have the same bytes, so being untranslated is set aside.
+fn series_verdicts(title: Str, heads: [Str], endings: [Text]) -> List<Lack?> {
+  weeks = endings.map(ending => {
+    files = heads.filter(_ => ending != "").map(head => "{head}{ending}")
+    "cover=a {files.join(" ")}"
+  })
+
+  past = past_of(weeks[..weeks.size - 1].map(week => week[..]))
+  found = run(past, issue_of(past.size, weeks[past.size]))
+  found.entries
+    .filter(entry => entry.piece.is_series and found.title_of(entry.piece) == title)
+    .map(entry => if entry.lack is some(:untranslated(_)) { none } else { entry.lack })
+}
+
+test "a piece whose title varies is followed in two languages just as in one" (seed: u32) {
+  var rng = random.new(seed)
+  titles = 2 + rng.below(6)
+  endings: List<Text> = List.filled_by(4 + rng.below(20), _ => {
+    title = ["", "(hope)", "(love)", "(joy)", "400", "401", "(lent)"][rng.below(titles)]
+    if rng.below(8) == 0 { "" } else { "{title}={rng.below(4)}" }
+  })
+
+  (head, title, other) = each(
+    ("sermon", "sermon", "lauga"),
+    ("talk_en", "talk (English)", "talk_sm"),
+    ("talk_sm", "talk (Samoan)", "talk"),
+  )
+  expect series_verdicts(title, [head, other], endings) == series_verdicts(title, [head], endings)
 }
 
 // Returns the pieces that are untranslated, after three issues in which all of `names` were new.
