@@ -27,6 +27,7 @@
 14. Two files that differ in any byte are never called the same.
 15. Whatever would be flagged without the check for untranslated halves is still flagged, under the
     same heading.
+16. A weekly piece whose title varies is followed in two languages as surely as in one.
 
 ## Other rules
 Folders
@@ -81,7 +82,7 @@ Patterns
 - A piece that's in every issue and changes once a month is a standing notice, even in a new month.
 
 Series
-- A name is loose if, taken alone, it isn't weekly, monthly or half of a pair with another name.
+- A name is loose if, taken alone, it isn't weekly or monthly, whether or not it's half of a pair.
   Other names never join a series.
 - A break is "(", or a hyphen or an en dash with a space on each side. A lead is the subfolder, the
   language, and the file's own words up to the first break that follows one of them.
@@ -102,6 +103,9 @@ Series
 - Each name in a series is judged alone too. It isn't listed or counted if all of its files are in a
   series under the same heading. That entry then says which of them are carried over, even if only
   their own name shows it.
+- A name in a series keeps its partner. If it has no file here and is absent, it's listed, even
+  beside its absent series. Once it has had a file in a series, in a past issue that counts, the
+  checklist shows it only if it's flagged.
 
 Untranslated halves
 - The Samoan half of a pair is the one that's marked Samoan, has the Samoan name, or whose other
@@ -119,9 +123,9 @@ Untranslated halves
 
 Near misses
 - An absent piece's entry ends with "Could it be …?" for each file in the coming issue, in order of
-  path, that can be read, isn't empty, is loose, is in no series, has that piece's language or none,
-  and has a name that begins with the piece's or is one slip from it. The checklist leaves these
-  out.
+  path, that can be read, isn't empty, is loose, isn't half of a pair with another name, is in no
+  series, has that piece's language or none, and has a name that begins with the piece's or is one
+  slip from it. The checklist leaves these out.
 - A slip is one character added, dropped or changed, or two neighbours swapped, once the words are
   run together. The piece is still absent.
 

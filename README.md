@@ -78,14 +78,18 @@ listed under CARRIED OVER, unless it's already flagged or is a standing notice:
 
     2027-01-10/notices SM.txt is byte for byte the same as 2027-01-10/notices EN.txt.
 
-A name that fits none of the first three rows is *loose*. Its *lead* is its words up to the first
-"(", " - " or " – " that follows one. Loose names with one lead are a *series* if together they're
-weekly or monthly, as "Sermon - Hope" and "Sermon - Joy" may be. The rest are tried again without
-their numbers, which finds "notices 398" and "notices 399". A series is checked like any other
-piece, and its entry says "Its name varies." Each name in it is still judged alone too.
+A name that's neither weekly nor monthly is *loose*, even if it's half of a pair. Its *lead* is its
+words up to the first "(", " - " or " – " that follows one.
 
-An absent piece's entry asks "Could it be 2027-01-10/notcies.txt?" of each loose file in no series
-whose name begins with the piece's, or is one slip from it. The piece is still absent.
+Loose names with one lead are a *series* if together they're weekly or monthly, as "Sermon - Hope"
+and "Sermon - Joy" may be. The rest are tried again without their numbers, which finds "notices 398"
+and "notices 399". A series is checked like any other piece, and its entry says "Its name varies."
+Each name in it is still judged alone too, with its partner, but the checklist leaves it out unless
+it's flagged.
+
+An absent piece's entry asks "Could it be 2027-01-10/notcies.txt?" of each loose file whose name
+begins with the piece's, or is one slip from it, unless it's in a series or a pair of names. The
+piece is still absent.
 
 With `--issue` set ahead, the issues from today up to that one are unfinished. They count neither
 for nor against any pattern, but a piece can be carried over from one. The same goes for a past
@@ -120,6 +124,9 @@ NOTES.md has the finer rules.
     "Sermons/10 Jan - Hope" and "Sermons/17 Jan - Joy" are in no series, and an absent one passes.
   - A title that's used three weeks running is a weekly piece of its own, and is asked for in the
     next two issues. Meanwhile its weeks count against the series, which may not be found.
+  - A title that has come three times in both languages is a pair of its own. So "Sermon" calls for
+    a plain "Lauga", even beside "Lauga - Alofa", and an absent half may be listed twice, by its name
+    and as a series.
   - A title that names a language is taken to be in it. "Sermon - Samoan heritage" is a Samoan
     sermon, so a series with no language is called absent, and that file isn't offered for it.
   - Files that only share a lead, such as each week's "IMG_0412.jpg", are a series too. One new
@@ -157,13 +164,11 @@ piece's verdict, and at whether the issue passes. They're about runs that finish
 - Every piece in the coming issue, or in one that counts, is judged by its own files and history.
 
 **Series**
-- A name is loose just if, by the table, it isn't weekly, monthly or half of a pair. No other name
-  joins a series, and no series takes the name of another, or of a piece that isn't loose.
+- A name is loose just if, by the table, it isn't weekly or monthly, so its other half has no say in
+  that. No other name joins a series, and no series takes the name of another, or of a piece that
+  isn't loose.
 - Any other lead is a series if it has come under loose names in every issue that counts, and there
   are at least three. Finding a file's lead, and which series the file joins, are only tested.
-- So a piece that comes every week under a new title isn't always a series, and can be missed. A
-  name that was half of a pair can stay one for a year after it last came. Until then, an old pair
-  of "Sermon" and "Lauga" keeps "Sermon - Hope" and "Sermon - Joy" from being a series.
 - A series that had something in it in every issue that counts, and in at least three, is flagged
   when none of its files is here.
 - What's proved below of a piece holds for a series too, except which names it can pair with.

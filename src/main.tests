@@ -1292,6 +1292,35 @@ test "last week's sermons don't pass under the next preacher's name" with scenar
   })
 }
 
+test "a preacher's sermon still calls for its other half, which the checklist shows"
+    with scenarios {
+  with_tool(() => {
+    put_preachers()
+    put_new("2026-03-08", ["Sermon EN - Tavita.txt"])
+    output = run_command("news --issue 2026-03-08 --checklist").stdout
+    expect heading_over("sermon tavita (Samoan)", output) == "absent"
+    expect output.lines().filter(line => line.contains("): ")) == [
+      "  sermon (English): here",
+      "  sermon (Samoan): ABSENT",
+      "  sermon tavita (Samoan): ABSENT",
+    ]
+  })
+}
+
+test "half of a pair isn't offered as a near miss, though it's in no series" with scenarios {
+  with_tool(() => {
+    for number in 0..7 { put_new("{sunday(number)}", ["youth.txt"]) }
+    for number in [0, 1, 2, 7] {
+      put_new("{sunday(number)}", ["youth camp.txt", "youth camp SM.txt"])
+    }
+
+    put_new("2026-02-22", ["youth games.txt"])
+    lines = run_command("news --issue 2026-02-22").stdout.lines()
+    expect lines.filter(line => line.contains("Could it be"))
+      == ["    Could it be 2026-02-22/youth games.txt?"]
+  })
+}
+
 type Habit = weekly | monthly | month_end | now_and_then
 
 fn is_habitual(habit: Habit, date: Date, edit rng: random.Rng) -> Bool {

@@ -173,11 +173,6 @@ fn has_rhythm(all: [Placed], group: Group) -> Bool {
   is_weekly(weeks, 0) or usual_slot(lifetime_of(weeks, 0).last_items(26), 0) is not none
 }
 
-fn is_loose(all: [Placed], name: Group) -> Bool {
-  not has_rhythm(all, name)
-    and not is_pair(weeks_of(counted(all), name, Group { ..name, half: 1 - name.half }))
-}
-
 fn groups_in(all: [Placed]) -> List<Group> {
   Set.of(all.flat_map(each => each.groups.flat_map(groups => groups))).keys()
 }
@@ -185,7 +180,7 @@ fn groups_in(all: [Placed]) -> List<Group> {
 // Puts each loose file that's in no series under its lead, and takes it out if that's no series.
 fn form_series(edit all: List<Placed>, kind: Kind) {
   before = groups_in(all)
-  steady = before.filter(group => group.kind == :name and not is_loose(all, group))
+  steady = before.filter(group => group.kind == :name and has_rhythm(all, group))
   taken = steady + before.filter(group => group.kind != :name)
   for edit each in all {
     for at, edit groups in each.groups {

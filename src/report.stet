@@ -226,6 +226,7 @@ fn Page.checklist(edit self, found: Survey) {
   @heading("CHECKLIST")
   for entry in found.entries {
     if history.rhythm(entry.past) is :occasional and entry.partner is none { continue }
+    if entry.has_been_in_series and entry.lack is none { continue }
     details = pattern_lines(entry, found) + [change_line(lacks.changes_in(entry.past))]
     @item("{found.title_of(entry.piece)}: {status(entry)}", details)
   }

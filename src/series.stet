@@ -6,13 +6,18 @@ import ./rules
 import ./sorting { SortedIssue, history_of, sort_into_pieces }
 
 pub type Catalog {
-  steady: Set<Piece>,              // the names that aren't loose
+  steady: Set<Piece>,              // the names that are weekly or monthly, and so aren't loose
+  paired: Set<Piece>,              // the names that are half of a pair with another name
   leads: Set<Piece> = Set(),       // the series that formed with their numbers
   bare_leads: Set<Piece> = Set(),  // and those that formed without
   members: Set<Piece> = Set(),     // the names that had a file in a series, in an issue that counts
 }
 
 pub fn Catalog.is_loose(self, name: Piece) -> Bool { not @steady.has(name) }
+
+pub fn Catalog.is_paired(self, name: Piece) -> Bool { @paired.has(name) }
+
+pub fn Catalog.has_been_in_series(self, name: Piece) -> Bool { @members.has(name) }
 
 // Returns the series that the file is in, if it's in one.
 pub fn Catalog.series_of(self, file: File) -> Name? {
@@ -153,10 +158,19 @@ fn is_paired(piece: Piece, past: [SortedIssue]) -> Bool {
   })
 }
 
-fn steady_names(past: [SortedIssue]) -> Set<Piece> {
-  claim every name: Piece { result.has(name) == has_pattern(name, past) }
+// Returns a catalog that has no series yet.
+fn Catalog.of_names(past: [SortedIssue]) -> Catalog {
+  claim every name: Piece {
+    result.is_loose(name) != rules.is_weekly_or_monthly(history_of(name, past))
+  }
 
-  Set.of(frequent_pieces(past).filter(name => has_rhythm(name, past) or is_paired(name, past)))
+  claim every name: Piece { result.is_paired(name) == is_half_of_pair(name, past) }
+
+  frequent = frequent_pieces(past)
+  Catalog {
+    steady: Set.of(frequent.filter(name => has_rhythm(name, past))),
+    paired: Set.of(frequent.filter(name => is_paired(name, past))),
+  }
 }
 
 type Round = with_numbers | without_numbers
@@ -235,7 +249,12 @@ spec fn Catalog.has_numbered(self, lead: Piece, issue: Issue) -> Bool {
 
 fn learn(evidence: [Issue]) -> Catalog {
   spec past = evidence.map(issue => sort_into_pieces(issue))
-  claim every name: Piece { result.is_loose(name) != has_pattern(name, past) }
+  claim every name: Piece { result.is_paired(name) == is_half_of_pair(name, past) }
+
+  // Only a name's own history can keep it out of a series.
+  claim every name: Piece {
+    result.is_loose(name) != rules.is_weekly_or_monthly(history_of(name, past))
+  }
 
   // No series takes the name of another, or of a piece that isn't loose.
   claim every lead: Piece {
@@ -254,7 +273,7 @@ fn learn(evidence: [Issue]) -> Catalog {
     }
   }
 
-  var catalog = Catalog { steady: steady_names(evidence.map(issue => sort_into_pieces(issue))) }
+  var catalog = Catalog.of_names(evidence.map(issue => sort_into_pieces(issue)))
   spec first = catalog
   catalog.leads = catalog.new_series(evidence, :with_numbers)
   spec second = catalog

@@ -38,16 +38,18 @@ test "numbers are dropped only from the names that are still in no series" {
   expect series_in(weeks) == "reading 1, reading 2, -, notices, notices"
 }
 
-test "a name that's weekly, or half of a pair, never joins a series" {
+test "a name that's weekly never joins a series" {
   weeks = ["a", "b", "c"].map(mark => "report(youth)=a report({mark})=a")
   expect series_in([weeks[0], weeks[1], weeks[2], "report(youth)=d report(d)=d"]) == "-, report"
+}
 
+test "half of a pair joins a series" {
   // The pair is in too few issues to be weekly.
   pair = "note(maliu)en=a note(maliu)sm=a"
   with_pair = ["a", "b", "c"].map(mark => "note({mark})en=a {pair}")
   now = "note(maliu)en=a note(f)en=a"
   expect series_in([with_pair[0], with_pair[1], with_pair[2], "note(d)en=a", "note(e)en=a", now])
-    == "-, note (English)"
+    == "note (English), note (English)"
 }
 
 test "no series forms on the name of a piece that isn't loose" {

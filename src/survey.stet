@@ -18,6 +18,7 @@ pub data Partner { piece: Piece, together: Tally, is_here: Bool }
 // other half's files in that issue.
 pub data Entry {
   piece: Piece,
+  has_been_in_series: Bool,
   past: List<Sighting>,
   uncounted: List<Sighting>,
   last_seen_as: Text?,
@@ -216,6 +217,7 @@ fn examine(
   english = english_files(piece, past, coming, catalog)
   Entry {
     piece,
+    has_been_in_series: catalog.has_been_in_series(piece),
     past: sightings,
     uncounted: others,
     last_seen_as: last_seen_as(piece, past),
@@ -264,6 +266,7 @@ fn is_unplaced(file: File, catalog: Catalog) -> Bool {
   file.contents is :bytes(_)
     and not file.piece.is_series
     and catalog.is_loose(file.piece)
+    and not catalog.is_paired(file.piece)
     and catalog.series_of(file) is none
 }
 
