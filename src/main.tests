@@ -1321,6 +1321,46 @@ test "half of a pair isn't offered as a near miss, though it's in no series" wit
   })
 }
 
+test "names that begin with the issue's number are followed by what comes next" with scenarios {
+  with_tool(() => {
+    for week, title in ["Hope", "Joy", "Love", "Faith"] {
+      number = 396 + week
+      put_new("{sunday(week)}", [
+        "{number} - Sermon.txt",
+        "{number} - Hymns - {title}.txt",
+        "Issue {number} - Notices.txt",
+        "Issue {number} - Roster.txt",
+      ])
+    }
+
+    put(sunday(4), "400 - Sermon.txt", "399 - Sermon.txt of 2026-01-25\n")
+    put_new("2026-02-01", ["Issue 400 - Roster.txt"])
+    stdout = """
+      Issue of 1 Feb 2026: 3 pieces need attention.
+      Learned from 4 past issues, 4 Jan 2026 to 25 Jan 2026.
+
+      ABSENT
+        hymns
+          Weekly: in 4 of the last 4 issues.
+          Its name varies.
+          Last seen as 2026-01-25/399 - Hymns - Faith.txt.
+        issue notices
+          Weekly: in 4 of the last 4 issues.
+          Its name varies.
+          Last seen as 2026-01-25/Issue 399 - Notices.txt.
+
+      CARRIED OVER
+        sermon
+          2026-02-01/400 - Sermon.txt is byte for byte the same as on 25 Jan 2026.
+          Normally changes: it changed 3 of the last 3 times.
+          Weekly: in 4 of the last 4 issues.
+          Its name varies.
+
+      """
+    expect run_command("news --issue 2026-02-01") == CommandResult { exit_code: 1, stdout }
+  })
+}
+
 type Habit = weekly | monthly | month_end | now_and_then
 
 fn is_habitual(habit: Habit, date: Date, edit rng: random.Rng) -> Bool {
