@@ -1361,6 +1361,34 @@ test "names that begin with the issue's number are followed by what comes next" 
   })
 }
 
+test "however the issue's number is written, just the pieces that are lacking are listed" (
+  seed: u32,
+) with scenarios {
+  with_tool(() => {
+    var rng = random.new(seed), expected = List<(Text, Text)>()
+    (label, start) = [
+      ("", ""),
+      ("#", ""),
+      ("Issue ", "issue "),
+      ("No. ", "no "),
+      ("ISSUE - no", "issue no "),
+    ][rng.below(5)]
+    gap = [" ", "_", " - ", " – ", " (", " - 2 - "][rng.below(6)]
+    for piece in ["hymns", "notices", "sermon"] {
+      (is_titled, lack) = (rng.below(2) == 0, ["", "absent", "carried over"][rng.below(3)])
+      if lack != "" { expected.push((lack, start + piece)) }
+      for week, title in [" - Hope", " - Love", " - Joy", " - Lent", " - Peace"] {
+        name = "{label}{396 + week}{gap}{piece}{if is_titled { title } else { "" }}.txt"
+        version = if lack == "" { week } else { min(week, 3) }
+        if week < 4 or lack != "absent" { put(sunday(week), name, "{piece} {version}") }
+      }
+    }
+
+    put(sunday(4), ".DS_Store", "x")
+    expect listed_in(run_command("news --issue 2026-02-01").stdout).sorted() == expected.sorted()
+  })
+}
+
 type Habit = weekly | monthly | month_end | now_and_then
 
 fn is_habitual(habit: Habit, date: Date, edit rng: random.Rng) -> Bool {
@@ -1394,6 +1422,19 @@ fn heading_over(title: Str, output: Str) -> Text {
   }
 
   ""
+}
+
+// Returns the heading, in lower case, and the title of each piece that's listed.
+fn listed_in(output: Str) -> List<(Text, Text)> {
+  var listed = List<(Text, Text)>(), heading = ""
+  for line in output.lines() {
+    if not line.starts_with(" ") { heading = line.lower_ascii() }
+    if line.starts_with("  ") and line[2] != ' ' and heading != "notes" {
+      listed.push((heading, line.trim()))
+    }
+  }
+
+  listed
 }
 
 test "the report agrees with a plain model" (seed: u32, habit: Habit) with scenarios {
@@ -1535,14 +1576,7 @@ test "what's listed of names that vary agrees with a plain model" (seed: u32) wi
     }
 
     output = run_command("news --issue {sunday(next_sunday + ahead)}").stdout
-    var listed = List<(Text, Text)>(), heading = ""
-    for line in output.lines() {
-      if not line.starts_with(" ") { heading = line.lower_ascii() }
-      if line.starts_with("  ") and line[2] != ' ' and heading != "notes" {
-        listed.push((heading, line.trim()))
-      }
-    }
-
+    listed = listed_in(output)
     expect listed.sorted() == model.listed(folders).sorted()
     expect listed.is_empty() or output.contains(": {listed.size} piece")
   })
