@@ -85,7 +85,8 @@ Series
 - A name is loose if, taken alone, it isn't weekly or monthly, whether or not it's half of a pair.
   Other names never join a series.
 - A break is "(", or a hyphen or an en dash with a space on each side. A lead is the subfolder, the
-  language, and the file's own words up to the first break that follows one of them.
+  language, and the file's own words up to the first break that follows one of them other than a
+  number, "issue" or "no". So "Youth/399 - Report - Camp" leads with "youth 399 report".
 - A subfolder's name isn't a word that a break can follow. "Youth/10 Jan - Sermon - Joy" leads with
   "youth sermon", and "Sermons/10 Jan - Hope" and "Sermons/17 Jan - Joy" are in no series.
 - A date, a language or a revision mark is set aside first, but a break beside it or in it stays. So

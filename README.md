@@ -79,7 +79,8 @@ listed under CARRIED OVER, unless it's already flagged or is a standing notice:
     2027-01-10/notices SM.txt is byte for byte the same as 2027-01-10/notices EN.txt.
 
 A name that's neither weekly nor monthly is *loose*, even if it's half of a pair. Its *lead* is its
-words up to the first "(", " - " or " – " that follows one.
+words up to the first "(", " - " or " – " that follows one. But it goes on while the file's own words
+are only numbers, "issue" or "no", so "399 - Sermon - Hope" leads with "399 sermon".
 
 Loose names with one lead are a *series* if together they're weekly or monthly, as "Sermon - Hope"
 and "Sermon - Joy" may be. The rest are tried again without their numbers, which finds "notices 398"
@@ -122,6 +123,10 @@ NOTES.md has the finer rules.
     is offered as a near miss.
   - A break has to follow a word of the file's own name, and not just its subfolder's. So
     "Sermons/10 Jan - Hope" and "Sermons/17 Jan - Joy" are in no series, and an absent one passes.
+  - What follows the issue's number is taken for the piece. So "Issue 399 - Harvest" or
+    "Sermons/399 - Hope", newly titled each week, isn't followed.
+  - Only "issue" and "no" are known to go with that number. "Week 12 - Sermon" and "Week 12 - Hymns"
+    are one series, and either passes for both.
   - A title that's used three weeks running is a weekly piece of its own, and is asked for in the
     next two issues. Meanwhile its weeks count against the series, which may not be found.
   - A title that has come three times in both languages is a pair of its own. So "Sermon" calls for

@@ -1538,7 +1538,7 @@ fn draw_titled(first: Int, count: Int, edit rng: random.Rng) -> List<Folder> {
   var folders =
     List.filled_by(count, at => Folder { date: sunday(first + at), counts: true, files: [] })
   for _ in 0..=rng.below(4) {
-    (head, halves) = (["talk", "talk", "note", ""][rng.below(4)], rng.below(3))
+    (head, halves) = (["talk", "talk", "note", "", "issue"][rng.below(5)], rng.below(3))
     habit = [Habit.weekly, :weekly, :monthly, :now_and_then][rng.below(4)]
     (numbers, titles) = ([1, 2, 60][rng.below(3)], [1, 2, 26][rng.below(3)])
     (has_number, versions) = (head == "" or rng.below(2) == 0, 1 + rng.below(4))

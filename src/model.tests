@@ -131,10 +131,11 @@ type Kind = name | lead | bare_lead
 data Group { kind: Kind, words: Text, half: Int }
 
 fn Titled.group(self, kind: Kind) -> Group {
+  rest: Text = if @head is "" | "issue" | "no" { @title } else { "" }
   parts: List<Text> = match kind {
     :name => [@head, @number, @title]
-    :lead => [@head, @number]
-    :bare_lead => [@head]
+    :lead => [@head, @number, rest]
+    :bare_lead => [@head, rest]
   }
 
   Group { kind, words: parts.filter(part => part != "").join(" "), half: @half }

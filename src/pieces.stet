@@ -184,8 +184,12 @@ fn name_of(texts: [Text], language: Language) -> Name {
   }
 }
 
-fn before_first_break(all: [Word]) -> [Word] {
-  all[..all.find_where(word => word.section > all[0].section) else all.size]
+fn is_numbering(word: Str) -> Bool { word[0].is_digit() or word is "issue" | "no" }
+
+// A title begins at the first break, unless there's only numbering so far, as in "No 399 - Sermon".
+fn before_title(all: [Word]) -> [Word] {
+  first = all.first_where(word => not is_numbering(word.text)) else return all
+  all[..all.find_where(word => word.section > first.section) else all.size]
 }
 
 // `path` is the file's place in the issue's folder, such as "Samoan/notices 10 Jan.docx".
@@ -204,7 +208,7 @@ pub fn of_file(path: Str, issue: Date) -> FileName {
     kept = without_revision_words(part)
     is_subfolder = at < names.size - 1
     whole = words.texts(kept) + whole
-    lead = words.texts(if is_subfolder { kept[..] } else { before_first_break(kept) }) + lead
+    lead = words.texts(if is_subfolder { kept[..] } else { before_title(kept) }) + lead
   }
 
   // Files that are named only by their date are told apart by their extensions.

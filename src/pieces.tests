@@ -128,6 +128,20 @@ test "a lead ends at the first break that follows a word" {
   expect (path, lead_of(path)) == (path, "sermon")
 }
 
+test "a break doesn't end a lead while the file's own words are only numbering" {
+  (path, lead) = each(
+    ("398 - Hope.txt", "398 hope"),
+    ("2nd (Reading) - Luke.txt", "2nd reading"),
+    ("10 Jan - SM Issue - No. 399 - Youth news - Camp.txt", "issue no 399 youth news (Samoan)"),
+    ("Youth/399 - Report - Camp.txt", "youth 399 report"),
+    ("Issue - 399.txt", "issue 399"),
+    ("No parking - Sunday.txt", "no parking"),
+    ("Youth issue 399 - Camp.txt", "youth issue 399"),
+    ("Week 12 - Sermon.txt", "week 12"),
+  )
+  expect lead_of(path) == lead
+}
+
 test "other punctuation is no break" {
   gap = each(" ", "-", " -", "- ", "–", "_-_", " -- ", " — ", ": ", " [", ") ", " (2) ")
   expect (gap, lead_of("Sermon{gap}Hope.txt")) == (gap, "sermon hope")
@@ -174,7 +188,7 @@ test "a bare lead has no numbers" {
 
 test "a lead with no words is none" {
   expect lead_of(each("2027-01-10.pdf", "10 Jan SM.txt", "draft")) is none
-  expect bare_lead_of(each("398.txt", "398 - Hope.txt", "Samoan/398.txt")) is none
+  expect bare_lead_of(each("398.txt", "398 - 2.txt", "Samoan/398.txt")) is none
 }
 
 test "every lead is the start of its name, in the same language" (path: Text) {
