@@ -1389,6 +1389,40 @@ test "however the issue's number is written, just the pieces that are lacking ar
   })
 }
 
+test "the right issue is checked, however the folders' ranges of days are written" with scenarios {
+  with_tool(() => {
+    past: [Str] = [
+      "Dec 29 - Jan 4, 2026",
+      "Jan 5 – 11, 2026",
+      "Jan 12-18 26",
+      "2026 Jan 19-25",
+      "Jan 26 - Feb 1, 2026",
+      "Feb 2 - 8, 2026",
+    ]
+    for folder in past { put_new(folder, ["hymns.txt", "sermon.txt"]) }
+    put_new("Feb 9 - 15, 2026", ["hymns.txt"])
+    stdout = """
+      Issue of 15 Feb 2026: 1 piece needs attention.
+      Learned from 6 past issues, 4 Jan 2026 to 8 Feb 2026.
+
+      ABSENT
+        sermon
+          Weekly: in 6 of the last 6 issues.
+          Last seen as Feb 2 - 8, 2026/sermon.txt.
+
+      """
+    expect run_command("news --issue 2026-02-15") == CommandResult { exit_code: 1, stdout }
+  })
+}
+
+test "last September's folder doesn't pass for next September's" with scenarios {
+  with_tool(() => {
+    put_january(["sermon.txt"])
+    put_new("Sep 21 - 27, 2026", ["sermon.txt"])
+    expect run_command("news") == none_coming(Date { year: 2026, month: 9, day: 27 })
+  })
+}
+
 type Habit = weekly | monthly | month_end | now_and_then
 
 fn is_habitual(habit: Habit, date: Date, edit rng: random.Rng) -> Bool {
