@@ -1,3 +1,5 @@
+import random
+import zone
 import ./samples { sunday }
 
 fn dated(names: [Text]) -> List<Text> {
@@ -79,13 +81,48 @@ test "an issue's number or a time beside the date doesn't change it, in any mont
   }
 }
 
+// Returns the ways to name a folder for a range of days, with its year on either side or on both.
+fn folder_ranges(first: Date, last: Date, dash: Str) -> List<Text> {
+  with_one_year = ranges(first, last, [dash]).flat_map(range => {
+    spellings: List<Text> = [
+      "{range} {last.year}",
+      "{range}, {last.year % 100}",
+      "{first.year} {range}",
+      "{first.year % 100} {range}",
+      "{first.year} Newsletter No 12 ({range})",
+    ]
+    spellings
+  })
+
+  with_one_year + ["%Y-%m-%d", "%Y%m%d", "%-d %b %y", "%m.%d.%Y"].map(style => {
+    [first, last].map(date => zone.format(style, date.start_of_day())).join(dash)
+  })
+}
+
 test "a folder that's named for a range of days is dated by its last" {
+  dash = each("-", "–", " to ", " - ", " – ", " -")
   for number in 0..6 * 53 {
-    last = sunday(number).plus_days(6) else panic("it's near")
-    for range in ranges(sunday(number), last) {
-      expect (range, dated(["{range} {last.year}"])[0]) == (range, "{last}")
+    // Each week is tried with seven days, and with five, six or eight.
+    for length in [6, [4, 5, 7][number % 3]] {
+      last = sunday(number).plus_days(length) else panic("it's near")
+      for name in folder_ranges(sunday(number), last, dash) {
+        expect (name, dated([name])[0]) == (name, "{last}")
+      }
     }
   }
+}
+
+test "a range is dated by its last day, however the other folders are named" (seed: u32) {
+  var rng = random.new(seed), names = List<Text>(), expected = List<Text>()
+  (start, style, is_mixed) = (rng.below(300), rng.below(100), rng.below(2) == 0)
+  for number in start..=start + rng.below(20) {
+    last = sunday(number).plus_days(4 + rng.below(4)) else panic("it's near")
+    spellings = folder_ranges(sunday(number), last, ["-", " - "][rng.below(2)]) + ["{last}"]
+    names.push(spellings[(if is_mixed { rng.below(100) } else { style }) % spellings.size])
+    expected.push("{last}")
+  }
+
+  expect (names, dated(names)) == (names, expected)
 }
 
 test "no name is too odd to read" (names: List<Text>) { expect dated(names).size == names.size }
@@ -175,10 +212,10 @@ test "a piece's number is told from the date beside it, on every day of a year" 
 fn short_month(date: Date) -> Str { time.month_names[date.month - 1][..3] }
 
 // Returns the ways to write a range of days, which names its month once if it can.
-fn ranges(first: Date, last: Date) -> List<Text> {
+fn ranges(first: Date, last: Date, dashes: [Str]) -> List<Text> {
   (from, until) = (short_month(first), short_month(last))
   (a, b) = (first.day, last.day)
-  ["-", "–", " to "].flat_map(dash => {
+  dashes.flat_map(dash => {
     spellings: List<Text> = if from == until {
       ["{a}{dash}{b} {from}", "{from} {a}{dash}{b}", "{a.zero_pad(2)}{dash}{b.zero_pad(2)}{from}"]
     } else {
@@ -194,7 +231,7 @@ test "a week's range of days is stripped, in every week of six years" {
   for number in 0..6 * 53 {
     first = sunday(number).plus_days(start) else panic("it's near")
     last = first.plus_days(length) else panic("it's near")
-    for range in ranges(first, last) {
+    for range in ranges(first, last, ["-", "–", " to "]) {
       for (name, rest) in [
         ("roster {range}", "roster"),
         ("team 1 {range}, {last.year}", "team 1"),
