@@ -28,13 +28,18 @@
 15. Whatever would be flagged without the check for untranslated halves is still flagged, under the
     same heading.
 16. A weekly piece whose title varies is followed in two languages as surely as in one.
+17. A folder that's named by a week's range of days is dated by the last.
 
 ## Other rules
 Folders
 - An issue's folder is directly in the archive, and has a day, a month and a year in its name.
   Months may be named in English or Samoan. Other folders are skipped and noted.
 - 03-01-2027 is read in whichever order puts the most folders a week apart, and day first on a tie.
-  The same test picks the date out of "Week 02 10-01-27". A range of days is dated by its last.
+  The same test picks the date out of "Week 02 10-01-27".
+- A range's two-digit year has to be next to it, and gives way to a four-digit one anywhere in the
+  name. A time, "10th Sunday" and a number after "Week", "Issue" or "No" are neither its last day
+  nor a two-digit year.
+- A folder with a whole date before its range, as in "3 Jan 2027 (Jan 4-10)", goes by that date.
 - Where more than half of the dated folders fall on one weekday, one on another weekday is skipped if
   its name has a word that fewer than half have. Dates, months, numbers and case are set aside. The
   last note names all such folders, in order of name, even those after the coming issue.

@@ -51,6 +51,9 @@ That prints:
         Weekly: in 4 of the last 4 issues.
 
 ## What it learns
+A folder that's named by a range of five to eight days is dated by the last. So "Jan 4 - 10, 2027",
+"Jan 4-10 27", "2027 Jan 4-10" and "2027-01-04 to 2027-01-10" are all the issue of 10 January.
+
 Where more than half of the dated folders fall on one weekday, a folder on another is skipped if its
 name has a word that fewer than half have, as in "Photos 2027-01-08". The report's last note names
 them, and `--issue` still checks one.
@@ -117,6 +120,15 @@ NOTES.md has the finer rules.
   passes.
 - A date can't always be told from a number. In the issue of 10 January, "notices 8.1" isn't taken
   for last week's "notices", and "Roster 1 January" and "Roster 2 January" are taken for one piece.
+- Whether a folder's name has a range of days is a guess:
+  - It needs a year besides. "Jan-20-27" is 20 January 2027, and so is "Jan 20 - 27".
+  - It has to name its month or be two whole dates, with only a dash or "to" between its ends. So
+    "2027-01-04 to 10" and "Mon 4 Jan 2027 - Sun 10 Jan 2027" can be misdated, as can a shorter or
+    longer range, such as "Dec 14 - 27, 2026".
+  - A date and a number can look like one. "2027 Jan 3 - 10" is 10 January. So is "27 Jan 3 - 10",
+    and "Jan-20-27 12" is in 2012 unless the folders a week from it show otherwise.
+  - One year on a range over New Year goes with the nearer day, unless the folders a week from it
+    show otherwise. Alone, "2027 Dec 28 - Jan 3" ends in 2028.
 - Which names are a series is a guess:
   - A title with no break isn't seen as one. "Sermon Hope" and "Sermon Joy" are one-offs, so an
     absent sermon passes. If the other sermons are a series, it's called absent, and "Sermon Joy"

@@ -1,8 +1,9 @@
 // Reads the dates in the names of folders, and strips them from the names of files.
 import time { Date }
+import ./day_ranges
 import ./words { Word }
 
-type Order = day_first | month_first | year_first
+pub type Order = day_first | month_first | year_first
 
 // Each month's names in English and Samoan, in full and shortened.
 const month_names: [Str] = [
@@ -20,13 +21,13 @@ const month_names: [Str] = [
   "december dec tesema",
 ]
 
-fn named_month(word: Str) -> Int? {
+pub fn named_month(word: Str) -> Int? {
   month_names.find_where(names => names.words().has(word)).map(at => at + 1)
 }
 
 fn month_of(word: Str) -> Int? { named_month(word) else words.small_number(word) }
 
-fn year_of(word: Str) -> Int? {
+pub fn year_of(word: Str) -> Int? {
   number = try word.to_int()
   if word.size == 2 { return 2000 + number }
   if word.size == 4 and 1900 <= number <= 2099 { number } else { none }
@@ -37,7 +38,7 @@ fn date_of(year: Str, month: Str, day: Str) -> Date? {
 }
 
 // Reads three words, or one number such as 20270110, as a date with its year.
-fn whole_date(span: [Text], order: Order) -> Date? {
+pub fn whole_date(span: [Text], order: Order) -> Date? {
   match span {
     [a, b, c] => date_in_order(a, b, c, order)
     [packed] if packed.size is 6 | 8 and packed.to_int() is not none => {
@@ -105,21 +106,9 @@ type Pick = longest | first | last
 
 data Candidate { at: Size, letters: Int, date: Date }
 
-// Cuts "Jan 10-16 2027" down to its last day, as "10-16 Jan 2027" is read.
-fn without_range_starts(all: [Word]) -> List<Word> {
-  var kept = List<Word>()
-  for at, word in all {
-    is_before_year =
-      all.get(at + 2) is some(year) and year.text.size == 4 and year_of(year.text) is not none
-    if not (is_range_at(all, at) and is_before_year) { kept.push(word) }
-  }
-
-  kept
-}
-
 // Returns the date in a folder's name. `usual` settles one that could be read in several orders.
-fn folder_date(name: Str, usual: Order, pick: Pick) -> Date? {
-  all = words.texts(without_range_starts(date_words(name)))
+fn folder_date(name: [Word], usual: Order, pick: Pick) -> Date? {
+  all = words.texts(name)
   var candidates = List<Candidate>()
   for at in 0..all.size {
     for size in [3, 1] {
@@ -140,6 +129,8 @@ fn folder_date(name: Str, usual: Order, pick: Pick) -> Date? {
   best?.date
 }
 
+pub fn has_whole_date(all: [Word]) -> Bool { folder_date(all, :day_first, :first) is not none }
+
 // Counts the dates that are a week after another.
 fn weekly_steps(dates: [Date?]) -> Int {
   days = Set.of(dates.filter_map(date => date.map(known => Int(known.day_number()))))
@@ -148,11 +139,21 @@ fn weekly_steps(dates: [Date?]) -> Int {
 
 // Returns the date in each name, or none if it has no date. 03-01-2027 may be in January or in
 // March, so this takes the reading that puts the most folders a week apart. On a tie, that's the
-// longest date in each name, day first.
+// last day of any range, or else the longest date in each name, day first.
 pub fn of_folders(names: [Text]) -> List<Date?> {
-  readings = Pick.all.flat_map(
-    pick => Order.all.map(order => names.map(name => folder_date(name, order, pick)))
+  split = names.map(name => date_words(name))
+  found = split.map(name => day_ranges.find(name))
+  plain_readings = Pick.all.flat_map(
+    pick => Order.all.map(order => split.map(name => folder_date(name, order, pick)))
   )
+  readings = day_ranges.guesses(found).flat_map(guess => plain_readings.map(plain => {
+    List.filled_by(names.size, at => if found[at] is some(range) {
+      range.date(guess, plain[at])
+    } else {
+      plain[at]
+    })
+  }))
+
   readings.min_by(dates => -weekly_steps(dates)) else panic("there's always an order")
 }
 

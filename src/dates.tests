@@ -125,6 +125,63 @@ test "a range is dated by its last day, however the other folders are named" (se
   expect (names, dated(names)) == (names, expected)
 }
 
+test "a range may have spaces around its dash, and its year on either side" {
+  name = each(
+    "Jan 4 - 10, 2027",
+    "Jan 4 – 10, 2027",
+    "Jan 4-10 27",
+    "2027 Jan 4-10",
+    "Jan. 4th — 10th, 2027",
+    "4 Ianuari - 10 Ianuari 2027",
+    "No 12 Jan 4-10 27",
+    "Issue 2027 Jan 4-10",
+    "27 Jan 4-10 10.30",
+    "2027 Jan 4-10 (12)",
+  )
+  expect dated([name]) == ["2027-01-10"]
+}
+
+test "a range into the next month may name just one, if its year comes last" {
+  expect dated([each("Mar 29 - 4, 2027", "29 - 4 Apr 2027")]) == ["2027-04-04"]
+}
+
+test "what only looks like a range keeps its date" {
+  (name, date) = each(
+    ("Jan-20-27", "2027-01-20"),
+    ("Jan 20 - 27", "2027-01-20"),
+    ("12 20-Jan-27", "2027-01-20"),
+    ("Week 3 Jan-20-27", "2027-01-20"),
+    ("Jan-20-27 10.30", "2027-01-20"),
+    ("2027 Jan 3 - 6", "2027-01-03"),
+    ("2027 Jan 3 - 11", "2027-01-03"),
+    ("2027 Jan 3 - 10.30", "2027-01-03"),
+    ("2027 Jan 3 - 10am", "2027-01-03"),
+    ("2027 Jun 6 - 10th Sunday", "2027-06-06"),
+    ("2027 Jan 31 - 5", "2027-01-31"),
+    ("10 Jan 27 - 2.30", "2027-01-10"),
+    ("3 Jan 2027 (Jan 4-10)", "2027-01-03"),
+    ("Jan 4-10 notices, 3 Jan 2027", "2027-01-03"),
+    ("2027-05-09 June roster", "2027-05-09"),
+  )
+  expect dated([name]) == [date]
+}
+
+test "the other folders tell a date and a number from a range with a short year" {
+  expect dated(["25 Jul 27 - 30", "01 Aug 27 - 31", "08 Aug 27 - 32"])
+    == ["2027-07-25", "2027-08-01", "2027-08-08"]
+  expect dated(["Jan-13-27 11", "Jan-20-27 12"]) == ["2027-01-13", "2027-01-20"]
+}
+
+test "the other folders tell which year a range over New Year gives" {
+  name = each("2026 Dec 28 - Jan 3", "2027 Dec 28 - Jan 3", "Dec 28 - Jan 3, 2026")
+  expect dated([name, "2027 Jan 4-10"]) == ["2027-01-03", "2027-01-10"]
+}
+
+test "the other folders never date a range by its first day" {
+  name = each("2027 Jan 10-16", "27 Jan 10-16", "2027-01-10 - 2027-01-16")
+  expect dated(["2026-12-27", "2027-01-03", name])[2] == "2027-01-16"
+}
+
 test "no name is too odd to read" (names: List<Text>) { expect dated(names).size == names.size }
 
 const issue = Date { year: 2027, month: 1, day: 10 }
