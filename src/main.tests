@@ -1423,6 +1423,48 @@ test "last September's folder doesn't pass for next September's" with scenarios 
   })
 }
 
+// Writes pages that change and a notice that doesn't, whose names are dates in some issues.
+fn put_fixed_names(issues: Int) {
+  for number in 0..issues {
+    put_new("{sunday(number)}", ["Pages 1-2.txt"])
+    put(sunday(number), "Hall hire 2025-12.txt", "Ask the deacon\n")
+  }
+}
+
+test "a name that never changes isn't absent for looking like a date, or ceasing to"
+    with scenarios {
+  with_tool(() => {
+    put_fixed_names(4)
+    put_new("2026-02-01", ["Pages 1-2.md"])
+    put(sunday(4), "Hall hire 2025-12.txt", "Ask the deacon\n")
+    stdout = """
+      Issue of 1 Feb 2026: nothing is lacking.
+      Learned from 4 past issues, 4 Jan 2026 to 25 Jan 2026.
+
+      """
+    expect run_command("news --issue 2026-02-01") == CommandResult { stdout }
+  })
+}
+
+test "a copy doesn't pass because its name looked like a date last week" with scenarios {
+  with_tool(() => {
+    put_fixed_names(7)
+    put(sunday(6), "Pages 1-2.txt", "Pages 1-2.txt of 2026-02-08\n")
+    stdout = """
+      Issue of 15 Feb 2026: 1 piece needs attention.
+      Learned from 6 past issues, 4 Jan 2026 to 8 Feb 2026.
+
+      CARRIED OVER
+        pages 1 2
+          2026-02-15/Pages 1-2.txt is byte for byte the same as on 8 Feb 2026.
+          Normally changes: it changed 5 of the last 5 times.
+          Weekly: in 6 of the last 6 issues.
+
+      """
+    expect run_command("news --issue 2026-02-15") == CommandResult { exit_code: 1, stdout }
+  })
+}
+
 type Habit = weekly | monthly | month_end | now_and_then
 
 fn is_habitual(habit: Habit, date: Date, edit rng: random.Rng) -> Bool {
