@@ -85,6 +85,45 @@ test "folders with the same date are one issue" {
   expect read_latest().coming.files.map(file => file.title) == ["a", "b"]
 }
 
+// Draws a name whose figures are a date in some of the issues from `start` on.
+fn draw_name(start: Int, edit rng: random.Rng) -> Text {
+  date = sunday(start).plus_days(rng.below(100) - 30) else panic("it's near")
+  style = ["%-m.%d", "%-d-%-m", "%m%d", "%Y-%m", "%m.%y", "%Y%m"][rng.below(6)]
+  figures = zone.format(style, date.start_of_day())
+  ["Service #", "# hall SM", "Ages #/notes", "Talk # - Hope", "#"][rng.below(5)].replace(
+    "#",
+    figures,
+  )
+}
+
+test "a file whose name never changes is the same piece in every issue" (seed: u32) {
+  var rng = random.new(seed), counted = List<Date>()
+  (start, weeks) = (rng.below(100), rng.below(14))
+  name = draw_name(start, edit rng)
+  for number in start..=start + weeks {
+    (date, is_past) = (sunday(number), number < start + weeks)
+    put("{date}/Youth/cover", "x")
+    if is_past and rng.below(4) == 0 { continue }
+    put("{date}/{name}{[".txt", ".PDF", ".docx.pdf"][rng.below(3)]}", "{rng.below(20)}")
+    if is_past and rng.below(4) == 0 {
+      Fs.denied.push("news/{date}/Youth")
+    } else {
+      counted.push(date)
+    }
+  }
+
+  reading = read_latest()
+  past = reading.past.filter_map(found => found.evidence() else found.uncounted_issue())
+  files = (past.flat_map(issue => issue.files) + reading.coming.files).filter(
+    file => file.title != "youth cover"
+  )
+  first = files.first_where(file => file.path.starts_with("{counted[0]}/")) else panic("it was put")
+  expected = pieces.of_file(first.path.trim_prefix("{counted[0]}/"), counted[0])
+  for file in files {
+    expect (file.path, file.piece, file.lead) == (file.path, expected.piece, expected.lead)
+  }
+}
+
 test "a file with only spaces is blank, however it's encoded" {
   utf16: List<u8> = [0xff, 0xfe, ' ', 0]
   big_endian: List<u8> = [0xfe, 0xff, 0, ' ']
