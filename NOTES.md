@@ -8,6 +8,9 @@
    exception, or untranslated halves need a heading of their own.
 2. **Which is the Samoan half when both have the Samoan name?** The marks decide, so a pair has just
    one. It's "lauga SM" beside "lauga" or "lauga EN", and "lauga" beside "lauga EN".
+3. **Are "2027-01-10.pdf" and "2027-01-10.mp3" one piece?** Their paths are the same, extension
+   aside, but they're still two. Only its extension ties such a file to last week's, so as one piece
+   a weekly PDF could be absent or stale unremarked, against rules 1 and 2.
 
 ## Rules that must always hold
 1. If a piece comes every week and isn't in this issue, I'm told.
@@ -29,6 +32,7 @@
     same heading.
 16. A weekly piece whose title varies is followed in two languages as surely as in one.
 17. A folder that's named by a week's range of days is dated by the last.
+18. A file whose name never changes is the same piece in every issue.
 
 ## Other rules
 Folders
@@ -74,7 +78,11 @@ Names
   "English" or "Peretania", or by a translated name such as "lauga" for "sermon".
 - In the issue of 10 January, "notices 8.1" and "roster 11.1-17.1" keep numbers, "Roster 1 January"
   and "Roster 2 January" lose theirs, and "reading 4-10 Jan" is a range. A weekday's name stays.
-- Hidden files, Office's lock files, backups, unfinished downloads and thumbnails are ignored.
+- An issue has a name even if that file is empty or can't be read. A name that's only in issues that
+  don't count is read by each one's own date.
+- A name with no words, such as "2027-01-10.pdf" or "Samoan.pdf", goes by its extension, as "unnamed
+  pdf file". If the same name comes later with a new extension, it's the piece that it first was.
+ lock files, backups, unfinished downloads and thumbnails are ignored.
 
 Patterns
 - "Usually" is three times in four, and at least three times.

@@ -61,6 +61,10 @@ them, and `--issue` still checks one.
 It looks at the last 52 past issues that it can read. Files are the same piece if their names match
 once dates, case, punctuation, macrons and extensions are set aside.
 
+Files with exactly the same path within their issues, extension aside, are one piece, even in a week
+when "Service 10.30" looks like a date. That name's dates are read as in the earliest issue that
+counts and has it, or failing that the coming issue.
+
 | A piece | If |
 |-|-|
 | is weekly | it was in three quarters of the last 12 issues |
@@ -120,6 +124,13 @@ NOTES.md has the finer rules.
   passes.
 - A date can't always be told from a number. In the issue of 10 January, "notices 8.1" isn't taken
   for last week's "notices", and "Roster 1 January" and "Roster 2 January" are taken for one piece.
+- How a name was first read is a guess at what it means:
+  - "Service 10.30" is just "service" if the earliest of the 52 issues to have it is 1 November's.
+  - "notices 10-01" keeps its numbers if it first came a week early. If it first came on time, it
+    passes for the notices whenever it comes back, unless it's also last time's copy.
+  - A name that differs at all, even in case, is read afresh.
+  - Names with no words that first came side by side, as "2027-01-10.pdf" and "2027-01-10.mp3" may,
+    are still a piece for each extension.
 - Whether a folder's name has a range of days is a guess:
   - It needs a year besides. "Jan-20-27" is 20 January 2027, and so is "Jan 20 - 27".
   - It has to name its month or be two whole dates, with only a dash or "to" between its ends. So

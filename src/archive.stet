@@ -8,6 +8,7 @@ import ./folders { Custom, Folder }
 import ./history { Fingerprint }
 import ./issues { Contents, File, Issue, Past }
 import ./links { BadLink }
+import ./origins
 import ./pieces { Piece }
 import ./series { Catalog }
 import ./sorting { SortedIssue }
@@ -124,8 +125,8 @@ fn Archive.list_issue(self, dated: Dated, extent: Extent) -> Issue {
     }
 
     for path in @files_below(place, extent) {
-      name = pieces.of_file(path[place.size + 1..], dated.date)
-      files.push(File.new(path, name, @examine(path, file => glance_at(file))))
+      name = path[place.size + 1..]
+      files.push(File.new(path, name, dated.date, @examine(path, file => glance_at(file))))
     }
   }
 
@@ -531,15 +532,16 @@ pub fn Archive.read(self, earlier: [Dated], dated: Dated, today: Date) -> Readin
   var coming = @list_issue(dated, :whole), past = List<Past>()
 
   // This goes around again only if an issue turns out to be unreadable when it's read in full. That
-  // makes room for an older one, and may change what's a series.
+  // makes room for an older one, and may change how a name is read or what's a series.
   loop {
     invariant coming.date == dated.date and are_latest_of(past, earlier)
     invariant has_only_past_evidence(past, today) and readable_in(past) <= 52
 
     past = @list_past(earlier[..earlier.size - past.size], still_wanted(past), today) + past
-    catalog = series.find(past)
+    origins.settle_names(edit past, edit coming)
+    (wanted, catalog) = (still_wanted(past), series.find(past))
     @add_all_digests(edit past, edit coming, catalog)
-    has_all = still_wanted(past) == 0 or past.size == earlier.size
+    has_all = still_wanted(past) == wanted and (wanted == 0 or past.size == earlier.size)
     latest = series.find(past)
     if has_all and latest == catalog {
       proof compared_alike(past, coming, catalog, latest)

@@ -124,6 +124,48 @@ test "a file whose name never changes is the same piece in every issue" (seed: u
   }
 }
 
+// Returns the title of each file of the latest issue, and of any past one that doesn't count.
+fn titles_read() -> List<Text> {
+  reading = read_latest()
+  uncounted = reading.past.filter_map(found => found.uncounted_issue())
+  (uncounted.flat_map(issue => issue.files) + reading.coming.files).map(file => file.title)
+}
+
+test "a name that differs in anything but its extension is read by its own issue's date" {
+  put("2026-01-25/Pages 1-2.txt", "x")
+  name = each("pages 1-2.txt", "Pages 1.2.txt", "Pages 1-2 v2.txt", "final/Pages 1-2.txt")
+  put("2026-02-01/{name}", "x")
+  expect titles_read() == ["pages"]
+}
+
+test "so is a name that's only in issues that don't count" {
+  for folder in ["2026-01-25", "2026-02-01"] {
+    for name in ["Pages 1-2.txt", "Youth/a"] { put("{folder}/{name}", "x") }
+    Fs.denied.push("news/{folder}/Youth")
+  }
+
+  put("2026-02-08/cover", "x")
+  expect titles_read() == ["pages 1 2", "pages", "cover"]
+}
+
+test "files with no words that first came together still go by their extensions" {
+  for folder in ["2026-01-25", "2026-02-01"] {
+    for name in ["2026-01-25.mp3", "2026-01-25.pdf"] { put("{folder}/{name}", name) }
+  }
+
+  expect titles_read() == ["unnamed mp3 file", "unnamed pdf file"]
+}
+
+test "a name isn't read as in an issue that fails when it's read in full" {
+  for folder in ["2026-01-25", "2026-02-01", "2026-02-15"] { put("{folder}/Pages 1-2", "x") }
+  calls_before = each(0..200)
+  Fs.failing_calls = [calls_before]
+  reading = read_latest() catch _ { return }
+  if calls_before == 199 { expect not Fs.failing_calls.is_empty() }  // So no call was left out.
+  expect reading.coming.files[0].title
+    == if reading.past[0].evidence() is none { "pages" } else { "pages 1 2" }
+}
+
 test "a file with only spaces is blank, however it's encoded" {
   utf16: List<u8> = [0xff, 0xfe, ' ', 0]
   big_endian: List<u8> = [0xfe, 0xff, 0, ' ']

@@ -5,9 +5,12 @@ import ./pieces { FileName, Name, Piece }
 
 pub type Contents = blank | unreadable(reason: Text) | bytes(Fingerprint)
 
-// `path` is the file's place in the archive, such as "2027-01-10/sermon.docx".
+// `path` is the file's place in the archive, such as "2027-01-10/Youth/news.docx", and `name` is
+// its place in its issue. The dates in that were read as in the issue of `read_as_of`.
 pub data File {
   path: Text,
+  name: Text,
+  read_as_of: Date,
   piece: Piece,
   title: Text,
   lead: Name?,
@@ -16,9 +19,16 @@ pub data File {
   contents: Contents,
 }
 
-pub fn File.new(path: Str, take name: FileName, take contents: Contents) -> File {
-  FileName { piece, title, lead, bare_lead } = take name
-  File { path, piece, title, lead, bare_lead, extension: pieces.extension_of(path), contents }
+pub fn File.new(path: Str, name: Str, issue: Date, take contents: Contents) -> File {
+  FileName { piece, title, lead, bare_lead } = pieces.of_file(name, issue)
+  extension = pieces.extension_of(path)
+  File { path, name, read_as_of: issue, piece, title, lead, bare_lead, extension, contents }
+}
+
+// Makes the file the piece that `name` is in that issue.
+pub fn File.read_as(edit self, name: Str, issue: Date) {
+  FileName { piece, title, lead, bare_lead } = pieces.of_file(name, issue)
+  self = File { ..self, read_as_of: issue, piece, title, lead, bare_lead }
 }
 
 // Returns the same file, as one of another piece.
@@ -26,6 +36,8 @@ pub fn File.renamed(self, take name: Name) -> File {
   Name { piece, title } = take name
   File {
     path: @path,
+    name: @name,
+    read_as_of: @read_as_of,
     piece,
     title,
     lead: none,

@@ -1465,6 +1465,18 @@ test "a copy doesn't pass because its name looked like a date last week" with sc
   })
 }
 
+test "the 10.30 service is here on 1 November, and a copy is flagged on the 8th" with scenarios {
+  with_tool(() => {
+    for number in 38..=44 {
+      put(sunday(number), "Service 10.30.txt", "{min(number, 43)}")
+    }
+
+    expect run_command("news --issue 2026-11-01").exit_code == 0
+    expect listed_in(run_command("news --issue 2026-11-08").stdout)
+      == [("carried over", "service 10 30")]
+  })
+}
+
 type Habit = weekly | monthly | month_end | now_and_then
 
 fn is_habitual(habit: Habit, date: Date, edit rng: random.Rng) -> Bool {

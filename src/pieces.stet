@@ -110,6 +110,8 @@ fn cut_extension(path: Str) -> (Str, Str) {
   if is_extension { (without_inner_extensions(stem), extension) } else { (path, "") }
 }
 
+pub fn stem_of(path: Str) -> Str { cut_extension(path).0 }
+
 // It's in lower case, and is "" if there's none.
 pub fn extension_of(path: Str) -> Text { cut_extension(path).1.lower_ascii() }
 

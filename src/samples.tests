@@ -2,7 +2,6 @@
 import time { Date }
 import ./history { Fingerprint, Holding, Sighting }
 import ./issues { Contents, File, Issue, Past }
-import ./pieces
 
 // Counts from 4 January 2026. March, May, August and November of that year have five Sundays.
 pub fn sunday(number: Int) -> Date {
@@ -44,7 +43,7 @@ pub fn issue_of(number: Int, files: Str) -> Issue {
     date,
     files: files.words().map(word => {
       (path, some(mark)) = word.cut('=') else panic("a file needs its contents")
-      File.new(path, pieces.of_file(path, date), contents_of(mark))
+      File.new(path, path, date, contents_of(mark))
     }),
   }
 }

@@ -1,0 +1,59 @@
+// Makes a name the same piece in every issue. Whether the figures in "Service 10.30" are a date
+// depends on the week, so each name is read as it was when it first came.
+import time { Date }
+import ./issues { File, Issue, Past }
+import ./pieces
+
+// The first issue to have a name, and that name there with each of its extensions.
+data Origin { date: Date, names: List<Text> }
+
+type Origins { by_stem: Map<Text, Origin> = Map() }
+
+fn Origins.add(edit self, issue: Issue) {
+  for file in issue.files {
+    edit origin =
+      @by_stem.get_or_insert(pieces.stem_of(file.name), Origin { date: issue.date, names: [] })
+    if origin.date == issue.date { origin.names.push(file.name) }
+  }
+}
+
+// Returns the name and the date to read a file by, if it's in the issue of `date`.
+fn Origins.reading_of(self, file: File, date: Date) -> (Text, Date) {
+  origin = @by_stem.get(pieces.stem_of(file.name)) else return (file.name, date)
+
+  // A name with no words goes by its extension, so those that first came together stay apart.
+  at = origin.names.find_where(name => pieces.extension_of(name) == file.extension) else 0
+  (origin.names[at], origin.date)
+}
+
+fn Origins.rename(self, edit issue: Issue) {
+  claim issue.date == old issue.date and issue.files.size == old issue.files.size
+  claim every at, file in issue.files { file.contents == (old issue.files)[at].contents }
+
+  own_date = issue.date
+  for edit file in issue.files {
+    (name, date) = @reading_of(file, own_date)
+    if date != file.read_as_of { file.read_as(name, date) }
+  }
+}
+
+// `past` is oldest first. An issue that doesn't count is never a name's origin.
+pub fn settle_names(edit past: List<Past>, edit coming: Issue) {
+  claim coming.date == old coming.date and past.size == old past.size
+  claim every at, found in past {
+    found.date() == (old past)[at].date()
+      and (found is :listed(_)) == ((old past)[at] is :listed(_))
+      and found.is_readable() == (old past)[at].is_readable()
+  }
+
+  var origins = Origins {}
+  for found in past {
+    if found.evidence() is some(issue) { origins.add(issue) }
+  }
+
+  origins.add(coming)
+  origins.rename(edit coming)
+  for edit found in past {
+    if edit found is :listed(issue) | :uncounted(issue, _) { origins.rename(edit issue) }
+  }
+}
