@@ -129,8 +129,9 @@ Untranslated halves
   monthly pair's week too, and when another of the English files can't be read.
 - One that the checklist calls "Standing" is left alone. One with too few copies to tell isn't.
 - A piece that's the Samoan half of several pairs is compared with each other half in turn.
-- It's listed once, under CARRIED OVER, with no line on how often it changes. Each copied file's
-  line names the first match, in order of path, in the halves that it's a copy of.
+- It's listed once, under UNTRANSLATED, which comes straight after CARRIED OVER and is its word in
+  the checklist. It has no line on how often it changes. Each copied file's line names the first
+  match, in order of path, in the halves that it's a copy of.
 - A piece that's flagged for anything else keeps that entry. So a name that's carried over is still
   listed beside its untranslated series, as an untranslated name is beside a carried-over series.
 - A file in the coming issue is read in full if the other half has one of its size there.

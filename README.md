@@ -81,7 +81,7 @@ flagged beside a new sermon.mp3, and a sermon.jpg that never changes is left alo
 The Samoan half of a pair is the one that's marked Samoan, has the Samoan name, as "lauga" has, or
 whose other half is marked English. It's *untranslated* if it has a file with something in it, and
 each such file is byte for byte the same as one of the other half's in the coming issue. It's then
-listed under CARRIED OVER, unless it's already flagged or is a standing notice:
+listed under UNTRANSLATED, unless it's already flagged or is a standing notice:
 
     2027-01-10/notices SM.txt is byte for byte the same as 2027-01-10/notices EN.txt.
 

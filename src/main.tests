@@ -980,7 +980,7 @@ test "the editor is told when the Samoan is still the English" with scenarios {
       Issue of 1 Feb 2026: 1 piece needs attention.
       Learned from 4 past issues, 4 Jan 2026 to 25 Jan 2026.
 
-      CARRIED OVER
+      UNTRANSLATED
         notices (Samoan)
           2026-02-01/notices SM.txt is byte for byte the same as 2026-02-01/notices EN.txt.
           Weekly: in 4 of the last 4 issues.
@@ -1014,7 +1014,7 @@ test "a half with no mark can be untranslated, and the checklist says so" with s
       Issue of 1 Feb 2026: 2 pieces need attention.
       Learned from 4 past issues, 4 Jan 2026 to 25 Jan 2026.
 
-      CARRIED OVER
+      UNTRANSLATED
         lauga
           2026-02-01/lauga.txt is byte for byte the same as 2026-02-01/sermon.txt.
           Weekly: in 4 of the last 4 issues.
@@ -1025,11 +1025,11 @@ test "a half with no mark can be untranslated, and the checklist says so" with s
           Pairs with roster (English), which is here: together in 4 of the last 4 issues with either.
 
       CHECKLIST
-        lauga: CARRIED OVER
+        lauga: UNTRANSLATED
           Weekly: in 4 of the last 4 issues.
           Pairs with sermon, which is here: together in 4 of the last 4 issues with either.
           Normally changes: it changed 3 of the last 3 times.
-        roster: CARRIED OVER
+        roster: UNTRANSLATED
           Weekly: in 4 of the last 4 issues.
           Pairs with roster (English), which is here: together in 4 of the last 4 issues with either.
           Normally changes: it changed 3 of the last 3 times.
@@ -1068,7 +1068,7 @@ test "an untranslated series is listed once" with scenarios {
       Issue of 1 Feb 2026: 1 piece needs attention.
       Learned from 4 past issues, 4 Jan 2026 to 25 Jan 2026.
 
-      CARRIED OVER
+      UNTRANSLATED
         sermon (Samoan)
           2026-02-01/Sermon SM - Filemu.txt is byte for byte the same as 2026-02-01/Sermon - Peace EN.txt.
           Weekly: in 4 of the last 4 issues.
@@ -1092,7 +1092,7 @@ test "a copy names its first match, and an empty file beside it has its usual li
       Issue of 1 Feb 2026: 1 piece needs attention.
       Learned from 4 past issues, 4 Jan 2026 to 25 Jan 2026.
 
-      CARRIED OVER
+      UNTRANSLATED
         notices (Samoan)
           2026-02-01/Samoan/notices.rtf has nothing in it.
           2026-02-01/Samoan/notices.txt is byte for byte the same as 2026-02-01/English/notices.md.
@@ -1189,16 +1189,18 @@ test "a name that's carried over keeps its entry beside its untranslated series"
       Learned from 4 past issues, 4 Jan 2026 to 25 Jan 2026.
 
       CARRIED OVER
+        sermon ata (Samoan)
+          2026-02-01/Sermon SM - Ata.txt is byte for byte the same as on 25 Jan 2026.
+          Normally changes: it changed 1 of the last 1 time.
+          Occasional: in 2 of the last 4 issues.
+
+      UNTRANSLATED
         sermon (Samoan)
           2026-02-01/Sermon SM - Ata.txt is byte for byte the same as 2026-02-01/Sermon - Slides EN.txt.
           2026-02-01/Sermon SM - Filemu.txt is byte for byte the same as 2026-02-01/Sermon - Peace EN.txt.
           Weekly: in 4 of the last 4 issues.
           Its name varies.
           Pairs with sermon (English), which is here: together in 4 of the last 4 issues with either.
-        sermon ata (Samoan)
-          2026-02-01/Sermon SM - Ata.txt is byte for byte the same as on 25 Jan 2026.
-          Normally changes: it changed 1 of the last 1 time.
-          Occasional: in 2 of the last 4 issues.
 
       """
     expect run_command("news --issue 2026-02-01") == CommandResult { exit_code: 1, stdout }

@@ -70,7 +70,8 @@ pub fn verdict(past: [Week], now: Week, half: Int) -> Text {
 
   is_standing = copies.size > 1 and lead <= 0
   is_untranslated = half == 1 and is_pair(past) and mark == now.marks[0] and not is_standing
-  if (lead > 0 and copies.last() == mark) or is_untranslated { "carried over" } else { "" }
+  if lead > 0 and copies.last() == mark { return "carried over" }
+  if is_untranslated { "untranslated" } else { "" }
 }
 
 // One issue's files of a piece, with a mark for each extension.
@@ -260,7 +261,6 @@ pub fn listed(folders: [Folder]) -> List<(Text, Text)> {
     is_told = not own.is_empty()
       and own.all(groups => groups is [_, series] and lack_of(all, series) == lack)
     if lack == "" or is_told { return none }
-    heading: Text = if lack == "untranslated" { "carried over" } else { lack }
-    (heading, "{group.words} {["(English)", "(Samoan)"][group.half]}")
+    (lack, "{group.words} {["(English)", "(Samoan)"][group.half]}")
   })
 }

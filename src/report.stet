@@ -11,6 +11,7 @@ table Section  | heading: Str {
   absent       | "ABSENT"
   empty        | "EMPTY"
   carried_over | "CARRIED OVER"
+  untranslated | "UNTRANSLATED"
   unreadable   | "CAN'T BE READ"
 }
 
@@ -19,7 +20,7 @@ table section_of(lack: Lack) -> Section {
   :empty                  => :empty
   :carried_over(_)        => :carried_over
   :partly_carried_over(_) => :carried_over
-  :untranslated(_)        => :carried_over
+  :untranslated(_)        => :untranslated
   :unreadable             => :unreadable
 }
 
@@ -27,50 +28,41 @@ fn is_under(section: Section, entry: Entry) -> Bool {
   entry.lack is some(lack) and section_of(lack) == section
 }
 
-// An entry tells of copies of the English or of old copies, never both. So neither kind of mention
-// stands in for the other.
-data Mention { path: Text, is_untranslated: Bool }
-
-fn mention_of(file: File, entry: Entry) -> Mention {
-  Mention { path: file.path, is_untranslated: entry.lack is some(:untranslated(_)) }
-}
-
-spec fn is_in_series(mention: Mention, entries: [Entry]) -> Bool {
+spec fn is_in_series(path: Str, entries: [Entry]) -> Bool {
   any entry in entries {
-    entry.piece.is_series and any file in entry.files { mention_of(file, entry) == mention }
+    entry.piece.is_series and any file in entry.files { file.path == path }
   }
 }
 
-fn mentions_in_series(entries: [Entry]) -> Set<Mention> {
-  claim every mention in result { is_in_series(mention, entries) }
+fn paths_in_series(entries: [Entry]) -> Set<Text> {
+  claim every path in result { is_in_series(path, entries) }
 
-  var mentions = Set<Mention>()
+  var paths = Set<Text>()
   for entry in entries {
     if not entry.piece.is_series { continue }
-    for file in entry.files { mentions.add(mention_of(file, entry)) }
+    for file in entry.files { paths.add(file.path) }
   }
 
-  mentions
+  paths
 }
 
-// A name is left out if a series that's listed here mentions each of its files as it would.
+// A name is left out if each of its files is in a series that's listed here.
 fn listed_under(section: Section, entries: [Entry]) -> List<Entry> {
   claim every entry in result { entries.has(entry) and is_under(section, entry) }
 
   // A series hides nothing: whatever is flagged is listed, or each of its files is, under a series.
   claim every entry in entries {
     if is_under(section, entry) and not result.has(entry) {
-      not entry.files.is_empty()
-        and every file in entry.files { is_in_series(mention_of(file, entry), result) }
+      not entry.files.is_empty() and every file in entry.files { is_in_series(file.path, result) }
     }
   }
 
   flagged = entries.filter(entry => is_under(section, entry))
-  told = mentions_in_series(flagged)
+  told = paths_in_series(flagged)
   flagged.filter(entry => {
     entry.piece.is_series
       or entry.files.is_empty()
-      or entry.files.any(file => not told.has(mention_of(file, entry)))
+      or entry.files.any(file => not told.has(file.path))
   })
 }
 

@@ -67,8 +67,6 @@ pub fn judge(past: [Sighting], files: [File], english: [List<File>]) -> Lack? {
   }
 
   copied = english.filter(half => is_copy(files, half))
-
-  // An untranslated half is listed as carried over, which a standing notice never is.
   if copied.is_empty() or is_standing(past) { return none }
   :untranslated(copied.flat_map(half => half))
 }
