@@ -1479,6 +1479,41 @@ test "the 10.30 service is here on 1 November, and a copy is flagged on the 8th"
   })
 }
 
+test "the English is copied over a standing notice, beside one that's bilingual" with scenarios {
+  with_tool(() => {
+    put_january(["sermon.txt"])
+    for number in 0..=4 {
+      for half in ["EN", "SM"] {
+        put(sunday(number), "welcome {half}.txt", "Welcome. Afio mai.\n")
+      }
+
+      put(sunday(number), "hall EN.txt", "Ask the deacon\n")
+      put(sunday(number), "hall SM.txt", "Fesili i le tiakono\n")
+    }
+
+    put(sunday(4), "hall SM.txt", "Ask the deacon\n")
+    put(sunday(4), "sermon.txt", "sermon.txt of 2026-01-25\n")
+    stdout = """
+      Issue of 1 Feb 2026: 2 pieces need attention.
+      Learned from 4 past issues, 4 Jan 2026 to 25 Jan 2026.
+
+      CARRIED OVER
+        sermon
+          2026-02-01/sermon.txt is byte for byte the same as on 25 Jan 2026.
+          Normally changes: it changed 3 of the last 3 times.
+          Weekly: in 4 of the last 4 issues.
+
+      UNTRANSLATED
+        hall (Samoan)
+          2026-02-01/hall SM.txt is byte for byte the same as 2026-02-01/hall EN.txt.
+          Weekly: in 4 of the last 4 issues.
+          Pairs with hall (English), which is here: together in 4 of the last 4 issues with either.
+
+      """
+    expect run_command("news --issue 2026-02-01") == CommandResult { exit_code: 1, stdout }
+  })
+}
+
 type Habit = weekly | monthly | month_end | now_and_then
 
 fn is_habitual(habit: Habit, date: Date, edit rng: random.Rng) -> Bool {
