@@ -68,8 +68,8 @@ pub fn verdict(past: [Week], now: Week, half: Int) -> Text {
     lead += if copies[at] == copies[at - 1] { -1 } else { 1 }
   }
 
-  is_standing = copies.size > 1 and lead <= 0
-  is_untranslated = half == 1 and is_pair(past) and mark == now.marks[0] and not is_standing
+  is_excused = copies.size > 1 and lead <= 0 and copies.last() == mark
+  is_untranslated = half == 1 and is_pair(past) and mark == now.marks[0] and not is_excused
   if lead > 0 and copies.last() == mark { return "carried over" }
   if is_untranslated { "untranslated" } else { "" }
 }
@@ -218,9 +218,11 @@ fn partners_of(all: [Placed], group: Group) -> List<Group> {
 fn is_still_english(all: [Placed], group: Group) -> Bool {
   (past, now) = (counted(all), all[all.size - 1])
   bundles = past.map(each => each.bundle(group))
+  is_new = bundles.last_where(then => then.is_whole()) is some(last)
+    and not now.bundle(group).is_within(last)
   group.half == 1
     and now.bundle(group).is_whole()
-    and (normally_changes(bundles) or changes(bundles).is_empty())
+    and (normally_changes(bundles) or changes(bundles).is_empty() or is_new)
     and partners_of(all, group).any(other => {
       is_pair(weeks_of(past, group, other)) and now.bundle(group).is_within(now.bundle(other))
     })

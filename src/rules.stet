@@ -112,6 +112,13 @@ pub spec fn is_standing(past: [Sighting]) -> Bool {
   copies(past).size >= 2 and not normally_changes(copies(past))
 }
 
+// It's a standing notice, and had all that's in `now` last time.
+pub spec fn is_unchanged_notice(past: [Sighting], now: Holding) -> Bool {
+  is_standing(past)
+    and past.last_where(issue => issue.holding is :filled(_)) is some(last)
+    and has_all_of(last.holding, now)
+}
+
 pub spec fn is_oldest_first(issues: [Sighting]) -> Bool {
   every at in 0..issues.size {
     every earlier in 0..at { issues[earlier].date.is_before(issues[at].date) }

@@ -522,17 +522,19 @@ pub proof fn untranslated_hides_nothing(entry: Entry, date: Date) {
     entry.uncounted,
   )
   spec otherwise = whole else lacks.judge_formats(entry.past, entry.formats)
+  spec is_excused = rules.is_unchanged_notice(entry.past, issues.holding(entry.files))
 
   // Whatever else a piece is flagged for, it keeps that verdict. So does one that isn't a copy.
   claim if otherwise is not none or not entry.is_still_english() { entry.lack == otherwise }
   claim if translations.judge(entry.past, entry.files, entry.english) returns _ {
     (entry.lack is some(:untranslated(_)))
-      == (otherwise is none and entry.is_still_english() and not rules.is_standing(entry.past))
+      == (otherwise is none and entry.is_still_english() and not is_excused)
   }
 
-  // A standing notice is never called carried over, in any way.
+  // A standing notice is never called carried over, nor untranslated while it stays as it was.
+  claim if is_excused { entry.lack is not some(:untranslated(_)) }
   claim if rules.is_standing(entry.past) {
-    entry.lack is none | some(:absent | :empty | :unreadable)
+    entry.lack is none | some(:absent | :empty | :untranslated(_) | :unreadable)
   }
 }
 

@@ -57,7 +57,8 @@ fn is_standing(past: [Sighting]) -> Bool {
 // `english` has those of each of its English halves.
 pub fn judge(past: [Sighting], files: [File], english: [List<File>]) -> Lack? {
   claim (result is not none)
-    == (not rules.is_standing(past) and any half in english { is_all_from(files, half) })
+    == (not rules.is_unchanged_notice(past, issues.holding(files))
+      and any half in english { is_all_from(files, half) })
 
   // Each file that has something in it has a match to name, and only the English can be named.
   claim if result is some(lack) {
