@@ -1,14 +1,7 @@
 # Notes
 
 ## Open questions
-1. **Should a standing notice be flagged when its Samoan is the same as its English?** It isn't.
-   Untranslated halves go under CARRIED OVER, and rule 3 says that a standing notice never does. So
-   a bilingual notice that's kept under both names passes. But so does a Samoan notice that seldom
-   changes, in the week that the English is copied over it. To catch that, rule 3 needs an
-   exception, or untranslated halves need a heading of their own.
-2. **Which is the Samoan half when both have the Samoan name?** The marks decide, so a pair has just
-   one. It's "lauga SM" beside "lauga" or "lauga EN", and "lauga" beside "lauga EN".
-3. **Are "2027-01-10.pdf" and "2027-01-10.mp3" one piece?** Their paths are the same, extension
+1. **Are "2027-01-10.pdf" and "2027-01-10.mp3" one piece?** Their paths are the same, extension
    aside, but they're still two. Only its extension ties such a file to last week's, so as one piece
    a weekly PDF could be absent or stale unremarked, against rules 1 and 2.
 
@@ -124,16 +117,20 @@ Series
 Untranslated halves
 - The Samoan half of a pair is the one that's marked Samoan, has the Samoan name, or whose other
   half is marked English. It may be a series.
+- Where both have the Samoan name, the marks decide, so a pair has just one Samoan half. It's "lauga
+  SM" beside "lauga" or "lauga EN", and "lauga" beside "lauga EN".
 - It's untranslated if it has a file with something in it in the coming issue, and every such file
   is byte for byte one of the other half's there, whatever their extensions. That holds outside a
   monthly pair's week too, and when another of the English files can't be read.
-- One that the checklist calls "Standing" is left alone. One with too few copies to tell isn't.
+- One that the checklist calls "Standing" is excused only if each of its files that has something in
+  it is byte for byte one that it had last time. A copy in an issue that doesn't count is no excuse,
+  and a half with too few copies to be standing has none.
 - A piece that's the Samoan half of several pairs is compared with each other half in turn.
 - It's listed once, under UNTRANSLATED, which comes straight after CARRIED OVER and is its word in
   the checklist. It has no line on how often it changes. Each copied file's line names the first
   match, in order of path, in the halves that it's a copy of.
 - A piece that's flagged for anything else keeps that entry. So a name that's carried over is still
-  listed beside its untranslated series, as an untranslated name is beside a carried-over series.
+  listed if its series is untranslated, as an untranslated name is if its series is carried over.
 - A file in the coming issue is read in full if the other half has one of its size there.
 
 Near misses

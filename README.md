@@ -81,9 +81,12 @@ flagged beside a new sermon.mp3, and a sermon.jpg that never changes is left alo
 The Samoan half of a pair is the one that's marked Samoan, has the Samoan name, as "lauga" has, or
 whose other half is marked English. It's *untranslated* if it has a file with something in it, and
 each such file is byte for byte the same as one of the other half's in the coming issue. It's then
-listed under UNTRANSLATED, unless it's already flagged or is a standing notice:
+listed under UNTRANSLATED, unless it's already flagged:
 
     2027-01-10/notices SM.txt is byte for byte the same as 2027-01-10/notices EN.txt.
+
+A standing notice is excused only if it had each of those files last time. So a bilingual notice
+that's kept under both names passes, except in a week when it changes.
 
 A name that's neither weekly nor monthly is *loose*, even if it's half of a pair. Its *lead* is its
 words up to the first "(", " - " or " – " that follows one. But it goes on while the file's own words
@@ -113,8 +116,8 @@ NOTES.md has the finer rules.
 - It doesn't look inside documents, so a Word file or a PDF with a blank page isn't seen as empty.
 - A copy of the English that's been edited or saved again may pass for a translation. So does an
   exact copy beside any Samoan file that the English half doesn't have.
-- A Samoan half that the checklist calls "Standing" is never called untranslated, even in a week
-  when the English has been copied over it.
+- If the English is copied over a standing Samoan notice and left there, it's flagged only in the
+  first week. After that, it's taken for a bilingual notice.
 - With two or three copies to go by, a corrected notice can be called carried over, and a sermon
   that was repeated can pass as a standing notice. A notice whose PDF comes every other week can be
   taken to change.
@@ -237,13 +240,14 @@ piece's verdict, and at whether the issue passes. They're about runs that finish
 
 **Untranslated**
 - A piece is called untranslated just if it's the Samoan half of a pair, has something in it, has
-  nothing that the other half doesn't, isn't flagged for anything else and isn't a standing notice.
-  Where the halves' marks differ, they decide which is the Samoan. Telling it by a name such as
-  "lauga" is only tested.
+  nothing that the other half doesn't, isn't flagged for anything else, and isn't a standing notice
+  whose last past copy that can be read in full had all of it. Where the halves' marks differ, they
+  decide which is the Samoan. Telling it by a name such as "lauga" is only tested.
 - A piece that's flagged for anything else keeps that verdict. That a carried-over name is still
-  listed beside its untranslated series is only tested.
+  listed when its series is untranslated is only tested.
 - A standing notice, which has two past copies or more and doesn't normally change, is never called
-  carried over or untranslated itself. Its file can still be listed under a series that is.
+  carried over itself, nor untranslated while it stays as it was. Its file can still be listed under
+  a series that is.
 - Files of the two halves that have one size in the coming issue both have digests. A copy is only
   matched with a file of its size and digest. That the file that's named is the other half's, and
   is the first to match, is only tested.

@@ -256,10 +256,29 @@ test "a half of several pairs is compared with each other half in turn" {
   ).is_empty()
 }
 
-test "a standing notice is left alone, even if it's the same as the English" {
-  usual = each("hall_en=a hall_sm=a", "hall_en=a hall_sm=b")
-  expect lacks_of([usual, usual, usual, each("hall_en=a hall_sm=a", "hall_en=c hall_sm=c")])
-    .is_empty()
+test "a standing notice that's the same as the English passes, except in a week when it changes" {
+  (usual, now) = (each("a", "b"), each("a", "c"))
+  before = "hall_en=a hall_sm={usual}"
+  found = lacks_of([before, before, before, "hall_en={now} hall_sm={now}"])
+  if now == usual {
+    expect found.is_empty()
+  } else {
+    expect found is [("hall (Samoan)", :untranslated(_))]
+  }
+}
+
+test "a standing half is excused just if it had each of its filled files last time" {
+  usual = "hall_en.txt=a hall_sm.txt=a"
+  (last, now, is_excused) = each(
+    (usual, "hall_sm.rtf=a hall_sm.pdf=", true),
+    (usual, "hall_sm.txt=a hall_sm.pdf=b", false),
+    ("hall_en.txt=a hall_sm.txt=a hall_sm.pdf=c", "hall_sm.txt=a", true),
+    ("hall_en.txt=a hall_sm.txt=c", "hall_sm.txt=a", false),
+    ("hall_en.txt=a hall_sm.txt=?", "hall_sm.txt=a", true),
+    ("~hall_en.txt=b hall_sm.txt=b", "hall_sm.txt=b", false),
+  )
+  found = lacks_of([usual, usual, usual, last, "hall_en.txt=a hall_en.pdf=b {now}"])
+  expect found.map(((_, lack)) => lack is :untranslated(_)) == if is_excused { [] } else { [true] }
 }
 
 test "a half with too few copies to be a standing notice can be untranslated" {

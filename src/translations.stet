@@ -1,5 +1,5 @@
 // Finds the Samoan halves of pairs that are still copies of the English.
-import ./history { Sighting }
+import ./history { Holding, Sighting }
 import ./issues { File }
 import ./lacks { Lack }
 import ./pieces { Piece }
@@ -46,11 +46,14 @@ fn is_copy(samoan: [File], english: [File]) -> Bool {
     and samoan.all(file => file.contents is :blank or english.any(other => file.is_same_as(other)))
 }
 
-fn is_standing(past: [Sighting]) -> Bool {
-  claim result == rules.is_standing(past)
+// Such a notice may be bilingual, and kept under both names.
+fn is_unchanged_notice(past: [Sighting], now: Holding) -> Bool {
+  claim result == rules.is_unchanged_notice(past, now)
 
+  :filled(files) = now else return false
+  last = past.last_where(then => then.holding is :filled(_)) else return false
   changes = lacks.changes_in(past)
-  changes.chances > 0 and not changes.is_majority()
+  changes.chances > 0 and not changes.is_majority() and last.holding.has_all(files)
 }
 
 // Judges a piece that has passed every other check. `files` are its own in the coming issue, and
@@ -68,7 +71,7 @@ pub fn judge(past: [Sighting], files: [File], english: [List<File>]) -> Lack? {
   }
 
   copied = english.filter(half => is_copy(files, half))
-  if copied.is_empty() or is_standing(past) { return none }
+  if copied.is_empty() or is_unchanged_notice(past, issues.holding(files)) { return none }
   :untranslated(copied.flat_map(half => half))
 }
 
