@@ -1514,6 +1514,27 @@ test "the English is copied over a standing notice, beside one that's bilingual"
   })
 }
 
+test "a file of no-break spaces is empty, unless it has something else too" with scenarios {
+  with_tool(() => {
+    put_january(["hymns.txt", "notices.txt", "sermon.txt"])
+    put(sunday(4), "hymns.txt", "\u{a0} \u{a0}\n")
+    put(sunday(4), "notices.txt", "\u{a0}»\n")
+    put(sunday(4), "sermon.txt", "\u{a0}Hope\n")
+    stdout = """
+      Issue of 1 Feb 2026: 1 piece needs attention.
+      Learned from 4 past issues, 4 Jan 2026 to 25 Jan 2026.
+
+      EMPTY
+        hymns
+          2026-02-01/hymns.txt has nothing in it.
+          Weekly: in 4 of the last 4 issues.
+          Last seen as 2026-01-25/hymns.txt.
+
+      """
+    expect run_command("news --issue 2026-02-01") == CommandResult { exit_code: 1, stdout }
+  })
+}
+
 type Habit = weekly | monthly | month_end | now_and_then
 
 fn is_habitual(habit: Habit, date: Date, edit rng: random.Rng) -> Bool {
