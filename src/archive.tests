@@ -174,6 +174,42 @@ test "a file with only spaces is blank, however it's encoded" {
   expect read_latest().coming.files[0].contents == :blank
 }
 
+// Each of these has a byte of some space, in UTF-8 or in UTF-16.
+const lookalikes = ['à', 'Â', '»', '†', '\u{909}', '\u{a20}', '\u{a0c2}', '\u{c2a0}']
+
+test "a file is blank just if it has no visible character" (seed: u32) {
+  var rng = random.new(seed)
+  (encoding, is_blank) = (each("UTF-8", "UTF-16LE", "UTF-16BE"), each(true, false))
+  spaces: Str = if encoding == "UTF-8" { " \t\r\n\u{0}\u{a0}" } else { " \t\r\n\u{0}" }
+  var chars = List.filled_by(rng.below(6), _ => spaces.char_list()[rng.below(spaces.char_count())])
+  if not is_blank {
+    chars.insert(rng.below(chars.size + 1), lookalikes[rng.below(lookalikes.size)])
+  }
+
+  if encoding != "UTF-8" or rng.below(2) == 0 { chars.insert(0, '\u{feff}') }
+  put("2027-01-10/a", chars.flat_map(char => match encoding {
+    "UTF-8" => concat(["{char}"])
+    "UTF-16LE" => concat([u16(Int(char)).le_bytes()])
+    else => concat([u16(Int(char)).be_bytes()])
+  }))
+
+  expect (chars, read_latest().coming.files[0].contents == :blank) == (chars, is_blank)
+}
+
+test "a no-break space is blank and half of one isn't, wherever a read happens to end" {
+  endings: List<List<u8>> = [
+    [0xc2, 0xa0],
+    [0xc2],
+    [0xa0],
+    [0xc2, ' '],
+    [0xc2, ' ', 0xa0],
+    [0xc2, 0xbb],
+  ]
+  ending = endings[each(0..endings.size)]
+  put("2027-01-10/a", concat([" ".repeat((1 << each(0..=20)) - 1), ending]))
+  expect (read_latest().coming.files[0].contents == :blank) == (ending == endings[0])
+}
+
 test "a file that only begins with spaces isn't blank" {
   put("2027-01-10/a", " ".repeat(300_000) + "x")
   expect read_latest().coming.files[0].contents is :bytes(_)
