@@ -142,7 +142,8 @@ Near misses
   run together. The piece is still absent.
 
 Contents
-- Empty means no bytes, or only spaces, line breaks, zeros and a byte-order mark.
+- Empty means no bytes, or only spaces, line breaks, zeros and a byte-order mark. A no-break space
+  in UTF-8 is a space. A file with any visible character is never empty.
 - An empty file is flagged whether or not it was expected, unless it's a monthly piece outside its
   week. In a past issue, it counts as not having come.
 - A file that can't be read is flagged in the coming issue. In a past one it counts as having come,

@@ -114,6 +114,8 @@ NOTES.md has the finer rules.
 - It knows the languages and the months only by the word lists in src/pieces.stet and
   src/dates.stet. No Samoan speaker has checked those lists.
 - It doesn't look inside documents, so a Word file or a PDF with a blank page isn't seen as empty.
+- A no-break space counts as a space only in UTF-8. In another encoding it passes for text, as do
+  most other invisible characters. A file is taken for UTF-16 only if it has a byte-order mark.
 - A copy of the English that's been edited or saved again may pass for a translation. So does an
   exact copy beside any Samoan file that the English half doesn't have.
 - If the English is copied over a standing Samoan notice and left there, it's flagged only in the

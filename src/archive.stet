@@ -3,6 +3,7 @@
 import io
 import sha256 { Sha256 }
 import time { Date }
+import ./blanks
 import ./dates
 import ./folders { Custom, Folder }
 import ./history { Fingerprint }
@@ -150,27 +151,14 @@ fn Archive.examine(self, path: Str, inspect: fn(io.File) -> Contents fails io.Er
   }
 }
 
-// Reads only as far as the first byte that isn't blank.
+// Reads only as far as the first character that isn't blank.
 fn glance_at(file: io.File) -> Contents {
-  var at: Size = 0, is_start = true
+  var at: Size = 0, scan = blanks.Scan.new()
   while file.next_at(edit at) is some(chunk) {
-    text = if is_start { without_byte_order_mark(chunk) } else { chunk[..] }
-    if not text.all(byte => is_blank(byte)) { return :bytes(Fingerprint { size: file.size() }) }
-    is_start = false
+    if not scan.accepts(chunk) { return :bytes(Fingerprint { size: file.size() }) }
   }
 
-  :blank
-}
-
-// Zeros are half of each space in UTF-16, and all that's left of some failed copies.
-fn is_blank(byte: u8) -> Bool { byte is 0 | ' ' | '\t' | '\r' | '\n' }
-
-fn without_byte_order_mark(text: [u8]) -> [u8] {
-  match text {
-    [0xef, 0xbb, 0xbf, ..] => text[3..]
-    [0xff, 0xfe, ..] | [0xfe, 0xff, ..] => text[2..]
-    else => text
-  }
+  if scan.accepts_end() { :blank } else { :bytes(Fingerprint { size: file.size() }) }
 }
 
 // `seen` is from an earlier glance. A file that's been emptied since would pass for new work.
