@@ -25,9 +25,9 @@ pub fn File.new(path: Str, name: Str, issue: Date, take contents: Contents) -> F
   File { path, name, read_as_of: issue, piece, title, lead, bare_lead, extension, contents }
 }
 
-// Makes the file the piece that `name` is in that issue.
-pub fn File.read_as(edit self, name: Str, issue: Date) {
-  FileName { piece, title, lead, bare_lead } = pieces.of_file(name, issue)
+// `reading` is the file's name as it's read in that issue.
+pub fn File.read_as(edit self, take reading: FileName, issue: Date) {
+  FileName { piece, title, lead, bare_lead } = take reading
   self = File { ..self, read_as_of: issue, piece, title, lead, bare_lead }
 }
 

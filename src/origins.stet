@@ -2,12 +2,13 @@
 // depends on the week, so each name is read as it was when it first came.
 import time { Date }
 import ./issues { File, Issue, Past }
-import ./pieces
+import ./pieces { FileName }
 
 // The first issue to have a name, and that name there with each of its extensions.
 data Origin { date: Date, names: List<Text> }
 
-type Origins { by_stem: Map<Text, Origin> = Map() }
+// `readings` saves reading a weekly name again for each issue.
+type Origins { by_stem: Map<Text, Origin> = Map(), readings: Map<(Text, Date), FileName> = Map() }
 
 fn Origins.add(edit self, issue: Issue) {
   for file in issue.files {
@@ -18,7 +19,7 @@ fn Origins.add(edit self, issue: Issue) {
 }
 
 // Returns the name and the date to read a file by, if it's in the issue of `date`.
-fn Origins.reading_of(self, file: File, date: Date) -> (Text, Date) {
+fn Origins.source_of(self, file: File, date: Date) -> (Text, Date) {
   origin = @by_stem.get(pieces.stem_of(file.name)) else return (file.name, date)
 
   // A name with no words goes by its extension, so those that first came together stay apart.
@@ -26,14 +27,16 @@ fn Origins.reading_of(self, file: File, date: Date) -> (Text, Date) {
   (origin.names[at], origin.date)
 }
 
-fn Origins.rename(self, edit issue: Issue) {
+fn Origins.rename(edit self, edit issue: Issue) {
   claim issue.date == old issue.date and issue.files.size == old issue.files.size
   claim every at, file in issue.files { file.contents == (old issue.files)[at].contents }
 
   own_date = issue.date
   for edit file in issue.files {
-    (name, date) = @reading_of(file, own_date)
-    if date != file.read_as_of { file.read_as(name, date) }
+    (name, date) = @source_of(file, own_date)
+    if date == file.read_as_of { continue }
+    reading = @readings.get_or_insert_by((name, date), () => pieces.of_file(name, date))
+    file.read_as(reading, date)
   }
 }
 
