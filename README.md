@@ -189,7 +189,8 @@ piece's verdict, and at whether the issue passes. They're about runs that finish
 - It goes back through the folders that it's given, skipping none, until it has 52 issues that count
   or there are no more. One that's dated today or later never counts.
 - An issue that doesn't count never changes which pieces are absent or empty, their histories, their
-  pairs or where they were last seen. Nor does it change what's a series.
+  pairs or where they were last seen. Nor does it change what's a series. That it has no say in how
+  a name is read, and that a name is the same piece in every issue, are only tested.
 - A past folder that can't be listed at all, has no files or has none that can be read changes
   nothing in the survey of the others.
 - Every other past issue counts, unless it's left out for a link or a locked subfolder. This rule

@@ -158,8 +158,8 @@ fn is_paired(piece: Piece, past: [SortedIssue]) -> Bool {
   })
 }
 
-// Returns a catalog that has no series yet.
 fn Catalog.of_names(past: [SortedIssue]) -> Catalog {
+  claim every lead: Piece { not result.is_series_lead(lead) }
   claim every name: Piece {
     result.is_loose(name) != rules.is_weekly_or_monthly(history_of(name, past))
   }
