@@ -1588,7 +1588,7 @@ test "the report agrees with a plain model" (seed: u32, habit: Habit) with scena
     var rng = random.new(seed), past = List<Week>()
     (weeks, slips_in, versions) = (1 + rng.below(65), 3 + rng.below(20), 1 + rng.below(4))
     for number in 0..=weeks {
-      date = sunday(number)
+      date = sunday(next_sunday - 65 + number)  // So every issue before the last is past.
       is_due = is_habitual(habit, date, edit rng)
       slips = if number == weeks { 2 } else { slips_in }
       english = next_mark(is_due, slips, versions, edit rng)
