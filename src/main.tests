@@ -1,43 +1,15 @@
 // These tests run the real main on a simulated machine.
-import file_details
 import random
 import sim
-import server/scenarios { CommandResult, main_host, run_command, start_command, write_file }
+import server/scenarios { CommandResult, run_command, start_command, write_file }
+import ./end_to_end/helpers {
+  deny, heading_over, learned_from_january, link, listed_in, lock, next_sunday, no_sermon,
+  none_coming, put, put_in_turn, put_january, put_mark, put_new, put_quarter, put_welcomes, refusal,
+}
 import ./model { Bundle, Folder, Titled, Week }
 import ./samples { sunday }
 
 fn with_tool(scene: fn()) { scenarios.run(main, autostart: false, scene) }
-
-fn put(date: Date, name: Str, contents: Str) { write_file("news/{date}/{name}", contents) }
-
-fn deny(path: Str) {
-  main_host().edit_disk(disk => disk.denied.push("news/{path}"))
-}
-
-// Unlike `deny`, this leaves a file that can still be listed.
-fn lock(date: Date, name: Str) {
-  folder: Path = "news/{date}"
-  path = folder.inside(name) else panic("it's in the issue")
-  main_host().edit_disk(disk => {
-    with Fs, Disk, FileInfo, FileControl = edit disk {
-      file_details.chmod(path, 0) catch e { panic("can't lock it: {e}") }
-    }
-  })
-}
-
-// Writes the 13 issues of January to March 2026. The coming one is on 5 April.
-fn put_quarter() {
-  for number in 0..13 {
-    date = sunday(number)
-    put(date, "Sermon {date}.docx", "sermon {number}")
-    put(date, "hymns.txt", "hymns {number}")
-    put(date, "Hall hire.pdf", "ask the deacon")
-    if number != 7 { put(date, "youth news.txt", "youth {number}") }
-    if date.day <= 7 {
-      put(date, "Birthdays {time.month_names[date.month - 1]}.txt", "{number}")
-    }
-  }
-}
 
 test "the editor is told what's absent, empty and carried over, and why" with scenarios {
   with_tool(() => {
@@ -307,10 +279,6 @@ test "a sermon that a volunteer empties during the survey is still flagged" with
   })
 }
 
-fn refusal(message: Str) -> CommandResult {
-  CommandResult { exit_code: 2, stderr: "lacks: {message}\n" }
-}
-
 test "with no issue to check, it says why" with scenarios {
   with_tool(() => {
     put_quarter()
@@ -332,20 +300,6 @@ test "a reader that goes away ends the tool with 141" with scenarios {
   })
 }
 
-// Writes files whose bytes are in no other folder.
-fn put_new(folder: Str, names: [Str]) {
-  for name in names { write_file("news/{folder}/{name}", "{name} of {folder}\n") }
-}
-
-// Writes the four issues of January 2026.
-fn put_january(names: [Str]) {
-  for number in 0..4 { put_new("{sunday(number)}", names) }
-}
-
-fn none_coming(latest: Date) -> CommandResult {
-  refusal("no folder is dated today or later. To check the latest, give --issue {latest}")
-}
-
 test "last week's issue doesn't pass for this week's, which has no folder" with scenarios {
   with_tool(() => {
     put_january(["sermon.txt", "welcome.txt"])
@@ -361,7 +315,7 @@ test "last week's sermon.txt is carried over beside a new sermon.mp3" with scena
     for number in 0..=4 { put(sunday(number), "sermon.jpg", "the pulpit\n") }
     passed = """
       Issue of 1 Feb 2026: nothing is lacking.
-      Learned from 4 past issues, 4 Jan 2026 to 25 Jan 2026.
+      {learned_from_january}
 
       """
     expect run_command("news --issue 2026-02-01") == CommandResult { stdout: passed }
@@ -369,7 +323,7 @@ test "last week's sermon.txt is carried over beside a new sermon.mp3" with scena
     put(sunday(4), "sermon.txt", "sermon.txt of 2026-01-25\n")
     stdout = """
       Issue of 1 Feb 2026: 1 piece needs attention.
-      Learned from 4 past issues, 4 Jan 2026 to 25 Jan 2026.
+      {learned_from_january}
 
       CARRIED OVER
         sermon
@@ -382,24 +336,6 @@ test "last week's sermon.txt is carried over beside a new sermon.mp3" with scena
       """
     expect run_command("news --issue 2026-02-01") == CommandResult { exit_code: 1, stdout }
   })
-}
-
-// The report on an issue that has no sermon, though all of January's had.
-fn no_sermon(issue: Str, notes: [Str]) -> CommandResult {
-  stdout = """
-    Issue of {issue}: 1 piece needs attention.
-    Learned from 4 past issues, 4 Jan 2026 to 25 Jan 2026.
-
-    ABSENT
-      sermon
-        Weekly: in 4 of the last 4 issues.
-        Last seen as 2026-01-25/sermon.txt.
-
-    NOTES
-      {notes.join("\n  ")}
-
-    """
-  CommandResult { exit_code: 1, stdout }
 }
 
 test "folders of photos don't hide an absent sermon" with scenarios {
@@ -421,7 +357,7 @@ test "Friday's photos aren't checked in place of Sunday's issue, unless named" w
     put_new("Photos 2099-01-02", ["picnic.jpg"])
     stdout = """
       Issue of 4 Jan 2099: nothing is lacking.
-      Learned from 4 past issues, 4 Jan 2026 to 25 Jan 2026.
+      {learned_from_january}
 
       NOTES
         Folders that don't look like issues were skipped: Photos 2099-01-02.
@@ -468,7 +404,7 @@ test "a piece is carried over from a folder made ahead, or from its last past co
     write_file("news/2099-01-11/welcome.txt", "welcome.txt of 2026-01-25\n")
     stdout = """
       Issue of 11 Jan 2099: 2 pieces need attention.
-      Learned from 4 past issues, 4 Jan 2026 to 25 Jan 2026.
+      {learned_from_january}
 
       CARRIED OVER
         sermon
@@ -487,9 +423,6 @@ test "a piece is carried over from a folder made ahead, or from its last past co
     expect run_command("news --issue 2099-01-11") == CommandResult { exit_code: 1, stdout }
   })
 }
-
-// The simulated clock starts on Monday 1 March 2027, and this is the number of the Sunday after.
-const next_sunday = 61
 
 test "unfinished issues change nothing but the notes, whatever they hold" with scenarios {
   with_tool(() => {
@@ -534,15 +467,6 @@ test "an issue is unfinished until its day is sure to be over" with scenarios {
     output = run_command("TZ={place} news --issue 2027-03-07").stdout
     expect output.contains("only {counted} could be used")
     expect output.contains("28 Feb 2027 counts neither way: it isn't past yet") == (counted == 1)
-  })
-}
-
-fn link(date: Date, name: Str, target: Str) {
-  main_host().edit_disk(disk => {
-    with Fs, Disk, FileInfo, FileControl = edit disk {
-      place = system.any_path("news/{date}/{name}")
-      file_details.make_symlink(system.any_path(target), place) catch e { panic("no link: {e}") }
-    }
   })
 }
 
@@ -651,7 +575,7 @@ test "last week's sermon is still carried over from beside a locked subfolder" w
     for number in [4, 5] { put(sunday(number), "sermon.txt", "Lent") }
     stdout = """
       Issue of 8 Feb 2026: 1 piece needs attention.
-      Learned from 4 past issues, 4 Jan 2026 to 25 Jan 2026.
+      {learned_from_january}
 
       CARRIED OVER
         sermon
@@ -670,22 +594,12 @@ test "last week's sermon is still carried over from beside a locked subfolder" w
   })
 }
 
-// Writes a file in each of January's issues, with each of these names in turn.
-fn put_in_turn(names: [Text]) {
-  for number, name in names { put(sunday(number), name, "week {number}\n") }
-}
-
 fn put_sermons() {
   put_in_turn(["Sermon - Hope.txt", "Sermon - Love.txt", "Sermon - Faith.txt", "Sermon - Joy.txt"])
 }
 
 fn put_numbered_notices() {
   put_in_turn(["notices 396.txt", "notices 397.txt", "notices 398.txt", "notices 399.txt"])
-}
-
-// Writes a welcome in January's issues, and in that of 1 February.
-fn put_welcomes() {
-  for number in 0..=4 { put_new("{sunday(number)}", ["welcome.txt"]) }
 }
 
 test "a piece is absent, though it had a new title or number each week" with scenarios {
@@ -700,7 +614,7 @@ test "a piece is absent, though it had a new title or number each week" with sce
     ])
     stdout = """
       Issue of 1 Feb 2026: 2 pieces need attention.
-      Learned from 4 past issues, 4 Jan 2026 to 25 Jan 2026.
+      {learned_from_january}
 
       ABSENT
         notices
@@ -728,7 +642,7 @@ test "a new title or number passes, even if the file is the size of last week's"
 
     stdout = """
       Issue of 1 Feb 2026: nothing is lacking.
-      Learned from 4 past issues, 4 Jan 2026 to 25 Jan 2026.
+      {learned_from_january}
 
       """
     expect run_command("news --issue 2026-02-01") == CommandResult { stdout }
@@ -772,7 +686,7 @@ test "a folder made ahead makes no series, but its files join one" with scenario
     write_file("news/2099-01-11/Sermon - Mercy.txt", "written ahead\n")
     stdout = """
       Issue of 11 Jan 2099: 1 piece needs attention.
-      Learned from 4 past issues, 4 Jan 2026 to 25 Jan 2026.
+      {learned_from_january}
 
       CARRIED OVER
         sermon
@@ -798,7 +712,7 @@ test "a series is empty or carried over, and its names aren't listed as well" wi
     put(sunday(4), "notices 400.txt", "")
     stdout = """
       Issue of 1 Feb 2026: 2 pieces need attention.
-      Learned from 4 past issues, 4 Jan 2026 to 25 Jan 2026.
+      {learned_from_january}
 
       EMPTY
         notices
@@ -831,7 +745,7 @@ test "two readings are two series, and an empty notice is flagged beside a fille
     put(sunday(4), "Notice - Funeral.txt", "")
     stdout = """
       Issue of 1 Feb 2026: 2 pieces need attention.
-      Learned from 4 past issues, 4 Jan 2026 to 25 Jan 2026.
+      {learned_from_january}
 
       ABSENT
         reading 2
@@ -877,7 +791,7 @@ test "a series that's stale in one format doesn't hide a name that's stale in an
     put(sunday(4), "Sermon - Slides.pdf", "slides 3")
     stdout = """
       Issue of 1 Feb 2026: 1 piece needs attention.
-      Learned from 4 past issues, 4 Jan 2026 to 25 Jan 2026.
+      {learned_from_january}
 
       CARRIED OVER
         sermon
@@ -906,7 +820,7 @@ test "an absent piece's near misses are offered, and never stand in for it" with
     ])
     stdout = """
       Issue of 1 Feb 2026: 3 pieces need attention.
-      Learned from 4 past issues, 4 Jan 2026 to 25 Jan 2026.
+      {learned_from_january}
 
       ABSENT
         notices
@@ -937,7 +851,7 @@ test "half of a pair of series is offered only a file that may be in its languag
     put_new("2026-02-01", ["Sermon - Peace EN.txt", "sermon Filemu.txt", "sermon slides EN.txt"])
     stdout = """
       Issue of 1 Feb 2026: 1 piece needs attention.
-      Learned from 4 past issues, 4 Jan 2026 to 25 Jan 2026.
+      {learned_from_january}
 
       ABSENT
         sermon (Samoan)
@@ -978,7 +892,7 @@ test "the editor is told when the Samoan is still the English" with scenarios {
     put_alike(["notices EN.txt", "notices SM.txt"], "Choir meets at 6\n")
     stdout = """
       Issue of 1 Feb 2026: 1 piece needs attention.
-      Learned from 4 past issues, 4 Jan 2026 to 25 Jan 2026.
+      {learned_from_january}
 
       UNTRANSLATED
         notices (Samoan)
@@ -998,7 +912,7 @@ test "a translation passes, even if it's the size of the English" with scenarios
     put(sunday(4), "hymns SM.txt", "Pese 124\n")
     stdout = """
       Issue of 1 Feb 2026: nothing is lacking.
-      Learned from 4 past issues, 4 Jan 2026 to 25 Jan 2026.
+      {learned_from_january}
 
       """
     expect run_command("news --issue 2026-02-01") == CommandResult { stdout }
@@ -1012,7 +926,7 @@ test "a half with no mark can be untranslated, and the checklist says so" with s
     put_alike(["roster.txt", "roster EN.txt"], "Youth on the door\n")
     stdout = """
       Issue of 1 Feb 2026: 2 pieces need attention.
-      Learned from 4 past issues, 4 Jan 2026 to 25 Jan 2026.
+      {learned_from_january}
 
       UNTRANSLATED
         lauga
@@ -1066,7 +980,7 @@ test "an untranslated series is listed once" with scenarios {
     put_alike(["Sermon - Peace EN.txt", "Sermon SM - Filemu.txt"], "Peace\n")
     stdout = """
       Issue of 1 Feb 2026: 1 piece needs attention.
-      Learned from 4 past issues, 4 Jan 2026 to 25 Jan 2026.
+      {learned_from_january}
 
       UNTRANSLATED
         sermon (Samoan)
@@ -1090,7 +1004,7 @@ test "a copy names its first match, and an empty file beside it has its usual li
     put(sunday(4), "Samoan/notices.rtf", "")
     stdout = """
       Issue of 1 Feb 2026: 1 piece needs attention.
-      Learned from 4 past issues, 4 Jan 2026 to 25 Jan 2026.
+      {learned_from_january}
 
       UNTRANSLATED
         notices (Samoan)
@@ -1113,7 +1027,7 @@ test "a shared photo beside a translation passes, as do copies that aren't a pai
     put_alike(["camp EN.txt", "camp SM.txt"], "Bring a mat\n")
     stdout = """
       Issue of 1 Feb 2026: nothing is lacking.
-      Learned from 4 past issues, 4 Jan 2026 to 25 Jan 2026.
+      {learned_from_january}
 
       """
     expect run_command("news --issue 2026-02-01") == CommandResult { stdout }
@@ -1130,7 +1044,7 @@ test "halves that are both empty, or both last week's, keep those entries" with 
     put_alike(["hymns EN.txt", "hymns SM.txt"], "")
     stdout = """
       Issue of 1 Feb 2026: 4 pieces need attention.
-      Learned from 4 past issues, 4 Jan 2026 to 25 Jan 2026.
+      {learned_from_january}
 
       EMPTY
         hymns (English)
@@ -1186,7 +1100,7 @@ test "a name that's carried over keeps its entry beside its untranslated series"
     put_alike(["Sermon - Slides EN.txt", "Sermon SM - Ata.txt"], "slides 3")
     stdout = """
       Issue of 1 Feb 2026: 2 pieces need attention.
-      Learned from 4 past issues, 4 Jan 2026 to 25 Jan 2026.
+      {learned_from_january}
 
       CARRIED OVER
         sermon ata (Samoan)
@@ -1339,7 +1253,7 @@ test "names that begin with the issue's number are followed by what comes next" 
     put_new("2026-02-01", ["Issue 400 - Roster.txt"])
     stdout = """
       Issue of 1 Feb 2026: 3 pieces need attention.
-      Learned from 4 past issues, 4 Jan 2026 to 25 Jan 2026.
+      {learned_from_january}
 
       ABSENT
         hymns
@@ -1441,7 +1355,7 @@ test "a name that never changes isn't absent for looking like a date, or ceasing
     put(sunday(4), "Hall hire 2025-12.txt", "Ask the deacon\n")
     stdout = """
       Issue of 1 Feb 2026: nothing is lacking.
-      Learned from 4 past issues, 4 Jan 2026 to 25 Jan 2026.
+      {learned_from_january}
 
       """
     expect run_command("news --issue 2026-02-01") == CommandResult { stdout }
@@ -1495,7 +1409,7 @@ test "the English is copied over a standing notice, beside one that's bilingual"
     put(sunday(4), "sermon.txt", "sermon.txt of 2026-01-25\n")
     stdout = """
       Issue of 1 Feb 2026: 2 pieces need attention.
-      Learned from 4 past issues, 4 Jan 2026 to 25 Jan 2026.
+      {learned_from_january}
 
       CARRIED OVER
         sermon
@@ -1522,7 +1436,7 @@ test "a file of no-break spaces is empty, unless it has something else too" with
     put(sunday(4), "sermon.txt", "\u{a0}Hope\n")
     stdout = """
       Issue of 1 Feb 2026: 1 piece needs attention.
-      Learned from 4 past issues, 4 Jan 2026 to 25 Jan 2026.
+      {learned_from_january}
 
       EMPTY
         hymns
@@ -1552,35 +1466,6 @@ fn next_mark(is_due: Bool, slips_in: Int, versions: Int, edit rng: random.Rng) -
 
   // Some versions differ in size, and some only in their bytes.
   if is_due { ["0", "1", "22", "333"][rng.below(versions)] } else { "." }
-}
-
-fn put_mark(date: Date, name: Str, mark: Str) {
-  if mark != "." { put(date, name, mark) }
-  if mark == "?" { lock(date, name) }
-}
-
-// Returns the heading that a piece is listed under, in lower case, or "" if it isn't listed.
-fn heading_over(title: Str, output: Str) -> Text {
-  var heading = ""
-  for line in output.lines() {
-    if line == "  {title}" { return heading }
-    if not line.starts_with(" ") { heading = line.lower_ascii() }
-  }
-
-  ""
-}
-
-// Returns the heading, in lower case, and the title of each piece that's listed.
-fn listed_in(output: Str) -> List<(Text, Text)> {
-  var listed = List<(Text, Text)>(), heading = ""
-  for line in output.lines() {
-    if not line.starts_with(" ") { heading = line.lower_ascii() }
-    if line.starts_with("  ") and line[2] != ' ' and heading != "notes" {
-      listed.push((heading, line.trim()))
-    }
-  }
-
-  listed
 }
 
 test "the report agrees with a plain model" (seed: u32, habit: Habit) with scenarios {
