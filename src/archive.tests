@@ -18,6 +18,18 @@ fn read_latest() -> Reading {
   archive.read(dated[..dated.size - 1], coming, today: coming.date)
 }
 
+// Runs the test once for each call to the disk, of which there are fewer than `limit`, and fails
+// that call. Returns none if the archive then can't be read at all.
+fn read_failing_each_call(limit: Int) -> Reading? {
+  calls_before = each(0..limit)
+  Fs.failing_calls = [calls_before]
+  reading = read_latest() catch _ { return none }
+
+  // The last run never reaches its failure, so no call was left out.
+  if calls_before == limit - 1 { expect not Fs.failing_calls.is_empty() }
+  reading
+}
+
 test "the index has the dated folders, oldest first" {
   for path in [
     "10 Jan 2027/a", "3 Jan 2027/a", "2027-01-10 more/a", "old/a", ".git/a", "2027-01-17.pdf",
@@ -158,10 +170,7 @@ test "files with no words that first came together still go by their extensions"
 
 test "a name isn't read as in an issue that fails when it's read in full" {
   for folder in ["2026-01-25", "2026-02-01", "2026-02-15"] { put("{folder}/Pages 1-2", "x") }
-  calls_before = each(0..200)
-  Fs.failing_calls = [calls_before]
-  reading = read_latest() catch _ { return }
-  if calls_before == 199 { expect not Fs.failing_calls.is_empty() }  // So no call was left out.
+  reading = read_failing_each_call(200) else return
   expect reading.coming.files[0].title
     == if reading.past[0].evidence() is none { "pages" } else { "pages 1 2" }
 }
@@ -274,10 +283,7 @@ test "half of a pair is read in full just if the other half has a file of its si
 test "a series has its digests, even if it forms only once an issue has failed" {
   for number in [0, 3, 4, 5, 6] { put("{sunday(number)}/Talk - {100 + number}", "{number}") }
   for number in [1, 2] { put("{sunday(number)}/cover", "x") }
-  calls_before = each(0..400)
-  Fs.failing_calls = [calls_before]
-  reading = read_latest() catch _ { return }
-  if calls_before == 399 { expect not Fs.failing_calls.is_empty() }  // So no call was left out.
+  reading = read_failing_each_call(400) else return
   talk = reading.coming.files[0]
   if series.find(reading.past).series_of(talk) is not none {
     expect talk.contents is not :bytes(Fingerprint { digest: none, .. })
@@ -383,10 +389,7 @@ test "nor does one whose only file fails when it's read in full" {
 
 test "whichever call to the disk fails, a carried-over piece doesn't pass unremarked" {
   for number in 0..5 { put("{sunday(number)}/sermon.txt", "{min(number, 3)}") }
-  calls_before = each(0..400)
-  Fs.failing_calls = [calls_before]
-  reading = read_latest() catch _ { return }
-  if calls_before == 399 { expect not Fs.failing_calls.is_empty() }  // So no call was left out.
+  reading = read_failing_each_call(400) else return
   found = survey.run(reading.past, reading.coming)
   expect found.date == sunday(4)
   expect found.has_lacks() or not report.gaps(reading.past).is_empty()
@@ -412,10 +415,7 @@ test "the halves of a pair are compared to their last byte" {
 test "whichever call to the disk fails, a translation isn't called a copy, and a copy is remarked" {
   samoan = each("Hymn", "Pese")
   put_halves("Hymn", samoan)
-  calls_before = each(0..300)
-  Fs.failing_calls = [calls_before]
-  reading = read_latest() catch _ { return }
-  if calls_before == 299 { expect not Fs.failing_calls.is_empty() }  // So no call was left out.
+  reading = read_failing_each_call(300) else return
   found = survey.run(reading.past, reading.coming)
   if samoan == "Hymn" {
     expect found.has_lacks() or not report.gaps(reading.past).is_empty()

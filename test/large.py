@@ -6,6 +6,8 @@ import os
 import pathlib
 import subprocess
 
+from recordings import record
+
 coming = datetime.date(2026, 4, 5)
 for weeks_ago in range(40 * 52):
     date = coming - datetime.timedelta(weeks=weeks_ago)
@@ -19,9 +21,7 @@ for weeks_ago in range(40 * 52):
         (folder / "hall hire.pdf").write_bytes(b"x" * 1_000_000)
     for photo in range(200):
         (folder / f"IMG_{weeks_ago:02}{photo:03}.jpg").write_text("photo")
-    with open(folder / "service.mp4", "wb") as recording:
-        recording.write(b"video")
-        recording.truncate(2_000_000_000 + weeks_ago)
+    record(folder / "service.mp4", weeks_ago)
 
 command = [os.environ["PROGRAM"], "news", "--issue", str(coming)]
 run = subprocess.run(command, capture_output=True, text=True, timeout=60)

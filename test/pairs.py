@@ -6,12 +6,7 @@ import os
 import pathlib
 import subprocess
 
-
-def record(path, extra_bytes):
-    with open(path, "wb") as recording:
-        recording.write(b"video")
-        recording.truncate(2_000_000_000 + extra_bytes)
-
+from recordings import record
 
 coming = datetime.date(2026, 4, 5)
 for weeks_ago in range(53):

@@ -7,6 +7,8 @@ import pathlib
 import resource
 import subprocess
 
+from recordings import record
+
 
 def letters(number):
     return "".join("bcdfghklpz"[int(digit)] for digit in f"{number:04}")
@@ -25,9 +27,7 @@ for leads in [1, 100]:
         for number in range(100):
             name = f"Notice {letters(number % leads)} - {letters(100 * weeks_ago + number)}.txt"
             (folder / name).write_text(f"{number:03} {max(weeks_ago, 1):02}")
-        with open(folder / f"Service - {letters(weeks_ago)}.mp4", "wb") as recording:
-            recording.write(b"video")
-            recording.truncate(2_000_000_000 + weeks_ago)
+        record(folder / f"Service - {letters(weeks_ago)}.mp4", weeks_ago)
 
     # Time on the processor doesn't count the waits of a busy machine.
     command = [os.environ["PROGRAM"], f"news{leads}", "--issue", str(coming)]
