@@ -41,6 +41,7 @@ test "last week's issue doesn't pass for this week's, which has no folder" with 
   with_tool(() => {
     put_january(["sermon.txt", "welcome.txt"])
     expect run_command("news") == none_coming(sunday(3))
+    expect run_command("news --issue 2026-02-01") == refusal("no folder is dated 2026-02-01")
     expect run_command("news --issue 2026-01-25").exit_code == 0
   })
 }

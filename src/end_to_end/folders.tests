@@ -24,6 +24,20 @@ test "other numbers in a folder's name don't send the survey to the wrong issue"
   })
 }
 
+test "folders with one date are one issue, however it's written" with scenarios {
+  with_tool(() => {
+    for day in ["04", "11", "18", "25"] { put_new("01-{day}-2026", ["sermon.txt", "hymns.txt"]) }
+    put_new("02-01-2026", ["sermon.txt"])
+    put_new("1 Fepuari 2026", ["hymns.txt"])
+    stdout = """
+      Issue of 1 Feb 2026: nothing is lacking.
+      {learned_from_january}
+
+      """
+    expect run_command("news --issue 2026-02-01") == CommandResult { stdout }
+  })
+}
+
 test "the right issue is checked, however the folders' ranges of days are written" with scenarios {
   with_tool(() => {
     past: [Str] = [

@@ -24,6 +24,26 @@ test "half of a pair is explained by the other half" with scenarios {
   })
 }
 
+test "an occasional piece calls for the half that has its Samoan name" with scenarios {
+  with_tool(() => {
+    for number in 0..=7 { put_new("{sunday(number)}", ["hymns.txt"]) }
+    for number in [0, 2, 5] { put_new("{sunday(number)}", ["funeral.txt", "maliu.txt"]) }
+    put_new("2026-02-22", ["funeral.txt"])
+    stdout = """
+      Issue of 22 Feb 2026: 1 piece needs attention.
+      Learned from 7 past issues, 4 Jan 2026 to 15 Feb 2026.
+
+      ABSENT
+        maliu
+          Occasional: in 3 of the last 7 issues.
+          Pairs with funeral, which is here: together in 3 of the last 3 issues with either.
+          Last seen as 2026-02-08/maliu.txt.
+
+      """
+    expect run_command("news --issue 2026-02-22") == CommandResult { exit_code: 1, stdout }
+  })
+}
+
 // Writes files that all have the same bytes, in the issue of 1 February.
 fn put_alike(names: [Str], contents: Str) {
   for name in names { put(sunday(4), name, contents) }
