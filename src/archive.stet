@@ -5,15 +5,14 @@ import sha256 { Sha256 }
 import time { Date }
 import ./blanks
 import ./dates
+import ./digests { Key, are_settled, can_be_compared, can_compare_halves, is_in_two_issues }
 import ./folders { Custom, Folder }
 import ./history { Fingerprint }
 import ./issues { Contents, File, Issue, Past }
 import ./links { BadLink }
 import ./origins
-import ./pieces { Piece }
+import ./pieces
 import ./series { Catalog }
-import ./sorting { SortedIssue }
-import ./translations
 
 // How many past issues are learned from. Those that don't count aren't among them.
 const survey_span = 52
@@ -169,199 +168,13 @@ fn read_in_full(file: io.File, seen: Fingerprint) -> Contents {
   :bytes(Fingerprint { size: seen.size, digest: hash.digest() })
 }
 
-// Files that have the same key can only be told apart by their digests.
-data Key { piece: Piece, size: Int }
-
-spec fn Key.fits(self, file: File, catalog: Catalog) -> Bool {
-  file.contents is :bytes(print) and print.size == @size and catalog.pieces_of(file).has(@piece)
-}
-
-fn keys_of(file: File, catalog: Catalog) -> List<Key> {
-  claim every key: Key { result.has(key) == key.fits(file, catalog) }
-
-  :bytes(print) = file.contents else return []
-  catalog.pieces_of(file).map(piece => Key { piece, size: print.size })
-}
-
-spec fn has_key(files: [File], key: Key, catalog: Catalog) -> Bool {
-  any file in files { key.fits(file, catalog) }
-}
-
-fn keys_in(issue: Issue, catalog: Catalog) -> Set<Key> {
-  claim every key: Key { result.has(key) == has_key(issue.files, key, catalog) }
-
-  Set.of(issue.files.flat_map(file => keys_of(file, catalog)))
-}
-
-spec fn has_digests(files: [File], key: Key, catalog: Catalog) -> Bool {
-  every file in files {
-    if key.fits(file, catalog) { file.contents is :bytes(print) and print.digest is not none }
-  }
-}
-
-spec fn is_in_any(key: Key, past: [Past], coming: Issue, catalog: Catalog) -> Bool {
-  has_key(coming.files, key, catalog) or any found in past { has_key(found.files(), key, catalog) }
-}
-
-spec fn is_in_two_issues(key: Key, past: [Past], coming: Issue, catalog: Catalog) -> Bool {
-  any at in 0..past.size {
-    has_key(past[at].files(), key, catalog)
-      and (has_key(coming.files, key, catalog)
-        or any before in 0..at { has_key(past[before].files(), key, catalog) })
-  }
-}
-
-// No two issues' files of one piece are called the same, or different, for want of a digest.
-spec fn can_be_compared(past: [Past], coming: Issue, catalog: Catalog) -> Bool {
-  every key: Key {
-    if is_in_two_issues(key, past, coming, catalog) {
-      has_digests(coming.files, key, catalog)
-        and every found in past { has_digests(found.files(), key, catalog) }
-    }
-  }
-}
-
-proof fn compared_alike(past: [Past], coming: Issue, one: Catalog, other: Catalog) {
-  require one == other and can_be_compared(past, coming, one)
-
-  claim can_be_compared(past, coming, other)
-
-  series.equal_catalogs_agree(one, other)
-}
-
-// How many issues have a file of each piece and size.
-type Sizes { counts: Map<Key, Int> = Map() }
-  claim every _, count in @counts { count >= 1 }
-
-fn Sizes.count(self, key: Key) -> Int { @counts.get(key) else 0 }
-
-fn Sizes.add(edit self, issue: Issue, catalog: Catalog) {
-  claim every key: Key {
-    @count(key) >= min((old self).count(key) + Int(has_key(issue.files, key, catalog)), 2)
-  }
-
-  for key in keys_in(issue, catalog) { @counts.increment(key) }
-}
-
-fn keys_in_two_issues(past: [Past], coming: Issue, catalog: Catalog) -> Set<Key> {
-  claim every key: Key {
-    if is_in_two_issues(key, past, coming, catalog) { result.has(key) }
-  }
-
-  var sizes = Sizes {}
-  sizes.add(coming, catalog)
-  for at, found in past {
-    invariant every key: Key {
-      if is_in_any(key, past[..at], coming, catalog) { sizes.count(key) > 0 }
-    }
-
-    invariant every key: Key {
-      if is_in_two_issues(key, past[..at], coming, catalog) { sizes.count(key) > 1 }
-    }
-
-    if found is :listed(issue) | :uncounted(issue, _) { sizes.add(issue, catalog) }
-  }
-
-  Set.of(sizes.counts.keys().filter(key => sizes.count(key) > 1))
-}
-
-fn sorted_evidence(past: [Past], catalog: Catalog) -> List<SortedIssue> {
-  evidence = catalog.add_series_to_all(past.filter_map(each => each.evidence()))
-  evidence.map(issue => sorting.sort_into_pieces(issue))
-}
-
-spec fn Key.may_be_copy_of(self, english: Key, past: [SortedIssue], catalog: Catalog) -> Bool {
-  opaque
-  @size == english.size and translations.is_pair(@piece, english.piece, past, catalog)
-}
-
-spec fn is_in_both_halves(
-  samoan: Key,
-  english: Key,
-  past: [SortedIssue],
-  coming: Issue,
-  catalog: Catalog,
-) -> Bool {
-  has_key(coming.files, samoan, catalog)
-    and has_key(coming.files, english, catalog)
-    and samoan.may_be_copy_of(english, past, catalog)
-}
-
-// No copy of the English passes for want of a digest.
-spec fn can_compare_halves(past: [SortedIssue], coming: Issue, catalog: Catalog) -> Bool {
-  every samoan: Key {
-    every english: Key {
-      if is_in_both_halves(samoan, english, past, coming, catalog) {
-        has_digests(coming.files, samoan, catalog) and has_digests(coming.files, english, catalog)
-      }
-    }
-  }
-}
-
-// Returns this key and those of its size in its English halves, or nothing if there are none.
-fn matched_keys(samoan: Key, keys: Set<Key>, past: [SortedIssue], catalog: Catalog) -> List<Key> {
-  claim every english in keys {
-    if samoan.may_be_copy_of(english, past, catalog) { result.has(samoan) and result.has(english) }
-  }
-
-  halves = translations.english_halves(samoan.piece, past, catalog)
-  matches = halves.map(piece => Key { piece, size: samoan.size }).filter(key => keys.has(key))
-  if matches.is_empty() { [] } else { matches + [samoan] }
-}
-
-// Returns both halves' keys for each size that the halves of a pair share in the coming issue.
-fn keys_in_both_halves(past: [SortedIssue], coming: Issue, catalog: Catalog) -> Set<Key> {
-  claim every samoan: Key {
-    every english: Key {
-      if is_in_both_halves(samoan, english, past, coming, catalog) {
-        result.has(samoan) and result.has(english)
-      }
-    }
-  }
-
-  keys = keys_in(coming, catalog)
-  var alike = Set<Key>()
-  for key in keys {
-    invariant every samoan in keys {
-      every english in keys {
-        if not _rest.has(samoan) and samoan.may_be_copy_of(english, past, catalog) {
-          alike.has(samoan) and alike.has(english)
-        }
-      }
-    }
-
-    alike.extend(matched_keys(key, keys, past, catalog))
-  }
-
-  alike
-}
-
-// It's the same file, unless it can't be read after all, and it has a digest if it needs one.
-spec fn is_settled(file: File, was: File, alike: Set<Key>, catalog: Catalog) -> Bool {
-  (file.contents is :blank) == (was.contents is :blank)
-    and if file.contents is :bytes(print) {
-      was.contents is :bytes(seen)
-        and (seen.digest is none or print.digest is not none)
-        and every key: Key {
-          if key.fits(file, catalog) {
-            key.fits(was, catalog) and (not alike.has(key) or print.digest is not none)
-          }
-        }
-    }
-}
-
-spec fn are_settled(files: [File], were: [File], alike: Set<Key>, catalog: Catalog) -> Bool {
-  files.size == were.size and every at, file in files { is_settled(file, were[at], alike, catalog) }
-}
-
-// Only files that their sizes don't tell apart are read in full, so that a year of recorded
-// sermons takes no time.
+// Reads in full each file that needs a digest, and has none yet.
 fn Archive.add_digests(self, edit issue: Issue, alike: Set<Key>, catalog: Catalog) {
   claim are_settled(issue.files, old issue.files, alike, catalog) and issue.date == old issue.date
 
   for edit file in issue.files {
     :bytes(seen) = file.contents else continue
-    if seen.digest is none and keys_of(file, catalog).any(key => alike.has(key)) {
+    if seen.digest is none and digests.is_needed_for(file, alike, catalog) {
       file.contents = @examine(file.path, opened => read_in_full(opened, seen))
     }
   }
@@ -374,7 +187,7 @@ fn Archive.add_all_digests(self, edit past: List<Past>, edit coming: Issue, cata
   claim every at, found in past { (found is :listed(_)) == ((old past)[at] is :listed(_)) }
   claim readable_in(past) <= readable_in(old past)
 
-  alike = keys_in_two_issues(past, coming, catalog)
+  alike = digests.keys_in_two_issues(past, coming, catalog)
   @add_digests(edit coming, alike, catalog)
   for at, edit found in past {
     invariant every done in 0..at {
@@ -401,11 +214,11 @@ fn Archive.add_all_digests(self, edit past: List<Past>, edit coming: Issue, cata
 
 // Past issues are never compared half with half, so only the coming one needs these.
 fn Archive.add_digests_of_pairs(self, past: [Past], edit coming: Issue, catalog: Catalog) {
-  claim can_compare_halves(sorted_evidence(past, catalog), coming, catalog)
+  claim can_compare_halves(digests.sorted_evidence(past, catalog), coming, catalog)
   claim if can_be_compared(past, old coming, catalog) { can_be_compared(past, coming, catalog) }
   claim coming.date == old coming.date
 
-  alike = keys_in_both_halves(sorted_evidence(past, catalog), coming, catalog)
+  alike = digests.keys_in_both_halves(digests.sorted_evidence(past, catalog), coming, catalog)
   @add_digests(edit coming, alike, catalog)
 }
 
@@ -498,7 +311,7 @@ pub fn Archive.read(self, earlier: [Dated], dated: Dated, today: Date) -> Readin
 
   claim if succeeds {
     can_compare_halves(
-      sorted_evidence(result.past, series.find(result.past)),
+      digests.sorted_evidence(result.past, series.find(result.past)),
       result.coming,
       series.find(result.past),
     )
@@ -532,7 +345,7 @@ pub fn Archive.read(self, earlier: [Dated], dated: Dated, today: Date) -> Readin
     has_all = still_wanted(past) == wanted and (wanted == 0 or past.size == earlier.size)
     latest = series.find(past)
     if has_all and latest == catalog {
-      proof compared_alike(past, coming, catalog, latest)
+      proof digests.compared_alike(past, coming, catalog, latest)
       @add_digests_of_pairs(past, edit coming, latest)
       return Reading { past, coming }
     }
