@@ -80,52 +80,48 @@ fn Archive.should_enter(self, entry: Str, edit entered: Set<Text>) -> Bool {
   }
 }
 
-// Returns where the folder really is, and the names in it.
-fn Archive.list_folder(self, folder: Str) -> (Text, List<Text>) {
-  place = @follow(folder)
-  (place, @top.list_names(place))
+// Something in a folder. `path` is how it was reached, and `place` is where it really is.
+data Entry { path: Text, place: Text }
+
+// A walk through one of an issue's folders, which finds all but its subfolders and clutter.
+type Walk {
+  start: Text?,                // the issue's folder, until it's been followed
+  root: Text = "",             // where that really is
+  folders: List<Text> = [],    // those that are still to be listed
+  entries: List<Entry> = [],   // those of the latest listing that are still to be looked up
+  entered: Set<Text> = Set(),  // the links that have been entered
+  files: List<Text> = [],
 }
 
-// Whether an issue has to be listed in full, or the parts that can't be listed are left out.
-type Extent = whole | what_can_be
+fn Walk.is_done(self) -> Bool {
+  @start is none and @folders.is_empty() and @entries.is_empty()
+}
 
-// Returns the path of everything below a folder but its subfolders and clutter, which isn't even
-// looked up.
-fn Archive.files_below(self, folder: Str, extent: Extent) -> List<Text> {
-  var paths = List<Text>(), entered = Set<Text>(), waiting: List<Text> = [folder]
-  while waiting.pop() is some(parent) {
-    (place, names) = @list_folder(parent) catch e {
-      if extent == :whole { fail e }
-      continue
-    }
-
-    for name in names {
+// A step that fails isn't tried again, so the walk can go on without that part.
+fn Archive.take_step(self, edit walk: Walk) {
+  if walk.start.take() is some(folder) {
+    walk.root = @follow(folder)
+    walk.folders.push(walk.root)
+  } else if walk.entries.pop() is some(entry) {
+    is_subfolder = @should_enter(entry.place, edit walk.entered)
+    if is_subfolder { walk.folders.push(entry.path) } else { walk.files.push(entry.path) }
+  } else if walk.folders.pop() is some(folder) {
+    place = @follow(folder)
+    for name in reverse @top.list_names(place) {
       if pieces.is_clutter(name) { continue }
-      is_subfolder = @should_enter("{place}/{name}", edit entered) catch e {
-        if extent == :whole { fail e }
-        continue
-      }
-
-      path = "{parent}/{name}"
-      if is_subfolder { waiting.push(path) } else { paths.push(path) }
+      walk.entries.push(Entry { path: "{folder}/{name}", place: "{place}/{name}" })
     }
   }
-
-  paths.sorted()
 }
 
-// Only a whole issue can show that a piece is absent, since it could be in any part that's left
-// out.
-fn Archive.list_issue(self, dated: Dated, extent: Extent) -> Issue {
+fn Archive.list_issue<E>(self, dated: Dated, step: fn(edit Walk) fails E) -> Issue {
   var files = List<File>()
   for folder in dated.folders {
-    place = @follow(folder) catch e {
-      if extent == :whole { fail e }
-      continue
-    }
+    var walk = Walk { start: folder }
+    while not walk.is_done() { step(edit walk) }
 
-    for path in @files_below(place, extent) {
-      name = path[place.size + 1..]
+    for path in walk.files.sorted() {
+      name = path[walk.root.size + 1..]
       files.push(File.new(path, name, dated.date, @examine(path, file => glance_at(file))))
     }
   }
@@ -133,8 +129,15 @@ fn Archive.list_issue(self, dated: Dated, extent: Extent) -> Issue {
   Issue { date: dated.date, files }
 }
 
+// Only a whole issue can show that a piece is absent, since it could be in any part that's left
+// out.
+fn Archive.list_whole(self, dated: Dated) -> Issue {
+  @list_issue(dated, (edit walk) => @take_step(edit walk))
+}
+
+// Leaves out the parts that can't be listed.
 fn Archive.list_what_can_be(self, dated: Dated) -> Issue {
-  @list_issue(dated, :what_can_be) catch _ { panic("whatever fails is left out") }
+  @list_issue(dated, (edit walk) => @take_step(edit walk) catch _ {})
 }
 
 fn while_unchanged(file: io.File, inspect: fn(io.File) -> Contents fails io.Error) -> Contents {
@@ -253,7 +256,7 @@ fn Archive.list_earlier(self, dated: Dated, today: Date) -> Past {
     return :uncounted(@list_what_can_be(dated), "it isn't past yet")
   }
 
-  issue = @list_issue(dated, :whole) catch e {
+  issue = @list_whole(dated) catch e {
     reason: Text = match e {
       io.Error(failure) => failure.unquoted()
       BadLink(link) => link.message()
@@ -330,7 +333,7 @@ pub fn Archive.read(self, earlier: [Dated], dated: Dated, today: Date) -> Readin
     readable_in(result.past) == 52 or result.past.size == earlier.size
   }
 
-  var coming = @list_issue(dated, :whole), past = List<Past>()
+  var coming = @list_whole(dated), past = List<Past>()
 
   // This goes around again only if an issue turns out to be unreadable when it's read in full. That
   // makes room for an older one, and may change how a name is read or what's a series.
