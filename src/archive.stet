@@ -286,6 +286,7 @@ fn Archive.list_past(self, earlier: [Dated], wanted: Size, today: Date) -> List<
   claim has_only_past_evidence(result, today)
   claim are_latest_of(result, earlier)
   claim readable_in(result) <= wanted
+  claim readable_in(result) == wanted or result.size == earlier.size
 
   var past = List<Past>(), counted = 0
   for at, older in reverse earlier {
@@ -304,6 +305,13 @@ fn Archive.list_past(self, earlier: [Dated], wanted: Size, today: Date) -> List<
 
 fn still_wanted(past: [Past]) -> Int {
   survey_span - past.count(found => found.evidence() is not none)
+}
+
+// What the choice of issues to list, and of files to read in full, rests on.
+data Plan { issues_wanted: Int, catalog: Catalog }
+
+fn Plan.of(past: [Past]) -> Plan {
+  Plan { issues_wanted: still_wanted(past), catalog: series.find(past) }
 }
 
 // `earlier` is oldest first. This fails only if the coming issue can't be listed.
@@ -335,21 +343,21 @@ pub fn Archive.read(self, earlier: [Dated], dated: Dated, today: Date) -> Readin
 
   var coming = @list_whole(dated), past = List<Past>()
 
-  // This goes around again only if an issue turns out to be unreadable when it's read in full. That
-  // makes room for an older one, and may change how a name is read or what's a series.
   loop {
     invariant coming.date == dated.date and are_latest_of(past, earlier)
     invariant has_only_past_evidence(past, today) and readable_in(past) <= 52
 
     past = @list_past(earlier[..earlier.size - past.size], still_wanted(past), today) + past
     origins.settle_names(edit past, edit coming)
-    (wanted, catalog) = (still_wanted(past), series.find(past))
-    @add_all_digests(edit past, edit coming, catalog)
-    has_all = still_wanted(past) == wanted and (wanted == 0 or past.size == earlier.size)
-    latest = series.find(past)
-    if has_all and latest == catalog {
-      proof digests.compared_alike(past, coming, catalog, latest)
-      @add_digests_of_pairs(past, edit coming, latest)
+    planned = Plan.of(past)
+    @add_all_digests(edit past, edit coming, planned.catalog)
+
+    // The plan changes only if an issue turns out to be unreadable when it's read in full. That
+    // makes room for an older one, and may change how a name is read or what's a series.
+    latest = Plan.of(past)
+    if latest == planned {
+      proof digests.compared_alike(past, coming, planned.catalog, latest.catalog)
+      @add_digests_of_pairs(past, edit coming, latest.catalog)
       return Reading { past, coming }
     }
   }
