@@ -1,45 +1,55 @@
 // An issue as it was found on the disk, and whether it counts as history.
 import time { Date }
 import ./history { Fingerprint, Holding }
-import ./pieces { FileName, Name, Piece }
+import ./pieces { ParsedName, Label, Piece }
 
 pub type Contents = blank | unreadable(reason: Text) | bytes(Fingerprint)
 
-// `path` is the file's place in the archive, such as "2027-01-10/Youth/news.docx", and `name` is
-// its place in its issue. The dates in that were read as in the issue of `read_as_of`.
+// `path` is the file's place in the archive, such as "2027-01-10/Youth/news.docx", and
+// `path_in_issue` is "Youth/news.docx". Its dates were read as in the issue of `read_as_of`.
 pub data File {
   path: Text,
-  name: Text,
+  path_in_issue: Text,
   read_as_of: Date,
   piece: Piece,
-  title: Text,
-  lead: Name?,
-  bare_lead: Name?,
+  spelling: Text,
+  lead: Label?,
+  bare_lead: Label?,
   extension: Text,
   contents: Contents,
 }
 
 pub fn File.new(path: Str, name: Str, issue: Date, take contents: Contents) -> File {
-  FileName { piece, title, lead, bare_lead } = pieces.of_file(name, issue)
+  ParsedName { piece, spelling: title, lead, bare_lead } = pieces.of_file(name, issue)
   extension = pieces.extension_of(path)
-  File { path, name, read_as_of: issue, piece, title, lead, bare_lead, extension, contents }
+  File {
+    path,
+    path_in_issue: name,
+    read_as_of: issue,
+    piece,
+    spelling: title,
+    lead,
+    bare_lead,
+    extension,
+    contents,
+  }
 }
 
 // `reading` is the file's name as it's read in that issue.
-pub fn File.read_as(edit self, take reading: FileName, issue: Date) {
-  FileName { piece, title, lead, bare_lead } = take reading
-  self = File { ..self, read_as_of: issue, piece, title, lead, bare_lead }
+pub fn File.read_as(edit self, take reading: ParsedName, issue: Date) {
+  ParsedName { piece, spelling: title, lead, bare_lead } = take reading
+  self = File { ..self, read_as_of: issue, piece, spelling: title, lead, bare_lead }
 }
 
 // Returns the same file, as one of another piece.
-pub fn File.renamed(self, take name: Name) -> File {
-  Name { piece, title } = take name
+pub fn File.filed_under(self, take label: Label) -> File {
+  Label { piece, spelling: title } = take label
   File {
     path: @path,
-    name: @name,
+    path_in_issue: @path_in_issue,
     read_as_of: @read_as_of,
     piece,
-    title,
+    spelling: title,
     lead: none,
     bare_lead: none,
     extension: @extension,

@@ -250,7 +250,7 @@ fn lack_of(all: [Placed], group: Group) -> Text {
     else if is_still_english(all, group) { "untranslated" } else { "" }
 }
 
-// Returns the heading and title of all that the report lists. The last folder is the coming one.
+// Returns the heading and spelling of all that the report lists. The last folder is the coming one.
 pub fn listed(folders: [Folder]) -> List<(Text, Text)> {
   var all =
     folders.map(folder => Placed { folder, groups: folder.files.map(file => [file.group(:name)]) })

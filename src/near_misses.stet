@@ -13,8 +13,8 @@ fn is_one_slip(one: [Char], other: [Char]) -> Bool {
   a[1..] == b[1..] or (a[0] == b[1] and a[1] == b[0] and a[2..] == b[2..])
 }
 
-pub fn could_be(name: Piece, absent: Piece) -> Bool {
-  (name.language == absent.language or name.language == :unmarked)
-    and (name.topic.starts_with(absent.topic)
-      or is_one_slip(name.topic.char_list(), absent.topic.char_list()))
+pub fn could_be(found: Piece, absent: Piece) -> Bool {
+  (found.language == absent.language or found.language == :unmarked)
+    and (found.topic.starts_with(absent.topic)
+      or is_one_slip(found.topic.char_list(), absent.topic.char_list()))
 }

@@ -2,32 +2,35 @@
 // depends on the week, so each name is read as it was when it first came.
 import time { Date }
 import ./issues { File, Issue, Past }
-import ./pieces { FileName }
+import ./pieces { ParsedName }
 
 // The first issue to have a name, and that name there with each of its extensions.
-data Origin { date: Date, names: List<Text> }
+data Origin { date: Date, paths: List<Text> }
 
-// `readings` saves reading a weekly name again for each issue.
-type Origins { by_stem: Map<Text, Origin> = Map(), readings: Map<(Text, Date), FileName> = Map() }
+// `parsed` saves reading a weekly name again for each issue.
+type Origins { by_stem: Map<Text, Origin> = Map(), parsed: Map<(Text, Date), ParsedName> = Map() }
 
 fn Origins.add(edit self, issue: Issue) {
   for file in issue.files {
-    edit origin =
-      @by_stem.get_or_insert(pieces.stem_of(file.name), Origin { date: issue.date, names: [] })
-    if origin.date == issue.date { origin.names.push(file.name) }
+    edit origin = @by_stem.get_or_insert(pieces.stem_of(file.path_in_issue), Origin {
+      date: issue.date,
+      paths: [],
+    })
+
+    if origin.date == issue.date { origin.paths.push(file.path_in_issue) }
   }
 }
 
 // Returns the name and the date to read a file by, if it's in the issue of `date`.
 fn Origins.source_of(self, file: File, date: Date) -> (Text, Date) {
-  origin = @by_stem.get(pieces.stem_of(file.name)) else return (file.name, date)
+  origin = @by_stem.get(pieces.stem_of(file.path_in_issue)) else return (file.path_in_issue, date)
 
   // A name with no words goes by its extension, so those that first came together stay apart.
-  at = origin.names.find_where(name => pieces.extension_of(name) == file.extension) else 0
-  (origin.names[at], origin.date)
+  at = origin.paths.find_where(name => pieces.extension_of(name) == file.extension) else 0
+  (origin.paths[at], origin.date)
 }
 
-fn Origins.rename(edit self, edit issue: Issue) {
+fn Origins.reparse(edit self, edit issue: Issue) {
   claim issue.date == old issue.date and issue.files.size == old issue.files.size
   claim every at, file in issue.files { file.contents == (old issue.files)[at].contents }
 
@@ -35,7 +38,7 @@ fn Origins.rename(edit self, edit issue: Issue) {
   for edit file in issue.files {
     (name, date) = @source_of(file, own_date)
     if date == file.read_as_of { continue }
-    reading = @readings.get_or_insert_by((name, date), () => pieces.of_file(name, date))
+    reading = @parsed.get_or_insert_by((name, date), () => pieces.of_file(name, date))
     file.read_as(reading, date)
   }
 }
@@ -55,8 +58,8 @@ pub fn settle_names(edit past: List<Past>, edit coming: Issue) {
   }
 
   origins.add(coming)
-  origins.rename(edit coming)
+  origins.reparse(edit coming)
   for edit found in past {
-    if edit found is :listed(issue) | :uncounted(issue, _) { origins.rename(edit issue) }
+    if edit found is :listed(issue) | :uncounted(issue, _) { origins.reparse(edit issue) }
   }
 }

@@ -11,20 +11,20 @@ pub table Language | label: Str   | markers: Str {
 
 // Files are the same piece if their names differ only in dates, spelling of the language,
 // revision marks, punctuation, case and extension. So `topic` has its words run together. A series
-// is a piece too, and is never the same one as a name that's spelled like its lead.
+// is a piece too, and is never the same one as a plain piece that's spelled like its lead.
 pub data Piece { topic: Text, language: Language = :unmarked, is_series: Bool = false }
 
 pub fn Piece.as_series(self) -> Piece { Piece { ..self, is_series: true } }
 
-// `title` is the piece as one file spells it, such as "youth news (Samoan)".
-pub data Name { piece: Piece, title: Text }
+// `spelling` is the piece as one file spells it, such as "youth news (Samoan)".
+pub data Label { piece: Piece, spelling: Text }
 
 // `lead` is the name without its title, such as "notices 400" for "Notices 400 - Harvest", and
 // `bare_lead` is that without its numbers. Each is none if it has no words.
-pub data FileName { piece: Piece, title: Text, lead: Name?, bare_lead: Name? }
+pub data ParsedName { piece: Piece, spelling: Text, lead: Label?, bare_lead: Label? }
 
 // Pieces that may go by an English name and a Samoan one, with no marker on either.
-const translations: [(Str, Str)] = [
+const bilingual_topics: [(Str, Str)] = [
   ("announcements", "faasilasilaga"),
   ("baptism", "papatisoga"),
   ("birthdays", "asofanau"),
@@ -49,7 +49,7 @@ pub fn Piece.possible_partners(self) -> List<Piece> {
 
   others = Language.all.filter(language => language != @language)
   var partners = others.map(language => Piece { topic: @topic, language })
-  for (english, samoan) in translations {
+  for (english, samoan) in bilingual_topics {
     if @topic == english and @language != :samoan {
       partners.append([Piece { topic: samoan }, Piece { topic: samoan, language: :samoan }])
     }
@@ -73,7 +73,7 @@ pub fn Piece.is_samoan_beside(self, other: Piece) -> Bool {
   claim if other.language == :samoan and @language != :samoan { not result }
 
   if @language != other.language { return @language == :samoan or other.language == :english }
-  translations.any(((_, samoan)) => @topic == samoan)
+  bilingual_topics.any(((_, samoan)) => @topic == samoan)
 }
 
 const clutter_names: [Str] = ["thumbs.db", "desktop.ini", "__macosx"]
@@ -179,10 +179,10 @@ fn run_together(texts: [Text]) -> Text {
   topic
 }
 
-fn name_of(texts: [Text], language: Language) -> Name {
-  Name {
+fn label_of(texts: [Text], language: Language) -> Label {
+  Label {
     piece: Piece { topic: run_together(texts), language },
-    title: texts.join(" ") + language.label,
+    spelling: texts.join(" ") + language.label,
   }
 }
 
@@ -195,7 +195,7 @@ fn before_title(all: [Word]) -> [Word] {
 }
 
 // `path` is the file's place in the issue's folder, such as "Samoan/notices 10 Jan.docx".
-pub fn of_file(path: Str, issue: Date) -> FileName {
+pub fn of_file(path: Str, issue: Date) -> ParsedName {
   (stem, extension) = cut_extension(path)
   names = stem.split('/').list()
   var whole = List<Text>(), lead = List<Text>(), language = Language.unmarked
@@ -215,12 +215,12 @@ pub fn of_file(path: Str, issue: Date) -> FileName {
 
   // Files that are named only by their date are told apart by their extensions.
   if whole.is_empty() { whole = ["unnamed {extension.lower_ascii()}".trim(), "file"] }
-  Name { piece, title } = name_of(whole, language)
+  Label { piece, spelling: title } = label_of(whole, language)
   bare_lead = lead.filter(word => not word[0].is_digit())
-  FileName {
+  ParsedName {
     piece,
-    title,
-    lead: if lead.is_empty() { none } else { name_of(lead, language) },
-    bare_lead: if bare_lead.is_empty() { none } else { name_of(bare_lead, language) },
+    spelling: title,
+    lead: if lead.is_empty() { none } else { label_of(lead, language) },
+    bare_lead: if bare_lead.is_empty() { none } else { label_of(bare_lead, language) },
   }
 }

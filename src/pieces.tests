@@ -1,6 +1,6 @@
 const issue = Date { year: 2027, month: 1, day: 10 }
 
-fn title_of(path: Str) -> Text { of_file(path, issue).title }
+fn spelling_of(path: Str) -> Text { of_file(path, issue).spelling }
 
 fn piece_of(path: Str) -> Piece { of_file(path, issue).piece }
 
@@ -17,7 +17,7 @@ test "dates, revision marks and extensions don't make a new piece" {
     "final/sermon.txt",
     "Draft sermon revised (updated).txt",
   )
-  expect title_of(path) == "sermon"
+  expect spelling_of(path) == "sermon"
 }
 
 type Gap = nothing | space | dash | underscore | apostrophe
@@ -40,7 +40,7 @@ test "numbers side by side aren't run together" {
 }
 
 test "the final prayer isn't a version of the prayer" {
-  expect title_of("Final prayer final.txt") == "final prayer"
+  expect spelling_of("Final prayer final.txt") == "final prayer"
 }
 
 test "a language is marked anywhere in the name, or by a subfolder" {
@@ -53,8 +53,8 @@ test "a language is marked anywhere in the name, or by a subfolder" {
     "NoticesSM.txt",
     "notices.sm.txt",
   )
-  expect title_of(samoan) == "notices (Samoan)"
-  expect title_of(each("notices-EN.txt", "notices Peretānia.txt")) == "notices (English)"
+  expect spelling_of(samoan) == "notices (Samoan)"
+  expect spelling_of(each("notices-EN.txt", "notices Peretānia.txt")) == "notices (English)"
 }
 
 test "a language's mark changes only the language, wherever it is, and a copy changes nothing" {
@@ -70,23 +70,24 @@ test "a language's mark changes only the language, wherever it is, and a copy ch
     "{long}/{folder}{copied}{name} {short}",
     "{folder}{short}/{copied}{long} {name}",
   )
-  expect (path, title_of("{path}.txt")) == (path, title_of("{folder}{name}.txt") + language.label)
+  expect (path, spelling_of("{path}.txt"))
+    == (path, spelling_of("{folder}{name}.txt") + language.label)
 }
 
 test "only the last language in a name is its marker" {
-  expect title_of("Samoan class EN.txt") == "samoan class (English)"
-  expect title_of("Samoan class/notes SM.txt") == "samoan class notes (Samoan)"
-  expect title_of("Samoa SM.txt") == "samoa (Samoan)"
+  expect spelling_of("Samoan class EN.txt") == "samoan class (English)"
+  expect spelling_of("Samoan class/notes SM.txt") == "samoan class notes (Samoan)"
+  expect spelling_of("Samoa SM.txt") == "samoa (Samoan)"
 }
 
 test "a subfolder is part of a piece's name" {
-  expect title_of("Youth/news.txt") == "youth news"
-  expect title_of("St. Paul/news") == "st paul news"
+  expect spelling_of("Youth/news.txt") == "youth news"
+  expect spelling_of("St. Paul/news") == "st paul news"
 }
 
 test "a file that's named only by its date goes by its extension" {
-  expect title_of("2027-01-10.PDF") == "unnamed pdf file"
-  expect title_of("2027-01-10 samoan") == "unnamed file (Samoan)"
+  expect spelling_of("2027-01-10.PDF") == "unnamed pdf file"
+  expect spelling_of("2027-01-10 samoan") == "unnamed file (Samoan)"
 }
 
 test "clutter" {
@@ -95,10 +96,10 @@ test "clutter" {
   expect not is_clutter(each("sermon.docx", "part.txt"))
 }
 
-test "every file is some piece" (path: Text) { expect not title_of(path).is_blank() }
+test "every file is some piece" (path: Text) { expect not spelling_of(path).is_blank() }
 
 test "if a piece could be another's partner, the other could be its" {
-  (english, samoan) = each(translations)
+  (english, samoan) = each(bilingual_topics)
   piece = Piece { topic: each(english, samoan, "roster"), language: each(Language.all) }
   for partner in piece.possible_partners() {
     expect partner != piece and partner.possible_partners().has(piece)
@@ -110,9 +111,9 @@ test "translated names can pair, however they're spaced" {
   expect piece_of(english).possible_partners().has(piece_of(samoan))
 }
 
-fn lead_of(path: Str) -> Text? { of_file(path, issue).lead?.title }
+fn lead_of(path: Str) -> Text? { of_file(path, issue).lead?.spelling }
 
-fn bare_lead_of(path: Str) -> Text? { of_file(path, issue).bare_lead?.title }
+fn bare_lead_of(path: Str) -> Text? { of_file(path, issue).bare_lead?.spelling }
 
 test "a lead ends at the first break that follows a word" {
   path = each(
@@ -215,7 +216,7 @@ test "the Samoan half is known by its mark, its name or the other half's mark" {
 }
 
 test "every pair has just one Samoan half" {
-  (english, samoan) = translations[each(0..translations.size)]
+  (english, samoan) = bilingual_topics[each(0..bilingual_topics.size)]
   piece = Piece { topic: each(english, samoan, "roster"), language: each(Language.all) }
   for other in piece.possible_partners() {
     expect piece.is_samoan_beside(other) != other.is_samoan_beside(piece)

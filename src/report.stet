@@ -46,7 +46,7 @@ fn paths_in_series(entries: [Entry]) -> Set<Text> {
   paths
 }
 
-// A name is left out if each of its files is in a series that's listed here.
+// A plain piece is left out if each of its files is in a series that's listed here.
 fn listed_under(section: Section, entries: [Entry]) -> List<Entry> {
   claim every entry in result { entries.has(entry) and is_under(section, entry) }
 
@@ -99,10 +99,10 @@ fn rhythm_line(past: [Sighting]) -> Text {
 }
 
 fn partner_line(partner: Partner, found: Survey) -> Text {
-  title = found.title_of(partner.piece)
+  other = found.spelling_of(partner.piece)
   whereabouts = if partner.is_here { "is here" } else { "hasn't come" }
   counts = "together in {partner.together.hits} of the last {partner.together.chances} issues"
-  "Pairs with {title}, which {whereabouts}: {counts} with either."
+  "Pairs with {other}, which {whereabouts}: {counts} with either."
 }
 
 fn change_line(tally: Tally) -> Text {
@@ -122,8 +122,8 @@ fn stale_since(file: File, lack: Lack) -> Date? {
   }
 }
 
-// A series' entry also speaks for the names in it that are carried over, since they aren't listed.
-fn stale_by_name_since(file: File, found: Survey) -> Date? {
+// A series' entry also speaks for the pieces in it that are carried over, which aren't listed.
+fn stale_alone_since(file: File, found: Survey) -> Date? {
   own = try found.entries.first_where(entry => {
     not entry.piece.is_series and entry.files.any(each => each.path == file.path)
   })
@@ -141,7 +141,7 @@ fn file_line(file: File, lack: Lack, found: Survey) -> Text {
     }
     :bytes(_)
       if section_of(lack) == :carried_over
-        and (stale_since(file, lack) else stale_by_name_since(file, found)) is some(from) =>
+        and (stale_since(file, lack) else stale_alone_since(file, found)) is some(from) =>
           "{file.path} is byte for byte the same as on {day(from)}."
     :bytes(_) => "{file.path} is here too."
   }
@@ -181,8 +181,8 @@ fn Page.heading(edit self, heading: Str) {
   @line(heading)
 }
 
-fn Page.item(edit self, title: Str, details: [Text]) {
-  @line("  {title}")
+fn Page.item(edit self, subject: Str, details: [Text]) {
+  @line("  {subject}")
   for detail in details { @line("    {detail}") }
 }
 
@@ -220,7 +220,7 @@ fn Page.checklist(edit self, found: Survey) {
     if history.rhythm(entry.past) is :occasional and entry.partner is none { continue }
     if entry.has_been_in_series and entry.lack is none { continue }
     details = pattern_lines(entry, found) + [change_line(lacks.changes_in(entry.past))]
-    @item("{found.title_of(entry.piece)}: {status(entry)}", details)
+    @item("{found.spelling_of(entry.piece)}: {status(entry)}", details)
   }
 }
 
@@ -250,7 +250,7 @@ pub fn write(found: Survey, notes: [Text], with_checklist: Bool) -> Text {
     if not flagged.is_empty() { page.heading(section.heading) }
     for entry in flagged {
       page.item(
-        found.title_of(entry.piece),
+        found.spelling_of(entry.piece),
         explain(entry, entry.lack else panic("it was flagged"), found),
       )
     }

@@ -1,27 +1,28 @@
-// Finds the pieces whose names vary, such as "Sermon - Hope" and "Sermon - Joy".
+// Finds the pieces whose names vary, such as "Sermon - Hope" and "Sermon - Joy". Any other piece is
+// a plain one, and every file is in one of those, whether or not it's in a series too.
 import ./history
 import ./issues { File, Issue, Past }
-import ./pieces { Name, Piece }
+import ./pieces { Label, Piece }
 import ./rules
 import ./sorting { SortedIssue, history_of, sort_into_pieces }
 
 pub type Catalog {
-  steady: Set<Piece>,              // the names that are weekly or monthly, and so aren't loose
-  paired: Set<Piece>,              // the names that are half of a pair with another name
-  leads: Set<Piece> = Set(),       // the series that formed with their numbers
+  steady: Set<Piece>,  // the plain pieces that are weekly or monthly, and so aren't loose
+  paired: Set<Piece>,  // those that are half of a pair with another plain piece
+  leads: Set<Piece> = Set(),  // the series that formed with their numbers
   bare_leads: Set<Piece> = Set(),  // and those that formed without
-  members: Set<Piece> = Set(),     // the names that had a file in a series, in an issue that counts
+  members: Set<Piece> = Set(),  // the pieces with a file in a series, in an issue that counts
 }
 
-pub fn Catalog.is_loose(self, name: Piece) -> Bool { not @steady.has(name) }
+pub fn Catalog.is_loose(self, piece: Piece) -> Bool { not @steady.has(piece) }
 
-pub fn Catalog.is_paired(self, name: Piece) -> Bool { @paired.has(name) }
+pub fn Catalog.is_paired(self, piece: Piece) -> Bool { @paired.has(piece) }
 
-pub fn Catalog.has_been_in_series(self, name: Piece) -> Bool { @members.has(name) }
+pub fn Catalog.has_been_in_series(self, piece: Piece) -> Bool { @members.has(piece) }
 
 // Returns the series that the file is in, if it's in one.
-pub fn Catalog.series_of(self, file: File) -> Name? {
-  claim if result is some(name) { @is_loose(file.piece) and name.piece.is_series }
+pub fn Catalog.series_of(self, file: File) -> Label? {
+  claim if result is some(label) { @is_loose(file.piece) and label.piece.is_series }
 
   if not @is_loose(file.piece) { return none }
   if file.lead is some(lead) and @leads.has(lead.piece) { return called_by(lead) }
@@ -29,7 +30,9 @@ pub fn Catalog.series_of(self, file: File) -> Name? {
   none
 }
 
-fn called_by(lead: Name) -> Name { Name { piece: lead.piece.as_series(), title: lead.title } }
+fn called_by(lead: Label) -> Label {
+  Label { piece: lead.piece.as_series(), spelling: lead.spelling }
+}
 
 // A file in a series is still its own name's too.
 pub fn Catalog.pieces_of(self, file: File) -> List<Piece> {
@@ -37,7 +40,7 @@ pub fn Catalog.pieces_of(self, file: File) -> List<Piece> {
     result.has(piece) == (piece == file.piece or piece == @series_of(file)?.piece)
   }
 
-  if @series_of(file) is some(name) { [file.piece, name.piece] } else { [file.piece] }
+  if @series_of(file) is some(label) { [file.piece, label.piece] } else { [file.piece] }
 }
 
 pub proof fn equal_catalogs_agree(one: Catalog, other: Catalog) {
@@ -47,28 +50,28 @@ pub proof fn equal_catalogs_agree(one: Catalog, other: Catalog) {
 }
 
 // Lists each file that's in a series once more, under that series, so that every rule for pieces
-// holds for both the series and the name.
+// holds for both the series and the plain piece.
 pub fn Catalog.add_series(self, issue: Issue) -> Issue {
   claim result.date == issue.date
 
-  // No name loses a file, or gains one.
-  claim every name: Piece {
-    if not name.is_series { result.files_of(name) == issue.files_of(name) }
+  // No plain piece loses a file, or gains one.
+  claim every piece: Piece {
+    if not piece.is_series { result.files_of(piece) == issue.files_of(piece) }
   }
 
   // A series gets every file that's in it, and no other.
   claim every file in issue.files {
     result.files.has(file)
-      and if @series_of(file) is some(name) { result.files.has(file.renamed(name)) }
+      and if @series_of(file) is some(label) { result.files.has(file.filed_under(label)) }
   }
 
   claim every added in result.files {
     any file in issue.files {
-      added == file or (@series_of(file) is some(name) and added == file.renamed(name))
+      added == file or (@series_of(file) is some(label) and added == file.filed_under(label))
     }
   }
 
-  joined = issue.files.filter_map(file => file.renamed(try @series_of(file)))
+  joined = issue.files.filter_map(file => file.filed_under(try @series_of(file)))
   Issue { date: issue.date, files: issue.files + joined }
 }
 
@@ -78,22 +81,24 @@ pub fn Catalog.add_series_to_all(self, all: [Issue]) -> List<Issue> {
   all.map(issue => @add_series(issue))
 }
 
-fn Catalog.is_series_lead(self, name: Piece) -> Bool { @leads.has(name) or @bare_leads.has(name) }
+fn Catalog.is_series_lead(self, piece: Piece) -> Bool {
+  @leads.has(piece) or @bare_leads.has(piece)
+}
 
-// Any two names may pair, as may two series, or a series and a name that's in none.
+// Any two plain pieces may pair, as may two series, or a series and a piece that's in none.
 pub fn Catalog.possible_partners(self, piece: Piece) -> List<Piece> {
-  claim every name in piece.possible_partners() {
-    if not piece.is_series { result.has(name) }
+  claim every plain in piece.possible_partners() {
+    if not piece.is_series { result.has(plain) }
   }
 
   claim every other in result {
-    any name in piece.possible_partners() { other == name or other == name.as_series() }
+    any plain in piece.possible_partners() { other == plain or other == plain.as_series() }
   }
 
   var partners = List<Piece>()
-  for name in piece.possible_partners() {
-    if not (piece.is_series and @members.has(name)) { partners.push(name) }
-    if @is_series_lead(name) and not @members.has(piece) { partners.push(name.as_series()) }
+  for plain in piece.possible_partners() {
+    if not (piece.is_series and @members.has(plain)) { partners.push(plain) }
+    if @is_series_lead(plain) and not @members.has(piece) { partners.push(plain.as_series()) }
   }
 
   partners
@@ -158,32 +163,32 @@ fn is_paired(piece: Piece, past: [SortedIssue]) -> Bool {
   })
 }
 
-fn Catalog.of_names(past: [SortedIssue]) -> Catalog {
+fn Catalog.without_series(past: [SortedIssue]) -> Catalog {
   claim every lead: Piece { not result.is_series_lead(lead) }
-  claim every name: Piece {
-    result.is_loose(name) != rules.is_weekly_or_monthly(history_of(name, past))
+  claim every piece: Piece {
+    result.is_loose(piece) != rules.is_weekly_or_monthly(history_of(piece, past))
   }
 
-  claim every name: Piece { result.is_paired(name) == is_half_of_pair(name, past) }
+  claim every piece: Piece { result.is_paired(piece) == is_half_of_pair(piece, past) }
 
   frequent = frequent_pieces(past)
   Catalog {
-    steady: Set.of(frequent.filter(name => has_rhythm(name, past))),
-    paired: Set.of(frequent.filter(name => is_paired(name, past))),
+    steady: Set.of(frequent.filter(piece => has_rhythm(piece, past))),
+    paired: Set.of(frequent.filter(piece => is_paired(piece, past))),
   }
 }
 
 type Round = with_numbers | without_numbers
 
 // A loose file that's in no series yet is tried under its lead.
-fn Catalog.trial_name(self, file: File, round: Round) -> Name? {
+fn Catalog.trial_lead(self, file: File, round: Round) -> Label? {
   if not @is_loose(file.piece) or @series_of(file) is not none { return none }
   if round == :with_numbers { file.lead } else { file.bare_lead }
 }
 
 spec fn Catalog.has_come(self, lead: Piece, issue: Issue, round: Round) -> Bool {
   any file in issue.files {
-    @trial_name(file, round)?.piece == lead and file.contents is not :blank
+    @trial_lead(file, round)?.piece == lead and file.contents is not :blank
   }
 }
 
@@ -193,7 +198,7 @@ fn Catalog.candidates(self, issue: Issue, round: Round) -> SortedIssue {
     rules.is_there(result.holding(lead)) == @has_come(lead, issue, round)
   }
 
-  files = issue.files.filter_map(file => file.renamed(try @trial_name(file, round)))
+  files = issue.files.filter_map(file => file.filed_under(try @trial_lead(file, round)))
   sort_into_pieces(Issue { date: issue.date, files })
 }
 
@@ -224,7 +229,7 @@ fn Catalog.new_series(self, evidence: [Issue], round: Round) -> Set<Piece> {
   Set.of(frequent_pieces(past).filter(lead => @is_free(lead) and has_rhythm(lead, past)))
 }
 
-fn Catalog.names_in_series(self, evidence: [Issue]) -> Set<Piece> {
+fn Catalog.members_in(self, evidence: [Issue]) -> Set<Piece> {
   Set.of(evidence.flat_map(issue => {
     issue.files.filter_map(file => if @series_of(file) is none { none } else { file.piece })
   }))
@@ -249,11 +254,11 @@ spec fn Catalog.has_numbered(self, lead: Piece, issue: Issue) -> Bool {
 
 fn learn(evidence: [Issue]) -> Catalog {
   spec past = evidence.map(issue => sort_into_pieces(issue))
-  claim every name: Piece { result.is_paired(name) == is_half_of_pair(name, past) }
+  claim every piece: Piece { result.is_paired(piece) == is_half_of_pair(piece, past) }
 
-  // Only a name's own history can keep it out of a series.
-  claim every name: Piece {
-    result.is_loose(name) != rules.is_weekly_or_monthly(history_of(name, past))
+  // Only a piece's own history can keep it out of a series.
+  claim every piece: Piece {
+    result.is_loose(piece) != rules.is_weekly_or_monthly(history_of(piece, past))
   }
 
   // No series takes the name of another, or of a piece that isn't loose.
@@ -273,12 +278,12 @@ fn learn(evidence: [Issue]) -> Catalog {
     }
   }
 
-  var catalog = Catalog.of_names(evidence.map(issue => sort_into_pieces(issue)))
+  var catalog = Catalog.without_series(evidence.map(issue => sort_into_pieces(issue)))
   spec first = catalog
   catalog.leads = catalog.new_series(evidence, :with_numbers)
   spec second = catalog
   catalog.bare_leads = catalog.new_series(evidence, :without_numbers)
-  catalog.members = catalog.names_in_series(evidence)
+  catalog.members = catalog.members_in(evidence)
   prove every lead: Piece {
     every issue in evidence {
       (if catalog.has_titled(lead, issue) { first.has_come(lead, issue, :with_numbers) })

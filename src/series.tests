@@ -4,7 +4,7 @@ import ./samples { issue_of, past_of }
 fn series_in(weeks: [Str]) -> Text {
   catalog = find(past_of(weeks[..weeks.size - 1]))
   files = issue_of(weeks.size - 1, weeks[weeks.size - 1]).files
-  files.map(file => catalog.series_of(file)?.title else "-").join(", ")
+  files.map(file => catalog.series_of(file)?.spelling else "-").join(", ")
 }
 
 test "loose names with one lead are a series if together they're weekly" {

@@ -62,7 +62,7 @@ pub data Survey {
   date: Date,
   learned_from: List<Date>,
   entries: List<Entry>,
-  titles: Map<Piece, Text>,
+  spellings: Map<Piece, Text>,
   unplaced: List<File>,
 }
 
@@ -252,13 +252,13 @@ fn all_pieces(past: [SortedIssue], coming: SortedIssue) -> List<Piece> {
 }
 
 // A piece goes by its latest spelling.
-fn titles_in(evidence: [Issue], coming: Issue) -> Map<Piece, Text> {
+fn spellings_in(evidence: [Issue], coming: Issue) -> Map<Piece, Text> {
   var titles = Map<Piece, Text>()
   for issue in evidence {
-    for file in issue.files { titles[file.piece] = file.title }
+    for file in issue.files { titles[file.piece] = file.spelling }
   }
 
-  for file in coming.files { titles[file.piece] = file.title }
+  for file in coming.files { titles[file.piece] = file.spelling }
   titles
 }
 
@@ -341,14 +341,14 @@ fn compare(evidence: [Issue], uncounted: [Issue], coming: Issue, catalog: Catalo
     date: coming.date,
     learned_from: past.map(issue => issue.date),
     entries,
-    titles: titles_in(evidence, coming),
+    spellings: spellings_in(evidence, coming),
     unplaced: coming.files
       .filter(file => is_unplaced(file, catalog))
       .sorted_by(file => file.path[..]),
   }
 }
 
-proof fn series_leave_names_alone(
+proof fn series_leave_other_pieces_alone(
   entry: Entry,
   evidence: [Issue],
   uncounted: [Issue],
@@ -369,8 +369,8 @@ pub fn run(past: [Past], coming: Issue) -> Survey {
   spec known = series.find(past)
   claim result.date == coming.date and result.learned_from == evidence.map(issue => issue.date)
 
-  // No name is overlooked, and each is judged by its own files and its own history, whatever series
-  // there are.
+  // No plain piece is overlooked, and each is judged by its own files and its own history, whatever
+  // series there are.
   claim result.covers(coming)
   claim every found in past {
     if found is :listed(issue) and found.is_readable() { result.covers(issue) }
@@ -411,7 +411,7 @@ pub fn run(past: [Past], coming: Issue) -> Survey {
   prove every entry in survey.entries {
     if not entry.piece.is_series { entry.is_drawn_from(evidence, uncounted, coming) }
   } by {
-    series_leave_names_alone(entry, evidence, uncounted, coming, catalog)
+    series_leave_other_pieces_alone(entry, evidence, uncounted, coming, catalog)
   }
 
   survey
@@ -538,8 +538,8 @@ pub proof fn untranslated_hides_nothing(entry: Entry, date: Date) {
   }
 }
 
-pub fn Survey.title_of(self, piece: Piece) -> Str {
-  @titles.get(piece) else panic("every piece came from some file")
+pub fn Survey.spelling_of(self, piece: Piece) -> Str {
+  @spellings.get(piece) else panic("every piece came from some file")
 }
 
 pub fn Survey.near_misses_of(self, absent: Piece) -> List<File> {

@@ -5,7 +5,9 @@ import ./samples { issue_of, past_of, sunday }
 fn lacks_of(weeks: [Str]) -> List<(Text, Lack)> {
   past = past_of(weeks[..weeks.size - 1])
   found = run(past, issue_of(past.size, weeks[past.size]))
-  found.entries.filter_map(entry => entry.lack.map(lack => ("{found.title_of(entry.piece)}", lack)))
+  found.entries.filter_map(
+    entry => entry.lack.map(lack => ("{found.spelling_of(entry.piece)}", lack))
+  )
 }
 
 test "each piece is judged by its own history" {
@@ -164,7 +166,7 @@ fn pairs_of(weeks: [Str]) -> List<Text> {
   numbered = List.filled_by(weeks.size, at => weeks[at].replace("#", "{400 + at}"))
   found = run(past_of(numbered.map(week => week[..])), issue_of(weeks.size, ""))
   found.entries.filter_map(
-    entry => "{found.title_of(entry.piece)} + {found.title_of(try entry.partner?.piece)}"
+    entry => "{found.spelling_of(entry.piece)} + {found.spelling_of(try entry.partner?.piece)}"
   )
 }
 
@@ -186,9 +188,9 @@ test "a series calls for its other half, though that's only occasional" {
     == [("talk (Samoan)", :absent)]
 }
 
-// Returns the verdict on the series that's called `title`. Each week has a file for each of the
+// Returns the verdict on the series that's called `spelling`. Each week has a file for each of the
 // `heads`, unless its ending is "". They have the same bytes, so being untranslated is set aside.
-fn series_verdicts(title: Str, heads: [Str], endings: [Text]) -> List<Lack?> {
+fn series_verdicts(spelling: Str, heads: [Str], endings: [Text]) -> List<Lack?> {
   weeks = endings.map(ending => {
     files = heads.filter(_ => ending != "").map(head => "{head}{ending}")
     "cover=a {files.join(" ")}"
@@ -197,7 +199,7 @@ fn series_verdicts(title: Str, heads: [Str], endings: [Text]) -> List<Lack?> {
   past = past_of(weeks[..weeks.size - 1].map(week => week[..]))
   found = run(past, issue_of(past.size, weeks[past.size]))
   found.entries
-    .filter(entry => entry.piece.is_series and found.title_of(entry.piece) == title)
+    .filter(entry => entry.piece.is_series and found.spelling_of(entry.piece) == spelling)
     .map(entry => if entry.lack is some(:untranslated(_)) { none } else { entry.lack })
 }
 
@@ -209,19 +211,19 @@ test "a piece whose title varies is followed in two languages just as in one" (s
     if rng.below(8) == 0 { "" } else { "{title}={rng.below(4)}" }
   })
 
-  (head, title, other) = each(
+  (head, lead, other) = each(
     ("sermon", "sermon", "lauga"),
     ("talk_en", "talk (English)", "talk_sm"),
     ("talk_sm", "talk (Samoan)", "talk"),
   )
-  expect series_verdicts(title, [head, other], endings) == series_verdicts(title, [head], endings)
+  expect series_verdicts(lead, [head, other], endings) == series_verdicts(lead, [head], endings)
 }
 
 // Returns the pieces that are untranslated, after three issues in which all of `names` were new.
 fn untranslated_after(names: Str, coming: Str) -> List<Text> {
   past = ["a", "b", "c"].map(mark => names.words().map(name => "{name}={mark}").join(" "))
   lacks_of([past[0], past[1], past[2], coming])
-    .filter_map(((title, lack)) => if lack is :untranslated(_) { title } else { none })
+    .filter_map(((piece, lack)) => if lack is :untranslated(_) { piece } else { none })
 }
 
 test "a Samoan half is untranslated if all that's in it is in the English" {

@@ -50,8 +50,8 @@ test "the report agrees with a plain model" (seed: u32, habit: Habit) with scena
       week = Week { date, marks: [english, samoan] }
       if number == weeks {
         output = run_command("news --issue {date}").stdout
-        for half, title in ["notices (English)", "notices (Samoan)"] {
-          expect heading_over(title, output) == model.verdict(past.last_items(52), week, half)
+        for half, piece in ["notices (English)", "notices (Samoan)"] {
+          expect heading_over(piece, output) == model.verdict(past.last_items(52), week, half)
         }
       } else if rng.below(8) == 0 {
         deny("{date}")

@@ -102,7 +102,7 @@ pub fn none_coming(latest: Date) -> CommandResult {
   refusal("no folder is dated today or later. To check the latest, give --issue {latest}")
 }
 
-// Returns the heading, in lower case, and the title of each piece that's listed.
+// Returns the heading, in lower case, and the spelling of each piece that's listed.
 pub fn listed_in(output: Str) -> List<(Text, Text)> {
   var listed = List<(Text, Text)>(), heading = ""
   for line in output.lines() {

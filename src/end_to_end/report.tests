@@ -51,15 +51,15 @@ test "a piece was last seen as a file that had something in it" with scenarios {
 
 test "every absent piece is listed once, however many there are" with scenarios {
   with_tool(() => {
-    titles = List.filled_by(30, number => "hymn {100 + number}")
+    names = List.filled_by(30, number => "hymn {100 + number}")
     for number in 0..3 {
-      for title in titles { put(sunday(number), title, "x") }
+      for name in names { put(sunday(number), name, "x") }
     }
 
     put(sunday(3), ".DS_Store", "x")
     lines = run_command("news --issue {sunday(3)}").stdout.lines().map(line => "{line.trim()}")
     expect lines[0] == "Issue of 25 Jan 2026: 30 pieces need attention."
-    expect lines.filter(line => line.starts_with("hymn")) == titles
+    expect lines.filter(line => line.starts_with("hymn")) == names
   })
 }
 
