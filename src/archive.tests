@@ -88,13 +88,13 @@ test "an issue has its subfolders' files, and no clutter" {
 
   Fs.denied = ["news/2027-01-10/.sync"]
   files = read_latest().coming.files
-  expect files.map(file => (file.path, file.spelling))
+  expect files.map(file => (file.path, file.spelling()))
     == [("2027-01-10/Youth/b.txt", "youth b"), ("2027-01-10/a.txt", "a")]
 }
 
 test "folders with the same date are one issue" {
   for path in ["10 Jan 2027/a", "2027-01-10 more/b"] { put(path, "x") }
-  expect read_latest().coming.files.map(file => file.spelling) == ["a", "b"]
+  expect read_latest().coming.files.map(file => file.spelling()) == ["a", "b"]
 }
 
 // Draws a name whose figures are a date in some of the issues from `start` on.
@@ -127,12 +127,13 @@ test "a file whose name never changes is the same piece in every issue" (seed: u
   reading = read_latest()
   past = reading.past.filter_map(found => found.evidence() else found.uncounted_issue())
   files = (past.flat_map(issue => issue.files) + reading.coming.files).filter(
-    file => file.spelling != "youth cover"
+    file => file.spelling() != "youth cover"
   )
   first = files.first_where(file => file.path.starts_with("{counted[0]}/")) else panic("it was put")
   expected = pieces.of_file(first.path.trim_prefix("{counted[0]}/"), counted[0])
   for file in files {
-    expect (file.path, file.piece, file.lead) == (file.path, expected.piece, expected.lead)
+    expect (file.path, file.piece(), file.parsed.lead)
+      == (file.path, expected.whole.piece, expected.lead)
   }
 }
 
@@ -140,7 +141,7 @@ test "a file whose name never changes is the same piece in every issue" (seed: u
 fn pieces_read() -> List<Text> {
   reading = read_latest()
   uncounted = reading.past.filter_map(found => found.uncounted_issue())
-  (uncounted.flat_map(issue => issue.files) + reading.coming.files).map(file => file.spelling)
+  (uncounted.flat_map(issue => issue.files) + reading.coming.files).map(file => file.spelling())
 }
 
 test "a name that differs in anything but its extension is read by its own issue's date" {
@@ -171,7 +172,7 @@ test "files with no words that first came together still go by their extensions"
 test "a name isn't read as in an issue that fails when it's read in full" {
   for folder in ["2026-01-25", "2026-02-01", "2026-02-15"] { put("{folder}/Pages 1-2", "x") }
   reading = read_failing_each_call(200) else return
-  expect reading.coming.files[0].spelling
+  expect reading.coming.files[0].spelling()
     == if reading.past[0].evidence() is none { "pages" } else { "pages 1 2" }
 }
 
@@ -255,7 +256,7 @@ test "a file in a series is read in full just if another issue has one of its si
   put("2026-01-25/Talk - Peace", "other")
   digested = read_latest().coming.files
     .filter(file => file.contents is :bytes(print) and print.digest is not none)
-  expect digested.map(file => file.spelling) == ["talk peace"]
+  expect digested.map(file => file.spelling()) == ["talk peace"]
 }
 
 test "half of a pair is read in full just if the other half has a file of its size in this issue" {
@@ -321,7 +322,7 @@ test "a week whose subfolder is a link doesn't count against the pieces in it" {
 
 test "an issue is the same when any of its parts are kept elsewhere and linked to" {
   for path in ["a.txt", "Youth/b.txt", "Youth/Samoan/c.txt"] { put("2027-01-10/{path}", path) }
-  before = read_latest().coming.files.map(file => (file.piece, file.contents))
+  before = read_latest().coming.files.map(file => (file.piece(), file.contents))
   io.make_folders("news/store")
   for at, part in ["/Youth/Samoan/c.txt", "/Youth/Samoan", "/Youth", "/a.txt", ""] {
     if each(true, false) { continue }
@@ -330,7 +331,7 @@ test "an issue is the same when any of its parts are kept elsewhere and linked t
     file_details.make_symlink(system.any_path("/here/news/store/{at}"), place)
   }
 
-  expect read_latest().coming.files.map(file => (file.piece, file.contents)) == before
+  expect read_latest().coming.files.map(file => (file.piece(), file.contents)) == before
 }
 
 test "links that lead back to a folder that's being listed can't be read" {
@@ -348,7 +349,7 @@ test "links that lead back to a folder that's being listed can't be read" {
 
   reading = read_latest()
   unreadable = reading.coming.files.filter(file => file.contents is :unreadable(_))
-  expect unreadable.map(file => file.spelling)
+  expect unreadable.map(file => file.spelling())
     == ["here", "out back here", "out back out", "out back up", "up"]
   expect report.gaps(reading.past)
     == ["3 Jan 2027 counts neither way: 2027-01-03: it's a link to the whole archive."]
@@ -362,7 +363,7 @@ test "a past issue doesn't count if any part of it can't be listed" {
   if denied == "news/2027-01-03" {
     expect past is [:unlisted(_, _)]
   } else {
-    expect past is [:uncounted(rest, _)] and rest.files.map(file => file.spelling) == ["a"]
+    expect past is [:uncounted(rest, _)] and rest.files.map(file => file.spelling()) == ["a"]
   }
 
   expect report.gaps(past) == ["3 Jan 2027 counts neither way: {denied}: access is denied."]

@@ -5,56 +5,27 @@ import ./pieces { ParsedName, Label, Piece }
 
 pub type Contents = blank | unreadable(reason: Text) | bytes(Fingerprint)
 
-// `path` is the file's place in the archive, such as "2027-01-10/Youth/news.docx", and
-// `path_in_issue` is "Youth/news.docx". Its dates were read as in the issue of `read_as_of`.
 pub data File {
-  path: Text,
-  path_in_issue: Text,
-  read_as_of: Date,
-  piece: Piece,
-  spelling: Text,
-  lead: Label?,
-  bare_lead: Label?,
+  path: Text,           // its place in the archive, such as "2027-01-10/Youth/news.docx"
+  path_in_issue: Text,  // such as "Youth/news.docx"
   extension: Text,
+  parsed: ParsedName,
   contents: Contents,
 }
 
-pub fn File.new(path: Str, name: Str, issue: Date, take contents: Contents) -> File {
-  ParsedName { piece, spelling: title, lead, bare_lead } = pieces.of_file(name, issue)
-  extension = pieces.extension_of(path)
-  File {
-    path,
-    path_in_issue: name,
-    read_as_of: issue,
-    piece,
-    spelling: title,
-    lead,
-    bare_lead,
-    extension,
-    contents,
-  }
+pub fn File.new(path: Str, path_in_issue: Str, issue: Date, take contents: Contents) -> File {
+  parsed = pieces.of_file(path_in_issue, issue)
+  File { path, path_in_issue, extension: pieces.extension_of(path), parsed, contents }
 }
 
-// `reading` is the file's name as it's read in that issue.
-pub fn File.read_as(edit self, take reading: ParsedName, issue: Date) {
-  ParsedName { piece, spelling: title, lead, bare_lead } = take reading
-  self = File { ..self, read_as_of: issue, piece, spelling: title, lead, bare_lead }
-}
+pub fn File.piece(self) -> read Piece { @parsed.whole.piece }
+
+pub fn File.spelling(self) -> read Text { @parsed.whole.spelling }
 
 // Returns the same file, as one of another piece.
 pub fn File.filed_under(self, take label: Label) -> File {
-  Label { piece, spelling: title } = take label
-  File {
-    path: @path,
-    path_in_issue: @path_in_issue,
-    read_as_of: @read_as_of,
-    piece,
-    spelling: title,
-    lead: none,
-    bare_lead: none,
-    extension: @extension,
-    contents: @contents,
-  }
+  parsed = ParsedName { whole: label, lead: none, bare_lead: none, as_of: @parsed.as_of }
+  File { ..self, parsed }
 }
 
 // Files of different pieces may have one size and no digests, which doesn't make them the same.
@@ -65,7 +36,7 @@ pub fn File.is_same_as(self, other: File) -> Bool {
 pub data Issue { date: Date, files: List<File> }
 
 pub spec fn Issue.files_of(self, piece: Piece) -> [File] {
-  @files.filter(file => file.piece == piece)
+  @files.filter(file => file.piece() == piece)
 }
 
 // An issue is unlisted if its listing failed, and found no files. An uncounted one says nothing

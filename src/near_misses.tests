@@ -1,7 +1,10 @@
 import ./samples { sunday }
 
 fn is_near(name: Str, absent: Str) -> Bool {
-  could_be(pieces.of_file(name, sunday(0)).piece, pieces.of_file(absent, sunday(0)).piece)
+  could_be(
+    pieces.of_file(name, sunday(0)).whole.piece,
+    pieces.of_file(absent, sunday(0)).whole.piece,
+  )
 }
 
 test "a name is near if it begins with the piece's, or is one slip from it" {

@@ -4,7 +4,7 @@ import time { Date }
 import ./issues { File, Issue, Past }
 import ./pieces { ParsedName }
 
-// The first issue to have a name, and that name there with each of its extensions.
+// The first issue to have a name, and its path in that issue with each of its extensions.
 data Origin { date: Date, paths: List<Text> }
 
 // `parsed` saves reading a weekly name again for each issue.
@@ -21,12 +21,12 @@ fn Origins.add(edit self, issue: Issue) {
   }
 }
 
-// Returns the name and the date to read a file by, if it's in the issue of `date`.
+// Returns the path and the date to read a file by, if it's in the issue of `date`.
 fn Origins.source_of(self, file: File, date: Date) -> (Text, Date) {
   origin = @by_stem.get(pieces.stem_of(file.path_in_issue)) else return (file.path_in_issue, date)
 
   // A name with no words goes by its extension, so those that first came together stay apart.
-  at = origin.paths.find_where(name => pieces.extension_of(name) == file.extension) else 0
+  at = origin.paths.find_where(path => pieces.extension_of(path) == file.extension) else 0
   (origin.paths[at], origin.date)
 }
 
@@ -36,10 +36,9 @@ fn Origins.reparse(edit self, edit issue: Issue) {
 
   own_date = issue.date
   for edit file in issue.files {
-    (name, date) = @source_of(file, own_date)
-    if date == file.read_as_of { continue }
-    reading = @parsed.get_or_insert_by((name, date), () => pieces.of_file(name, date))
-    file.read_as(reading, date)
+    (path, date) = @source_of(file, own_date)
+    if date == file.parsed.as_of { continue }
+    file.parsed = @parsed.get_or_insert_by((path, date), () => pieces.of_file(path, date))
   }
 }
 

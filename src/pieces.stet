@@ -19,9 +19,10 @@ pub fn Piece.as_series(self) -> Piece { Piece { ..self, is_series: true } }
 // `spelling` is the piece as one file spells it, such as "youth news (Samoan)".
 pub data Label { piece: Piece, spelling: Text }
 
-// `lead` is the name without its title, such as "notices 400" for "Notices 400 - Harvest", and
-// `bare_lead` is that without its numbers. Each is none if it has no words.
-pub data ParsedName { piece: Piece, spelling: Text, lead: Label?, bare_lead: Label? }
+// How a file's name was read. `lead` is the name without its title, such as "notices 400" for
+// "Notices 400 - Harvest", and `bare_lead` is that without its numbers. Each is none if it has no
+// words. Dates were told from other numbers as in the issue of `as_of`.
+pub data ParsedName { whole: Label, lead: Label?, bare_lead: Label?, as_of: Date }
 
 // Pieces that may go by an English name and a Samoan one, with no marker on either.
 const bilingual_topics: [(Str, Str)] = [
@@ -215,12 +216,11 @@ pub fn of_file(path: Str, issue: Date) -> ParsedName {
 
   // Files that are named only by their date are told apart by their extensions.
   if whole.is_empty() { whole = ["unnamed {extension.lower_ascii()}".trim(), "file"] }
-  Label { piece, spelling: title } = label_of(whole, language)
   bare_lead = lead.filter(word => not word[0].is_digit())
   ParsedName {
-    piece,
-    spelling: title,
+    whole: label_of(whole, language),
     lead: if lead.is_empty() { none } else { label_of(lead, language) },
     bare_lead: if bare_lead.is_empty() { none } else { label_of(bare_lead, language) },
+    as_of: issue,
   }
 }

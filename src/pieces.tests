@@ -1,8 +1,8 @@
 const issue = Date { year: 2027, month: 1, day: 10 }
 
-fn spelling_of(path: Str) -> Text { of_file(path, issue).spelling }
+fn spelling_of(path: Str) -> Text { of_file(path, issue).whole.spelling }
 
-fn piece_of(path: Str) -> Piece { of_file(path, issue).piece }
+fn piece_of(path: Str) -> Piece { of_file(path, issue).whole.piece }
 
 test "dates, revision marks and extensions don't make a new piece" {
   path = each(
@@ -195,8 +195,8 @@ test "a lead with no words is none" {
 test "every lead is the start of its name, in the same language" (path: Text) {
   name = of_file(path, issue)
   lead = name.lead else return
-  expect name.piece.topic.starts_with(lead.piece.topic)
-  expect name.piece.language == lead.piece.language
+  expect name.whole.piece.topic.starts_with(lead.piece.topic)
+  expect name.whole.piece.language == lead.piece.language
 }
 
 test "the Samoan half is known by its mark, its name or the other half's mark" {

@@ -22,11 +22,11 @@ pub fn Catalog.has_been_in_series(self, piece: Piece) -> Bool { @members.has(pie
 
 // Returns the series that the file is in, if it's in one.
 pub fn Catalog.series_of(self, file: File) -> Label? {
-  claim if result is some(label) { @is_loose(file.piece) and label.piece.is_series }
+  claim if result is some(label) { @is_loose(file.piece()) and label.piece.is_series }
 
-  if not @is_loose(file.piece) { return none }
-  if file.lead is some(lead) and @leads.has(lead.piece) { return called_by(lead) }
-  if file.bare_lead is some(lead) and @bare_leads.has(lead.piece) { return called_by(lead) }
+  if not @is_loose(file.piece()) { return none }
+  if file.parsed.lead is some(lead) and @leads.has(lead.piece) { return called_by(lead) }
+  if file.parsed.bare_lead is some(lead) and @bare_leads.has(lead.piece) { return called_by(lead) }
   none
 }
 
@@ -37,10 +37,10 @@ fn called_by(lead: Label) -> Label {
 // A file in a series is still its own name's too.
 pub fn Catalog.pieces_of(self, file: File) -> List<Piece> {
   claim every piece: Piece {
-    result.has(piece) == (piece == file.piece or piece == @series_of(file)?.piece)
+    result.has(piece) == (piece == file.piece() or piece == @series_of(file)?.piece)
   }
 
-  if @series_of(file) is some(label) { [file.piece, label.piece] } else { [file.piece] }
+  if @series_of(file) is some(label) { [file.piece(), label.piece] } else { [file.piece()] }
 }
 
 pub proof fn equal_catalogs_agree(one: Catalog, other: Catalog) {
@@ -182,8 +182,8 @@ type Round = with_numbers | without_numbers
 
 // A loose file that's in no series yet is tried under its lead.
 fn Catalog.trial_lead(self, file: File, round: Round) -> Label? {
-  if not @is_loose(file.piece) or @series_of(file) is not none { return none }
-  if round == :with_numbers { file.lead } else { file.bare_lead }
+  if not @is_loose(file.piece()) or @series_of(file) is not none { return none }
+  if round == :with_numbers { file.parsed.lead } else { file.parsed.bare_lead }
 }
 
 spec fn Catalog.has_come(self, lead: Piece, issue: Issue, round: Round) -> Bool {
@@ -231,23 +231,23 @@ fn Catalog.new_series(self, evidence: [Issue], round: Round) -> Set<Piece> {
 
 fn Catalog.members_in(self, evidence: [Issue]) -> Set<Piece> {
   Set.of(evidence.flat_map(issue => {
-    issue.files.filter_map(file => if @series_of(file) is none { none } else { file.piece })
+    issue.files.filter_map(file => if @series_of(file) is none { none } else { file.piece() })
   }))
 }
 
 // Some loose file of the issue has this lead, and has something in it.
 spec fn Catalog.has_titled(self, lead: Piece, issue: Issue) -> Bool {
   any file in issue.files {
-    @is_loose(file.piece) and file.lead?.piece == lead and file.contents is not :blank
+    @is_loose(file.piece()) and file.parsed.lead?.piece == lead and file.contents is not :blank
   }
 }
 
 // The same once numbers are dropped, of a file that's in no series with them.
 spec fn Catalog.has_numbered(self, lead: Piece, issue: Issue) -> Bool {
   any file in issue.files {
-    @is_loose(file.piece)
-      and not (file.lead is some(own) and @leads.has(own.piece))
-      and file.bare_lead?.piece == lead
+    @is_loose(file.piece())
+      and not (file.parsed.lead is some(own) and @leads.has(own.piece))
+      and file.parsed.bare_lead?.piece == lead
       and file.contents is not :blank
   }
 }

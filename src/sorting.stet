@@ -28,7 +28,7 @@ pub data SortedIssue { date: Date, files: Map<Piece, List<File>> }
 
 spec fn SortedIssue.is_sorting_of(self, issue: Issue) -> Bool {
   @date == issue.date
-    and (every file in issue.files { @files.has(file.piece) })
+    and (every file in issue.files { @files.has(file.piece()) })
     and every piece: Piece { @files_of(piece) == issue.files_of(piece) }
 }
 
@@ -39,7 +39,7 @@ pub spec fn are_sortings_of(sorted: [SortedIssue], evidence: [Issue]) -> Bool {
 pub fn sort_into_pieces(issue: Issue) -> SortedIssue {
   claim result.is_sorting_of(issue)
 
-  SortedIssue { date: issue.date, files: issue.files.group_by(file => file.piece) }
+  SortedIssue { date: issue.date, files: issue.files.group_by(file => file.piece()) }
 }
 
 pub fn SortedIssue.files_of(self, piece: Piece) -> [File] { @files.get(piece) else [] }

@@ -68,7 +68,7 @@ pub data Survey {
 
 spec fn Survey.covers(self, issue: Issue) -> Bool {
   every file in issue.files {
-    any entry in @entries { entry.piece == file.piece }
+    any entry in @entries { entry.piece == file.piece() }
   }
 }
 
@@ -255,18 +255,18 @@ fn all_pieces(past: [SortedIssue], coming: SortedIssue) -> List<Piece> {
 fn spellings_in(evidence: [Issue], coming: Issue) -> Map<Piece, Text> {
   var titles = Map<Piece, Text>()
   for issue in evidence {
-    for file in issue.files { titles[file.piece] = file.spelling }
+    for file in issue.files { titles[file.piece()] = file.spelling() }
   }
 
-  for file in coming.files { titles[file.piece] = file.spelling }
+  for file in coming.files { titles[file.piece()] = file.spelling() }
   titles
 }
 
 fn is_unplaced(file: File, catalog: Catalog) -> Bool {
   file.contents is :bytes(_)
-    and not file.piece.is_series
-    and catalog.is_loose(file.piece)
-    and not catalog.is_paired(file.piece)
+    and not file.piece().is_series
+    and catalog.is_loose(file.piece())
+    and not catalog.is_paired(file.piece())
     and catalog.series_of(file) is none
 }
 
@@ -488,14 +488,14 @@ pub proof fn a_weekly_series_is_missed(past: [Past], coming: Issue, piece: Piece
   }
 
   require every file in coming.files {
-    file.piece != piece and catalog.series_of(file)?.piece != piece
+    file.piece() != piece and catalog.series_of(file)?.piece != piece
   }
 
   claim any entry in run(past, coming).entries { entry.piece == piece and entry.lack == :absent }
 
   spec joined = catalog.add_series_to_all(evidence)
   prove every issue in joined {
-    any file in issue.files { file.piece == piece and file.contents is not :blank }
+    any file in issue.files { file.piece() == piece and file.contents is not :blank }
   }
 
   prove every issue in joined { rules.is_there(issues.holding(issue.files_of(piece))) }
@@ -543,7 +543,7 @@ pub fn Survey.spelling_of(self, piece: Piece) -> Str {
 }
 
 pub fn Survey.near_misses_of(self, absent: Piece) -> List<File> {
-  @unplaced.filter(file => near_misses.could_be(file.piece, absent))
+  @unplaced.filter(file => near_misses.could_be(file.piece(), absent))
 }
 
 // With less history than this, nothing can be found absent.
