@@ -2,6 +2,7 @@
 // a plain one, and every file is in one of those, whether or not it's in a series too.
 import ./history
 import ./issues { File, Issue, Past }
+import ./pairs
 import ./pieces { Label, Piece }
 import ./rules
 import ./sorting { SortedIssue, history_of, sort_into_pieces }
@@ -158,9 +159,7 @@ fn has_rhythm(piece: Piece, past: [SortedIssue]) -> Bool {
 fn is_paired(piece: Piece, past: [SortedIssue]) -> Bool {
   claim result == is_half_of_pair(piece, past)
 
-  piece.possible_partners().any(other => {
-    history.togetherness(history_of(piece, past), history_of(other, past)).is_pattern()
-  })
+  not pairs.other_halves(piece, piece.possible_partners(), past).is_empty()
 }
 
 fn Catalog.without_series(past: [SortedIssue]) -> Catalog {

@@ -4,6 +4,7 @@ import ./history { Sighting, Tally }
 import ./issues { File, Issue, Past }
 import ./lacks { Format, Lack }
 import ./near_misses
+import ./pairs
 import ./pieces { Piece }
 import ./rules
 import ./series { Catalog }
@@ -143,14 +144,13 @@ fn partner_of(
 ) -> Partner? {
   claim (result is some(partner) and partner.is_here) == is_called_for(piece, past, coming, catalog)
 
-  sightings = history_of(piece, past)
-  candidates = catalog.possible_partners(piece).map(other => Partner {
-    piece: other,
-    together: history.togetherness(sightings, history_of(other, past)),
-    is_here: coming.holding(other).has_turned_up(),
+  halves = pairs.other_halves(piece, catalog.possible_partners(piece), past)
+  partners = halves.map(half => Partner {
+    piece: half.piece,
+    together: half.together,
+    is_here: coming.holding(half.piece).has_turned_up(),
   })
 
-  partners = candidates.filter(other => other.together.is_pattern())
   partners.first_where(other => other.is_here) else partners.first()
 }
 

@@ -2,6 +2,7 @@
 import ./history { Holding, Sighting }
 import ./issues { File }
 import ./lacks { Lack }
+import ./pairs
 import ./pieces { Piece }
 import ./rules
 import ./series { Catalog }
@@ -32,11 +33,8 @@ pub spec fn is_all_from(samoan: [File], english: [File]) -> Bool {
 pub fn english_halves(piece: Piece, past: [SortedIssue], catalog: Catalog) -> List<Piece> {
   claim every other: Piece { result.has(other) == is_pair(piece, other, past, catalog) }
 
-  sightings = history_of(piece, past)
-  catalog.possible_partners(piece).filter(other => {
-    piece.is_samoan_beside(other)
-      and history.togetherness(sightings, history_of(other, past)).is_pattern()
-  })
+  candidates = catalog.possible_partners(piece).filter(other => piece.is_samoan_beside(other))
+  pairs.other_halves(piece, candidates, past).map(half => half.piece)
 }
 
 fn is_copy(samoan: [File], english: [File]) -> Bool {
