@@ -154,7 +154,7 @@ pub fn Rhythm.is_due(self, date: Date) -> Bool {
 }
 
 // A piece as it was in one issue.
-pub data Version { files: List<Fingerprint> }
+data Version { files: List<Fingerprint> }
 
 fn Version.has_all(self, files: [Fingerprint]) -> Bool { files.all(file => @files.has(file)) }
 
@@ -167,7 +167,7 @@ spec fn are_shown(all: [Version], copies: [Sighting]) -> Bool {
 }
 
 // Returns the piece as it was each time that it had something in it, and all of it can be read.
-pub fn versions(history: [Sighting]) -> List<Version> {
+fn versions(history: [Sighting]) -> List<Version> {
   claim every version in result {
     any past in history { past.shows(version) }
   }
@@ -189,7 +189,7 @@ pub fn versions(history: [Sighting]) -> List<Version> {
 spec fn is_change(all: [Version], at: Int) -> Bool { not all[at - 1].has_all(all[at].files) }
 
 // Counts the times that the piece differed from the time before.
-pub fn changes(all: [Version]) -> Tally {
+fn changes(all: [Version]) -> Tally {
   claim (result.chances > 0) == (all.size > 1)
   claim if every at in 1..all.size { is_change(all, at) } { result.hits == result.chances }
   claim if every at in 1..all.size { not is_change(all, at) } { result.hits == 0 }
@@ -217,7 +217,17 @@ pub fn changes(all: [Version]) -> Tally {
   tally
 }
 
-pub fn Tally.is_majority(self) -> Bool { 2 * @hits > @chances }
+// Whether a piece normally changes, or is a standing notice.
+pub type Turnover = changing(Tally) | standing(Tally) | too_few_copies
+
+pub fn turnover(history: [Sighting]) -> Turnover {
+  claim (result is :changing(_)) == rules.normally_changes(rules.copies(history))
+  claim (result is :standing(_)) == rules.is_standing(history)
+
+  tally = changes(versions(history))
+  if tally.chances == 0 { return :too_few_copies }
+  if 2 * tally.hits > tally.chances { :changing(tally) } else { :standing(tally) }
+}
 
 // Counts the issues that had both pieces, among the latest that had either since both began.
 pub fn togetherness(one: [Sighting], other: [Sighting]) -> Tally {

@@ -1,13 +1,13 @@
 // Decides what, if anything, the editor is told about one piece.
 import time { Date }
-import ./history { Holding, Sighting, Tally, Week }
+import ./history { Holding, Sighting, Turnover, Week }
 import ./issues { File }
 import ./rules { has_all_of, is_there }
 
 // A piece's files of one extension, taken alone.
 pub data Format { extension: Text, past: List<Sighting>, uncounted: List<Sighting>, now: Holding }
 
-pub data StaleFormat { extension: Text, from: Date, changes: Tally }
+pub data StaleFormat { extension: Text, from: Date, turnover: Turnover }
 
 pub type Lack =
   | absent
@@ -39,8 +39,6 @@ fn is_expected(past: [Sighting], date: Date, is_partner_here: Bool) -> Bool {
   history.rhythm(past).is_due(date) or (is_partner_here and not is_off_week(past, date))
 }
 
-pub fn changes_in(past: [Sighting]) -> Tally { history.changes(history.versions(past)) }
-
 // Returns the date of the latest issue that `now` was carried over from, if it was.
 fn carried_from(past: [Sighting], uncounted: [Sighting], now: Holding) -> Date? {
   claim (result is not none) == rules.is_stale(past, uncounted, now)
@@ -60,7 +58,8 @@ fn carried_from(past: [Sighting], uncounted: [Sighting], now: Holding) -> Date? 
   latest = uncounted.last_where(
     then => last.date.is_before(then.date) and then.holding.has_all(files)
   ) else last
-  if latest.holding.has_all(files) and changes_in(past).is_majority() { latest.date } else { none }
+  if not latest.holding.has_all(files) { return none }
+  if history.turnover(past) is :changing(_) { latest.date } else { none }
 }
 
 // `now` is what the issue of `date` holds of the piece. `is_partner_here` says that the piece is
@@ -198,11 +197,11 @@ pub fn judge_formats(past: [Sighting], formats: [Format]) -> Lack? {
       }
   }
 
-  if not changes_in(past).is_majority() { return none }
+  if history.turnover(past) is not :changing(_) { return none }
   stale = formats.filter_map(format => StaleFormat {
     extension: format.extension,
     from: try carried_from(format.past, format.uncounted, format.now),
-    changes: changes_in(format.past),
+    turnover: history.turnover(format.past),
   })
 
   if stale.is_empty() { none } else { :partly_carried_over(stale) }

@@ -1,7 +1,7 @@
 // Words the survey for the editor.
 import printf
 import time { Date }
-import ./history { Rhythm, Sighting, Tally }
+import ./history { Rhythm, Sighting, Tally, Turnover }
 import ./issues { File, Past }
 import ./lacks { Lack }
 import ./survey { Entry, Partner, Survey }
@@ -105,13 +105,16 @@ fn partner_line(partner: Partner, found: Survey) -> Text {
   "Pairs with {other}, which {whereabouts}: {counts} with either."
 }
 
-fn change_line(tally: Tally) -> Text {
-  if tally.chances == 0 {
-    return "Too few copies can be read to tell whether it changes."
-  }
+fn change_counts(tally: Tally) -> Text {
+  "it changed {tally.hits} of the last {tally.chances.with_noun("time", "times")}"
+}
 
-  kind = if tally.is_majority() { "Normally changes" } else { "Standing" }
-  "{kind}: it changed {tally.hits} of the last {tally.chances.with_noun("time", "times")}."
+fn change_line(turnover: Turnover) -> Text {
+  match turnover {
+    :changing(tally) => "Normally changes: {change_counts(tally)}."
+    :standing(tally) => "Standing: {change_counts(tally)}."
+    :too_few_copies => "Too few copies can be read to tell whether it changes."
+  }
 }
 
 fn stale_since(file: File, lack: Lack) -> Date? {
@@ -157,8 +160,8 @@ fn pattern_lines(entry: Entry, found: Survey) -> List<Text> {
 // Says what's wrong, and then the history behind the expectation.
 fn explain(entry: Entry, lack: Lack, found: Survey) -> List<Text> {
   var lines = entry.files.map(file => file_line(file, lack, found))
-  if lack is :carried_over(_) { lines.push(change_line(lacks.changes_in(entry.past))) }
-  if lack is :partly_carried_over(stale) { lines.push(change_line(stale[0].changes)) }
+  if lack is :carried_over(_) { lines.push(change_line(history.turnover(entry.past))) }
+  if lack is :partly_carried_over(stale) { lines.push(change_line(stale[0].turnover)) }
   lines.append(pattern_lines(entry, found))
   if lack is :absent | :empty and entry.last_seen_as is some(path) {
     lines.push("Last seen as {path}.")
@@ -219,7 +222,7 @@ fn Page.checklist(edit self, found: Survey) {
   for entry in found.entries {
     if history.rhythm(entry.past) is :occasional and entry.partner is none { continue }
     if entry.has_been_in_series and entry.lack is none { continue }
-    details = pattern_lines(entry, found) + [change_line(lacks.changes_in(entry.past))]
+    details = pattern_lines(entry, found) + [change_line(history.turnover(entry.past))]
     @item("{found.spelling_of(entry.piece)}: {status(entry)}", details)
   }
 }

@@ -50,8 +50,7 @@ fn is_unchanged_notice(past: [Sighting], now: Holding) -> Bool {
 
   :filled(files) = now else return false
   last = past.last_where(then => then.holding is :filled(_)) else return false
-  changes = lacks.changes_in(past)
-  changes.chances > 0 and not changes.is_majority() and last.holding.has_all(files)
+  history.turnover(past) is :standing(_) and last.holding.has_all(files)
 }
 
 // Judges a piece that has passed every other check. `files` are its own in the coming issue, and
