@@ -1,6 +1,6 @@
 // Works out which piece of the newsletter a file is, from its name.
 import time { Date }
-import ./dates
+import ./file_dates
 import ./words { Word }
 
 pub table Language | label: Str   | markers: Str {
@@ -201,7 +201,7 @@ pub fn of_file(path: Str, issue: Date) -> ParsedName {
   names = stem.split('/').list()
   var whole = List<Text>(), lead = List<Text>(), language = Language.unmarked
   for at, name in reverse names {
-    var part = dates.strip(without_copy_number(name), issue)
+    var part = file_dates.strip(without_copy_number(name), issue)
     if language == :unmarked {
       language = take_language(edit part)
     } else if is_only_mark(without_revision_words(part), language) {

@@ -1,4 +1,4 @@
-// Sample histories for the tests.
+// Sample histories and dates for the tests.
 import time { Date }
 import ./history { Fingerprint, Holding, Sighting }
 import ./issues { Contents, File, Issue, Past }
@@ -55,5 +55,27 @@ pub fn past_of(weeks: [Str]) -> List<Past> {
     if files == "!" { return :unlisted(sunday(number), "denied") }
     if files.strip_prefix("~") is some(rest) { return :uncounted(issue_of(number, rest), "a link") }
     :listed(issue_of(number, files))
+  })
+}
+
+pub const samoan_months: [Str] = [
+  "Ianuari", "Fepuari", "Mati", "Aperila", "Mē", "Iuni", "Iulai", "Aokuso", "Setema", "Oketopa",
+  "Novema", "Tesema",
+]
+
+pub fn short_month(date: Date) -> Str { time.month_names[date.month - 1][..3] }
+
+// Returns the ways to write a range of days, which names its month once if it can.
+pub fn ranges(first: Date, last: Date, dashes: [Str]) -> List<Text> {
+  (from, until) = (short_month(first), short_month(last))
+  (a, b) = (first.day, last.day)
+  dashes.flat_map(dash => {
+    spellings: List<Text> = if from == until {
+      ["{a}{dash}{b} {from}", "{from} {a}{dash}{b}", "{a.zero_pad(2)}{dash}{b.zero_pad(2)}{from}"]
+    } else {
+      ["{a} {from}{dash}{b} {until}", "{from} {a}{dash}{until} {b}"]
+    }
+
+    spellings
   })
 }
