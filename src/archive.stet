@@ -4,8 +4,8 @@ import io
 import sha256 { Sha256 }
 import time { Date }
 import ./blanks
-import ./dates
 import ./digests { Key, are_settled, can_be_compared, can_compare_halves, is_in_two_issues }
+import ./folder_dates
 import ./folders { Custom, Folder }
 import ./history { Fingerprint }
 import ./issues { Contents, File, Issue, Past }
@@ -37,7 +37,7 @@ pub data Index { dated: List<Dated>, undated: List<Text>, strays: List<Text> }
 pub fn Archive.index(self, asked_for: Date? = none) -> Index {
   names = @top.list_names().filter(name => not pieces.is_clutter(name) and @may_be_folder(name))
   var candidates = List<Folder>(), undated = List<Text>()
-  for at, date in dates.of_folders(names) {
+  for at, date in folder_dates.of_folders(names) {
     if date is some(known) {
       candidates.push(Folder { name: names[at], date: known })
     } else {

@@ -1,6 +1,6 @@
 // Tells the issues from other dated folders, such as "Photos 2027-01-08".
 import time { Date }
-import ./dates
+import ./folder_dates
 
 pub data Folder { name: Text, date: Date }
 
@@ -14,7 +14,7 @@ pub fn Custom.of(all: [Folder]) -> Custom {
 
   var counts = Map<Text, Int>()
   for folder in all {
-    for word in Set.of(dates.other_words(folder.name)) { counts.increment(word) }
+    for word in Set.of(folder_dates.other_words(folder.name)) { counts.increment(word) }
   }
 
   counts.retain((_, count) => 2 * count >= all.size)
@@ -24,5 +24,5 @@ pub fn Custom.of(all: [Folder]) -> Custom {
 pub fn Custom.rules_out(self, folder: Folder) -> Bool {
   @weekday is some(usual)
     and folder.date.weekday() != usual
-    and dates.other_words(folder.name).any(word => not @words.has(word))
+    and folder_dates.other_words(folder.name).any(word => not @words.has(word))
 }
