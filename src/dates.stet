@@ -113,3 +113,12 @@ pub fn candidates_in(name: [Word], usual: Order) -> List<Candidate> {
 }
 
 pub fn has_whole_date(all: [Word]) -> Bool { not candidates_in(all, :day_first).is_empty() }
+
+// A week's range has five to eight days, so its last is this many after its first.
+pub const range_lengths = [4, 5, 6, 7]
+
+// These two are meant to differ. A folder's range may have any dash, with or without spaces. A
+// file's has a bare hyphen or en dash, and in its name " - " sets off a title.
+pub fn is_folder_range_dash(gap: Str) -> Bool { gap.chars.any(char => char is '-' | '–' | '—') }
+
+pub fn is_file_range_dash(gap: Str) -> Bool { gap is "-" | "–" }

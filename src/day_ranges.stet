@@ -1,10 +1,7 @@
 // Finds a week's range of days in the name of a folder, as in "Jan 4 - 10, 2027".
 import time { Date }
-import ./dates { Order, named_month, whole_date, year_of }
+import ./dates { Order, is_folder_range_dash, named_month, range_lengths, whole_date, year_of }
 import ./words { Word }
-
-// A range has five to eight days, so its last is this many after its first.
-const lengths = [4, 5, 6, 7]
 
 data Week { first: Date, last: Date }
 
@@ -30,19 +27,17 @@ pub fn DayRange.date(self, guess: Guess, plain: Date?) -> Date? {
   }
 }
 
-fn follows_dash(word: Word) -> Bool { word.gap.chars.any(char => char is '-' | '–' | '—') }
-
 // As in "2027-01-04 to 2027-01-10".
 fn of_whole_dates(all: [Word]) -> DayRange? {
   texts = words.texts(all)
   for at, word in all {
-    if word.text != "to" and not follows_dash(word) { continue }
+    if word.text != "to" and not is_folder_range_dash(word.gap) { continue }
     rest = if word.text == "to" { texts[at + 1..] } else { texts[at..] }
     for size in [3, 1] {
       for order in Order.all {
         first = whole_date(texts[..at].last_items(size), order) else continue
         last = whole_date(rest.first_items(size), order) else continue
-        if lengths.has(time.days_between(first, last)) {
+        if range_lengths.has(time.days_between(first, last)) {
           return DayRange { weeks: [Week { first, last }] }
         }
       }
@@ -74,7 +69,8 @@ fn ends_of(days: [Word]) -> (End, End)? {
     else => return none
   }
 
-  if follows_dash(days[dash]) { (try end_of(days[..dash]), try end_of(days[dash..])) } else { none }
+  if not is_folder_range_dash(days[dash].gap) { return none }
+  (try end_of(days[..dash]), try end_of(days[dash..]))
 }
 
 fn End.date_in(self, year: Int) -> Date? { Date.of(year, try @month, @day) }
@@ -87,7 +83,7 @@ fn End.fits(self, date: Date) -> Bool {
 fn weeks_in(year: Int, from: End, until: End) -> List<Week> {
   var weeks = List<Week>()
   for near in year - 1..=year + 1 {
-    for length in lengths {
+    for length in range_lengths {
       first = (from.date_in(near) else until.date_in(near)?.plus_days(-length)) else continue
       last = first.plus_days(length) else continue
       if from.fits(first) and until.fits(last) and first.year <= year <= last.year {

@@ -51,8 +51,8 @@ fn Span.rank(self) -> (Bool, Int, Int, Int) {
 // Tests whether a week's range of days begins at this word, as in "10-16 Jan" or "Jan 11-15".
 fn is_range_at(all: [Word], at: Int) -> Bool {
   (some(first), some(last)) = (number_at(all, at), number_at(all, at + 1)) else return false
-  all[at + 1].gap is "-" | "–"
-    and 4 <= last - first <= 7
+  dates.is_file_range_dash(all[at + 1].gap)
+    and dates.range_lengths.has(last - first)
     and (is_month_at(all, at - 1) or is_month_at(all, at + 2))
 }
 

@@ -93,6 +93,15 @@ test "a week's range of days is stripped, in every week of six years" {
   }
 }
 
+test "unlike a folder's, a file's range has no long dash, and no space beside its dash" {
+  expect stripped("roster Jan 10{each("—", " - ", " – ", " -")}16") == "roster 16"
+}
+
+test "a range has five to eight days" {
+  (last, rest) = each((13, "roster 13"), (14, "roster"), (17, "roster"), (18, "roster 18"))
+  expect stripped("roster Jan 10-{last}") == rest
+}
+
 test "a range over New Year may give both years" {
   expect stripped("roster 27 Dec 2026 to 2 Jan 2027") == "roster"
 }
