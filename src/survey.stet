@@ -11,6 +11,8 @@ import ./series { Catalog }
 import ./sorting { SortedIssue, history_in, history_of, is_history_in, is_history_of }
 import ./translations
 
+part claims/survey_terms, claims/survey_promises
+
 // The other half of a pair. `is_here` says whether it's in the coming issue.
 pub data Partner { piece: Piece, together: Tally, is_here: Bool }
 
@@ -30,33 +32,6 @@ pub data Entry {
   lack: Lack?,
 }
 
-spec fn are_formats_of(files: [File], formats: [Format]) -> Bool {
-  (every file in files {
-    any format in formats { format.extension == file.extension }
-  }) and every format in formats { format.now == issues.holding_in(format.extension, files) }
-}
-
-spec fn Entry.is_partner_here(self) -> Bool { @partner is some(partner) and partner.is_here }
-
-spec fn Entry.is_drawn_from(self, evidence: [Issue], uncounted: [Issue], coming: Issue) -> Bool {
-  is_history_of(@piece, @past, evidence)
-    and is_history_of(@piece, @uncounted, uncounted)
-    and @files == coming.files_of(@piece)
-    and are_formats_of(@files, @formats)
-    and every format in @formats {
-      is_history_in(format.extension, @piece, format.past, evidence)
-        and is_history_in(format.extension, @piece, format.uncounted, uncounted)
-    }
-}
-
-spec fn Entry.is_judged_on(self, date: Date) -> Bool {
-  whole = lacks.judge(@past, issues.holding(@files), date, @is_partner_here(), @uncounted)
-  @lack
-    == (whole
-      else lacks.judge_formats(@past, @formats)
-      else translations.judge(@past, @files, @english))
-}
-
 // `learned_from` has the date of each past issue that counted. `unplaced` has the coming issue's
 // files that may be an absent piece under another name, in order of path.
 pub data Survey {
@@ -65,41 +40,6 @@ pub data Survey {
   entries: List<Entry>,
   spellings: Map<Piece, Text>,
   unplaced: List<File>,
-}
-
-spec fn Survey.covers(self, issue: Issue) -> Bool {
-  every file in issue.files {
-    any entry in @entries { entry.piece == file.piece() }
-  }
-}
-
-spec fn Entry.calls_for(self, half: Entry, catalog: Catalog) -> Bool {
-  catalog.possible_partners(half.piece).has(@piece)
-    and rules.come_together(half.past, @past)
-    and rules.is_there(issues.holding(@files))
-}
-
-spec fn Survey.has_right_partners(self, catalog: Catalog) -> Bool {
-  every half in @entries {
-    half.is_partner_here() == any other in @entries { other.calls_for(half, catalog) }
-  }
-}
-
-spec fn Entry.is_copy_of(self, english: Entry, catalog: Catalog) -> Bool {
-  catalog.possible_partners(@piece).has(english.piece)
-    and @piece.is_samoan_beside(english.piece)
-    and rules.come_together(@past, english.past)
-    and translations.is_all_from(@files, english.files)
-}
-
-spec fn Entry.is_still_english(self) -> Bool {
-  any half in @english { translations.is_all_from(@files, half) }
-}
-
-spec fn Survey.has_right_english(self, catalog: Catalog) -> Bool {
-  every half in @entries {
-    half.is_still_english() == any other in @entries { half.is_copy_of(other, catalog) }
-  }
 }
 
 fn formats_of(
@@ -123,18 +63,6 @@ fn formats_of(
   })
 }
 
-spec fn is_called_for(
-  piece: Piece,
-  past: [SortedIssue],
-  coming: SortedIssue,
-  catalog: Catalog,
-) -> Bool {
-  any other in catalog.possible_partners(piece) {
-    rules.come_together(history_of(piece, past), history_of(other, past))
-      and rules.is_there(coming.holding(other))
-  }
-}
-
 // If there are several, this prefers one that's here.
 fn partner_of(
   piece: Piece,
@@ -152,18 +80,6 @@ fn partner_of(
   })
 
   partners.first_where(other => other.is_here) else partners.first()
-}
-
-spec fn is_copied(
-  piece: Piece,
-  past: [SortedIssue],
-  coming: SortedIssue,
-  catalog: Catalog,
-) -> Bool {
-  any other in catalog.possible_partners(piece) {
-    translations.is_pair(piece, other, past, catalog)
-      and translations.is_all_from(coming.files_of(piece), coming.files_of(other))
-  }
 }
 
 fn english_files(
@@ -270,35 +186,6 @@ fn is_unplaced(file: File, catalog: Catalog) -> Bool {
     and catalog.series_of(file) is none
 }
 
-// A half that's here has an entry, so what's known of the pieces' pairs holds among the entries.
-proof fn halves_are_among(
-  entries: [Entry],
-  past: [SortedIssue],
-  now: SortedIssue,
-  catalog: Catalog,
-) {
-  require every piece: Piece {
-    if now.files.has(piece) {
-      any entry in entries { entry.piece == piece }
-    }
-  }
-
-  require every entry in entries {
-    entry.past == history_of(entry.piece, past)
-      and entry.files == now.files_of(entry.piece)
-      and entry.is_partner_here() == is_called_for(entry.piece, past, now, catalog)
-      and entry.is_still_english() == is_copied(entry.piece, past, now, catalog)
-  }
-
-  claim every half in entries {
-    half.is_partner_here() == any other in entries { other.calls_for(half, catalog) }
-  }
-
-  claim every half in entries {
-    half.is_still_english() == any other in entries { half.is_copy_of(other, catalog) }
-  }
-}
-
 fn compare(evidence: [Issue], uncounted: [Issue], coming: Issue, catalog: Catalog) -> Survey {
   claim result.covers(coming) and every issue in evidence { result.covers(issue) }
   claim every entry in result.entries { entry.is_drawn_from(evidence, uncounted, coming) }
@@ -345,20 +232,6 @@ fn compare(evidence: [Issue], uncounted: [Issue], coming: Issue, catalog: Catalo
     unplaced: coming.files
       .filter(file => is_unplaced(file, catalog))
       .sorted_by(file => file.path[..]),
-  }
-}
-
-proof fn series_leave_other_pieces_alone(
-  entry: Entry,
-  evidence: [Issue],
-  uncounted: [Issue],
-  coming: Issue,
-  catalog: Catalog,
-) {
-  spec (past, others) = (catalog.add_series_to_all(evidence), catalog.add_series_to_all(uncounted))
-  claim if not entry.piece.is_series
-      and entry.is_drawn_from(past, others, catalog.add_series(coming)) {
-    entry.is_drawn_from(evidence, uncounted, coming)
   }
 }
 
@@ -415,127 +288,6 @@ pub fn run(past: [Past], coming: Issue) -> Survey {
   }
 
   survey
-}
-
-// A past issue that can't be listed, has no files or has none that can be read changes nothing in
-// the survey, wherever it comes.
-pub proof fn gap_counts_neither_way(before: [Past], gap: Past, after: [Past], coming: Issue) {
-  require not gap.is_readable() and gap is not :uncounted(_, _)
-  require before.size + 1 + after.size <= Size.max_items()
-
-  claim run(before + [gap] + after, coming) == run(before + after, coming)
-
-  spec (all, rest) = (before + [gap] + after, before + after)
-  series.only_evidence_makes_series(before, gap, after)
-  prove all.filter_map(each => each.evidence()) == rest.filter_map(each => each.evidence())
-  prove all.filter_map(each => each.uncounted_issue())
-    == rest.filter_map(each => each.uncounted_issue())
-}
-
-spec fn Entry.expects_as(self, other: Entry) -> Bool {
-  @piece == other.piece
-    and @past == other.past
-    and @partner == other.partner
-    and @last_seen_as == other.last_seen_as
-    and (@lack == :absent) == (other.lack == :absent)
-    and (@lack == :empty) == (other.lack == :empty)
-}
-
-proof fn uncounted_sets_no_expectation(
-  evidence: [Issue],
-  one: [Issue],
-  other: [Issue],
-  coming: Issue,
-  catalog: Catalog,
-) {
-  spec found = compare(evidence, one, coming, catalog)
-  spec again = compare(evidence, other, coming, catalog)
-  claim found.entries.size == again.entries.size
-  claim every at, entry in found.entries { entry.expects_as(again.entries[at]) }
-}
-
-// Whatever is in an issue that doesn't count, it never changes which pieces are expected, or why.
-pub proof fn only_evidence_is_learned(before: [Past], gap: Past, after: [Past], coming: Issue) {
-  require not gap.is_readable()
-  require before.size + 1 + after.size <= Size.max_items()
-
-  spec (found, without) = (run(before + [gap] + after, coming), run(before + after, coming))
-  claim found.learned_from == without.learned_from and found.entries.size == without.entries.size
-  claim every at, entry in found.entries { entry.expects_as(without.entries[at]) }
-
-  spec (all, rest) = (before + [gap] + after, before + after)
-  spec catalog = series.find(rest)
-  prove all.filter_map(each => each.evidence()) == rest.filter_map(each => each.evidence())
-  uncounted_sets_no_expectation(
-    catalog.add_series_to_all(rest.filter_map(each => each.evidence())),
-    catalog.add_series_to_all(all.filter_map(each => each.uncounted_issue())),
-    catalog.add_series_to_all(rest.filter_map(each => each.uncounted_issue())),
-    catalog.add_series(coming),
-    catalog,
-  )
-}
-
-// A series that has come in every issue that counts is missed, unless one of its files is here.
-pub proof fn a_weekly_series_is_missed(past: [Past], coming: Issue, piece: Piece) {
-  spec catalog = series.find(past)
-  spec evidence = past.filter_map(each => each.evidence())
-
-  require evidence.size >= 3
-  require every issue in evidence {
-    any file in issue.files {
-      catalog.series_of(file)?.piece == piece and file.contents is not :blank
-    }
-  }
-
-  require every file in coming.files {
-    file.piece() != piece and catalog.series_of(file)?.piece != piece
-  }
-
-  claim any entry in run(past, coming).entries { entry.piece == piece and entry.lack == :absent }
-
-  spec joined = catalog.add_series_to_all(evidence)
-  prove every issue in joined {
-    any file in issue.files { file.piece() == piece and file.contents is not :blank }
-  }
-
-  prove every issue in joined { rules.is_there(issues.holding(issue.files_of(piece))) }
-  prove catalog.add_series(coming).files_of(piece).is_empty()
-  prove run(past, coming).covers(joined[0])
-  prove every entry in run(past, coming).entries { is_history_of(entry.piece, entry.past, joined) }
-  prove every entry in run(past, coming).entries {
-    if entry.piece == piece {
-      entry.past.size >= 3
-        and entry.past.all(then => rules.is_there(then.holding))
-        and entry.files.is_empty()
-    }
-  }
-}
-
-pub proof fn untranslated_hides_nothing(entry: Entry, date: Date) {
-  require entry.is_judged_on(date)
-
-  spec whole = lacks.judge(
-    entry.past,
-    issues.holding(entry.files),
-    date,
-    entry.is_partner_here(),
-    entry.uncounted,
-  )
-  spec otherwise = whole else lacks.judge_formats(entry.past, entry.formats)
-  spec is_excused = rules.is_unchanged_notice(entry.past, issues.holding(entry.files))
-
-  // Whatever else a piece is flagged for, it keeps that verdict. So does one that isn't a copy.
-  claim if otherwise is not none or not entry.is_still_english() { entry.lack == otherwise }
-  claim if translations.judge(entry.past, entry.files, entry.english) returns _ {
-    (entry.lack is some(:untranslated(_)))
-      == (otherwise is none and entry.is_still_english() and not is_excused)
-  }
-
-  // A standing notice is never called carried over, nor untranslated while it stays as it was.
-  claim if is_excused { entry.lack is not some(:untranslated(_)) }
-  claim if rules.is_standing(entry.past) {
-    entry.lack is none | some(:absent | :empty | :untranslated(_) | :unreadable)
-  }
 }
 
 pub fn Survey.spelling_of(self, piece: Piece) -> Str {
