@@ -1,6 +1,19 @@
 // What the editor can rely on in any survey.
 part of survey
 
+pub proof fn a_standing_notice_is_never_carried_over(entry: Entry, date: Date) {
+  require entry.is_judged_on(date) and rules.is_standing(entry.past)
+
+  claim entry.lack is none | some(:absent | :empty | :untranslated(_) | :unreadable)
+}
+
+pub proof fn an_unchanged_notice_is_never_untranslated(entry: Entry, date: Date) {
+  require entry.is_judged_on(date)
+  require rules.is_unchanged_notice(entry.past, issues.holding(entry.files))
+
+  claim entry.lack is not some(:untranslated(_))
+}
+
 pub proof fn untranslated_hides_nothing(entry: Entry, date: Date) {
   require entry.is_judged_on(date)
 
@@ -19,12 +32,6 @@ pub proof fn untranslated_hides_nothing(entry: Entry, date: Date) {
   claim if translations.judge(entry.past, entry.files, entry.english) returns _ {
     (entry.lack is some(:untranslated(_)))
       == (otherwise is none and entry.is_still_english() and not is_excused)
-  }
-
-  // A standing notice is never called carried over, nor untranslated while it stays as it was.
-  claim if is_excused { entry.lack is not some(:untranslated(_)) }
-  claim if rules.is_standing(entry.past) {
-    entry.lack is none | some(:absent | :empty | :untranslated(_) | :unreadable)
   }
 }
 
