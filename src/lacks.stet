@@ -4,6 +4,8 @@ import ./history { Holding, Sighting, Turnover, Week }
 import ./issues { File }
 import ./rules { has_all_of, is_there }
 
+part claims/lack_promises
+
 // A piece's files of one extension, taken alone.
 pub data Format { extension: Text, past: List<Sighting>, uncounted: List<Sighting>, now: Holding }
 
@@ -16,19 +18,6 @@ pub type Lack =
   | partly_carried_over(List<StaleFormat>)
   | untranslated(originals: List<File>)
   | unreadable
-
-spec fn is_always_new(past: [Sighting]) -> Bool {
-  past.all(issue => issue.holding is :filled(_))
-    and every at in 1..past.size { not has_all_of(past[at - 1].holding, past[at].holding) }
-}
-
-spec fn has_never_changed(past: [Sighting]) -> Bool {
-  every one in past {
-    every other in past {
-      if one.holding is :filled(_) and other.holding is :filled(_) { one.holding == other.holding }
-    }
-  }
-}
 
 // Tests whether the piece is monthly, and this isn't its week.
 fn is_off_week(past: [Sighting], date: Date) -> Bool {
@@ -72,11 +61,6 @@ pub fn judge(
   is_partner_here: Bool,
   uncounted: [Sighting] = [],
 ) -> Lack? {
-  // A piece that has been in every past issue, and in at least three, is missed.
-  claim if now is :absent and past.size >= 3 and past.all(issue => is_there(issue.holding)) {
-    result == :absent
-  }
-
   // A weekly piece is missed in every week, and a monthly one in its own week and no other.
   claim if now is :absent {
     match history.rhythm(past) {
@@ -86,49 +70,27 @@ pub fn judge(
     }
   }
 
-  // The same, from the history itself.
-  claim if now is :absent and rules.is_weekly(past) { result == :absent }
-  claim every week: Week {
-    if now is :absent and rules.is_clearly_monthly(past, week) {
-      result == if week.has(date) { :absent } else { none }
+  // An empty piece is flagged, unless it's monthly and isn't due.
+  claim if now is :empty {
+    match history.rhythm(past) {
+      :monthly(monthly) => result == if monthly.week.has(date) { :empty } else { none }
+      :weekly(_) | :occasional => result == :empty
     }
   }
 
-  // Half of a pair is missed when the other half is here, unless it's monthly.
-  claim if now is :absent and is_partner_here {
-    result == :absent or rules.may_be_off_week(past, date)
-  }
-
-  // Nobody is asked for a one-off.
-  claim if result == :absent and not is_partner_here { rules.times_there(past) >= 3 }
+  claim if now is :unreadable(_) { result == :unreadable }
 
   // Nobody is sent to look for a piece that's in the folder.
-  claim if result == :absent { now is :absent }
-  claim if result == :empty { now is :empty }
+  claim if now is :filled(_) { result is none | some(:carried_over(_)) }
 
-  // An unreadable piece is always flagged. So is an empty one, unless it's monthly and isn't due.
-  claim (result == :unreadable) == (now is :unreadable(_))
-  claim if now is :empty and history.rhythm(past) is :monthly(monthly) {
-    (result == :empty) == monthly.week.has(date)
-  }
+  // Whatever its gaps, a piece is flagged just if it normally changes, and hasn't since last time.
+  claim (result is some(:carried_over(_))) == rules.is_stale(past, uncounted, now)
 
-  claim if now is :empty and result != :empty {
-    result is none and rules.may_be_off_week(past, date)
-  }
-
-  claim every week: Week {
-    if now is :empty and rules.is_clearly_monthly(past, week) {
-      result == if week.has(date) { :empty } else { none }
-    }
-  }
-
-  // An issue that doesn't count is named in place of a past one only if it has the same copy.
+  // New work is never called old: all of it really was in the issue that's named.
   spec is_in_uncounted = result is some(:carried_over(from))
     and any issue in uncounted { issue.date == from and has_all_of(issue.holding, now) }
-
-  // A piece that has been new in every issue is flagged if it's the same as in the last.
-  claim if past.size >= 2 and is_always_new(past) and now == past[past.size - 1].holding {
-    result == :carried_over(past[past.size - 1].date) or is_in_uncounted
+  claim if result is some(:carried_over(from)) and not is_in_uncounted {
+    any at in 0..past.size { rules.repeats(past, at, now) and past[at].date == from }
   }
 
   // Last week's work never passes for new, whatever else of last week's can't be read.
@@ -138,33 +100,6 @@ pub fn judge(
     result == :carried_over(last.date) or is_in_uncounted
   }
 
-  // A piece that has never changed is left alone.
-  claim if has_never_changed(past) { result is not some(:carried_over(_)) }
-
-  // Whatever its gaps, a piece is flagged just if it normally changes, and hasn't since last time.
-  spec copies = rules.copies(past)
-  spec is_as_last_time = rules.is_as_last_time(past, uncounted, now)
-  claim (result is some(:carried_over(_))) == (is_as_last_time and rules.normally_changes(copies))
-  claim if result is some(:carried_over(from)) and not is_in_uncounted {
-    any at in 0..past.size { rules.repeats(past, at, now) and past[at].date == from }
-  }
-
-  // One repeat doesn't make a sermon a standing notice, nor one correction a notice a sermon.
-  spec changed = rules.times_changed(copies, first: 1)
-  claim if copies.size >= 4 and changed >= copies.size - 2 and is_as_last_time {
-    result is some(:carried_over(_))
-  }
-
-  claim if copies.size >= 3 and changed <= 1 { result is not some(:carried_over(_)) }
-
-  // New work is never called old: all of it really was in the issue that's named.
-  claim if result is some(:carried_over(from)) and not is_in_uncounted {
-    now is :filled(_) and past.any(issue => issue.date == from and has_all_of(issue.holding, now))
-  }
-
-  claim result is not some(:partly_carried_over(_) | :untranslated(_))
-
-  proof rules.a_rhythm_takes_three(past)
   match now {
     :absent => if is_expected(past, date, is_partner_here) { :absent } else { none }
     :empty => if is_off_week(past, date) { none } else { :empty }

@@ -69,6 +69,12 @@ pub proof fn a_weekly_series_is_missed(past: [Past], coming: Issue, piece: Piece
         and entry.files.is_empty()
     }
   }
+
+  prove every entry in run(past, coming).entries {
+    if entry.piece == piece {
+      history.rhythm(entry.past) is :weekly(_) and entry.lack == :absent
+    }
+  }
 }
 
 // A past issue that can't be listed, has no files or has none that can be read changes nothing in
