@@ -292,6 +292,7 @@ fn Archive.list_past(self, earlier: [Dated], wanted: Size, today: Date) -> List<
   for at, older in reverse earlier {
     invariant counted == readable_in(past) and counted <= wanted
     invariant past.size == earlier.size - at
+    invariant every back, found in past { found.date() == earlier[earlier.size - 1 - back].date }
 
     if counted == wanted { break }
     found = @list_earlier(older, today)
@@ -348,7 +349,10 @@ pub fn Archive.read(self, earlier: [Dated], dated: Dated, today: Date) -> Readin
     invariant has_only_past_evidence(past, today) and readable_in(past) <= 52
 
     past = @list_past(earlier[..earlier.size - past.size], still_wanted(past), today) + past
+    spec counted = readable_in(past)
+    prove counted == 52 or past.size == earlier.size
     origins.settle_names(edit past, edit coming)
+    prove readable_in(past) == counted
     planned = Plan.of(past)
     @add_all_digests(edit past, edit coming, planned.catalog)
 
