@@ -121,8 +121,8 @@ fn Archive.list_issue<E>(self, dated: Dated, step: fn(edit Walk) fails E) -> Iss
     while not walk.is_done() { step(edit walk) }
 
     for path in walk.files.sorted() {
-      name = path[walk.root.size + 1..]
-      files.push(File.new(path, name, dated.date, @examine(path, file => glance_at(file))))
+      contents = @examine(path, file => glance_at(file))
+      files.push(File.new(path, path[walk.root.size + 1..], dated.date, contents))
     }
   }
 

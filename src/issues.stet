@@ -25,7 +25,15 @@ pub fn File.spelling(self) -> read Text { @parsed.whole.spelling }
 // Returns the same file, as one of another piece.
 pub fn File.filed_under(self, take label: Label) -> File {
   parsed = ParsedName { whole: label, lead: none, bare_lead: none, as_of: @parsed.as_of }
-  File { ..self, parsed }
+
+  // `..self` would copy the old parsed name too, which is slow on a year of titles.
+  File {
+    path: @path,
+    path_in_issue: @path_in_issue,
+    extension: @extension,
+    parsed,
+    contents: @contents,
+  }
 }
 
 // Files of different pieces may have one size and no digests, which doesn't make them the same.
