@@ -12,11 +12,8 @@ type Origins { by_stem: Map<Text, Origin> = Map(), parsed: Map<(Text, Date), Par
 
 fn Origins.add(edit self, issue: Issue) {
   for file in issue.files {
-    edit origin = @by_stem.get_or_insert(pieces.stem_of(file.path_in_issue), Origin {
-      date: issue.date,
-      paths: [],
-    })
-
+    stem = pieces.stem_of(file.path_in_issue)
+    edit origin = @by_stem.get_or_insert(stem, Origin { date: issue.date, paths: [] })
     if origin.date == issue.date { origin.paths.push(file.path_in_issue) }
   }
 }

@@ -35,7 +35,7 @@ fn called_by(lead: Label) -> Label {
   Label { piece: lead.piece.as_series(), spelling: lead.spelling }
 }
 
-// A file in a series is still its own name's too.
+// A file in a series is still its plain piece's too.
 pub fn Catalog.pieces_of(self, file: File) -> List<Piece> {
   claim every piece: Piece {
     result.has(piece) == (piece == file.piece() or piece == @series_of(file)?.piece)

@@ -169,13 +169,13 @@ fn all_pieces(past: [SortedIssue], coming: SortedIssue) -> List<Piece> {
 
 // A piece goes by its latest spelling.
 fn spellings_in(evidence: [Issue], coming: Issue) -> Map<Piece, Text> {
-  var titles = Map<Piece, Text>()
+  var spellings = Map<Piece, Text>()
   for issue in evidence {
-    for file in issue.files { titles[file.piece()] = file.spelling() }
+    for file in issue.files { spellings[file.piece()] = file.spelling() }
   }
 
-  for file in coming.files { titles[file.piece()] = file.spelling() }
-  titles
+  for file in coming.files { spellings[file.piece()] = file.spelling() }
+  spellings
 }
 
 fn is_unplaced(file: File, catalog: Catalog) -> Bool {
