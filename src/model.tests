@@ -1,4 +1,4 @@
-// A slow, plain version of the rules in README.md, which calls none of the program's code.
+// A slow, plain version of the rules in NOTES.md, which calls none of the program's code.
 // A mark is "." if the piece is absent, "" if it's empty, "?" if it's locked, or else its bytes.
 import time { Date }
 

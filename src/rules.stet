@@ -1,4 +1,4 @@
-// The terms that the claims about a piece's history are written in. They repeat README.md's table,
+// The terms that the claims about a piece's history are written in. They repeat NOTES.md's table,
 // numbers and all, so that a slip in the code can't change them too.
 import time { Date }
 import ./history { Holding, Sighting, Week }
