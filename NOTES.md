@@ -45,8 +45,8 @@ break rules 1, 2, 5 and 6 for the names and links that they describe.
 - Folders with the same date are one issue. Issues after the coming one are ignored.
 - If every issue's date has gone by and none is named, there's no report, and it says how to check
   the latest.
-- Where more than half of the dated folders fall on one weekday, one on another weekday is skipped if
-  its name has a word that fewer than half have, as "Photos 2027-01-08" or "Christmas 2026-12-25"
+- Where more than half of the dated folders fall on one weekday, one on another weekday is skipped
+  if its name has a word that fewer than half have, as "Photos 2027-01-08" or "Christmas 2026-12-25"
   may. Dates, months, numbers and case are set aside, and every dated folder has a say. Any other
   dated folder is an issue, even if it's only photos.
 - The last note names all skipped folders, in order of name, even those after the coming issue.
@@ -90,8 +90,8 @@ break rules 1, 2, 5 and 6 for the names and links that they describe.
   language alone adds nothing, so "Samoan/notices SM" is "notices SM".
 - Files with exactly the same path within their issues, extension aside, are read as in the earliest
   issue that counts and has one, or failing that the coming issue. An issue has it even if the file
-  is empty or can't be read. A name that differs at all, even in case, is read afresh, and one that's
-  only in issues that don't count is read by each one's own date.
+  is empty or can't be read. A name that differs at all, even in case, is read afresh, and one
+  that's only in issues that don't count is read by each one's own date.
 - So "Service 10.30" is just "service" if the earliest to have it is 1 November's. "notices 10-01"
   keeps its numbers if it first came a week early, and is the notices whenever it comes back if it
   first came on time.
@@ -127,8 +127,8 @@ break rules 1, 2, 5 and 6 for the names and links that they describe.
 - A file that can't be read, or is seen to change during the survey, is flagged in the coming issue.
   In a past one it counts as having come, and says nothing about whether the piece changes.
 - "Last time" is the last issue in which the piece had something in it, and all of its files can be
-  read. So a monthly piece is compared with last month's, and is flagged if it's left over in another
-  week too.
+  read. So a monthly piece is compared with last month's, and is flagged if it's left over in
+  another week too.
 - A piece that normally changes is also compared with what can be read of any copy since, even in an
   issue that's unfinished or was left out for a link or a locked part. The latest copy that matches
   is named.
@@ -141,24 +141,25 @@ break rules 1, 2, 5 and 6 for the names and links that they describe.
 - A file in the coming issue that another program has open for writing is noted, where Linux says.
 
 ### Series
-- A piece is *loose* if, taken alone, it isn't weekly or monthly, whether or not it's half of a pair.
-  Other pieces never join a series. So a title that's used three weeks running is a weekly piece of
-  its own, and is asked for in the next two issues. Meanwhile its weeks count against the series.
+- A piece is *loose* if, taken alone, it isn't weekly or monthly, whether or not it's half of a
+  pair. Other pieces never join a series. So a title that's used three weeks running is a weekly
+  piece of its own, and is asked for in the next two issues. Meanwhile its weeks count against the
+  series.
 - A *break* is "(", or a hyphen or an en dash with a space on each side. A *lead* is the subfolder,
   the language, and the file's own words up to the first break that follows one of them other than a
   number, "issue" or "no". So "Youth/399 - Report - Camp" leads with "youth 399 report".
 - A date, a language or a revision mark is set aside first, but a break beside it or in it stays. So
   "Sermon (SM) Hope" leads with "sermon (Samoan)". The bracket of "(2)" is no break.
 - Loose pieces with one lead are a series if together they're weekly or monthly. The rest are tried
-  again without their leads' numbers, which include "2nd" and those in a subfolder's name. That finds
-  "notices 398" and "notices 399".
+  again without their leads' numbers, which include "2nd" and those in a subfolder's name. That
+  finds "notices 398" and "notices 399".
 - No series forms on a lead with no words, or on the name of a series or of a piece that isn't
   loose.
 - Each file joins by its own lead, and drops its numbers only for a series that formed without them.
   So neither "Sermon Hope" nor "Sermon 2 - Peace" joins "Sermon - Hope" and "Sermon - Joy". The
   sermon is absent, and the file is offered as a near miss.
-- Weekly titles such as "Sermon Hope", "Sermons/10 Jan - Hope", "Sermons/399 - Hope" and "Issue 399 -
-  Harvest" have no break that ends a lead, so they aren't followed.
+- Weekly titles such as "Sermon Hope", "Sermons/10 Jan - Hope", "Sermons/399 - Hope" and "Issue 399
+  - Harvest" have no break that ends a lead, so they aren't followed.
 - Files that only share a lead, such as each week's "IMG_0412.jpg", or "Week 12 - Sermon" and "Week
   12 - Hymns", are one series, and any passes for all. One new file in a series hides an old one of
   the same extension, unless that one's own piece is flagged.
@@ -166,8 +167,8 @@ break rules 1, 2, 5 and 6 for the names and links that they describe.
   so a series with no language is called absent, and that file isn't offered for it.
 - A series is a piece, called by its lead. It can pair with another series, or with a piece that had
   no file in one. "Its name varies." follows its rhythm, in the report and the checklist.
-- Each piece in a series is judged alone too. It isn't listed or counted if all of its files are in a
-  series under the same heading. That entry then says which of them are carried over, even if only
+- Each piece in a series is judged alone too. It isn't listed or counted if all of its files are in
+  a series under the same heading. That entry then says which of them are carried over, even if only
   their own piece shows it. A standing notice's file can be listed under a series that changes.
 - A piece in a series keeps its partner. So once "Sermon" and "Lauga" are a pair, "Sermon" calls for
   "Lauga" even beside "Lauga - Alofa", and an absent half is listed even beside its absent series.

@@ -109,15 +109,17 @@ verdict, and they're about runs that finish. Within those bounds, these are prov
 - A piece is called untranslated just if it's the Samoan half of a pair and holds only copies of the
   English, unless it's flagged for something else or is an unchanged standing notice.
 - Files of one size that have to be compared are compared by their digests, and not by size alone.
-- A series hides nothing. Each piece that's flagged is listed, or else its files are, under a series.
+- A series hides nothing. Each piece that's flagged is listed, or else its files are, under a
+  series.
 - An issue that doesn't count never changes what's expected, or what's a series. One that's dated
   today or later never counts.
-- An issue passes just if nothing is flagged and at least three past issues count. One whose date has
-  gone by is checked only if `--issue` names it.
+- An issue passes just if nothing is flagged and at least three past issues count. One whose date
+  has gone by is checked only if `--issue` names it.
 
-The compiler also checks that the program only reads files.
+The compiler also checks that the program only reads files, and `stet prove --list-claims` lists
+the finer claims.
 
-The rest is only tested. That includes reading dates and names, telling which piece or series a file
+Some jobs are only tested. They include reading dates and names, telling which piece or series a file
 is in, pairing names such as "lauga" and "sermon", choosing the folders, following links, telling
 that a file is empty, working out its digest, and the report's words and exit codes. The tests
 compare reports with a plain model, fail each call to the disk in turn, and run the built program on
